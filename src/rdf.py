@@ -1,0 +1,102 @@
+"""Turns RDF/XML into statements. rdf.stet declares the function that Stet calls."""
+import itertools
+import xml.etree.ElementTree as ET
+from urllib.parse import urldefrag, urljoin, urlsplit
+
+from stet import Statement
+
+RDF_URI = "http://www.w3.org/1999/02/22-rdf-syntax-ns#"
+RDF = "{" + RDF_URI + "}"
+XML = "{http://www.w3.org/XML/1998/namespace}"
+
+
+def read(xml):
+    root = ET.fromstring(xml)
+    if root.tag != RDF + "RDF":
+        raise ValueError("the outermost element isn't rdf:RDF")
+    return Reader(root).read_all()
+
+
+def uri_of(name):
+    """ElementTree writes a name as {namespace}local, and RDF just joins the two."""
+    return name.removeprefix("{").replace("}", "", 1)
+
+
+def resolve(base, reference):
+    if reference.startswith("#"):  # urljoin would drop a base such as urn:x.
+        return urldefrag(base).url + reference
+    if not base or urlsplit(reference).scheme:
+        return reference
+    return urljoin(base, reference)
+
+
+def scope_of(element, base, language):
+    """Returns the base URI and the language that hold inside an element."""
+    if XML + "base" in element.attrib:
+        base = resolve(base, element.get(XML + "base"))
+    return base, element.get(XML + "lang", language)
+
+
+class Reader:
+    """Nested nodes wait in a list, so that a deep hierarchy can't overflow Python's stack."""
+
+    def __init__(self, root):
+        self.statements = []
+        self.waiting = []
+        self.blank_numbers = itertools.count(1)
+        base, language = scope_of(root, "", "")
+        for element in root:
+            self.add_node(element, base, language)
+
+    def read_all(self):
+        for element, subject, base, language in self.waiting:  # It grows as nested nodes are met.
+            self.read_attributes(element, subject, base, language)
+            for child in element:
+                self.read_property(child, subject, *scope_of(child, base, language))
+        return self.statements
+
+    def add(self, subject, predicate, value, language=""):
+        self.statements.append(Statement(subject, predicate, value, language))
+
+    def blank_name(self, element):
+        # An rdf:nodeID can't begin with a digit, so it never meets one of these numbers.
+        return "_:" + (element.get(RDF + "nodeID") or str(next(self.blank_numbers)))
+
+    def add_node(self, element, base, language):
+        base, language = scope_of(element, base, language)
+        if RDF + "about" in element.attrib:
+            subject = resolve(base, element.get(RDF + "about").strip())
+        elif RDF + "ID" in element.attrib:
+            subject = resolve(base, "#" + element.get(RDF + "ID"))
+        else:
+            subject = self.blank_name(element)
+
+        if element.tag != RDF + "Description":
+            self.add(subject, RDF_URI + "type", uri_of(element.tag))
+        self.waiting.append((element, subject, base, language))
+        return subject
+
+    def read_attributes(self, element, subject, base, language):
+        for name, value in element.attrib.items():
+            if name == RDF + "type":
+                self.add(subject, uri_of(name), resolve(base, value))
+            elif name.startswith("{") and not name.startswith((RDF, XML)):
+                self.add(subject, uri_of(name), value, language)
+
+    def read_property(self, element, subject, base, language):
+        predicate = uri_of(element.tag)
+        parse_type = element.get(RDF + "parseType")
+        if RDF + "resource" in element.attrib:
+            target = resolve(base, element.get(RDF + "resource").strip())
+            self.add(subject, predicate, target)
+            self.read_attributes(element, target, base, language)
+        elif parse_type == "Resource" or RDF + "nodeID" in element.attrib:
+            target = self.blank_name(element)
+            self.add(subject, predicate, target)
+            self.waiting.append((element, target, base, language))
+        elif len(element) > 0 and parse_type != "Literal":
+            # Each member of a collection gets a statement, so a list of successors is a split.
+            for child in element:
+                self.add(subject, predicate, self.add_node(child, base, language))
+        else:
+            self.add(subject, predicate, "".join(element.itertext()), language)

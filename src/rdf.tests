@@ -1,0 +1,66 @@
+// Returns a line for each statement. The prefix x stands for "x:", to keep the lines short.
+fn lines_of(body: Str) -> List<Text> {
+  rdf = "http://www.w3.org/1999/02/22-rdf-syntax-ns#"
+  Rdf.read("<rdf:RDF xmlns:rdf='{rdf}' xmlns:x='x:'>{body}</rdf:RDF>")
+    .map(it => "{it.subject} {it.predicate.trim_prefix(rdf)} {it.object}@{it.language}")
+}
+
+test "a node's name is its type, and its properties are links or literals" {
+  expect lines_of(`<x:Term rdf:about="a"><x:up rdf:resource="b"/><x:name>café</x:name></x:Term>`)
+    == ["a type x:Term@", "a x:up b@", "a x:name café@"]
+  expect lines_of(`<rdf:Description rdf:about="a" rdf:type="x:Term" x:name="mill"/>`)
+    == ["a type x:Term@", "a x:name mill@"]
+}
+
+test "a language is inherited until it's overridden" {
+  body = """
+    <rdf:Description rdf:about="a" xml:lang="nl">
+      <x:name>molen</x:name> <x:name xml:lang="en">mill</x:name> <x:name xml:lang="">M</x:name>
+    </rdf:Description>
+    """
+  expect lines_of(body) == ["a x:name molen@nl", "a x:name mill@en", "a x:name M@"]
+}
+
+test "a relative URI starts from xml:base" {
+  body = """
+    <rdf:Description xml:base="https://m.example/t/" rdf:about="a"><x:up rdf:resource="../b"/>
+    </rdf:Description>
+    <rdf:Description xml:base="urn:m" rdf:ID="c"><x:up rdf:resource="urn:d"/></rdf:Description>
+    """
+  expect lines_of(body)
+    == ["https://m.example/t/a x:up https://m.example/b@", "urn:m#c x:up urn:d@"]
+}
+
+test "nodes can be nested, listed or unnamed" {
+  body = """
+    <rdf:Description rdf:about="a">
+      <x:next rdf:parseType="Collection">
+        <rdf:Description rdf:about="b" x:name="B"/> <rdf:Description rdf:about="c"/>
+      </x:next>
+      <x:note rdf:parseType="Resource"><x:name>N</x:name></x:note>
+    </rdf:Description>
+    """
+  expect lines_of(body)
+    == ["a x:next b@", "a x:next c@", "a x:note _:1@", "b x:name B@", "_:1 x:name N@"]
+}
+
+test "deep nesting is read to the end" {
+  opening = "<rdf:Description><x:up>".repeat(3000)
+  expect lines_of(opening + "</x:up></rdf:Description>".repeat(3000)).size == 3000
+}
+
+test "what isn't RDF is refused" {
+  expect Rdf.read("<records/>") fails glue.LibraryError {
+    message: "ValueError: the outermost element isn't rdf:RDF",
+  }
+
+  expect Rdf.read(
+    each("", "<a>", "<?xml version='1.0' encoding='nope'?><a/>")
+  ) fails glue.LibraryError { .. }
+}
+
+test "an external entity isn't fetched" {
+  expect Rdf.read("<!DOCTYPE a [<!ENTITY e SYSTEM 'secret'>]><a>&e;</a>") fails glue.LibraryError {
+    message: "ParseError: undefined entity &e;: line 1, column 45",
+  }
+}
