@@ -4,6 +4,8 @@ import glue
 import io
 import system
 import ./rdf { Rdf }
+import ./skos
+import ./terms { Term }
 
 // Audits a SKOS vocabulary in Dutch and English.
 type Command =
@@ -13,12 +15,18 @@ Command is cli.Cli
 
 data Failure { message: Text }
 
-fn audit(file: cli.File) -> u8 {
-  statements = Rdf.read(io.read(file.path())) catch glue.LibraryError(e) {
-    fail Failure { message: "{file}: {e}" }
+fn read_terms(file: cli.File) -> List<Term> {
+  xml = io.read(file.path())
+  skos.read_terms(Rdf.read(xml)) catch e {
+    fail match e {
+      glue.LibraryError(error) => Failure { message: "{file}: {error}" }
+      skos.Refusal(refusal) => Failure { message: "{file}: {refusal.message}" }
+    }
   }
+}
 
-  Console.print("{statements.size.with_noun("statement", "statements")}")
+fn audit(file: cli.File) -> u8 {
+  Console.print("{read_terms(file).size.with_noun("term", "terms")}")
   0
 }
 

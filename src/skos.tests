@@ -1,0 +1,65 @@
+import ./rdf { Rdf }
+import ./samples { skos_file }
+
+fn terms_of(body: Str) -> List<Term> { read_terms(Rdf.read(skos_file(body))) }
+
+test "a link counts once, whichever ends state it" {
+  body = """
+    <Concept rdf:about="a"><narrower rdf:resource="b"/><narrower rdf:resource="c"/></Concept>
+    <Concept rdf:about="b"><broader rdf:resource="a"/><dct:isReplacedBy> c </dct:isReplacedBy></Concept>
+    <Concept rdf:about="c"><dct:replaces rdf:resource="b"/></Concept>
+    """
+  expect terms_of(body) == [
+    Term { uri: "a", status: :current },
+    Term { uri: "b", status: :retired, broader: [0], successors: [2] },
+    Term { uri: "c", status: :current, broader: [0] },
+  ]
+}
+
+test "a split is seen when it's stated in different places, or leads to a missing term" {
+  body = """
+    <Concept rdf:about="a"><dct:isReplacedBy rdf:resource="gone"/></Concept>
+    <Concept rdf:about="b"><dct:replaces rdf:resource="a"/></Concept>
+    """
+  expect terms_of(body) == [
+    Term { uri: "a", status: :retired, successors: [2, 1] },
+    Term { uri: "b", status: :current },
+    Term { uri: "gone", status: :missing },
+  ]
+}
+
+test "a deleted term is retired if another says that it replaces it" {
+  expect terms_of(`<Concept rdf:about="a"><dct:replaces rdf:resource="old"/></Concept>`)[1]
+    == Term { uri: "old", status: :retired, successors: [0] }
+}
+
+test "deprecated retires a term only if it's true" {
+  (value, is_retired) = each(("true", true), (" 1 ", true), ("false", false), ("0", false))
+  found =
+    terms_of(`<Concept rdf:about="a"><owl:deprecated>` + value + "</owl:deprecated></Concept>")
+  expect (found[0].status == :retired) == is_retired
+}
+
+test "labels are gathered from every description, tidied, and dropped if blank" {
+  body = """
+    <rdf:Description rdf:about="a"><prefLabel xml:lang="EN-GB"> post
+      mill </prefLabel><prefLabel xml:lang="nl"> </prefLabel></rdf:Description>
+    <Concept rdf:about="a"><altLabel xml:lang="nl">standerdmolen</altLabel></Concept>
+    """
+  [term] = terms_of(body) else panic("there's one term")
+  expect term.labels == [
+    Label { text: "post mill", language: "en-gb", is_preferred: true },
+    Label { text: "standerdmolen", language: "nl", is_preferred: false },
+  ]
+  expect term.title() == "post mill <a>" and term.preferred_label("nl") is none
+}
+
+test "a scheme isn't a term" {
+  scheme = `<ConceptScheme rdf:about="s"><dct:replaces rdf:resource="t"/></ConceptScheme>`
+  expect terms_of(scheme + `<Concept rdf:about="a"/>`).map(it => it.uri) == ["a"]
+  expect terms_of(scheme) fails Refusal.no_terms
+}
+
+test "a concept needs a URI" {
+  expect terms_of(each("<Concept/>", `<Concept rdf:about=""/>`)) fails Refusal.term_without_uri
+}

@@ -1,0 +1,52 @@
+// The terms of a vocabulary, and their labels.
+import unicode
+
+// A term's position in its vocabulary.
+pub type TermId = Size
+
+// A missing term is one that a link names, but that the vocabulary doesn't describe.
+pub type Status = current | retired | missing
+
+// `language` is a tag in lower case, such as "nl" or "en-gb", or else empty.
+pub data Label { text: Text, language: Text, is_preferred: Bool }
+
+pub data Term {
+  uri: Text,
+  status: Status = :missing,
+  labels: List<Label> = [],
+  broader: List<TermId> = [],
+  successors: List<TermId> = [],
+}
+
+// The languages that every current term should have a preferred label in. The museum's own is
+// first.
+pub table Language | code: Str | title: Str {
+  dutch            | "nl"      | "Dutch"
+  english          | "en"      | "English"
+}
+
+// Returns a language tag without its region, so that nl-BE counts as Dutch.
+pub fn main_language(tag: Str) -> Text { tag.cut('-').0.lower_ascii() }
+
+// Returns text without the line breaks and indentation that an XML file's layout adds.
+pub fn tidy(text: Str) -> Text { unicode.trim(text).words().list().join(" ") }
+
+// Prefers a label with exactly this tag to one from another region.
+pub fn Term.preferred_label(self, language: Str) -> read Label? {
+  @labels.first_where(it => it.is_preferred and it.language == language.lower_ascii())
+    else @labels.first_where(it => {
+      it.is_preferred and main_language(it.language) == main_language(language)
+    })
+}
+
+// Returns the preferred label in Dutch, or else in English, or else in any language.
+pub fn Term.main_label(self) -> read Label? {
+  @preferred_label(Language.dutch.code)
+    else @preferred_label(Language.english.code)
+    else @labels.first_where(it => it.is_preferred)
+}
+
+// How reports name a term.
+pub fn Term.title(self) -> Text {
+  if @main_label() is some(label) { "{label.text} <{@uri}>" } else { "<{@uri}>" }
+}
