@@ -1,0 +1,104 @@
+// One kind of link between terms, such as "broader", and the loops that those links form.
+import graph
+import ./terms { TermId }
+
+// Terms share a level if each leads to the other. So a link never goes up a level, and it stays on
+// its level only inside a loop.
+pub type Links {
+  pub readonly targets: List<List<TermId>>,
+  pub readonly levels: List<u32>,
+  loops_by_level: Map<u32, List<TermId>>,
+}
+  claim @levels.size == @targets.size
+  claim every from, row in @targets {
+    every to in row { to < @levels.size and @levels[to] <= @levels[from] }
+  }
+
+pub fn Links.new(take targets: List<List<TermId>>) -> Links {
+  claim result.targets == old targets
+
+  network = graph.Graph.of(targets, (edges, row) => for to in row { edges.add(to) })
+  components = network.strongly_connected_components()
+  levels = components.labels
+
+  // The library doesn't prove its numbering, and the claims about loops rest on it.
+  for from, row in targets {
+    if not row.all(to => to < levels.size and levels[to] <= levels[from]) {
+      panic("a component is numbered after those that it leads to")
+    }
+  }
+
+  var loops_by_level = Map<u32, List<TermId>>()
+  for id in 0..targets.size {
+    if network.is_on_cycle(components, id) { loops_by_level.get_or_insert(levels[id], []).push(id) }
+  }
+
+  Links { targets, levels, loops_by_level }
+}
+
+// Whether `to` is `from`, or is at most `steps` links on from it.
+pub spec fn Links.leads_to(self, from: Int, to: Int, steps: Int) -> Bool {
+  decreases steps
+
+  from == to
+    or (steps > 0
+      and 0 <= from < @targets.size
+      and any next in @targets[from] { @leads_to(next, to, steps - 1) })
+}
+
+pub fn Links.is_on_loop(self, id: TermId) -> Bool {
+  require id < @targets.size
+
+  @targets[id].any(next => @levels[next] == @levels[id])
+}
+
+// No loop is missed: if one of a term's links leads back to it, it counts as being on a loop.
+pub proof fn every_loop_is_seen(links: Links, id: TermId, next: TermId, steps: Int) {
+  require id < links.targets.size, links.targets[id].has(next), links.leads_to(next, id, steps)
+  claim links.is_on_loop(id)
+
+  levels_never_rise(links, next, id, steps)
+}
+
+proof fn levels_never_rise(links: Links, from: Int, to: Int, steps: Int) {
+  require 0 <= from < links.targets.size, links.leads_to(from, to, steps)
+  claim 0 <= to < links.targets.size and links.levels[to] <= links.levels[from]
+  decreases steps
+
+  if from == to { return }
+  if links.targets[from].first_where(next => links.leads_to(next, to, steps - 1)) is some(next) {
+    levels_never_rise(links, next, to, steps - 1)
+  }
+}
+
+// Returns the first term of each loop. Loops that share a term count as one.
+pub fn Links.loop_starts(self) -> List<TermId> { @loops_by_level.map((_, members) => members[0]) }
+
+// Returns every term of the loop that this one is on, in the vocabulary's order.
+pub fn Links.loop_members(self, id: TermId) -> [TermId] {
+  @loops_by_level.get(@levels[id]) else panic("the term is on a loop")
+}
+
+// Returns walks that together take each link of this term's loop once. A simple ring is one walk,
+// which ends where it began.
+pub fn Links.loop_walks(self, id: TermId) -> List<List<TermId>> {
+  members = @loop_members(id)
+  var unwalked = Map.of(members, member => {
+    (member, @targets[member].filter(next => @levels[next] == @levels[id]).reversed())
+  })
+
+  var walks = List<List<TermId>>()
+  for start in members {
+    while not unwalked[start].is_empty() {
+      var walk: List<TermId> = [start], at = start
+      while unwalked[at].pop() is some(next) {
+        walk.push(next)
+        at = next
+      }
+
+      walks.push(walk)
+    }
+  }
+
+  walks
+}
