@@ -3,9 +3,10 @@ import cli
 import glue
 import io
 import system
+import ./audit
 import ./rdf { Rdf }
 import ./skos
-import ./terms { Term }
+import ./vocabulary { Vocabulary }
 
 // Audits a SKOS vocabulary in Dutch and English.
 type Command =
@@ -15,9 +16,9 @@ Command is cli.Cli
 
 data Failure { message: Text }
 
-fn read_terms(file: cli.File) -> List<Term> {
+fn read_vocabulary(file: cli.File) -> Vocabulary {
   xml = io.read(file.path())
-  skos.read_terms(Rdf.read(xml)) catch e {
+  Vocabulary(skos.read_terms(Rdf.read(xml))) catch e {
     fail match e {
       glue.LibraryError(error) => Failure { message: "{file}: {error}" }
       skos.Refusal(refusal) => Failure { message: "{file}: {refusal.message}" }
@@ -25,14 +26,16 @@ fn read_terms(file: cli.File) -> List<Term> {
   }
 }
 
-fn audit(file: cli.File) -> u8 {
-  Console.print("{read_terms(file).size.with_noun("term", "terms")}")
-  0
+fn run_audit(file: cli.File) -> u8 {
+  vocabulary = read_vocabulary(file)
+  problems = audit.find_problems(vocabulary)
+  io.write_stdout(audit.report(vocabulary, problems))
+  if problems.any(problem => problem.is_fault()) { 1 } else { 0 }
 }
 
 fn run(command: Command) -> u8 {
   match command {
-    :audit(vocabulary) => audit(vocabulary)
+    :audit(vocabulary) => run_audit(vocabulary)
   }
 }
 

@@ -1,4 +1,7 @@
 // Helpers that build vocabularies for the tests.
+import ./rdf { Rdf }
+import ./skos
+import ./vocabulary { Vocabulary }
 
 // Wraps concepts in a vocabulary file.
 pub fn skos_file(body: Str) -> Text {
@@ -7,4 +10,33 @@ pub fn skos_file(body: Str) -> Text {
       xmlns="http://www.w3.org/2004/02/skos/core#" xmlns:dct="http://purl.org/dc/terms/"
       xmlns:owl="http://www.w3.org/2002/07/owl#">{body}</rdf:RDF>
     """
+}
+
+// Writes a vocabulary file from a short form, such as "mill ^building; molen >mill; hut retired".
+// Each term has its URI, and then any of ^BROADER, _NARROWER, >SUCCESSOR, retired, LANGUAGE=LABEL
+// for a preferred label and LANGUAGE~LABEL for another.
+pub fn short_skos(short_form: Str) -> Text {
+  var body = ""
+  for entry in short_form.split(';') {
+    words = entry.words().list()
+    uri = words.first() else continue
+    properties = words[1..].map(word => property_for(word)).join("")
+    body.add("<Concept rdf:about='{uri}'>{properties}</Concept>")
+  }
+
+  skos_file(body)
+}
+
+fn property_for(word: Str) -> Text {
+  if word.strip_prefix("^") is some(uri) { return "<broader rdf:resource='{uri}'/>" }
+  if word.strip_prefix("_") is some(uri) { return "<narrower rdf:resource='{uri}'/>" }
+  if word.strip_prefix(">") is some(uri) { return "<dct:isReplacedBy rdf:resource='{uri}'/>" }
+  if word == "retired" { return "<owl:deprecated>true</owl:deprecated>" }
+  (element, mark) = if word.has('=') { ("prefLabel", "=") } else { ("altLabel", "~") }
+  (language, some(label)) = word.cut_text(mark) else panic("a word of the short form")
+  "<{element} xml:lang='{language}'>{label}</{element}>"
+}
+
+pub fn vocabulary_of(short_form: Str) -> Vocabulary {
+  Vocabulary(skos.read_terms(Rdf.read(short_skos(short_form))))
 }

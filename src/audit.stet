@@ -1,0 +1,59 @@
+// Finds what's wrong with a vocabulary, whatever the records use.
+import printf
+import ./problems { Problem }
+import ./terms { Status, Term, TermId }
+import ./vocabulary { Vocabulary }
+
+// Nobody keeps up a retired term's place in the hierarchy, so its broader links aren't judged.
+fn broader_problems(terms: [Term], id: TermId) -> List<Problem> {
+  terms[id].broader.filter_map(broader => match (terms[id].status, terms[broader].status) {
+    (:current, :missing) => some(Problem.missing_broader(id, broader))
+    (:current, :retired) => some(Problem.retired_broader(id, broader))
+    (:missing, :current) => some(Problem.missing_narrower(broader, id))
+    else => none
+  })
+}
+
+fn successor_problems(terms: [Term], id: TermId) -> List<Problem> {
+  term = terms[id]
+  var problems = List<Problem>()
+  if term.status == :retired and term.successors.is_empty() { problems.push(:no_successor(id)) }
+  if term.successors.size > 1 { problems.push(:split(id)) }
+  for successor in term.successors {
+    if terms[successor].status == :missing { problems.push(:missing_successor(id, successor)) }
+  }
+
+  problems
+}
+
+// Returns the loops first, and then each term's problems in the vocabulary's order.
+pub fn find_problems(vocabulary: Vocabulary) -> List<Problem> {
+  var problems = List<Problem>()
+  for first in vocabulary.broader.loop_starts() { problems.push(:broader_loop(first)) }
+  for first in vocabulary.successors.loop_starts() { problems.push(:successor_loop(first)) }
+  for id in 0..vocabulary.terms.size {
+    problems.append(broader_problems(vocabulary.terms, id))
+    problems.append(successor_problems(vocabulary.terms, id))
+  }
+
+  problems
+}
+
+fn count_terms(vocabulary: Vocabulary, status: Status) -> Int {
+  vocabulary.terms.count(term => term.status == status)
+}
+
+// Returns a line for each problem, and then the totals.
+pub fn report(vocabulary: Vocabulary, problems: [Problem]) -> Text {
+  var text = ""
+  for problem in problems {
+    severity = if problem.is_fault() { "fault" } else { "note" }
+    description = printf.replace_control_chars(problem.description(vocabulary))
+    text.add("{severity}: {problem.heading()}: {description}\n")
+  }
+
+  current = count_terms(vocabulary, :current).with_noun("current term", "current terms")
+  retired = count_terms(vocabulary, :retired).with_commas()
+  faults = problems.count(problem => problem.is_fault()).with_noun("fault", "faults")
+  text + "{current}, {retired} retired, {faults}\n"
+}

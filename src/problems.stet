@@ -1,0 +1,64 @@
+// What a curator may have to look at, and how each is put into words.
+import ./links { Links }
+import ./terms { TermId }
+import ./vocabulary { Vocabulary }
+
+// A loop is named by its first term, so that it's the same problem wherever it's met.
+pub type Problem =
+  | broader_loop(first: TermId)
+  | missing_broader(term: TermId, broader: TermId)
+  | missing_narrower(term: TermId, narrower: TermId)
+  | retired_broader(term: TermId, broader: TermId)
+  | successor_loop(first: TermId)
+  | missing_successor(term: TermId, successor: TermId)
+  | no_successor(term: TermId)
+  | split(term: TermId)
+
+pub fn Problem.heading(self) -> Str {
+  match self {
+    :broader_loop(_) => "broader loop"
+    :missing_broader(_, _) => "missing broader term"
+    :missing_narrower(_, _) => "missing narrower term"
+    :retired_broader(_, _) => "retired broader term"
+    :successor_loop(_) => "replacement loop"
+    :missing_successor(_, _) => "missing successor"
+    :no_successor(_) => "no successor"
+    :split(_) => "split term"
+  }
+}
+
+// A sound vocabulary may split or drop a term. That only matters if an object still has it.
+pub fn Problem.is_fault(self) -> Bool { self is not (:split(_) | :no_successor(_)) }
+
+fn titles(vocabulary: Vocabulary, ids: [TermId], separator: Str) -> Text {
+  ids.map(id => vocabulary.title(id)).join(separator)
+}
+
+fn loop_text(vocabulary: Vocabulary, links: Links, first: TermId) -> Text {
+  links.loop_walks(first).map(walk => titles(vocabulary, walk, " -> ")).join("; ")
+}
+
+pub fn Problem.description(self, vocabulary: Vocabulary) -> Text {
+  match self {
+    :broader_loop(first) => loop_text(vocabulary, vocabulary.broader, first)
+    :missing_broader(term, broader) => {
+      "{vocabulary.title(term)} is under {vocabulary.title(broader)}, which isn't in the vocabulary"
+    }
+    :missing_narrower(term, narrower) => {
+      "{vocabulary.title(term)} is over {vocabulary.title(narrower)}, which isn't in the vocabulary"
+    }
+    :retired_broader(term, broader) => {
+      "{vocabulary.title(term)} is under {vocabulary.title(broader)}, which is retired"
+    }
+    :successor_loop(first) => loop_text(vocabulary, vocabulary.successors, first)
+    :missing_successor(term, successor) => {
+      missing = vocabulary.title(successor)
+      "{vocabulary.title(term)} is replaced by {missing}, which isn't in the vocabulary"
+    }
+    :no_successor(term) => "{vocabulary.title(term)} is retired, and nothing replaces it"
+    :split(term) => {
+      choices = titles(vocabulary, vocabulary.terms[term].successors, "; ")
+      "{vocabulary.title(term)} was split into {choices}"
+    }
+  }
+}
