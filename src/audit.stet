@@ -1,7 +1,7 @@
 // Finds what's wrong with a vocabulary, whatever the records use.
 import printf
 import ./problems { Problem }
-import ./terms { Status, Term, TermId }
+import ./terms { Language, Status, Term, TermId, label_key, main_language }
 import ./vocabulary { Vocabulary }
 
 // Nobody keeps up a retired term's place in the hierarchy, so its broader links aren't judged.
@@ -26,7 +26,45 @@ fn successor_problems(terms: [Term], id: TermId) -> List<Problem> {
   problems
 }
 
-// Returns the loops first, and then each term's problems in the vocabulary's order.
+fn label_problems(term: Term, id: TermId) -> List<Problem> {
+  var problems = List<Problem>()
+  if term.status != :current { return problems }
+  for language in Language.all {
+    if term.preferred_label(language.code) is none { problems.push(:missing_label(id, language)) }
+  }
+
+  for label in term.labels {
+    if label.language.is_empty() {
+      problems.push_unique(:label_without_language(id, label.text))
+    } else if term.preferred_texts(label.language).size > 1 {
+      problems.push_unique(:several_labels(id, label.language))
+    }
+  }
+
+  problems
+}
+
+// Finds the current terms that a reader of one language couldn't tell apart.
+fn shared_labels(terms: [Term]) -> List<Problem> {
+  var owners = Map<(Text, Text), List<TermId>>()
+  for id, term in terms {
+    if term.status != :current { continue }
+    for label in term.labels {
+      if not label.is_preferred or label.language.is_empty() { continue }
+      edit ids = owners.get_or_insert((label_key(label.text), main_language(label.language)), [])
+      if ids.last() != id { ids.push(id) }
+    }
+  }
+
+  var problems = List<Problem>()
+  for (label, language), ids in owners {
+    if ids.size > 1 { problems.push(:shared_label(ids, label, language)) }
+  }
+
+  problems
+}
+
+// Returns the loops, then each term's problems in the vocabulary's order, and then shared labels.
 pub fn find_problems(vocabulary: Vocabulary) -> List<Problem> {
   var problems = List<Problem>()
   for first in vocabulary.broader.loop_starts() { problems.push(:broader_loop(first)) }
@@ -34,9 +72,10 @@ pub fn find_problems(vocabulary: Vocabulary) -> List<Problem> {
   for id in 0..vocabulary.terms.size {
     problems.append(broader_problems(vocabulary.terms, id))
     problems.append(successor_problems(vocabulary.terms, id))
+    problems.append(label_problems(vocabulary.terms[id], id))
   }
 
-  problems
+  problems + shared_labels(vocabulary.terms)
 }
 
 fn count_terms(vocabulary: Vocabulary, status: Status) -> Int {

@@ -1,8 +1,13 @@
 import ./samples { vocabulary_of }
 
-fn link_findings(short_form: Str) -> List<Text> {
+fn findings(short_form: Str) -> List<Text> {
   vocabulary = vocabulary_of(short_form)
   find_problems(vocabulary).map(it => "{it.heading()}: {it.description(vocabulary)}")
+}
+
+// These leave out missing labels, so that a test's terms needn't have any.
+fn link_findings(short_form: Str) -> List<Text> {
+  findings(short_form).filter(line => not line.starts_with("missing label"))
 }
 
 test "a sound hierarchy may have several parents and a chain of replacements" {
@@ -35,4 +40,27 @@ test "a retired term without exactly one successor is listed" {
     "split term: <b> was split into <c>; <gone>",
     "missing successor: <b> is replaced by <gone>, which isn't in the vocabulary",
   ]
+}
+
+test "a current term needs a preferred label in Dutch and in English, from any region" {
+  expect findings("a nl-BE=molen en-GB=mill; old >a").is_empty()
+  expect findings("a nl=molen en~mill; b de=Mühle") == [
+    "missing label: molen <a> has no preferred label in English",
+    "missing label: Mühle <b> has no preferred label in Dutch",
+    "missing label: Mühle <b> has no preferred label in English",
+  ]
+}
+
+test "each language tag has one preferred label, and each label has a language" {
+  expect findings("a nl=kleur en-GB=colour en-US=color").is_empty()
+  expect findings("a nl=molen nl=meulen en=mill ~mola") == [
+    `several preferred labels: molen <a> has "molen", "meulen" (nl)`,
+    `label without a language: molen <a> has "mola"`,
+  ]
+}
+
+test "two current terms can't share a preferred label in one language" {
+  expect findings("a nl=room en=cream; b nl=kamer en=room nl~room; old nl=room >a").is_empty()
+  expect findings("a nl=café en=pub; b nl-BE=Cafe\u{301} en=bar")
+    == ["shared label: \"café\" (nl) is the preferred label of café <a>; Cafe\u{301} <b>"]
 }

@@ -1,6 +1,6 @@
 // What a curator may have to look at, and how each is put into words.
 import ./links { Links }
-import ./terms { TermId }
+import ./terms { Language, TermId }
 import ./vocabulary { Vocabulary }
 
 // A loop is named by its first term, so that it's the same problem wherever it's met.
@@ -13,6 +13,10 @@ pub type Problem =
   | missing_successor(term: TermId, successor: TermId)
   | no_successor(term: TermId)
   | split(term: TermId)
+  | missing_label(term: TermId, language: Language)
+  | several_labels(term: TermId, language: Text)
+  | label_without_language(term: TermId, label: Text)
+  | shared_label(terms: List<TermId>, label: Text, language: Text)
 
 pub fn Problem.heading(self) -> Str {
   match self {
@@ -24,6 +28,10 @@ pub fn Problem.heading(self) -> Str {
     :missing_successor(_, _) => "missing successor"
     :no_successor(_) => "no successor"
     :split(_) => "split term"
+    :missing_label(_, _) => "missing label"
+    :several_labels(_, _) => "several preferred labels"
+    :label_without_language(_, _) => "label without a language"
+    :shared_label(_, _, _) => "shared label"
   }
 }
 
@@ -59,6 +67,17 @@ pub fn Problem.description(self, vocabulary: Vocabulary) -> Text {
     :split(term) => {
       choices = titles(vocabulary, vocabulary.terms[term].successors, "; ")
       "{vocabulary.title(term)} was split into {choices}"
+    }
+    :missing_label(term, language) => {
+      "{vocabulary.title(term)} has no preferred label in {language.title}"
+    }
+    :several_labels(term, language) => {
+      labels = vocabulary.terms[term].preferred_texts(language).join("\", \"")
+      "{vocabulary.title(term)} has \"{labels}\" ({language})"
+    }
+    :label_without_language(term, label) => "{vocabulary.title(term)} has \"{label}\""
+    :shared_label(terms, label, language) => {
+      "\"{label}\" ({language}) is the preferred label of {titles(vocabulary, terms, "; ")}"
     }
   }
 }

@@ -31,6 +31,14 @@ pub fn main_language(tag: Str) -> Text { tag.cut('-').0.lower_ascii() }
 // Returns text without the line breaks and indentation that an XML file's layout adds.
 pub fn tidy(text: Str) -> Text { unicode.trim(text).words().list().join(" ") }
 
+// Labels with the same key count as the same, whatever their case and spacing.
+pub fn label_key(text: Str) -> Text { unicode.name_key(tidy(text)) }
+
+// SKOS allows a term only one of these for each language tag.
+pub fn Term.preferred_texts(self, language: Str) -> List<Text> {
+  @labels.filter(it => it.is_preferred and it.language == language).map(it => it.text)
+}
+
 // Prefers a label with exactly this tag to one from another region.
 pub fn Term.preferred_label(self, language: Str) -> read Label? {
   @labels.first_where(it => it.is_preferred and it.language == language.lower_ascii())
