@@ -1,4 +1,6 @@
 // One kind of link between terms, such as "broader", and the loops that those links form.
+part link_lemmas
+
 import graph
 import ./terms { TermId }
 
@@ -46,6 +48,13 @@ pub spec fn Links.leads_to(self, from: Int, to: Int, steps: Int) -> Bool {
       and any next in @targets[from] { @leads_to(next, to, steps - 1) })
 }
 
+pub spec data Steps { count: Int }
+
+// Whether `to` is `from`, or is any number of links on from it.
+pub spec fn Links.reaches(self, from: Int, to: Int) -> Bool {
+  any steps: Steps { @leads_to(from, to, steps.count) }
+}
+
 pub fn Links.is_on_loop(self, id: TermId) -> Bool {
   require id < @targets.size
 
@@ -58,17 +67,6 @@ pub proof fn every_loop_is_seen(links: Links, id: TermId, next: TermId, steps: I
   claim links.is_on_loop(id)
 
   levels_never_rise(links, next, id, steps)
-}
-
-proof fn levels_never_rise(links: Links, from: Int, to: Int, steps: Int) {
-  require 0 <= from < links.targets.size, links.leads_to(from, to, steps)
-  claim 0 <= to < links.targets.size and links.levels[to] <= links.levels[from]
-  decreases steps
-
-  if from == to { return }
-  if links.targets[from].first_where(next => links.leads_to(next, to, steps - 1)) is some(next) {
-    levels_never_rise(links, next, to, steps - 1)
-  }
 }
 
 // Returns the first term of each loop. Loops that share a term count as one.

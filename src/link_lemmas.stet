@@ -1,0 +1,80 @@
+// Facts about chains of links, for proofs.
+part of links
+
+pub proof fn reaches_itself(links: Links, id: Int) {
+  claim links.reaches(id, id)
+
+  reaches_in(links, id, id, Steps { count: 0 })
+}
+
+pub proof fn reaches_by_a_link(links: Links, from: Int, to: Int) {
+  require links.reaches(from, to), from != to
+  claim 0 <= from < links.targets.size
+    and any next in links.targets[from] { links.reaches(next, to) }
+
+  prove every steps: Steps {
+    if links.leads_to(from, to, steps.count) {
+      0 <= from < links.targets.size and any next in links.targets[from] { links.reaches(next, to) }
+    }
+  } by {
+    if links.targets[from].first_where(next => links.leads_to(next, to, steps.count - 1))
+        is some(next) {
+      reaches_in(links, next, to, Steps { count: steps.count - 1 })
+    }
+  }
+}
+
+pub proof fn reaches_further(links: Links, from: Int, to: Int, next: TermId) {
+  require links.reaches(from, to), 0 <= to < links.targets.size, links.targets[to].has(next)
+  claim links.reaches(from, next)
+
+  prove links.leads_to(next, next, 0)
+
+  reaches_in(links, to, next, Steps { count: 1 })
+  reaches_through(links, from, to, next)
+}
+
+pub proof fn reaches_through(links: Links, from: Int, via: Int, to: Int) {
+  require links.reaches(from, via), links.reaches(via, to)
+  claim links.reaches(from, to)
+
+  prove every first: Steps, second: Steps {
+    if links.leads_to(from, via, first.count) and links.leads_to(via, to, second.count) {
+      links.reaches(from, to)
+    }
+  } by {
+    join_chains(links, from, via, to, first.count, second)
+  }
+}
+
+proof fn join_chains(links: Links, from: Int, via: Int, to: Int, first: Int, second: Steps) {
+  require links.leads_to(from, via, first), links.leads_to(via, to, second.count)
+  claim links.reaches(from, to)
+  decreases first
+
+  if from == via { return }
+  if links.targets[from].first_where(next => links.leads_to(next, via, first - 1)) is some(next) {
+    join_chains(links, next, via, to, first - 1, second)
+    prove every rest: Steps {
+      if links.leads_to(next, to, rest.count) { links.reaches(from, to) }
+    } by {
+      reaches_in(links, from, to, Steps { count: max(rest.count, 0) + 1 })
+    }
+  }
+}
+
+proof fn reaches_in(links: Links, from: Int, to: Int, steps: Steps) {
+  require links.leads_to(from, to, steps.count)
+  claim links.reaches(from, to)
+}
+
+proof fn levels_never_rise(links: Links, from: Int, to: Int, steps: Int) {
+  require 0 <= from < links.targets.size, links.leads_to(from, to, steps)
+  claim 0 <= to < links.targets.size and links.levels[to] <= links.levels[from]
+  decreases steps
+
+  if from == to { return }
+  if links.targets[from].first_where(next => links.leads_to(next, to, steps - 1)) is some(next) {
+    levels_never_rise(links, next, to, steps - 1)
+  }
+}

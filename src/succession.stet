@@ -1,0 +1,69 @@
+// Follows a retired term to the current term that replaces it.
+import ./links
+import ./problems { Problem }
+import ./terms { TermId }
+import ./vocabulary { Vocabulary }
+
+pub type Outcome = current(TermId) | blocked(Problem)
+
+// Whether this term has several successors, or is replaced, however indirectly, by one that has.
+pub spec fn meets_split(vocabulary: Vocabulary, start: TermId) -> Bool {
+  any id, term in vocabulary.terms {
+    term.successors.size > 1 and vocabulary.successors.reaches(start, id)
+  }
+}
+
+// Whether `end` is a current term, and is `start` or a replacement for it, however indirect.
+pub spec fn ends_at(vocabulary: Vocabulary, start: TermId, end: TermId) -> Bool {
+  end < vocabulary.terms.size
+    and vocabulary.terms[end].status == :current
+    and vocabulary.successors.reaches(start, end)
+}
+
+// A split blocks the way even if its branches join again later.
+pub fn follow(vocabulary: Vocabulary, start: TermId) -> Outcome {
+  require start < vocabulary.terms.size
+  claim terminates
+  claim if result is :current(end) { ends_at(vocabulary, start, end) }
+  claim if meets_split(vocabulary, start) { result is :blocked(_) }
+
+  successors = vocabulary.successors
+  var at = start
+  proof links.reaches_itself(successors, start)
+  loop {
+    invariant at < vocabulary.terms.size and successors.reaches(start, at)
+    invariant if meets_split(vocabulary, start) { meets_split(vocabulary, at) }
+    decreases successors.levels[at]
+
+    term = vocabulary.terms[at]
+    if term.successors.size > 1 { return :blocked(:split(at)) }
+    proof split_lies_ahead(vocabulary, at)
+    next = term.successors.first() else {
+      return if term.status == :current { :current(at) } else { :blocked(:no_successor(at)) }
+    }
+
+    if successors.is_on_loop(at) {
+      return :blocked(:successor_loop(successors.loop_members(at)[0]))
+    }
+
+    if vocabulary.terms[next].status == :missing { return :blocked(:missing_successor(at, next)) }
+    proof links.reaches_further(successors, start, at, next)
+    at = next
+  }
+}
+
+proof fn split_lies_ahead(vocabulary: Vocabulary, at: TermId) {
+  require at < vocabulary.terms.size, vocabulary.terms[at].successors.size <= 1
+  claim if meets_split(vocabulary, at) {
+    vocabulary.terms[at].successors.first() is some(next) and meets_split(vocabulary, next)
+  }
+
+  prove every id in 0..vocabulary.terms.size {
+    if id != at and vocabulary.successors.reaches(at, id) {
+      vocabulary.terms[at].successors.first() is some(next)
+        and vocabulary.successors.reaches(next, id)
+    }
+  } by {
+    links.reaches_by_a_link(vocabulary.successors, at, id)
+  }
+}
