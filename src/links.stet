@@ -55,18 +55,24 @@ pub spec fn Links.reaches(self, from: Int, to: Int) -> Bool {
   any steps: Steps { @leads_to(from, to, steps.count) }
 }
 
-pub fn Links.is_on_loop(self, id: TermId) -> Bool {
-  require id < @targets.size
-
-  @targets[id].any(next => @levels[next] == @levels[id])
+// Whether one of this term's links leads back to it.
+pub spec fn Links.leads_back(self, id: Int) -> Bool {
+  0 <= id < @targets.size and any next in @targets[id] { @reaches(next, id) }
 }
 
-// No loop is missed: if one of a term's links leads back to it, it counts as being on a loop.
-pub proof fn every_loop_is_seen(links: Links, id: TermId, next: TermId, steps: Int) {
-  require id < links.targets.size, links.targets[id].has(next), links.leads_to(next, id, steps)
-  claim links.is_on_loop(id)
+pub fn Links.is_on_loop(self, id: TermId) -> Bool {
+  require id < @targets.size
+  claim if @leads_back(id) { result }  // No loop is missed.
 
-  levels_never_rise(links, next, id, steps)
+  prove every next in @targets[id] {
+    every steps: Steps {
+      if @leads_to(next, id, steps.count) { @levels[id] <= @levels[next] }
+    }
+  } by {
+    levels_never_rise(self, next, id, steps.count)
+  }
+
+  @targets[id].any(next => @levels[next] == @levels[id])
 }
 
 // Returns the first term of each loop. Loops that share a term count as one.

@@ -6,10 +6,23 @@ pub type Vocabulary {
   pub readonly terms: List<Term>,
   pub readonly broader: Links,
   pub readonly successors: Links,
+  pub readonly sound_broader: Links,  // The broader links that may justify a removal.
 }
   claim @broader.targets.size == @terms.size and @successors.targets.size == @terms.size
   claim every id, term in @terms {
     @broader.targets[id] == term.broader and @successors.targets[id] == term.successors
+  }
+
+  // A sound link is a broader link between two current terms, neither of which is on a loop.
+  claim @sound_broader.targets.size == @terms.size
+  claim every from, row in @sound_broader.targets {
+    every to in row {
+      @broader.targets[from].has(to)
+        and @terms[from].status == :current
+        and not @broader.leads_back(from)
+        and @terms[to].status == :current
+        and not @broader.leads_back(to)
+    }
   }
 
 pub fn Vocabulary.new(take terms: List<Term>) -> Vocabulary {
@@ -17,7 +30,18 @@ pub fn Vocabulary.new(take terms: List<Term>) -> Vocabulary {
 
   broader = Links(terms.map(term => term.broader))
   successors = Links(terms.map(term => term.successors))
-  Vocabulary { terms, broader, successors }
+  sound_broader = Links(List.filled_by(terms.size, id => sound_parents(terms, broader, id)))
+  Vocabulary { terms, broader, successors, sound_broader }
+}
+
+// A search may well not pass through a retired or missing term, so a tag above one has to stay.
+fn is_sound(terms: [Term], broader: Links, id: TermId) -> Bool {
+  terms[id].status == :current and not broader.is_on_loop(id)
+}
+
+fn sound_parents(terms: [Term], broader: Links, id: TermId) -> List<TermId> {
+  if not is_sound(terms, broader, id) { return [] }
+  broader.targets[id].filter(parent => is_sound(terms, broader, parent))
 }
 
 pub fn Vocabulary.title(self, id: TermId) -> Text { @terms[id].title() }
