@@ -1,0 +1,179 @@
+"""Reads and rewrites the tags in a file of object records. records.stet declares the functions that Stet calls."""
+import xml.etree.ElementTree as ET
+from collections import namedtuple
+
+from stet import Record, Tag
+
+XML_URI = "http://www.w3.org/XML/1998/namespace"
+LANG = "{" + XML_URI + "}lang"
+
+# A record's element, and each of its tags as an element and a Tag.
+Found = namedtuple("Found", "element tags")
+
+
+def read(xml):
+    return [
+        Record(record.element.get("id"), [tag for _, tag in record.tags])
+        for record in find_records(parse(xml))
+    ]
+
+
+def rewrite(xml, edits):
+    document = parse(xml)
+    records = find_records(document)
+    removals = {}
+    for edit in edits:
+        record = records[edit.record]
+        element, old_tag = record.tags[edit.position]
+        if edit.tag is None:
+            removals.setdefault(record.element, set()).add(element)
+        else:
+            replace_tag(element, old_tag, edit.tag)
+
+    for parent, children in removals.items():
+        remove_children(parent, children)
+    return serialize(document)
+
+
+class DocumentBuilder(ET.TreeBuilder):
+    """Keeps what ElementTree usually drops. The whole file goes inside one more element, which holds
+    the comments around the root, and namespace declarations stay on as attributes."""
+
+    def __init__(self):
+        super().__init__(insert_comments=True, insert_pis=True)
+        self.declarations = {}
+        self.document = super().start("document", {})
+
+    def doctype(self, name, public_id, system_id):
+        # Entities that the file declares itself are already expanded, so only a reference is kept.
+        if system_id is not None:
+            kind = f'PUBLIC "{public_id}"' if public_id else "SYSTEM"
+            quote = "'" if '"' in system_id else '"'
+            self.document.set("doctype", f"<!DOCTYPE {name} {kind} {quote}{system_id}{quote}>")
+
+    def start_ns(self, prefix, uri):
+        self.declarations["xmlns:" + prefix if prefix else "xmlns"] = uri
+
+    def start(self, name, attributes):
+        if self.declarations:
+            attributes = self.declarations | attributes
+            self.declarations = {}
+        return super().start(name, attributes)
+
+    def close(self):
+        self.end("document")
+        return super().close()
+
+
+def parse(xml):
+    return ET.fromstring(xml, ET.XMLParser(target=DocumentBuilder()))
+
+
+def is_element(node):
+    """Comments and processing instructions have a function for a name."""
+    return isinstance(node.tag, str)
+
+
+def is_declaration(attribute):
+    return attribute == "xmlns" or attribute.startswith("xmlns:")
+
+
+def has_name(element, local_name):
+    return element.tag.rpartition("}")[2] == local_name
+
+
+def find_records(document):
+    """Returns the records in the file's order. A tag belongs to the nearest record around it."""
+    records = []
+    root = next(filter(is_element, document))
+    waiting = [(root, document, None, "")]
+    while waiting:
+        element, parent, record, language = waiting.pop()
+        language = element.get(LANG, language)
+        if has_name(element, "record"):
+            record = Found(element, [])
+            records.append(record)
+        elif record and element.tag == record.element.tag.removesuffix("record") + "subject":
+            record.tags.append((element, read_tag(element, parent, record, language)))
+        if len(element) > 0:
+            waiting += [(child, element, record, language) for child in reversed(element) if is_element(child)]
+
+    if not records and not has_name(root, "records"):
+        raise ValueError("it has no <record> elements")
+    return records
+
+
+def read_tag(element, parent, record, language):
+    if any(map(is_element, element)):
+        name = record.element.get("id", "without an id")
+        raise ValueError(f"a <subject> of record {name} has an element inside it")
+
+    label = (element.text or "") + "".join(comment.tail or "" for comment in element)
+    is_qualified = (
+        parent is not record.element
+        or len(element) > 0
+        or any(name not in ("ref", LANG) and not is_declaration(name) for name in element.keys())
+    )
+    return Tag(element.get("ref"), label, language, is_qualified)
+
+
+def replace_tag(element, old_tag, tag):
+    element.set("ref", tag.uri)
+    if tag.language != old_tag.language:
+        element.set(LANG, tag.language)
+    if tag.label != old_tag.label:
+        element.text = tag.label
+        for comment in element:
+            comment.tail = None
+
+
+def remove_children(parent, removed):
+    """Keeps the text around each removed child, apart from the child's own indentation."""
+    kept = []
+    for child in parent:
+        if child not in removed:
+            kept.append(child)
+        elif kept:
+            kept[-1].tail = join_text(kept[-1].tail or "", child.tail or "")
+        else:
+            parent.text = join_text(parent.text or "", child.tail or "")
+    parent[:] = kept
+
+
+def join_text(before, after):
+    is_layout = not (before + after).strip(" \t\n")
+    return after if is_layout else before + after
+
+
+def restore_prefixes(root):
+    """Turns each {uri}name back into prefix:name, since ElementTree would make up its own prefixes."""
+    waiting = [(root, {"xml": XML_URI})]
+    while waiting:
+        element, scope = waiting.pop()
+        declared = {name[len("xmlns:"):]: uri for name, uri in element.items() if is_declaration(name)}
+        if declared:
+            scope = scope | declared
+        element.tag = with_prefix(element.tag, scope, may_use_default=True)
+        element.attrib = {with_prefix(name, scope, may_use_default=False): value for name, value in element.items()}
+        waiting += [(child, scope) for child in element if is_element(child)]
+
+
+def with_prefix(name, scope, may_use_default):
+    if not name.startswith("{"):
+        return name
+    uri, _, local_name = name[1:].rpartition("}")
+    if may_use_default and scope.get("") == uri:
+        return local_name
+    return next(f"{prefix}:{local_name}" for prefix in scope if prefix and scope[prefix] == uri)
+
+
+def serialize(document):
+    lines = ['<?xml version="1.0" encoding="UTF-8"?>']
+    for node in document:
+        if is_element(node):
+            restore_prefixes(node)
+            if "doctype" in document.attrib:
+                lines.append(document.get("doctype"))
+        # ElementTree writes a carriage return as it is, and a reader would take it for a line break.
+        lines.append(ET.tostring(node, encoding="unicode").replace("\r", "&#13;"))
+    return "\n".join([*lines, ""]).encode()

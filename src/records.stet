@@ -1,0 +1,40 @@
+// Reads and rewrites the tags of object records, with Python's ElementTree. records.py answers the
+// port. It decides nothing, and what it writes is read back and checked here.
+import glue
+
+// A <subject> element. `uri` is its ref, and `language` its xml:lang, which may be inherited.
+// A tag is qualified if it says more than its term: it has another attribute or a comment, or it
+// stands deeper than directly in its record.
+pub data Tag {
+  uri: Text? = none,
+  label: Text = "",
+  language: Text = "",
+  is_qualified: Bool = false,
+}
+
+pub data Record { id: Text?, tags: List<Tag> }
+
+// Replaces the tag at a position in a record, or removes it if `tag` is none.
+pub data Edit { record: Size, position: Size, tag: Tag? }
+
+pub port RecordXml {
+  read(xml: [u8]) readonly -> List<Record> fails glue.LibraryError
+  rewrite(xml: [u8], edits: [Edit]) readonly -> List<u8> fails glue.LibraryError
+}
+
+pub data WrongRewrite {}
+
+fn edited(records: [Record], edits: [Edit]) -> List<Record> {
+  var tags = records.map(record => record.tags.map(tag => some(copy tag)))
+  for change in edits { tags[change.record][change.position] = change.tag }
+  List.filled_by(records.size, at => {
+    Record { id: records[at].id, tags: tags[at].filter_map(tag => tag) }
+  })
+}
+
+// Returns the file with these edits. `records` is what was read from it.
+pub fn rewrite(xml: [u8], records: [Record], edits: [Edit]) -> List<u8> {
+  revised = RecordXml.rewrite(xml, edits)
+  if RecordXml.read(revised) != edited(records, edits) { fail WrongRewrite {} }
+  revised
+}

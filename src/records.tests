@@ -1,0 +1,89 @@
+const declaration = "<?xml version=\"1.0\" encoding=\"UTF-8\"?>\n"
+
+fn rewritten(xml: [u8], edits: [Edit]) -> Text {
+  text = rewrite(xml, RecordXml.read(xml), edits).into_text() else panic("the output is UTF-8")
+  text.trim_prefix(declaration).trim_end()
+}
+
+fn tags_of(body: Str) -> List<Tag> { RecordXml.read("<record>{body}</record>")[0].tags }
+
+fn removal(position: Size) -> Edit { Edit { record: 0, position, tag: none } }
+
+test "a tag has a URI, a label or both, and inherits its language" {
+  xml = """
+    <records xml:lang="nl">
+      <record id="A-1"><subject ref="a"/><subject xml:lang="en" ref="b">mill</subject></record>
+      <record><title>Molen</title></record>
+    </records>
+    """
+  tags = [Tag { uri: "a", language: "nl" }, Tag { uri: "b", label: "mill", language: "en" }]
+  expect RecordXml.read(xml) == [Record { id: "A-1", tags }, Record { id: none, tags: [] }]
+}
+
+test "a tag that says more than its term is qualified" {
+  body = each(
+    `<subject certainty="low">molen</subject>`,
+    "<subject>mo<!-- or a tower? -->len</subject>",
+    "<back><subject>molen</subject></back>",
+  )
+  expect tags_of(body) == [Tag { label: "molen", is_qualified: true }]
+}
+
+test "another namespace's subject isn't a tag, and a part's tags are its own" {
+  expect tags_of(`<dc:subject xmlns:dc="dc">a</dc:subject><record><subject/></record>`).is_empty()
+  expect RecordXml.read(`<record xmlns="m"><record><subject/></record></record>`)[1].tags.size == 1
+}
+
+test "a file in another shape is refused, and an empty collection isn't" {
+  expect RecordXml.read("<records/>").is_empty()
+  expect RecordXml.read("<objects><object/></objects>") fails glue.LibraryError {
+    message: "ValueError: it has no <record> elements",
+  }
+
+  expect tags_of("<subject>wind<i>molen</i></subject>") fails glue.LibraryError { .. }
+}
+
+test "everything but the edited tags comes through" {
+  xml = """
+    <?xml-stylesheet href="a.xsl"?>
+    <!-- export of 7 January -->
+    <!DOCTYPE records SYSTEM "records.dtd">
+    <records xmlns="m" xmlns:dc="dc" xmlns:unused="u" xmlns:m="m">
+      <record id="1" m:note="a&#10;b" dc:type="unused:print"><!-- checked -->
+        <dc:title xml:lang="nl">Één &amp; <i xmlns="">ander</i>&#13;</dc:title>
+        <dc:date xmlns:dc="other" /><subject ref="a" />
+      </record>
+    </records>
+    <!-- end -->
+    """
+  expect rewritten(xml, []) == xml
+}
+
+test "an old encoding becomes UTF-8" {
+  xml = concat([`<?xml version="1.0" encoding="ISO-8859-1"?><record>caf`, [0xe9], "</record>"])
+  expect rewritten(xml, []) == "<record>café</record>"
+}
+
+test "a replaced tag keeps its other attributes and comments" {
+  tag = Tag { uri: "a&b", label: "<mill>", language: "en", is_qualified: true }
+  xml = `<record><subject by="JV">mo<!--?-->len</subject></record>`
+  expect rewritten(xml, [Edit { record: 0, position: 0, tag }])
+    == `<record><subject by="JV" ref="a&amp;b" xml:lang="en">&lt;mill&gt;<!--?--></subject></record>`
+}
+
+test "a removed tag takes its line with it, but no other text" {
+  xml =
+    "<record>\n  <subject>a</subject>\n  <subject>b</subject>\n  <subject>c</subject>\n</record>"
+  expect rewritten(xml, [removal(0), removal(2)]) == "<record>\n  <subject>b</subject>\n</record>"
+  expect rewritten("<record>one <subject/>two<b/> <subject/>three</record>", [
+    removal(0),
+    removal(1),
+  ]) == "<record>one two<b /> three</record>"
+}
+
+test "a file that doesn't read back as planned is refused" {
+  xml = "<record><subject>a</subject><subject>b</subject></record>"
+  records = RecordXml.read(xml)
+  RecordXml.rewrite.answer_next(copy "<record><subject>b</subject></record>".bytes)
+  expect rewrite(xml, records, [removal(1)]) fails WrongRewrite {}
+}
