@@ -17,6 +17,9 @@ pub type Problem =
   | several_labels(term: TermId, language: Text)
   | label_without_language(term: TermId, label: Text)
   | shared_label(terms: List<TermId>, label: Text, language: Text)
+  | unknown_uri(uri: Text)
+  | unknown_label(label: Text, language: Text)
+  | ambiguous_label(terms: List<TermId>, label: Text)
 
 pub fn Problem.heading(self) -> Str {
   match self {
@@ -32,6 +35,9 @@ pub fn Problem.heading(self) -> Str {
     :several_labels(_, _) => "several preferred labels"
     :label_without_language(_, _) => "label without a language"
     :shared_label(_, _, _) => "shared label"
+    :unknown_uri(_) => "unknown term"
+    :unknown_label(_, _) => "unknown label"
+    :ambiguous_label(_, _) => "ambiguous label"
   }
 }
 
@@ -40,6 +46,13 @@ pub fn Problem.is_fault(self) -> Bool { self is not (:split(_) | :no_successor(_
 
 fn titles(vocabulary: Vocabulary, ids: [TermId], separator: Str) -> Text {
   ids.map(id => vocabulary.title(id)).join(separator)
+}
+
+fn choice_text(vocabulary: Vocabulary, id: TermId) -> Text {
+  term = vocabulary.terms[id]
+  if term.status != :retired { return term.title() }
+  if term.successors.is_empty() { return "{term.title()} (retired)" }
+  "{term.title()} (retired for {titles(vocabulary, term.successors, " and ")})"
 }
 
 fn loop_text(vocabulary: Vocabulary, links: Links, first: TermId) -> Text {
@@ -78,6 +91,13 @@ pub fn Problem.description(self, vocabulary: Vocabulary) -> Text {
     :label_without_language(term, label) => "{vocabulary.title(term)} has \"{label}\""
     :shared_label(terms, label, language) => {
       "\"{label}\" ({language}) is the preferred label of {titles(vocabulary, terms, "; ")}"
+    }
+    :unknown_uri(uri) => "<{uri}> isn't in the vocabulary"
+    :unknown_label("", _) => "the tag is empty"
+    :unknown_label(label, "") => "no term has the label \"{label}\""
+    :unknown_label(label, language) => "no term has the label \"{label}\" ({language})"
+    :ambiguous_label(terms, label) => {
+      "\"{label}\" may mean {terms.map(id => choice_text(vocabulary, id)).join("; ")}"
     }
   }
 }

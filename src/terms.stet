@@ -28,6 +28,11 @@ pub table Language | code: Str | title: Str {
 // Returns a language tag without its region, so that nl-BE counts as Dutch.
 pub fn main_language(tag: Str) -> Text { tag.cut('-').0.lower_ascii() }
 
+// Whether this label can be meant in that language. If either is unstated, it can.
+pub fn Label.suits(self, language: Str) -> Bool {
+  @language.is_empty() or language.is_empty() or main_language(@language) == main_language(language)
+}
+
 // Returns text without the line breaks and indentation that an XML file's layout adds.
 pub fn tidy(text: Str) -> Text { unicode.trim(text).words().list().join(" ") }
 

@@ -1,12 +1,14 @@
 // A vocabulary's terms, with their links ready to follow.
 import ./links { Links }
-import ./terms { Term, TermId }
+import ./terms { Label, Term, TermId, label_key }
 
 pub type Vocabulary {
   pub readonly terms: List<Term>,
   pub readonly broader: Links,
   pub readonly successors: Links,
   pub readonly sound_broader: Links,  // The broader links that may justify a removal.
+  ids_by_uri: Map<Text, TermId>,
+  labels_by_key: Map<Text, List<(TermId, Label)>>,
 }
   claim @broader.targets.size == @terms.size and @successors.targets.size == @terms.size
   claim every id, term in @terms {
@@ -31,7 +33,16 @@ pub fn Vocabulary.new(take terms: List<Term>) -> Vocabulary {
   broader = Links(terms.map(term => term.broader))
   successors = Links(terms.map(term => term.successors))
   sound_broader = Links(List.filled_by(terms.size, id => sound_parents(terms, broader, id)))
-  Vocabulary { terms, broader, successors, sound_broader }
+
+  var ids_by_uri = Map<Text, TermId>(), labels_by_key = Map<Text, List<(TermId, Label)>>()
+  for id, term in terms {
+    if term.status != :missing { ids_by_uri[term.uri] = id }
+    for label in term.labels {
+      labels_by_key.get_or_insert(label_key(label.text), []).push((id, label))
+    }
+  }
+
+  Vocabulary { terms, broader, successors, sound_broader, ids_by_uri, labels_by_key }
 }
 
 // A search may well not pass through a retired or missing term, so a tag above one has to stay.
@@ -42,6 +53,16 @@ fn is_sound(terms: [Term], broader: Links, id: TermId) -> Bool {
 fn sound_parents(terms: [Term], broader: Links, id: TermId) -> List<TermId> {
   if not is_sound(terms, broader, id) { return [] }
   broader.targets[id].filter(parent => is_sound(terms, broader, parent))
+}
+
+pub fn Vocabulary.with_uri(self, uri: Str) -> TermId? { @ids_by_uri.get(uri) }
+
+// Returns the terms, retired ones too, that have this as a label of any kind.
+pub fn Vocabulary.with_label(self, text: Str, language: Str) -> List<TermId> {
+  labels = @labels_by_key.get(label_key(text)) else return []
+  var ids = labels.filter_map(((id, label)) => if label.suits(language) { some(id) } else { none })
+  ids.dedup()
+  ids
 }
 
 pub fn Vocabulary.title(self, id: TermId) -> Text { @terms[id].title() }
