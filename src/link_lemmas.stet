@@ -63,6 +63,34 @@ proof fn join_chains(links: Links, from: Int, via: Int, to: Int, first: Int, sec
   }
 }
 
+pub proof fn reaches_by_more_links(fewer: Links, more: Links, from: Int, to: Int) {
+  require is_subset(fewer, more), fewer.reaches(from, to)
+  claim more.reaches(from, to)
+
+  prove every steps: Steps {
+    if fewer.leads_to(from, to, steps.count) { more.leads_to(from, to, steps.count) }
+  } by {
+    leads_by_more_links(fewer, more, from, to, steps.count)
+  }
+}
+
+pub spec fn is_subset(fewer: Links, more: Links) -> Bool {
+  fewer.targets.size == more.targets.size and every from, row in fewer.targets {
+    every to in row { more.targets[from].has(to) }
+  }
+}
+
+proof fn leads_by_more_links(fewer: Links, more: Links, from: Int, to: Int, steps: Int) {
+  require is_subset(fewer, more), fewer.leads_to(from, to, steps)
+  claim more.leads_to(from, to, steps)
+  decreases steps
+
+  if from == to { return }
+  if fewer.targets[from].first_where(next => fewer.leads_to(next, to, steps - 1)) is some(next) {
+    leads_by_more_links(fewer, more, next, to, steps - 1)
+  }
+}
+
 proof fn reaches_in(links: Links, from: Int, to: Int, steps: Steps) {
   require links.leads_to(from, to, steps.count)
   claim links.reaches(from, to)

@@ -1,0 +1,102 @@
+// Decides what happens to each tag of one record.
+import ./links
+import ./meaning { candidates, resolve, retagged }
+import ./problems { Problem }
+import ./records { Tag }
+import ./redundancy
+import ./succession { Outcome, meets_split }
+import ./terms { TermId }
+import ./vocabulary { Vocabulary }
+
+// A removed tag's `cover` is the kept term that implies it, or its own term if it's a duplicate.
+pub type Decision = keep(term: TermId) | remove(term: TermId, cover: TermId) | queue(Problem)
+
+pub fn Decision.outcome(self) -> Outcome {
+  match self {
+    :keep(term) | :remove(term, _) => :current(term)
+    :queue(problem) => :blocked(problem)
+  }
+}
+
+// Terms are replaced first, so that only the links of the terms that end up in the record count.
+// A tag that's qualified or waits for the curator is never removed, and never removes another.
+pub fn decide(vocabulary: Vocabulary, tags: [Tag]) -> List<Decision> {
+  claim result.size == tags.size
+  claim every at, tag in tags { result[at].outcome() == resolve(vocabulary, tag) }
+
+  // A removal rests on a tag that stays, and on links that touch no loop.
+  claim every at, decision in result {
+    if decision is :remove(term, cover) {
+      not tags[at].is_qualified
+        and vocabulary.sound_broader.reaches(cover, term)
+        and any other, tag in tags { not tag.is_qualified and result[other] == :keep(cover) }
+    }
+  }
+
+  // Whatever heading a removed tag was under, by any broader links at all, a kept tag is under too.
+  claim every decision in result {
+    every heading: TermId {
+      if decision is :remove(term, _) and vocabulary.broader.reaches(term, heading) {
+        any other in result {
+          other is :keep(kept) and vocabulary.broader.reaches(kept, heading)
+        }
+      }
+    }
+  } by {
+    if decision is :remove(term, cover) { cover_is_under(vocabulary, cover, term, heading) }
+  }
+
+  // If any term that a tag may mean leads to a split, the tag goes to the curator.
+  claim every at, tag in tags {
+    if candidates(vocabulary, tag).any(id => meets_split(vocabulary, id)) {
+      result[at] is :queue(_)
+    }
+  }
+
+  outcomes = tags.map(tag => resolve(vocabulary, tag))
+  first_at = first_plain_tags(tags, outcomes)
+  covers = redundancy.most_specific(vocabulary.sound_broader, first_at.keys())
+  List.filled_by(tags.size, at => match outcomes[at] {
+    :blocked(problem) => Decision.queue(problem)
+    :current(term) if tags[at].is_qualified => Decision.keep(term)
+    :current(term) if covers[term] == term and first_at[term] == at => Decision.keep(term)
+    :current(term) => Decision.remove(term, covers[term])
+  })
+}
+
+// Maps each term of an unqualified tag to the position of the first such tag.
+fn first_plain_tags(tags: [Tag], outcomes: [Outcome]) -> Map<TermId, Size> {
+  require outcomes.size == tags.size
+  claim every term, at in result {
+    at < tags.size and not tags[at].is_qualified and outcomes[at] == :current(term)
+  }
+
+  var first_at = Map<TermId, Size>()
+  for at, outcome in outcomes {
+    if outcome is :current(term) and not tags[at].is_qualified and not first_at.has(term) {
+      first_at[term] = at
+    }
+  }
+
+  first_at
+}
+
+// Returns the tag that takes this one's place, if any does.
+pub fn revised_tag(vocabulary: Vocabulary, tag: Tag, decision: Decision) -> Tag? {
+  claim (result is none) == (decision is :remove(_, _))
+  claim if decision is :queue(_) { result == tag }
+
+  match decision {
+    :keep(term) => retagged(tag, vocabulary.terms[term])
+    :remove(_, _) => none
+    :queue(_) => tag
+  }
+}
+
+proof fn cover_is_under(vocabulary: Vocabulary, cover: TermId, term: TermId, heading: TermId) {
+  require vocabulary.sound_broader.reaches(cover, term), vocabulary.broader.reaches(term, heading)
+  claim vocabulary.broader.reaches(cover, heading)
+
+  links.reaches_by_more_links(vocabulary.sound_broader, vocabulary.broader, cover, term)
+  links.reaches_through(vocabulary.broader, cover, term, heading)
+}

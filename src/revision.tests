@@ -1,0 +1,33 @@
+import ./samples { vocabulary_of }
+
+fn decide_uris(short_form: Str, uris: [Str]) -> List<Decision> {
+  decide(vocabulary_of(short_form), uris.map(uri => Tag { uri }))
+}
+
+test "a tag goes if a replacement implies it" {
+  expect decide_uris("top; new ^top; old >new", ["top", "old"]) == [:remove(0, 1), :keep(1)]
+}
+
+test "a tag stays if only the retired term implied it" {
+  expect decide_uris("top; new; old ^top >new", ["top", "old"]) == [:keep(0), :keep(1)]
+}
+
+test "a tag stays if only a split term or its successors imply it" {
+  expect decide_uris("top; a ^top; b ^top; old ^top >a >b", ["top", "old"])
+    == [:keep(0), :queue(:split(3))]
+}
+
+test "of two tags that come to the same term, the first stays, even on a loop" {
+  expect decide_uris(each("new; a >new", "new ^new; a >new"), ["a", "new"])
+    == [:keep(0), :remove(0, 0)]
+}
+
+test "a removal is credited to a tag that stays" {
+  expect decide_uris("a; b ^a; c ^b", ["a", "b", "c"]) == [:remove(0, 2), :remove(1, 2), :keep(2)]
+}
+
+test "a qualified tag is neither removed nor a reason to remove" {
+  is_first = each(true, false)
+  tags = [Tag { uri: "a", is_qualified: is_first }, Tag { uri: "b", is_qualified: not is_first }]
+  expect decide(vocabulary_of(each("a; b ^a", "a; b >a")), tags).all(it => it is :keep(_))
+}
