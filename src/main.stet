@@ -1,18 +1,28 @@
 // thesaurus audit VOCABULARY
+// thesaurus update VOCABULARY RECORDS --out FOLDER
 import cli
+import file_trees
 import glue
 import io
 import system
 import ./audit
 import ./rdf { Rdf }
+import ./records { RecordXml }
 import ./skos
+import ./update { Update }
 import ./vocabulary { Vocabulary }
 
-// Audits a SKOS vocabulary in Dutch and English.
+// Audits a SKOS vocabulary in Dutch and English, and updates object records to its current terms.
 type Command =
   | audit(vocabulary: cli.File)  // print what's wrong with the vocabulary
+  | update(vocabulary: cli.File, records: cli.File, Output)  // write revised records and a queue
+
+data Output {
+  out: cli.File,  // a new folder for records.xml, queue.csv and changes.csv
+}
 
 Command is cli.Cli
+Output is cli.Cli { out as "-o --out FOLDER" }
 
 data Failure { message: Text }
 
@@ -20,7 +30,7 @@ fn read_vocabulary(file: cli.File) -> Vocabulary {
   xml = io.read(file.path())
   Vocabulary(skos.read_terms(Rdf.read(xml))) catch e {
     fail match e {
-      glue.LibraryError(error) => Failure { message: "{file}: {error}" }
+      glue.LibraryError(reason) => Failure { message: "{file}: {reason}" }
       skos.Refusal(refusal) => Failure { message: "{file}: {refusal.message}" }
     }
   }
@@ -33,9 +43,42 @@ fn run_audit(file: cli.File) -> u8 {
   if problems.any(problem => problem.is_fault()) { 1 } else { 0 }
 }
 
+// The folder appears whole or not at all, and never over one that has files in it, which may be
+// the inputs or a queue that the curator has begun on.
+fn save_folder(folder: cli.File, files: [(Str, [u8])]) {
+  options = system.TreeOptions {
+    max_total_bytes: Size.largest(),
+    mode: 0o666,
+    allow_empty_target: true,
+  }
+
+  file_trees.save_tree_with(folder.path(), options, (edit tree) => {
+    for (name, contents) in files { tree.add_file(name, fill: add => add(contents)) }
+  }) catch e {
+    fail Failure { message: "can't create {folder}: {e}" }
+  }
+}
+
+fn run_update(vocabulary_file: cli.File, records_file: cli.File, folder: cli.File) -> u8 {
+  vocabulary = read_vocabulary(vocabulary_file)
+  xml = io.read(records_file.path())
+  objects = RecordXml.read(xml) catch e { fail Failure { message: "{records_file}: {e}" } }
+  plan = Update(vocabulary, objects)
+  revised = plan.revised_xml(vocabulary, xml) catch e {
+    fail Failure { message: "{records_file} couldn't be rewritten: {e}" }
+  }
+
+  queue = plan.queue_csv(vocabulary)
+  changes = plan.changes_csv(vocabulary)
+  save_folder(folder, [("records.xml", revised), ("queue.csv", queue), ("changes.csv", changes)])
+  io.write_stdout(plan.summary(vocabulary))
+  0
+}
+
 fn run(command: Command) -> u8 {
   match command {
     :audit(vocabulary) => run_audit(vocabulary)
+    :update(vocabulary, objects, output) => run_update(vocabulary, objects, output.out)
   }
 }
 
@@ -44,7 +87,7 @@ fn main() -> u8 {
   run(command) catch e {
     message = match e {
       Failure(failure) => failure.message
-      io.Error(error) => error.unquoted()
+      io.Error(reason) => reason.unquoted()
     }
 
     io.report(2, "thesaurus: {system.unquoted_line(message)}")

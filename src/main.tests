@@ -1,5 +1,7 @@
 // These tests run the real main on a simulated machine.
-import server/scenarios { CommandResult, run_command }
+import server/scenarios {
+  CommandResult, check_all_or_nothing, read_file, run_command, start_command, write_file,
+}
 import ./samples { short_skos }
 
 fn with_vocabulary(short_form: Str, scene: fn()) {
@@ -35,4 +37,107 @@ test "a vocabulary that can't be used exits with 2" with scenarios {
     expect run_command("audit other")
       == CommandResult { exit_code: 2, stderr: "thesaurus: other: no such file or folder\n" }
   })
+}
+
+const mills = "top nl=gebouw en=building; mill ^top nl=molen en=mill; old >mill; both >top >mill"
+const update_command = "update terms records --out new"
+
+fn with_records(xml: Str, scene: fn()) {
+  with_vocabulary(mills, () => {
+    write_file("records", xml)
+    scene()
+  })
+}
+
+// The writer quotes a whole row if a spreadsheet could misread one of its cells.
+fn sheet(rows: [Str]) -> Text { "\u{feff}{rows.join("\r\n")}\r\n" }
+
+test "an update writes the records, the queue and the changes" with scenarios {
+  before = """
+    <records>
+      <record id="A">
+        <subject ref="top"/>
+        <subject ref="old">meulen</subject>
+        <subject>Mill</subject>
+      </record>
+      <record><subject>=1+1</subject><subject ref="both"/><subject>building</subject></record>
+      <record id="C"><subject ref="both"/><subject ref="mill"/></record>
+    </records>
+    """
+  after = """
+    <?xml version="1.0" encoding="UTF-8"?>
+    <records>
+      <record id="A">
+        <subject ref="mill">molen</subject>
+      </record>
+      <record><subject>=1+1</subject><subject ref="both" /><subject ref="top">building</subject></record>
+      <record id="C"><subject ref="both" /><subject ref="mill" /></record>
+    </records>
+
+    """
+  stdout = """
+    3 objects, 8 tags: 1 unchanged, 1 linked, 1 replaced, 2 removed, 3 queued
+    2 items for the curator
+
+    """
+  with_records(before, () => {
+    expect run_command(update_command) == CommandResult { stdout }
+    expect read_file("records") == before and read_file("new/records.xml") == after
+    expect read_file("new/queue.csv") == sheet([
+      "item,objects,problem,description,first objects",
+      `"1","2","split term","<both> was split into gebouw <top>; molen <mill>","record 2; C"`,
+      `"2","1","unknown label","no term has the label ""=1+1""","record 2"`,
+    ])
+    expect read_file("new/changes.csv") == sheet([
+      "object,tag,action,detail",
+      `"A","<top>","removed","gebouw <top> is implied by molen <mill>"`,
+      "A,meulen <old>,replaced,molen <mill>",
+      "A,Mill,removed,another tag has molen <mill>",
+      `"record 2","'=1+1","queued","item 2: unknown label"`,
+      `"record 2","<both>","queued","item 1: split term"`,
+      "record 2,building,linked,gebouw <top>",
+      `"C","<both>","queued","item 1: split term"`,
+    ])
+  })
+}
+
+test "the queue names ten objects, and the changes name them all" with scenarios {
+  with_records("<records>{"<record><subject/></record>".repeat(11)}</records>", () => {
+    expect run_command(update_command).exit_code == 0
+    expect read_file("new/queue.csv") is some(queue)
+      and queue.contains(`"1","11","unknown label","the tag is empty"`)
+      and queue.ends_with("record 9; record 10\"\r\n")
+    expect read_file("new/changes.csv")?.count("item 1: unknown label") == 11
+  })
+}
+
+test "a folder with files in it is left alone" with scenarios {
+  with_records("<records/>", () => {
+    expect run_command(update_command).exit_code == 0
+    write_file("new/queue.csv", "the curator's notes")
+    expect run_command(update_command)
+      == CommandResult { exit_code: 2, stderr: "thesaurus: can't create new: it already exists\n" }
+    expect read_file("new/queue.csv") == "the curator's notes"
+  })
+}
+
+test "broken records leave no output" with scenarios {
+  with_records("<records><record>", () => {
+    stderr = "thesaurus: records: ParseError: no element found: line 1, column 17\n"
+    expect run_command(update_command) == CommandResult { exit_code: 2, stderr }
+    expect read_file("new/queue.csv") is none
+  })
+}
+
+test "of two updates at once into one folder, one succeeds" with scenarios {
+  with_records("<records/>", () => {
+    first = start_command(update_command)
+    second = start_command(update_command)
+    codes = (first.wait_for_exit(1m), second.wait_for_exit(1m))
+    expect codes == (0, 2) or codes == (2, 0)
+  })
+}
+
+test "whatever fails, the folder is there whole or not at all" with scenarios {
+  with_records(`<record><subject ref="old"/></record>`, () => check_all_or_nothing(update_command))
 }

@@ -24,6 +24,10 @@ pub port RecordXml {
 
 pub data WrongRewrite {}
 
+pub WrongRewrite is Shown {
+  fn text(self) -> LogLine { "the new file didn't read back with the planned tags" }
+}
+
 fn edited(records: [Record], edits: [Edit]) -> List<Record> {
   var tags = records.map(record => record.tags.map(tag => some(copy tag)))
   for change in edits { tags[change.record][change.position] = change.tag }

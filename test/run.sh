@@ -18,6 +18,19 @@ expect_text() {
   grep -qF -- "$2" "$1" || { echo "expected '$2' in $1, but got: $(cat "$1")"; exit 1; }
 }
 
+example=$(dirname "$0")/../example
+
+expect_exit 1 "$PROGRAM" audit "$example/vocabulary.xml"
+expect_text out 'aardewerk <term:7> -> keramiek <term:8> -> aardewerk <term:7>'
+
+expect_exit 0 "$PROGRAM" update "$example/vocabulary.xml" "$example/records.xml" --out first
+expect_text out '2 unchanged, 1 linked, 1 replaced, 1 removed, 3 queued'
+
+# A second update finds nothing left to change, and leaves the same queue.
+expect_exit 0 "$PROGRAM" update "$example/vocabulary.xml" first/records.xml --out second
+diff first/records.xml second/records.xml
+diff first/queue.csv second/queue.csv
+
 expect_exit 2 "$PROGRAM" audit missing
 expect_text err 'no such file or folder'
 

@@ -1,0 +1,122 @@
+// What an update does to a whole collection, and the reports that tell the curator about it.
+import csv
+import ./audit
+import ./meaning { candidates, uri_of }
+import ./problems { Problem }
+import ./records { Edit, Record, Tag }
+import ./revision { Decision }
+import ./terms { tidy }
+import ./vocabulary { Vocabulary }
+import ./worklist { Item }
+
+// `decisions` has a row for each record, and in that a decision for each of its tags.
+pub type Update { records: List<Record>, decisions: List<List<Decision>>, queue: List<Item> }
+
+pub fn Update.new(vocabulary: Vocabulary, take records: List<Record>) -> Update {
+  decisions = records.map(record => revision.decide(vocabulary, record.tags))
+  queue = worklist.queue_of(vocabulary, audit.find_problems(vocabulary), decisions)
+  Update { records, decisions, queue }
+}
+
+// Returns the file that the records were read from, with their tags revised.
+pub fn Update.revised_xml(self, vocabulary: Vocabulary, xml: [u8]) -> List<u8> {
+  var edits = List<Edit>()
+  for record, row in @decisions {
+    for position, decision in row {
+      before = @records[record].tags[position]
+      tag = revision.revised_tag(vocabulary, before, decision)
+      if tag != before { edits.push(Edit { record, position, tag }) }
+    }
+  }
+
+  records.rewrite(xml, @records, edits)
+}
+
+fn Update.object_name(self, object: Size) -> Text {
+  id = tidy(@records[object].id else "")
+  if id.is_empty() { "record {object + 1}" } else { id }
+}
+
+// Excel needs this mark to read a file as UTF-8.
+const byte_order_mark = "\u{feff}"
+
+// A spreadsheet's cell can't hold thousands of names, so the rest are left to the list of changes.
+const examples_per_item = 10
+
+pub fn Update.queue_csv(self, vocabulary: Vocabulary) -> Text {
+  var sheet = csv.Writer.for_people(',', [:general, :general, :general, :general, :words])
+  sheet.write_row(["item", "objects", "problem", "description", "first objects"])
+  for at, item in @queue {
+    examples = item.objects.first_items(examples_per_item).map(object => @object_name(object))
+    sheet.write_row([
+      "{at + 1}",
+      "{item.objects.size}",
+      item.problem.heading(),
+      item.problem.description(vocabulary),
+      examples.join("; "),
+    ])
+  }
+
+  byte_order_mark + sheet.take_text()
+}
+
+// A tag is linked if it only gains the URI of a term that its label already named.
+type Action = unchanged | linked | replaced | removed | queued
+
+fn action_of(vocabulary: Vocabulary, tag: Tag, decision: Decision) -> Action {
+  match decision {
+    :keep(term) if uri_of(tag) == vocabulary.terms[term].uri => :unchanged
+    :keep(term) => if candidates(vocabulary, tag).has(term) { :linked } else { :replaced }
+    :remove(_, _) => :removed
+    :queue(_) => :queued
+  }
+}
+
+fn tag_text(tag: Tag) -> Text {
+  label = tidy(tag.label)
+  uri = uri_of(tag) else return label
+  if label.is_empty() { "<{uri}>" } else { "{label} <{uri}>" }
+}
+
+// Lists every tag that was changed, removed or queued.
+pub fn Update.changes_csv(self, vocabulary: Vocabulary) -> Text {
+  var item_numbers = Map<Problem, Int>()
+  for at, item in @queue { item_numbers[item.problem] = at + 1 }
+
+  var sheet = csv.Writer.for_people(',', [:words, :words])
+  sheet.write_row(["object", "tag", "action", "detail"])
+  for object, record in @records {
+    for position, tag in record.tags {
+      decision = @decisions[object][position]
+      action = action_of(vocabulary, tag, decision)
+      if action == :unchanged { continue }
+      detail = match decision {
+        :keep(term) => vocabulary.title(term)
+        :remove(term, cover) if term == cover => "another tag has {vocabulary.title(term)}"
+        :remove(term, cover) => "{vocabulary.title(term)} is implied by {vocabulary.title(cover)}"
+        :queue(problem) => "item {item_numbers[problem]}: {problem.heading()}"
+      }
+
+      sheet.write_row([@object_name(object), tag_text(tag), action.name, detail])
+    }
+  }
+
+  byte_order_mark + sheet.take_text()
+}
+
+pub fn Update.summary(self, vocabulary: Vocabulary) -> Text {
+  var actions = List<Action>()
+  for object, record in @records {
+    for position, tag in record.tags {
+      actions.push(action_of(vocabulary, tag, @decisions[object][position]))
+    }
+  }
+
+  counts =
+    Action.all.map(action => "{actions.count(it => it == action).with_commas()} {action.name}")
+  """
+    {@records.size.with_noun("object", "objects")}, {actions.size.with_noun("tag", "tags")}: {counts.join(", ")}
+    {@queue.size.with_noun("item", "items")} for the curator
+
+    """
+}
