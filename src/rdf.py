@@ -1,9 +1,13 @@
 """Turns RDF/XML into statements. rdf.stet declares the function that Stet calls."""
+import gc
 import itertools
 import xml.etree.ElementTree as ET
 from urllib.parse import urldefrag, urljoin, urlsplit
 
 from stet import Statement
+
+# Looking for reference cycles among millions of new objects takes much of the time, and there are none.
+gc.disable()
 
 RDF_URI = "http://www.w3.org/1999/02/22-rdf-syntax-ns#"
 RDF = "{" + RDF_URI + "}"

@@ -1,8 +1,12 @@
 """Reads and rewrites the tags in a file of object records. records.stet declares the functions that Stet calls."""
+import gc
 import xml.etree.ElementTree as ET
 from collections import namedtuple
 
 from stet import Record, Tag
+
+# Looking for reference cycles among millions of new objects takes much of the time, and there are none.
+gc.disable()
 
 XML_URI = "http://www.w3.org/XML/1998/namespace"
 LANG = "{" + XML_URI + "}lang"
