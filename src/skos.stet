@@ -110,8 +110,14 @@ pub fn read_terms(statements: [Statement]) -> List<Term> {
   described_count = builder.terms.size
   if described_count == 0 { fail Refusal.no_terms }
   for statement in statements {
-    id = builder.ids.get(statement.subject) else continue
-    if id < described_count { builder.add(id, statement) }
+    if builder.ids.get(statement.subject) is some(id) and id < described_count {
+      builder.add(id, statement)
+    } else if property_of(statement) == :replaces
+        and builder.ids.get(statement.object.trim()) is some(retired)
+        and retired < described_count {
+      // Nothing can be tagged with a collection, but it's still one of the term's successors.
+      builder.add_successor(retired, builder.id_of(statement.subject))
+    }
   }
 
   builder.terms

@@ -60,6 +60,15 @@ test "a scheme isn't a term" {
   expect terms_of(scheme) fails Refusal.no_terms
 }
 
+test "a collection that replaces a term counts toward a split" {
+  body = """
+    <Concept rdf:about="a"><dct:isReplacedBy rdf:resource="b"/></Concept> <Concept rdf:about="b"/>
+    <Collection rdf:about="group"><dct:replaces rdf:resource="a"/></Collection>
+    """
+  found = terms_of(body)
+  expect found[0].successors == [1, 2] and found[2] == Term { uri: "group", status: :missing }
+}
+
 test "a concept needs a URI" {
   expect terms_of(each("<Concept/>", `<Concept rdf:about=""/>`)) fails Refusal.term_without_uri
 }
