@@ -74,9 +74,23 @@ pub fn queue_of(
 ) -> List<Item> {
   claim every at in 1..result.size { result[at - 1].objects.size >= result[at].objects.size }
 
+  // No tag that's left for the curator is forgotten.
+  claim every object, row in decisions {
+    every decision in row {
+      if decision is :queue(problem) {
+        any item in result { item.problem == problem and item.objects.has(object) }
+      }
+    }
+  }
+
   var affected = Map<Problem, List<Size>>()
   for object, row in decisions {
-    for decision in row {
+    invariant every done in 0..object { is_listed(affected, done, decisions[done]) }
+
+    for at, decision in row {
+      invariant every done in 0..object { is_listed(affected, done, decisions[done]) }
+      invariant is_listed(affected, object, row[..at])
+
       if decision is :queue(problem) {
         add_object(edit affected.get_or_insert(problem, []), object)
       }
@@ -85,6 +99,8 @@ pub fn queue_of(
 
   usage = Usage(vocabulary, decisions)
   for problem in findings {
+    invariant every object, row in decisions { is_listed(affected, object, row) }
+
     if problem.is_fault() and not affected.has(problem) {
       affected[problem] = usage.affected_by(problem)
     }
@@ -93,4 +109,12 @@ pub fn queue_of(
   var items = affected.map((problem, objects) => Item { problem, objects })
   items.sort_by(item => -item.objects.size)
   items
+}
+
+spec fn is_listed(affected: Map<Problem, List<Size>>, object: Size, row: [Decision]) -> Bool {
+  every decision in row {
+    if decision is :queue(problem) {
+      affected.get(problem) is some(objects) and objects.has(object)
+    }
+  }
 }
