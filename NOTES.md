@@ -15,3 +15,41 @@
 4. Every loop is shown in full.
 5. Every tag that can't be brought up to date stays as it was, and is in the queue, which has the most objects first.
 6. Nothing in a record changes but its tags, and no file of mine is overwritten.
+
+## Other rules
+**The vocabulary**
+- A concept needs a URI, and a vocabulary needs a concept, or the file is refused. Schemes and collections aren't terms.
+- A term that the vocabulary no longer describes still counts as retired if another term `replaces` it.
+- A successor that's missing, retired or a collection counts toward a split. A split blocks a tag even if its branches
+  join again.
+- Loops that share a term are shown as one, with every link.
+- A retired term's labels aren't audited, and nor are its broader links unless they form a loop.
+- A region doesn't change the language, so nl-BE is Dutch. But en-GB and en-US may each have a preferred label.
+
+**Tags**
+- A `ref` decides, whatever the text says. If it's unknown the tag is queued, and if it's current the tag isn't
+  rewritten. A blank `ref` counts as none.
+- A label matches any kind of label of any term, retired or not, whatever its case and spacing. Accents count. If the
+  tag has or inherits an `xml:lang`, labels in other languages don't match.
+- A label that matches several terms is ambiguous, unless they all come to the same term or the same problem.
+- A rewritten tag's text becomes a preferred label of its term: the one that it already matches, or the one in its
+  language, or else in Dutch, English or any other, with `xml:lang` changed to suit. A tag without text gets none, and
+  the text stays if the term has no preferred label.
+- Terms are replaced before redundant tags are removed. Of two tags with the same term, the first stays.
+- No removal rests on a link into, out of or inside a loop, or on one with a retired or missing term at either end.
+- A queued tag is never removed, and never causes a removal. Nor is a qualified one, though it's updated: that's a tag
+  with another attribute (such as `certainty="low"`) or a comment, or one that's deeper than directly in its record.
+
+**The records file**
+- Each `<record>` is one object, even if ids repeat. One without an id is called by its position, as in "record 2".
+- A tag belongs to the nearest record around it, and is in that record's namespace, so `dc:subject` isn't one.
+- A `<subject>` with an element inside it is refused. So is a file without records, unless its root is `<records>`.
+- Comments, prefixes and indentation are kept, but not every byte: the output is UTF-8, entities and CDATA are
+  written out, a DOCTYPE keeps only its reference, and ElementTree lays out each tag's attributes in its own way.
+
+**The queue**
+- A problem that blocks a tag affects the objects with such a tag. A bad broader link or a broader loop affects every
+  object at or below it, and a bad label those that have its term. Those are counted in the revised records.
+- A fault is queued even if it affects no object. A split or dropped term isn't.
+- In a tie, problems that block tags come first, in the order of the records.
+- The CSV files are for a spreadsheet: UTF-8 with commas, and a ' before a cell that it would run or take for a number.
