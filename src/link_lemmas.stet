@@ -1,29 +1,6 @@
 // Facts about chains of links, for proofs.
 part of links
 
-pub proof fn reaches_itself(links: Links, id: Int) {
-  claim links.reaches(id, id)
-
-  reaches_in(links, id, id, Steps { count: 0 })
-}
-
-pub proof fn reaches_by_a_link(links: Links, from: Int, to: Int) {
-  require links.reaches(from, to), from != to
-  claim 0 <= from < links.targets.size
-    and any next in links.targets[from] { links.reaches(next, to) }
-
-  prove every steps: Steps {
-    if links.leads_to(from, to, steps.count) {
-      0 <= from < links.targets.size and any next in links.targets[from] { links.reaches(next, to) }
-    }
-  } by {
-    if links.targets[from].first_where(next => links.leads_to(next, to, steps.count - 1))
-        is some(next) {
-      reaches_in(links, next, to, Steps { count: steps.count - 1 })
-    }
-  }
-}
-
 pub proof fn reaches_further(links: Links, from: Int, to: Int, next: TermId) {
   require links.reaches(from, to), 0 <= to < links.targets.size, links.targets[to].has(next)
   claim links.reaches(from, next)

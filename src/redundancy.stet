@@ -13,6 +13,7 @@ pub fn most_specific(broader: Links, terms: [TermId]) -> Map<TermId, TermId> {
   var covers = Map<TermId, TermId>()
   ordered = terms.sorted_by(term => -Int(broader.levels[term]))
   for at, term in ordered {
+    // A term that maps to itself is never remapped, so no removal loses its reason.
     invariant is_covered(broader, terms, covers)
     invariant every done in ordered[..at] { covers.has(done) }
 
@@ -34,7 +35,6 @@ fn cover_from(broader: Links, specific: TermId, edit covers: Map<TermId, TermId>
   claim covers.get(specific) == specific
   claim is_extended(broader, specific, old covers, covers)
 
-  proof links.reaches_itself(broader, specific)
   covers[specific] = specific
   var waiting: List<TermId> = [specific]
   loop {

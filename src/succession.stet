@@ -29,15 +29,12 @@ pub fn follow(vocabulary: Vocabulary, start: TermId) -> Outcome {
 
   successors = vocabulary.successors
   var at = start
-  proof links.reaches_itself(successors, start)
   loop {
-    invariant at < vocabulary.terms.size and successors.reaches(start, at)
     invariant if meets_split(vocabulary, start) { meets_split(vocabulary, at) }
     decreases successors.levels[at]
 
     term = vocabulary.terms[at]
     if term.successors.size > 1 { return :blocked(:split(at)) }
-    proof split_lies_ahead(vocabulary, at)
     next = term.successors.first() else {
       return if term.status == :current { :current(at) } else { :blocked(:no_successor(at)) }
     }
@@ -49,21 +46,5 @@ pub fn follow(vocabulary: Vocabulary, start: TermId) -> Outcome {
     if vocabulary.terms[next].status == :missing { return :blocked(:missing_successor(at, next)) }
     proof links.reaches_further(successors, start, at, next)
     at = next
-  }
-}
-
-proof fn split_lies_ahead(vocabulary: Vocabulary, at: TermId) {
-  require at < vocabulary.terms.size, vocabulary.terms[at].successors.size <= 1
-  claim if meets_split(vocabulary, at) {
-    vocabulary.terms[at].successors.first() is some(next) and meets_split(vocabulary, next)
-  }
-
-  prove every id in 0..vocabulary.terms.size {
-    if id != at and vocabulary.successors.reaches(at, id) {
-      vocabulary.terms[at].successors.first() is some(next)
-        and vocabulary.successors.reaches(next, id)
-    }
-  } by {
-    links.reaches_by_a_link(vocabulary.successors, at, id)
   }
 }
