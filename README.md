@@ -41,7 +41,8 @@ record, and names its term by `ref="URI"`, or else by a label as its text. [NOTE
 
 ## What's proved
 These hold for the decisions about the terms and tags that were read:
-- Whatever broader term a removed tag was under, its own included, the object keeps a tag that's under it too.
+- If a tag is removed, the object keeps a tag that's at or under its term (or that term's replacement, if it's retired),
+  and so under every broader term of it too.
 - A tag is only removed for a kept tag that has the same term, or leads to it by broader links between current terms,
   none of which is on a loop.
 - If any term that a tag was found to mean has several successors, or leads to one that has, the tag is left as it
