@@ -44,6 +44,7 @@
 - Each `<record>` is one object, even if ids repeat. One without an id is called by its position, as in "record 2".
 - A tag belongs to the nearest record around it, and is in that record's namespace, so `dc:subject` isn't one.
 - A `<subject>` with an element inside it is refused. So is a file without records, unless its root is `<records>`.
+- ElementTree can't write elements that are nested about 1,000 deep, so such a file is refused.
 - Comments, prefixes and indentation are kept, but not every byte: the output is UTF-8, entities and CDATA are
   written out, a DOCTYPE keeps only its reference, and ElementTree lays out each tag's attributes in its own way.
 
