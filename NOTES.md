@@ -19,7 +19,10 @@
 ## Other rules
 **The vocabulary**
 - A concept needs a URI, and a vocabulary needs a concept, or the file is refused. Schemes and collections aren't terms.
-- A term that the vocabulary no longer describes still counts as retired if another term `replaces` it.
+- A link counts whichever end states it. A scheme or a collection in a link stands as a missing term, even if a term
+  `replaces` it, so a tag that names one is queued.
+- A term that the vocabulary no longer describes still counts as retired if another term `replaces` it, and has any
+  labels that the file still gives it.
 - A successor that's missing, retired or a collection counts toward a split. A split blocks a tag even if its branches
   join again.
 - Loops that share a term are shown as one, with every link.

@@ -33,24 +33,43 @@ fn is_container(class: Str) -> Bool {
     or class.strip_prefix(owl) == "Ontology"
 }
 
-// Returns the URIs of the terms that are described, in the file's order. A concept needn't state
-// its type if it has a link or is deprecated.
-fn described_uris(statements: [Statement]) -> List<Text> {
-  var candidates = Set<Text>(), containers = Set<Text>()
+fn container_uris(statements: [Statement]) -> Set<Text> {
+  var uris = Set<Text>()
   for statement in statements {
-    match property_of(statement) else continue {
-      :class if is_container(statement.object) => containers.add(statement.subject)
-      :class => if statement.object.strip_prefix(skos) == "Concept" {
-        candidates.add(statement.subject)
-      }
-      :broader | :narrower | :deprecated | :replaced_by | :replaces => {
-        candidates.add(statement.subject)
-      }
-      :preferred_label | :other_label | :hidden_label => {}
+    if property_of(statement) == :class and is_container(statement.object) {
+      uris.add(statement.subject)
     }
   }
 
-  candidates.keys().filter(uri => not containers.has(uri))
+  uris
+}
+
+// A concept needn't state its type if it has a link or is deprecated.
+fn describes_term(statement: Statement) -> Bool {
+  match property_of(statement) else return false {
+    :class => statement.object.strip_prefix(skos) == "Concept"
+    :broader | :narrower | :deprecated | :replaced_by | :replaces => true
+    :preferred_label | :other_label | :hidden_label => false
+  }
+}
+
+// The object of a link may be written as text, with space around it.
+fn target_of(link: Statement) -> Str { link.object.trim() }
+
+// Returns the terms that are described, in the file's order, and then those that are only known
+// because one of these replaces them.
+fn term_uris(statements: [Statement]) -> List<Text> {
+  containers = container_uris(statements)
+  var uris = Set<Text>(), replaced = List<Text>()
+  for statement in statements {
+    if not describes_term(statement) or containers.has(statement.subject) { continue }
+    uris.add(statement.subject)
+    if property_of(statement) == :replaces { replaced.push(target_of(statement)) }
+  }
+
+  if uris.any(uri => uri.is_empty() or uri.starts_with("_:")) { fail Refusal.term_without_uri }
+  uris.extend(replaced.filter(uri => not containers.has(uri)))
+  uris.keys()
 }
 
 type Builder { terms: List<Term> = [], ids: Map<Text, TermId> = Map() }
@@ -64,61 +83,60 @@ fn Builder.id_of(edit self, uri: Str) -> TermId {
   id
 }
 
-// The object of a link may be written as text, with space around it.
-fn Builder.target_of(edit self, link: Statement) -> TermId { @id_of(link.object.trim()) }
-
-fn Builder.add_broader(edit self, narrower: TermId, broader: TermId) {
-  @terms[narrower].broader.push_unique(broader)
+// Returns the current or retired term that has this URI.
+fn Builder.find(self, uri: Str) -> TermId? {
+  id = try @ids.get(uri)
+  if @terms[id].status == :missing { none } else { id }
 }
 
-fn Builder.add_successor(edit self, retired: TermId, successor: TermId) {
-  @terms[retired].status = :retired
-  @terms[retired].successors.push_unique(successor)
+// Either end may be missing or a collection, since a loop can run through one.
+fn Builder.add_broader(edit self, narrower: Str, broader: Str) {
+  id = @id_of(narrower)
+  parent = @id_of(broader)
+  @terms[id].broader.push_unique(parent)
 }
 
-fn Builder.add_label(edit self, id: TermId, statement: Statement, is_preferred: Bool) {
+// Nothing can be tagged with a collection, but it's still one of the term's successors.
+fn Builder.add_successor(edit self, retired: Str, successor: Str) {
+  id = @find(retired) else return
+  next = @id_of(successor)
+  @terms[id].status = :retired
+  @terms[id].successors.push_unique(next)
+}
+
+fn Builder.add_label(edit self, statement: Statement, is_preferred: Bool) {
+  id = @find(statement.subject) else return
   text = tidy(statement.object)
   if text.is_empty() { return }
   language = statement.language.lower_ascii()
   @terms[id].labels.push_unique(Label { text, language, is_preferred })
 }
 
-fn Builder.add(edit self, id: TermId, statement: Statement) {
+fn Builder.add(edit self, statement: Statement) {
   match property_of(statement) else return {
     :class => {}
-    :preferred_label => @add_label(id, statement, is_preferred: true)
-    :other_label | :hidden_label => @add_label(id, statement, is_preferred: false)
-    :broader => @add_broader(id, @target_of(statement))
-    :narrower => @add_broader(@target_of(statement), id)
-    :replaced_by => @add_successor(id, @target_of(statement))
-    :replaces => @add_successor(@target_of(statement), id)
+    :preferred_label => @add_label(statement, is_preferred: true)
+    :other_label | :hidden_label => @add_label(statement, is_preferred: false)
+    :broader => @add_broader(statement.subject, target_of(statement))
+    :narrower => @add_broader(target_of(statement), statement.subject)
+    :replaced_by => @add_successor(statement.subject, target_of(statement))
+    :replaces => @add_successor(target_of(statement), statement.subject)
     :deprecated => if statement.object.trim().lower_ascii() is "true" | "1" {
-      @terms[id].status = :retired
+      if @find(statement.subject) is some(id) { @terms[id].status = :retired }
     }
   }
 }
 
 // Returns the described terms, and after them those that only a link names.
 pub fn read_terms(statements: [Statement]) -> List<Term> {
+  // Every term is known before any link is read, so that the file's order can't lose one.
   var builder = Builder {}
-  for uri in described_uris(statements) {
-    if uri.is_empty() or uri.starts_with("_:") { fail Refusal.term_without_uri }
+  for uri in term_uris(statements) {
     id = builder.id_of(uri)
     builder.terms[id].status = :current
   }
 
-  described_count = builder.terms.size
-  if described_count == 0 { fail Refusal.no_terms }
-  for statement in statements {
-    if builder.ids.get(statement.subject) is some(id) and id < described_count {
-      builder.add(id, statement)
-    } else if property_of(statement) == :replaces
-        and builder.ids.get(statement.object.trim()) is some(retired)
-        and retired < described_count {
-      // Nothing can be tagged with a collection, but it's still one of the term's successors.
-      builder.add_successor(retired, builder.id_of(statement.subject))
-    }
-  }
-
+  if builder.terms.is_empty() { fail Refusal.no_terms }
+  for statement in statements { builder.add(statement) }
   builder.terms
 }

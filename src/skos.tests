@@ -69,6 +69,39 @@ test "a collection that replaces a term counts toward a split" {
   expect found[0].successors == [1, 2] and found[2] == Term { uri: "group", status: :missing }
 }
 
+test "a collection counts toward the split of a deleted term, whichever comes first" {
+  concept = `<Concept rdf:about="a"><dct:replaces rdf:resource="old"/></Concept>`
+  group = `<Collection rdf:about="group"><dct:replaces rdf:resource="old"/></Collection>`
+  deleted = terms_of(each(concept + group, group + concept))[1]
+  expect deleted.uri == "old" and deleted.successors.sorted() == [0, 2]
+}
+
+test "a collection doesn't become a term by being replaced" {
+  body = """
+    <Concept rdf:about="a"><dct:replaces rdf:resource="group"/></Concept> <Concept rdf:about="b"/>
+    <Collection rdf:about="group"><dct:isReplacedBy rdf:resource="b"/></Collection>
+    """
+  expect terms_of(body).map(it => it.uri) == ["a", "b"]
+}
+
+test "a collection's broader link counts, whichever end states it" {
+  (in_concept, in_group) =
+    each((`<narrower rdf:resource="group"/>`, ""), ("", `<broader rdf:resource="a"/>`))
+  body = """
+    <Concept rdf:about="a">{in_concept}</Concept>
+    <Collection rdf:about="group">{in_group}</Collection>
+    """
+  expect terms_of(body)[1] == Term { uri: "group", status: :missing, broader: [0] }
+}
+
+test "a replaced term keeps its labels, even if the file says nothing else about it" {
+  body = """
+    <rdf:Description rdf:about="old"><prefLabel xml:lang="nl">kast</prefLabel></rdf:Description>
+    <Concept rdf:about="a"><dct:replaces rdf:resource="old"/></Concept>
+    """
+  expect terms_of(body)[1].title() == "kast <old>"
+}
+
 test "a concept needs a URI" {
   expect terms_of(each("<Concept/>", `<Concept rdf:about=""/>`)) fails Refusal.term_without_uri
 }
