@@ -19,6 +19,8 @@
 ## Other rules
 **The vocabulary**
 - A concept needs a URI, and a vocabulary needs a concept, or the file is refused. Schemes and collections aren't terms.
+- A `replaces` has to name the old term by its URI. One that's empty or holds an `rdf:Bag` could hide a split, so the
+  file is refused.
 - A link counts whichever end states it. A scheme or a collection in a link stands as a missing term, even if a term
   `replaces` it, so a tag that names one is queued.
 - A term that the vocabulary no longer describes still counts as retired if another term `replaces` it, and has any

@@ -31,7 +31,7 @@ fn read_vocabulary(file: cli.File) -> Vocabulary {
   Vocabulary(skos.read_terms(Rdf.read(xml))) catch e {
     fail match e {
       glue.LibraryError(reason) => Failure { message: "{file}: {reason}" }
-      skos.Refusal(refusal) => Failure { message: "{file}: {refusal.message}" }
+      skos.Refusal(refusal) => Failure { message: "{file}: {refusal.message()}" }
     }
   }
 }

@@ -22,9 +22,16 @@ fn property_of(statement: Statement) -> Property? {
   Property.all.first_where(it => statement.predicate.strip_prefix(it.namespace) == it.local_name)
 }
 
-pub table Refusal  | message: Str {
-  no_terms         | "it has no SKOS concepts"
-  term_without_uri | "a concept has no URI: give it an rdf:about"
+pub type Refusal = no_terms | term_without_uri | replaces_without_uri(successor: Text)
+
+pub fn Refusal.message(self) -> Text {
+  match self {
+    :no_terms => "it has no SKOS concepts"
+    :term_without_uri => "a concept has no URI: give it an rdf:about"
+    :replaces_without_uri(successor) => {
+      "<{successor}> replaces something without a URI: give each dcterms:replaces an rdf:resource"
+    }
+  }
 }
 
 // These have labels too, and can replace one another, but nothing is tagged with them.
@@ -56,19 +63,28 @@ fn describes_term(statement: Statement) -> Bool {
 // The object of a link may be written as text, with space around it.
 fn target_of(link: Statement) -> Str { link.object.trim() }
 
+fn is_unnamed(node: Str) -> Bool { node.is_empty() or node.starts_with("_:") }
+
 // Returns the terms that are described, in the file's order, and then those that are only known
 // because one of these replaces them.
 fn term_uris(statements: [Statement]) -> List<Text> {
   containers = container_uris(statements)
-  var uris = Set<Text>(), replaced = List<Text>()
+  var uris = Set<Text>()
   for statement in statements {
     if not describes_term(statement) or containers.has(statement.subject) { continue }
+    if is_unnamed(statement.subject) { fail Refusal.term_without_uri }
     uris.add(statement.subject)
-    if property_of(statement) == :replaces { replaced.push(target_of(statement)) }
   }
 
-  if uris.any(uri => uri.is_empty() or uri.starts_with("_:")) { fail Refusal.term_without_uri }
-  uris.extend(replaced.filter(uri => not containers.has(uri)))
+  for statement in statements {
+    if property_of(statement) != :replaces { continue }
+    retired = target_of(statement)
+
+    // Any term could be meant, and would seem to have one successor fewer than it has.
+    if is_unnamed(retired) { fail Refusal.replaces_without_uri(statement.subject) }
+    if not containers.has(statement.subject) and not containers.has(retired) { uris.add(retired) }
+  }
+
   uris.keys()
 }
 

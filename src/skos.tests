@@ -105,3 +105,15 @@ test "a replaced term keeps its labels, even if the file says nothing else about
 test "a concept needs a URI" {
   expect terms_of(each("<Concept/>", `<Concept rdf:about=""/>`)) fails Refusal.term_without_uri
 }
+
+test "a replacement that doesn't name the old term is refused, since it could hide a split" {
+  link = each(
+    `<dct:replaces resource="old"/>`,
+    `<dct:replaces><rdf:Bag><rdf:li rdf:resource="old"/></rdf:Bag></dct:replaces>`,
+  )
+  body = """
+    <Concept rdf:about="a"><dct:replaces rdf:resource="old"/></Concept>
+    <Concept rdf:about="b">{link}</Concept>
+    """
+  expect terms_of(body) fails Refusal.replaces_without_uri("b")
+}
