@@ -31,6 +31,9 @@
 - A retired term's labels aren't audited, and nor are its broader links unless they form a loop.
 - A region doesn't change the language, so nl-BE is Dutch. But en-GB and en-US may each have a preferred label.
 
+**Both input files**
+- An external DTD is never read, so a file is refused if it uses an entity that it doesn't define itself.
+
 **Tags**
 - A `ref` decides, whatever the text says. If it's unknown the tag is queued, and if it's current the tag isn't
   rewritten. A blank `ref` counts as none.

@@ -4,6 +4,7 @@ import itertools
 import xml.etree.ElementTree as ET
 from urllib.parse import urldefrag, urljoin, urlsplit
 
+import entities
 from stet import Statement
 
 # Looking for reference cycles among millions of new objects takes much of the time, and there are none.
@@ -15,6 +16,7 @@ XML = "{http://www.w3.org/XML/1998/namespace}"
 
 
 def read(xml):
+    entities.refuse_undefined(xml)
     root = ET.fromstring(xml)
     if root.tag != RDF + "RDF":
         raise ValueError("the outermost element isn't rdf:RDF")

@@ -64,3 +64,10 @@ test "an external entity isn't fetched" {
     message: "ParseError: undefined entity &e;: line 1, column 45",
   }
 }
+
+test "an entity from an external DTD isn't dropped from a URI" {
+  xml = "<!DOCTYPE a SYSTEM 'names.dtd'>\n<a about='&terms;1'/>"
+  expect Rdf.read(xml) fails glue.LibraryError {
+    message: "ValueError: line 2 has an entity that the file itself doesn't define",
+  }
+}

@@ -3,6 +3,7 @@ import gc
 import xml.etree.ElementTree as ET
 from collections import namedtuple
 
+import entities
 from stet import Record, Tag
 
 # Looking for reference cycles among millions of new objects takes much of the time, and there are none.
@@ -16,6 +17,7 @@ Found = namedtuple("Found", "element tags")
 
 
 def read(xml):
+    entities.refuse_undefined(xml)
     return [
         Record(record.element.get("id"), [tag for _, tag in record.tags])
         for record in find_records(parse(xml))

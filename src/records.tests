@@ -59,6 +59,15 @@ test "everything but the edited tags comes through" {
   expect rewritten(xml, []) == xml
 }
 
+test "an entity in an attribute is written out or refused, and never dropped" {
+  start = each("", declaration, "\u{feff}")
+  doctype = `<!DOCTYPE record SYSTEM "records.dtd"`
+  record = `<record place="Caf&eacute;"/>`
+  expect rewritten("{start}{doctype} [<!ENTITY eacute 'é'>]>{record}", [])
+    == "{doctype}>\n<record place=\"Café\" />"
+  expect RecordXml.read("{start}{doctype}>{record}") fails glue.LibraryError { .. }
+}
+
 test "an old encoding becomes UTF-8" {
   xml = concat([`<?xml version="1.0" encoding="ISO-8859-1"?><record>caf`, [0xe9], "</record>"])
   expect rewritten(xml, []) == "<record>café</record>"
