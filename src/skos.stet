@@ -1,4 +1,6 @@
 // Gathers what RDF statements say about each term, whichever end of a link they state it from.
+part skos_rules
+
 import ./rdf { Statement }
 import ./terms { Label, Term, TermId, tidy }
 
@@ -89,6 +91,8 @@ fn term_uris(statements: [Statement]) -> List<Text> {
 }
 
 type Builder { terms: List<Term> = [], ids: Map<Text, TermId> = Map() }
+  claim every id, term in @terms { @ids.get(term.uri) == id }
+  claim every uri, id in @ids { id < @terms.size and @terms[id].uri == uri }
 
 // Adds a missing term if the URI is new.
 fn Builder.id_of(edit self, uri: Str) -> TermId {
@@ -129,6 +133,10 @@ fn Builder.add_label(edit self, statement: Statement, is_preferred: Bool) {
 }
 
 fn Builder.add(edit self, statement: Statement) {
+  claim @extends(old self)
+  claim @has_read(statement)
+  claim @only_adds(statement, old self)
+
   match property_of(statement) else return {
     :class => {}
     :preferred_label => @add_label(statement, is_preferred: true)
@@ -145,14 +153,25 @@ fn Builder.add(edit self, statement: Statement) {
 
 // Returns the described terms, and after them those that only a link names.
 pub fn read_terms(statements: [Statement]) -> List<Term> {
+  claim if succeeds { has_stated_links(result, statements) }
+  claim if succeeds { has_only_stated_links(result, statements) }
+
   // Every term is known before any link is read, so that the file's order can't lose one.
   var builder = Builder {}
   for uri in term_uris(statements) {
+    invariant every term in builder.terms { term.broader.is_empty() and term.successors.is_empty() }
+
     id = builder.id_of(uri)
     builder.terms[id].status = :current
   }
 
   if builder.terms.is_empty() { fail Refusal.no_terms }
-  for statement in statements { builder.add(statement) }
+  for at, statement in statements {
+    invariant every done in statements[..at] { builder.has_read(done) }
+    invariant has_only_stated_links(builder.terms, statements)
+
+    builder.add(statement)
+  }
+
   builder.terms
 }
