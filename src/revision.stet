@@ -1,9 +1,11 @@
 // Decides what happens to each tag of one record.
 import ./links
-import ./meaning { candidates, resolve, retagged }
+import ./meaning { candidates, resolve, retagged, uri_of }
 import ./problems { Problem }
+import ./rdf { Statement }
 import ./records { Tag }
 import ./redundancy
+import ./skos { stated_link }
 import ./succession { Outcome, meets_split }
 import ./terms { TermId }
 import ./vocabulary { Vocabulary }
@@ -90,6 +92,42 @@ pub fn revised_tag(vocabulary: Vocabulary, tag: Tag, decision: Decision) -> Tag?
     :keep(term) => retagged(tag, vocabulary.terms[term])
     :remove(_, _) => none
     :queue(_) => tag
+  }
+}
+
+// Whether the file gives this URI two different successors, whatever they are.
+spec fn states_split(statements: [Statement], uri: Str) -> Bool {
+  any one in statements {
+    any other in statements {
+      stated_link(one) is some(first)
+        and stated_link(other) is some(second)
+        and first.relation == :successor
+        and first.from == uri
+        and second.relation == :successor
+        and second.from == uri
+        and first.to != second.to
+    }
+  }
+}
+
+// This goes from the file's statements to the decision, so that nothing between them, such as
+// which URIs count as terms, can let a split through.
+pub proof fn stated_split_is_queued(
+  statements: [Statement],
+  vocabulary: Vocabulary,
+  tags: [Tag],
+  at: Size,
+) {
+  require skos.read_terms(statements) returns found and vocabulary.terms == found
+  require at < tags.size, uri_of(tags[at]) is some(uri) and states_split(statements, uri)
+  claim if decide(vocabulary, tags) returns decisions { decisions[at] is :queue(_) }
+
+  prove every id in candidates(vocabulary, tags[at]) { meets_split(vocabulary, id) } by {
+    prove uri_of(tags[at]) == vocabulary.terms[id].uri
+    prove states_split(statements, vocabulary.terms[id].uri)
+    prove vocabulary.terms[id].successors.size > 1
+    prove vocabulary.successors.leads_to(id, id, 0)
+    prove vocabulary.successors.reaches(id, id)
   }
 }
 

@@ -8,12 +8,18 @@ pub type Vocabulary {
   pub readonly successors: Links,
   pub readonly sound_broader: Links,  // The broader links that may justify a removal.
   ids_by_uri: Map<Text, TermId>,
-  labels_by_key: Map<Text, List<(TermId, Label)>>,
+  labels_by_key: LabelIndex,
 }
   claim @broader.targets.size == @terms.size and @successors.targets.size == @terms.size
   claim every id, term in @terms {
     @broader.targets[id] == term.broader and @successors.targets[id] == term.successors
   }
+
+  // A URI finds no term but its own, and no label is left out of the index.
+  claim every uri, id in @ids_by_uri {
+    id < @terms.size and @terms[id].uri == uri and @terms[id].status != :missing
+  }
+  claim every id, term in @terms { is_indexed(@labels_by_key, id, term.labels) }
 
   // A sound link is a broader link between two current terms, neither of which is on a loop.
   claim @sound_broader.targets.size == @terms.size
@@ -34,15 +40,41 @@ pub fn Vocabulary.new(take terms: List<Term>) -> Vocabulary {
   successors = Links(terms.map(term => term.successors))
   sound_broader = Links(List.filled_by(terms.size, id => sound_parents(terms, broader, id)))
 
-  var ids_by_uri = Map<Text, TermId>(), labels_by_key = Map<Text, List<(TermId, Label)>>()
+  var ids_by_uri = Map<Text, TermId>()
   for id, term in terms {
     if term.status != :missing { ids_by_uri[term.uri] = id }
-    for label in term.labels {
-      labels_by_key.get_or_insert(label_key(label.text), []).push((id, label))
+  }
+
+  labels_by_key = label_index(terms)
+  Vocabulary { terms, broader, successors, sound_broader, ids_by_uri, labels_by_key }
+}
+
+type LabelIndex = Map<Text, List<(TermId, Label)>>
+
+fn label_index(terms: [Term]) -> LabelIndex {
+  claim every id, term in terms { is_indexed(result, id, term.labels) }
+
+  var index: LabelIndex = Map()
+  for id, term in terms {
+    invariant every done in 0..id { is_indexed(index, done, terms[done].labels) }
+
+    for at, label in term.labels {
+      invariant every done in 0..id { is_indexed(index, done, terms[done].labels) }
+      invariant is_indexed(index, id, term.labels[..at])
+
+      index.get_or_insert(label_key(label.text), []).push((id, label))
     }
   }
 
-  Vocabulary { terms, broader, successors, sound_broader, ids_by_uri, labels_by_key }
+  index
+}
+
+spec fn is_indexed(index: LabelIndex, id: TermId, labels: [Label]) -> Bool {
+  every label in labels {
+    if label_key(label.text) returns key {
+      index.get(key) is some(entries) and entries.has((id, label))
+    }
+  }
 }
 
 // A search may well not pass through a retired or missing term, so a tag above one has to stay.
@@ -59,7 +91,24 @@ pub fn Vocabulary.with_uri(self, uri: Str) -> TermId? { @ids_by_uri.get(uri) }
 
 // Returns the terms, retired ones too, that have this as a label of any kind.
 pub fn Vocabulary.with_label(self, text: Str, language: Str) -> List<TermId> {
+  // No term is overlooked, which would make an ambiguous label seem clear.
+  claim every id, term in @terms {
+    every label in term.labels {
+      if label_key(label.text) returns key and key == label_key(text) and label.suits(language) {
+        result.has(id)
+      }
+    }
+  }
+
   labels = @labels_by_key.get(label_key(text)) else return []
+  suiting_terms(labels, language)
+}
+
+fn suiting_terms(labels: [(TermId, Label)], language: Str) -> List<TermId> {
+  claim every (id, label) in labels {
+    if label.suits(language) { result.has(id) }
+  }
+
   var ids = labels.filter_map(((id, label)) => if label.suits(language) { some(id) } else { none })
   ids.dedup()
   ids
