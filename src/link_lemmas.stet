@@ -11,6 +11,16 @@ pub proof fn reaches_further(links: Links, from: Int, to: Int, next: TermId) {
   reaches_through(links, from, to, next)
 }
 
+pub proof fn reaches_from_earlier(links: Links, earlier: TermId, from: TermId, to: Int) {
+  require earlier < links.targets.size, links.targets[earlier].has(from), links.reaches(from, to)
+  claim links.reaches(earlier, to)
+
+  prove links.leads_to(from, from, 0)
+
+  reaches_in(links, earlier, from, Steps { count: 1 })
+  reaches_through(links, earlier, from, to)
+}
+
 pub proof fn reaches_through(links: Links, from: Int, via: Int, to: Int) {
   require links.reaches(from, via), links.reaches(via, to)
   claim links.reaches(from, to)

@@ -1,60 +1,44 @@
 // The curator's queue: each problem once, with the objects that it affects.
-import graph
 import ./problems { Problem }
 import ./revision { Decision }
-import ./terms { TermId }
+import ./usage { Usage, add_object, has_term, is_rising, is_under }
 import ./vocabulary { Vocabulary }
 
 // An object is its record's position in the file. `objects` has each once, in that order.
 pub data Item { problem: Problem, objects: List<Size> }
 
-// Objects are added in order, so one that's already there is the last.
-fn add_object(edit objects: List<Size>, object: Size) {
-  if objects.last() != object { objects.push(object) }
-}
-
-// Which objects have which terms, once their records are revised.
-type Usage { objects_by_term: List<List<Size>>, narrower: List<List<TermId>> }
-
-fn Usage.new(vocabulary: Vocabulary, decisions: [List<Decision>]) -> Usage {
-  var objects_by_term = List.filled(vocabulary.terms.size, List<Size>())
-  for object, row in decisions {
-    for decision in row {
-      if decision is :keep(term) { add_object(edit objects_by_term[term], object) }
-    }
-  }
-
-  var narrower = List.filled(vocabulary.terms.size, List<TermId>())
-  for id, term in vocabulary.terms {
-    for parent in term.broader { narrower[parent].push(id) }
-  }
-
-  Usage { objects_by_term, narrower }
-}
-
-fn Usage.tagged_with(self, terms: [TermId]) -> List<Size> {
-  var objects = terms.flat_map(term => @objects_by_term[term])
-  objects.sort()
-  objects.dedup()
-  objects
-}
-
-fn Usage.found_under(self, top: TermId) -> List<Size> {
-  @tagged_with(graph.reachable([top], term => @narrower[term]).keys())
-}
-
-// A bad link affects everything below it, and a bad label only the objects that have its term.
-// The other problems affect the objects whose tags they block, which are counted elsewhere.
-fn Usage.affected_by(self, problem: Problem) -> List<Size> {
+// Whether a bad link or label touches the terms that an object keeps. `row` decides its tags.
+pub spec fn touches(vocabulary: Vocabulary, problem: Problem, row: [Decision]) -> Bool {
   match problem {
     :broader_loop(term)
       | :missing_broader(term, _)
       | :retired_broader(term, _)
-      | :missing_narrower(_, term) => @found_under(term)
+      | :missing_narrower(_, term) => is_under(vocabulary, row, term)
     :missing_label(term, _) | :several_labels(term, _) | :label_without_language(term, _) => {
-      @tagged_with([term])
+      row.has(:keep(term))
     }
-    :shared_label(terms, _, _) => @tagged_with(terms)
+    :shared_label(terms, _, _) => has_term(row, terms)
+    else => false
+  }
+}
+
+// A bad link affects everything below it, and a bad label only the objects that have its term.
+// The other problems affect the objects whose tags they block, which are counted elsewhere.
+fn touched_objects(index: Usage, problem: Problem) -> List<Size> {
+  claim is_rising(result, index.decisions.size)
+  claim every object, row in index.decisions {
+    result.has(object) == touches(index.vocabulary, problem, row)
+  }
+
+  match problem {
+    :broader_loop(term)
+      | :missing_broader(term, _)
+      | :retired_broader(term, _)
+      | :missing_narrower(_, term) => index.found_under(term)
+    :missing_label(term, _) | :several_labels(term, _) | :label_without_language(term, _) => {
+      index.tagged_with([term])
+    }
+    :shared_label(terms, _, _) => index.tagged_with(terms)
     :successor_loop(_)
       | :missing_successor(_, _)
       | :no_successor(_)
@@ -65,6 +49,31 @@ fn Usage.affected_by(self, problem: Problem) -> List<Size> {
   }
 }
 
+type Affected = Map<Problem, List<Size>>
+
+fn blocked_objects(decisions: [List<Decision>]) -> Affected {
+  claim every object, row in decisions { is_listed(result, object, row) }
+  claim lists_only_blocked(result, decisions, decisions.size)
+
+  var affected: Affected = Map()
+  for object, row in decisions {
+    invariant every done in 0..object { is_listed(affected, done, decisions[done]) }
+    invariant lists_only_blocked(affected, decisions, object)
+
+    for at, decision in row {
+      invariant every done in 0..object { is_listed(affected, done, decisions[done]) }
+      invariant is_listed(affected, object, row[..at])
+      invariant lists_only_blocked(affected, decisions, object + 1)
+
+      if decision is :queue(problem) {
+        add_object(edit affected.get_or_insert(problem, []), object)
+      }
+    }
+  }
+
+  affected
+}
+
 // Returns the problems that block a tag, and the audit's faults, with the most objects first.
 // `decisions` has a row for each object. In a tie, a problem that blocks a tag comes first.
 pub fn queue_of(
@@ -73,6 +82,7 @@ pub fn queue_of(
   decisions: [List<Decision>],
 ) -> List<Item> {
   claim every at in 1..result.size { result[at - 1].objects.size >= result[at].objects.size }
+  claim every item in result { is_exact(vocabulary, decisions, item.problem, item.objects) }
 
   // No tag that's left for the curator is forgotten.
   claim every object, row in decisions {
@@ -83,26 +93,33 @@ pub fn queue_of(
     }
   }
 
-  var affected = Map<Problem, List<Size>>()
-  for object, row in decisions {
-    invariant every done in 0..object { is_listed(affected, done, decisions[done]) }
-
-    for at, decision in row {
-      invariant every done in 0..object { is_listed(affected, done, decisions[done]) }
-      invariant is_listed(affected, object, row[..at])
-
-      if decision is :queue(problem) {
-        add_object(edit affected.get_or_insert(problem, []), object)
-      }
+  // Nor is a fault. There's nothing else, and no problem is spread over two items.
+  claim every problem in findings {
+    if problem.is_fault() {
+      any item in result { item.problem == problem }
     }
   }
 
-  usage = Usage(vocabulary, decisions)
+  claim every item in result {
+    blocks_a_tag(decisions, item.problem)
+      or (findings.has(item.problem) and item.problem.is_fault())
+  }
+
+  claim every at, item in result {
+    every earlier in 0..at { result[earlier].problem != item.problem }
+  }
+
+  var affected = blocked_objects(decisions)
+  index = Usage(vocabulary, decisions)
   for problem in findings {
     invariant every object, row in decisions { is_listed(affected, object, row) }
+    invariant every listed, objects in affected { is_exact(vocabulary, decisions, listed, objects) }
+    invariant every listed, _ in affected {
+      blocks_a_tag(decisions, listed) or (findings.has(listed) and listed.is_fault())
+    }
 
     if problem.is_fault() and not affected.has(problem) {
-      affected[problem] = usage.affected_by(problem)
+      affected[problem] = touched_objects(index, problem)
     }
   }
 
@@ -111,10 +128,39 @@ pub fn queue_of(
   items
 }
 
-spec fn is_listed(affected: Map<Problem, List<Size>>, object: Size, row: [Decision]) -> Bool {
+pub spec fn blocks_a_tag(decisions: [List<Decision>], problem: Problem) -> Bool {
+  any row in decisions { row.has(:queue(problem)) }
+}
+
+// Whether the list has each object that the problem affects once, and has no other.
+pub spec fn is_exact(
+  vocabulary: Vocabulary,
+  decisions: [List<Decision>],
+  problem: Problem,
+  objects: [Size],
+) -> Bool {
+  is_rising(objects, decisions.size) and every object, row in decisions {
+    objects.has(object)
+      == if blocks_a_tag(decisions, problem) {
+        row.has(:queue(problem))
+      } else {
+        touches(vocabulary, problem, row)
+      }
+  }
+}
+
+spec fn is_listed(affected: Affected, object: Size, row: [Decision]) -> Bool {
   every decision in row {
     if decision is :queue(problem) {
       affected.get(problem) is some(objects) and objects.has(object)
+    }
+  }
+}
+
+spec fn lists_only_blocked(affected: Affected, decisions: [List<Decision>], end: Int) -> Bool {
+  every problem, objects in affected {
+    not objects.is_empty() and is_rising(objects, end) and every object in objects {
+      object < decisions.size and decisions[object].has(:queue(problem))
     }
   }
 }

@@ -1,0 +1,204 @@
+// Which objects have which terms, once their records are revised.
+import ./links { Steps }
+import ./revision { Decision }
+import ./terms { TermId }
+import ./vocabulary { Vocabulary }
+
+// Whether the objects are in order, with none twice and all before `end`.
+pub spec fn is_rising(objects: [Size], end: Int) -> Bool {
+  every at, object in objects {
+    object < end and every earlier in 0..at { objects[earlier] < object }
+  }
+}
+
+// Objects are added in order, so one that's already there is the last.
+pub fn add_object(edit objects: List<Size>, object: Size) {
+  if objects.last() != object { objects.push(object) }
+}
+
+// `decisions` has a row for each object.
+pub type Usage {
+  pub readonly vocabulary: read Vocabulary,
+  pub readonly decisions: [List<Decision>],
+  objects_by_term: List<List<Size>>,
+  narrower: List<List<TermId>>,
+}
+  claim indexes_objects(@objects_by_term, @decisions)
+  claim is_reverse(@narrower, @vocabulary.broader.targets)
+
+pub fn Usage.new(vocabulary: Vocabulary, decisions: [List<Decision>]) -> Usage {
+  Usage {
+    vocabulary,
+    decisions,
+    objects_by_term: index_objects(vocabulary.terms.size, decisions),
+    narrower: reverse_links(vocabulary.broader.targets),
+  }
+}
+
+spec fn indexes_objects(by_term: [List<Size>], decisions: [List<Decision>]) -> Bool {
+  every term, objects in by_term {
+    every object: Size {
+      objects.has(object) == (object < decisions.size and decisions[object].has(:keep(term)))
+    }
+  }
+}
+
+fn index_objects(term_count: Size, decisions: [List<Decision>]) -> List<List<Size>> {
+  claim indexes_objects(result, decisions)
+
+  var by_term = List.filled(term_count, List<Size>())
+  for object, row in decisions {
+    invariant every id, objects in by_term {
+      every other: Size {
+        objects.has(other) == (other < object and decisions[other].has(:keep(id)))
+      }
+    }
+
+    for at, decision in row {
+      invariant every id, objects in by_term {
+        every other: Size {
+          objects.has(other)
+            == ((other < object and decisions[other].has(:keep(id)))
+              or (other == object and row[..at].has(:keep(id))))
+        }
+      }
+
+      if decision is :keep(term) { add_object(edit by_term[term], object) }
+    }
+  }
+
+  by_term
+}
+
+spec fn is_reverse(sources: [List<TermId>], targets: [List<TermId>]) -> Bool {
+  sources.size == targets.size and every to, row in sources {
+    every from: TermId {
+      row.has(from) == (from < targets.size and targets[from].has(to))
+    }
+  }
+}
+
+fn reverse_links(targets: [List<TermId>]) -> List<List<TermId>> {
+  claim is_reverse(result, targets)
+
+  var sources = List.filled(targets.size, List<TermId>())
+  for from, row in targets {
+    invariant every id, found in sources {
+      every other: TermId {
+        found.has(other) == (other < from and targets[other].has(id))
+      }
+    }
+
+    for at, to in row {
+      invariant every id, found in sources {
+        every other: TermId {
+          found.has(other)
+            == ((other < from and targets[other].has(id)) or (other == from and row[..at].has(id)))
+        }
+      }
+
+      sources[to].push(from)
+    }
+  }
+
+  sources
+}
+
+pub spec fn has_term(row: [Decision], terms: [TermId]) -> Bool {
+  any term in terms { row.has(:keep(term)) }
+}
+
+pub fn Usage.tagged_with(self, terms: [TermId]) -> List<Size> {
+  claim is_rising(result, @decisions.size)
+  claim every object, row in @decisions { result.has(object) == has_term(row, terms) }
+
+  var objects = terms.flat_map(term => @objects_by_term[term])
+  objects.sort()
+  objects.dedup()
+  objects
+}
+
+// Whether an object keeps `top`, or a term that's under it by any broader links at all.
+pub spec fn is_under(vocabulary: Vocabulary, row: [Decision], top: TermId) -> Bool {
+  any decision in row {
+    decision is :keep(term) and vocabulary.broader.reaches(term, top)
+  }
+}
+
+pub fn Usage.found_under(self, top: TermId) -> List<Size> {
+  claim is_rising(result, @decisions.size)
+  claim every object, row in @decisions { result.has(object) == is_under(@vocabulary, row, top) }
+
+  @tagged_with(@terms_under(top))
+}
+
+fn Usage.terms_under(self, top: TermId) -> List<TermId> {
+  require top < @narrower.size
+  claim every term in result { @vocabulary.broader.reaches(term, top) }
+  claim every term: TermId {
+    if @vocabulary.broader.reaches(term, top) { result.has(term) }
+  }
+
+  // This is graph.reachable written out, since that one's claims aren't proved for a TermId.
+  var found: List<TermId> = [top], seen = Set.of([top]), done = 0
+  prove @vocabulary.broader.leads_to(top, top, 0)
+  while done < found.size {
+    invariant 0 <= done <= found.size
+      and found.has(top)
+      and every term: TermId { seen.has(term) == found.has(term) }
+    invariant every term in found {
+      term < @narrower.size and @vocabulary.broader.reaches(term, top)
+    }
+
+    invariant every term in found[..done] {
+      every below in @narrower[term] { seen.has(below) }
+    }
+
+    parent = found[done]
+    for at, child in @narrower[parent] {
+      invariant done < found.size
+        and found[done] == parent
+        and found.has(top)
+        and every term: TermId { seen.has(term) == found.has(term) }
+      invariant every term in found {
+        term < @narrower.size and @vocabulary.broader.reaches(term, top)
+      }
+
+      invariant every term in found[..done] {
+        every below in @narrower[term] { seen.has(below) }
+      }
+
+      invariant every below in @narrower[parent][..at] { seen.has(below) }
+
+      proof links.reaches_from_earlier(@vocabulary.broader, child, parent, top)
+      if seen.add(child) { found.push(child) }
+    }
+
+    done += 1
+  }
+
+  prove every term: TermId, steps: Steps {
+    if @vocabulary.broader.leads_to(term, top, steps.count) { found.has(term) }
+  } by {
+    under_is_found(self, top, found, term, steps.count)
+  }
+
+  found
+}
+
+proof fn under_is_found(usage: Usage, top: TermId, found: [TermId], term: TermId, steps: Int) {
+  require found.has(top), usage.vocabulary.broader.leads_to(term, top, steps)
+  require every parent in found {
+    parent < usage.narrower.size and every child in usage.narrower[parent] { found.has(child) }
+  }
+
+  claim found.has(term)
+  decreases steps
+
+  broader = usage.vocabulary.broader
+  if term == top { return }
+  if broader.targets[term].first_where(next => broader.leads_to(next, top, steps - 1))
+      is some(next) {
+    under_is_found(usage, top, found, next, steps - 1)
+  }
+}
