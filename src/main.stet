@@ -12,6 +12,18 @@ import ./skos
 import ./update { Update }
 import ./vocabulary { Vocabulary }
 
+// The only thing that's written is a new folder, and only once the revised records have passed
+// their checks.
+claim never uses files except [
+  files.read,
+  file_trees.save_tree_with,
+  file_trees.TreeWriter.add_file,
+]
+
+claim before file_trees.save_tree_with(_, options, _) {
+  not options.replace_target and records.rewrite returned _
+}
+
 // Audits a SKOS vocabulary in Dutch and English, and updates object records to its current terms.
 type Command =
   | audit(vocabulary: cli.File)  // print what's wrong with the vocabulary

@@ -13,23 +13,74 @@ import ./worklist { Item }
 pub type Update { records: List<Record>, decisions: List<List<Decision>>, queue: List<Item> }
 
 pub fn Update.new(vocabulary: Vocabulary, take records: List<Record>) -> Update {
+  claim result.records == old records
+  claim every object, record in result.records {
+    result.decisions[object] == revision.decide(vocabulary, record.tags)
+  }
+
+  claim result.queue
+    == worklist.queue_of(vocabulary, audit.find_problems(vocabulary), result.decisions)
+
   decisions = records.map(record => revision.decide(vocabulary, record.tags))
   queue = worklist.queue_of(vocabulary, audit.find_problems(vocabulary), decisions)
   Update { records, decisions, queue }
 }
 
-// Returns the file that the records were read from, with their tags revised.
-pub fn Update.revised_xml(self, vocabulary: Vocabulary, xml: [u8]) -> List<u8> {
+// Returns an edit for each tag that its decision changes.
+fn Update.edits(self, vocabulary: Vocabulary) -> List<Edit> {
+  claim every change in result { @is_decided(vocabulary, change) }
+  claim every record, row in @decisions { @has_edits(vocabulary, result, record, row.size) }
+
   var edits = List<Edit>()
   for record, row in @decisions {
+    invariant every change in edits { @is_decided(vocabulary, change) }
+    invariant every done in 0..record { @has_edits(vocabulary, edits, done, @decisions[done].size) }
+
     for position, decision in row {
+      invariant every change in edits { @is_decided(vocabulary, change) }
+      invariant every done in 0..record {
+        @has_edits(vocabulary, edits, done, @decisions[done].size)
+      }
+
+      invariant @has_edits(vocabulary, edits, record, position)
+
       before = @records[record].tags[position]
       tag = revision.revised_tag(vocabulary, before, decision)
       if tag != before { edits.push(Edit { record, position, tag }) }
     }
   }
 
-  records.rewrite(xml, @records, edits)
+  edits
+}
+
+spec fn Update.tag_at(self, record: Size, position: Size) -> (Tag, Decision)? {
+  (try @records.get(record)?.tags.get(position), try @decisions.get(record)?.get(position))
+}
+
+spec fn Update.is_decided(self, vocabulary: Vocabulary, change: Edit) -> Bool {
+  (before, decision) = @tag_at(change.record, change.position) else return false
+  if revision.revised_tag(vocabulary, before, decision) returns after { change.tag == after }
+}
+
+// Whether the list has all that the first `count` tags of a record need.
+spec fn Update.has_edits(
+  self,
+  vocabulary: Vocabulary,
+  edits: [Edit],
+  record: Size,
+  count: Size,
+) -> Bool {
+  every position in 0..count {
+    if @tag_at(record, position) is some((before, decision))
+        and revision.revised_tag(vocabulary, before, decision) returns tag {
+      tag == before or edits.has(Edit { record, position, tag })
+    }
+  }
+}
+
+// Returns the file that the records were read from, with their tags revised.
+pub fn Update.revised_xml(self, vocabulary: Vocabulary, xml: [u8]) -> List<u8> {
+  records.rewrite(xml, @records, @edits(vocabulary))
 }
 
 fn Update.object_name(self, object: Size) -> Text {
