@@ -16,13 +16,38 @@ pub table Class      | element: Str {
   scheme             | "ConceptScheme"
 }
 
-pub type Word = mill | tower
+// `tidied` is how a label is shown, and words with the same `key` match.
+pub table Word  | written: Str    | tidied: Str | key: Str {
+  mill          | "post mill"     | "post mill" | "post mill"
+  loud_mill     | " Post\n  MILL" | "Post MILL" | "post mill"
+  cafe          | "cafe"          | "cafe"      | "cafe"
+  accented_cafe | "CAFÉ"          | "CAFÉ"      | "café"
+  blank         | " "             | ""          | ""
+  empty         | ""              | ""          | ""
+}
+
+pub table Locale | written: Str | lower: Str | language: Str {
+  dutch          | "nl"         | "nl"       | "nl"
+  english        | "en"         | "en"       | "en"
+  unstated       | ""           | ""         | ""
+  flemish        | "nl-BE"      | "nl-be"    | "nl"
+  british        | "EN-GB"      | "en-gb"    | "en"
+  german         | "de"         | "de"       | "de"
+}
+
+pub table Role | element: Str {
+  preferred    | "prefLabel"
+  alternative  | "altLabel"
+  hidden       | "hiddenLabel"
+}
+
+pub data Name { word: Word, locale: Locale, role: Role }
 
 pub type Fact =
   | broader(Node, Node, End)
   | successor(Node, Node, End)
   | deprecated(Node, Bool)
-  | label(Node, Word)
+  | label(Node, Name)
   | class(Node, Class)
 
 // Adds that the first `count` nodes are concepts, and shuffles the facts.
@@ -46,6 +71,11 @@ fn link_xml(from: Node, name: Str, to: Node, edit rng: random.Rng) -> Text {
   })
 }
 
+fn name_xml(name: Name) -> Text {
+  element = name.role.element
+  "<{element} xml:lang='{name.locale.written}'>{name.word.written}</{element}>"
+}
+
 pub fn vocabulary_xml(facts: [Fact], edit rng: random.Rng) -> Text {
   var body = ""
   for fact in facts {
@@ -55,7 +85,7 @@ pub fn vocabulary_xml(facts: [Fact], edit rng: random.Rng) -> Text {
       :successor(term, next, :near) => link_xml(term, "dct:isReplacedBy", next, edit rng)
       :successor(term, next, :far) => link_xml(next, "dct:replaces", term, edit rng)
       :deprecated(term, value) => description(term, "<owl:deprecated>{value}</owl:deprecated>")
-      :label(term, word) => description(term, "<altLabel xml:lang='nl'>{word.name}</altLabel>")
+      :label(term, name) => description(term, name_xml(name))
       :class(node, class) => "<{class.element} rdf:about='{node}'/>"
     })
   }
@@ -63,18 +93,30 @@ pub fn vocabulary_xml(facts: [Fact], edit rng: random.Rng) -> Text {
   skos_file(body)
 }
 
-pub type Naming = uri(Node) | label(Word)
-pub data Subject { naming: Naming, is_qualified: Bool = false }
-
-fn subject_xml(subject: Subject) -> Text {
-  start = if subject.is_qualified { "<subject by='JV'" } else { "<subject" }
-  match subject.naming {
-    :uri(node) => "{start} ref='{node}'/>"
-    :label(word) => "{start}>{word.name}</subject>"
-  }
+pub data Subject {
+  uri: Node?,
+  word: Word = :empty,
+  locale: Locale = :unstated,
+  is_qualified: Bool = false,
 }
 
-pub fn records_xml(objects: [List<Subject>]) -> Text {
-  records = objects.map(subjects => "<record>{subjects.map(subject_xml).join("")}</record>")
-  "<records>{records.join("")}</records>"
+fn subject_xml(subject: Subject, inherited: Locale) -> Text {
+  var attributes = ""
+  if subject.uri is some(node) { attributes.add(" ref='{node}'") }
+  if subject.locale != inherited { attributes.add(" xml:lang='{subject.locale.written}'") }
+  if subject.is_qualified { attributes.add(" by='JV'") }
+  "<subject{attributes}>{subject.word.written}</subject>"
+}
+
+// Each record gets a language, which those of its tags that have the same one inherit.
+pub fn records_xml(objects: [List<Subject>], edit rng: random.Rng) -> Text {
+  var xml = "<records>"
+  for subjects in objects {
+    locale = Locale.all[rng.below(Locale.all.size)]
+    xml.add(if locale == :unstated { "<record>" } else { "<record xml:lang='{locale.written}'>" })
+    for subject in subjects { xml.add(subject_xml(subject, locale)) }
+    xml.add("</record>")
+  }
+
+  xml + "</records>"
 }

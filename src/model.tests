@@ -1,5 +1,5 @@
 // A slow model of the program, written from the rules alone. It calls none of the program's code.
-import ./facts { Fact, Naming, Node, Subject, nodes }
+import ./facts { Fact, Locale, Name, Node, Subject, nodes }
 import ./records { Tag }
 
 pub data Model { facts: List<Fact> }
@@ -60,12 +60,34 @@ fn Model.replacement(self, start: Node) -> Node? {
   none
 }
 
-pub fn Model.term_of(self, naming: Naming) -> Node? {
-  starts = nodes.filter(node => match naming {
-    :uri(named) => node == named
-    :label(word) => @facts.has(:label(node, word)) and @is_term(node)
+// Returns a term's labels in the file's order.
+fn Model.names(self, node: Node) -> List<Name> {
+  if not @is_term(node) { return [] }
+  @facts.filter_map(fact => match fact {
+    :label(term, name) if term == node and name.word.key != "" => some(name)
+    else => none
   })
+}
 
+fn Model.preferred_names(self, node: Node) -> List<Name> {
+  @names(node).filter(name => name.role == :preferred)
+}
+
+fn conflict(a: Locale, b: Locale) -> Bool {
+  a != :unstated and b != :unstated and a.language != b.language
+}
+
+fn matches(name: Name, subject: Subject) -> Bool {
+  name.word.key == subject.word.key and not conflict(name.locale, subject.locale)
+}
+
+fn Model.meanings(self, subject: Subject) -> List<Node> {
+  if subject.uri is some(uri) { return nodes.filter(node => node == uri and @is_term(node)) }
+  nodes.filter(node => @names(node).any(name => matches(name, subject)))
+}
+
+pub fn Model.term_of(self, subject: Subject) -> Node? {
+  starts = @meanings(subject)
   end = @replacement(try starts.first())
   if starts.all(start => @replacement(start) == end) { end } else { none }
 }
@@ -79,8 +101,41 @@ fn Model.implied_by(self, term: Node) -> List<Node> {
   beyond(term, node => @parents(node).filter(parent => @is_sound(parent)))
 }
 
+// A rewritten tag gets the preferred label with the lowest rank, and the first of those.
+fn rank(name: Name, subject: Subject) -> Int {
+  has_language = subject.locale != :unstated
+  wishes = [
+    matches(name, subject),
+    has_language and name.locale == subject.locale,
+    has_language and name.locale.language == subject.locale.language,
+    name.locale == :dutch,
+    name.locale == :flemish,
+    name.locale == :english,
+    name.locale == :british,
+  ]
+  wishes.find(true) else wishes.size
+}
+
+fn Model.rewritten(self, subject: Subject) -> Tag {
+  var tag = Tag {
+    uri: subject.uri.map(node => "{node}"),
+    label: subject.word.written,
+    language: subject.locale.written,
+    is_qualified: subject.is_qualified,
+  }
+
+  term = @term_of(subject) else return tag
+  tag.uri = "{term}"
+  if subject.uri == term or subject.word.key == "" { return tag }
+  names = @preferred_names(term)
+  name = names.min_by(it => rank(it, subject)) else return tag
+  tag.label = name.word.tidied
+  if conflict(name.locale, subject.locale) { tag.language = name.locale.lower }
+  tag
+}
+
 pub fn Model.revised_tags(self, subjects: [Subject]) -> List<Tag> {
-  plain_terms = subjects.map(it => if it.is_qualified { none } else { @term_of(it.naming) })
+  plain_terms = subjects.map(it => if it.is_qualified { none } else { @term_of(it) })
   implied = nodes.filter(node => plain_terms.has(node)).flat_map(term => @implied_by(term))
 
   var tags = List<Tag>()
@@ -89,13 +144,7 @@ pub fn Model.revised_tags(self, subjects: [Subject]) -> List<Tag> {
       continue
     }
 
-    var tag = match subject.naming {
-      :uri(node) => Tag { uri: "{node}", is_qualified: subject.is_qualified }
-      :label(word) => Tag { label: word.name, is_qualified: subject.is_qualified }
-    }
-
-    if @term_of(subject.naming) is some(term) { tag.uri = "{term}" }
-    tags.push(tag)
+    tags.push(@rewritten(subject))
   }
 
   tags

@@ -1,6 +1,9 @@
 // Compares whole updates, from XML to XML, with the slow model.
 import random
-import ./facts { End, Fact, Node, Subject, among_concepts, nodes, records_xml, vocabulary_xml }
+import ./facts {
+  Class, End, Fact, Locale, Name, Node, Subject, Word, among_concepts, nodes, records_xml,
+  vocabulary_xml,
+}
 import ./model { Model }
 import ./rdf { Rdf }
 import ./records { RecordXml }
@@ -18,7 +21,7 @@ fn check_against_model(concepts: Size, drawn: [Fact], objects: [List<Subject>], 
   }
 
   vocabulary = Vocabulary(skos.read_terms(statements))
-  xml = records_xml(objects)
+  xml = records_xml(objects, edit rng)
   plan = Update(vocabulary, RecordXml.read(xml))
   revised = RecordXml.read(plan.revised_xml(vocabulary, xml))
   expect revised.map(it => it.tags) == objects.map(subjects => expected.revised_tags(subjects))
@@ -26,7 +29,7 @@ fn check_against_model(concepts: Size, drawn: [Fact], objects: [List<Subject>], 
   // Each tag that the model can't settle is in the queue, under its object.
   for object, subjects in objects {
     for at, subject in subjects {
-      if expected.term_of(subject.naming) is not none { continue }
+      if expected.term_of(subject) is not none { continue }
       expect plan.decisions[object][at] is :queue(problem)
         and plan.queue.count(item => item.problem == problem and item.objects.has(object)) == 1
     }
@@ -39,7 +42,7 @@ fn check_against_model(concepts: Size, drawn: [Fact], objects: [List<Subject>], 
     .contains(" 0 linked, 0 replaced, 0 removed")
 }
 
-fn tagged_with(terms: [Node]) -> List<Subject> { terms.map(term => Subject { naming: :uri(term) }) }
+fn tagged_with(terms: [Node]) -> List<Subject> { terms.map(term => Subject { uri: term }) }
 
 test "an update matches the model" (drawn: List<Fact>, objects: List<List<Subject>>, seed: u64) {
   check_against_model(6, drawn, objects, seed)
@@ -71,10 +74,41 @@ test "replacements match the model, among deleted terms and a collection" (
   check_against_model(3, drawn, nodes.map(node => tagged_with([node])) + [tagged_with(nodes)], seed)
 }
 
+// Returns an object for each of the words in each language.
+fn every_wording(uri: Node?) -> List<List<Subject>> {
+  var objects = List<List<Subject>>()
+  for word in Word.all {
+    for locale in Locale.all { objects.push([Subject { uri, word, locale }]) }
+  }
+
+  objects
+}
+
+type FewLabels = List<(Word, Locale)> where it.size <= 4
+
+test "a rewritten tag's text and language match the model" (
+  labels: FewLabels,
+  old_name: Name,
+  seed: u64,
+) {
+  preferred = labels.map(((word, locale)) => Fact.label(0, Name { word, locale, role: :preferred }))
+  drawn = preferred + [Fact.successor(1, 0, :near), Fact.label(1, old_name)]
+  check_against_model(1, drawn, every_wording(none) + every_wording(1), seed)
+}
+
+test "the terms that a label may mean match the model" (
+  labels: [(Node, Name); 8],
+  successors: [Link; 3],
+  seed: u64,
+) {
+  drawn = labels.map(((node, name)) => Fact.label(node, name)) + successor_facts(successors)
+  check_against_model(4, drawn, every_wording(none), seed)
+}
+
 test "a split is seen however its terms are described, and whichever ends state it" {
   var drawn = List<Fact>()
   for node in nodes[..3] {
-    if each(none, some(facts.Class.concept), some(facts.Class.collection)) is some(class) {
+    if each(none, some(Class.concept), some(Class.collection)) is some(class) {
       drawn.push(:class(node, class))
     }
   }
