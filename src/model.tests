@@ -1,8 +1,17 @@
 // A slow model of the program, written from the rules alone. It calls none of the program's code.
-import ./facts { Fact, Locale, Name, Node, Subject, nodes }
+import ./facts { Fact, Locale, Name, Node, Subject, Word, nodes }
 import ./records { Tag }
 
 pub data Model { facts: List<Fact> }
+
+// A problem, in a form that doesn't depend on the file's order. A loop's `terms` are its members,
+// and its `detail` has all of its links.
+pub data Finding { heading: Text, terms: List<Node> = [], detail: Text = "" }
+
+pub fn loop_finding(heading: Str, links: [(Node, Node)]) -> Finding {
+  terms = nodes.filter(node => links.any(link => link.0 == node))
+  Finding { heading, terms, detail: "{links.sorted()}" }
+}
 
 fn Model.parents(self, node: Node) -> List<Node> {
   nodes.filter(to => @facts.has(:broader(node, to, :near)) or @facts.has(:broader(node, to, :far)))
@@ -49,15 +58,32 @@ fn beyond(start: Node, links: fn(Node) -> List<Node>) -> List<Node> {
   found
 }
 
-fn Model.replacement(self, start: Node) -> Node? {
-  var term = start
-  for _ in nodes {
-    if @is_current(term) { return term }
-    [next] = @successors(term) else return none
-    term = next
+fn loop_through(heading: Str, start: Node, links: fn(Node) -> List<Node>) -> Finding? {
+  members = beyond(start, links).filter(node => beyond(node, links).has(start))
+  if members.is_empty() { return none }
+  loop_finding(
+    heading,
+    members.flat_map(from => links(from).filter(to => members.has(to)).map(to => (from, to))),
+  )
+}
+
+type Outcome = current(Node) | blocked(Finding)
+
+fn Model.replacement(self, term: Node) -> Outcome {
+  if @is_current(term) { return :current(term) }
+  successors = @successors(term)
+  terms: List<Node> = [term] + successors
+  if successors.is_empty() { return :blocked(Finding { heading: "no successor", terms }) }
+  [next] = successors else return :blocked(Finding { heading: "split term", terms })
+  if not @is_term(next) {
+    return :blocked(Finding { heading: "missing successor", terms })
   }
 
-  none
+  if loop_through("replacement loop", term, it => @successors(it)) is some(found) {
+    return :blocked(found)
+  }
+
+  @replacement(next)
 }
 
 // Returns a term's labels in the file's order.
@@ -81,15 +107,30 @@ fn matches(name: Name, subject: Subject) -> Bool {
   name.word.key == subject.word.key and not conflict(name.locale, subject.locale)
 }
 
+fn wording(word: Word, locale: Locale) -> Text { "{word.key}@{locale.language}" }
+
 fn Model.meanings(self, subject: Subject) -> List<Node> {
   if subject.uri is some(uri) { return nodes.filter(node => node == uri and @is_term(node)) }
   nodes.filter(node => @names(node).any(name => matches(name, subject)))
 }
 
+fn Model.outcome(self, subject: Subject) -> Outcome {
+  terms = @meanings(subject)
+  outcomes = terms.map(term => @replacement(term))
+  if outcomes.first() is some(first) {
+    if outcomes.all(it => it == first) { return first }
+    return :blocked(Finding { heading: "ambiguous label", terms, detail: subject.word.key })
+  }
+
+  if subject.uri is some(uri) {
+    return :blocked(Finding { heading: "unknown term", terms: [uri] })
+  }
+
+  :blocked(Finding { heading: "unknown label", detail: wording(subject.word, subject.locale) })
+}
+
 pub fn Model.term_of(self, subject: Subject) -> Node? {
-  starts = @meanings(subject)
-  end = @replacement(try starts.first())
-  if starts.all(start => @replacement(start) == end) { end } else { none }
+  if @outcome(subject) is :current(term) { term } else { none }
 }
 
 fn Model.is_sound(self, node: Node) -> Bool {
@@ -148,4 +189,84 @@ pub fn Model.revised_tags(self, subjects: [Subject]) -> List<Tag> {
   }
 
   tags
+}
+
+fn Model.link_findings(self, node: Node) -> List<Finding> {
+  var found = List<Finding>()
+  for parent in @parents(node) {
+    if @is_current(node) and not @is_current(parent) {
+      heading = if @is_term(parent) { "retired broader term" } else { "missing broader term" }
+      found.push(Finding { heading, terms: [node, parent] })
+    } else if @is_current(parent) and not @is_term(node) {
+      found.push(Finding { heading: "missing narrower term", terms: [parent, node] })
+    }
+  }
+
+  successors = @successors(node)
+  if @is_term(node) and not @is_current(node) and successors.size != 1 {
+    heading = if successors.is_empty() { "no successor" } else { "split term" }
+    found.push(Finding { heading, terms: [node] + successors })
+  }
+
+  for next in successors {
+    if not @is_term(next) {
+      found.push(Finding { heading: "missing successor", terms: [node, next] })
+    }
+  }
+
+  found
+}
+
+fn Model.label_findings(self, term: Node) -> List<Finding> {
+  var found = List<Finding>()
+  preferred = @preferred_names(term)
+  for language in ["nl", "en"] {
+    if not preferred.any(name => name.locale.language == language) {
+      found.push(Finding { heading: "missing label", terms: [term], detail: language })
+    }
+  }
+
+  for name in @names(term).filter(name => name.locale == :unstated) {
+    found.push(Finding {
+      heading: "label without a language",
+      terms: [term],
+      detail: name.word.tidied,
+    })
+  }
+
+  for name in preferred.filter(name => name.locale != :unstated) {
+    if preferred.any(other => other.locale == name.locale and other.word != name.word) {
+      found.push(Finding {
+        heading: "several preferred labels",
+        terms: [term],
+        detail: name.locale.lower,
+      })
+    }
+
+    detail = wording(name.word, name.locale)
+    terms = nodes.filter(node => {
+      @is_current(node) and @preferred_names(node).any(it => wording(it.word, it.locale) == detail)
+    })
+
+    if terms.size > 1 {
+      found.push(Finding { heading: "shared label", terms, detail })
+    }
+  }
+
+  found
+}
+
+pub fn Model.findings(self) -> Set<Finding> {
+  var found = Set<Finding>()
+  for node in nodes {
+    if loop_through("broader loop", node, it => @parents(it)) is some(ring) { found.add(ring) }
+    if loop_through("replacement loop", node, it => @successors(it)) is some(ring) {
+      found.add(ring)
+    }
+
+    found.extend(@link_findings(node))
+    if @is_current(node) { found.extend(@label_findings(node)) }
+  }
+
+  found
 }

@@ -1,13 +1,66 @@
-// Compares whole updates, from XML to XML, with the slow model.
+// Compares audits and whole updates, from XML to XML, with the slow model.
 import random
 import ./facts {
   Class, End, Fact, Locale, Name, Node, Subject, Word, among_concepts, nodes, records_xml,
   vocabulary_xml,
 }
-import ./model { Model }
+import ./model { Finding, Model, loop_finding }
 import ./rdf { Rdf }
 import ./records { RecordXml }
 import ./skos
+
+// Returns the terms that a text names, as in "molen <3>".
+fn named_nodes(text: Str) -> List<Node> {
+  text.split('<').list()[1..].filter_map(part => Node.of(try part.cut('>').0.to_int()))
+}
+
+// Returns the links in a loop's description, such as "<0> -> <1> -> <0>; <1> -> <1>".
+fn shown_links(text: Str) -> List<(Node, Node)> {
+  var links = List<(Node, Node)>()
+  for walk in text.split(';').map(part => named_nodes(part)) {
+    for at in 1..walk.size { links.push((walk[at - 1], walk[at])) }
+  }
+
+  links
+}
+
+// The terms are taken from the description, since that's all that the curator sees.
+fn finding_of(vocabulary: Vocabulary, problem: Problem) -> Finding {
+  heading = problem.heading()
+  text = problem.description(vocabulary)
+  terms = named_nodes(text)
+  match problem {
+    :broader_loop(_) | :successor_loop(_) => loop_finding(heading, shown_links(text))
+    :split(_) => Finding { heading, terms: terms[..1] + terms[1..].sorted() }
+    :missing_label(_, language) => Finding { heading, terms, detail: language.code }
+    :several_labels(_, detail) | :label_without_language(_, detail) => Finding {
+      heading,
+      terms,
+      detail,
+    }
+    :shared_label(_, label, language) => Finding {
+      heading,
+      terms: terms.sorted(),
+      detail: "{label}@{language}",
+    }
+    :unknown_label(label, language) => Finding { heading, detail: "{label}@{language}" }
+    :ambiguous_label(_, detail) => {
+      // A retired choice is followed by its successors.
+      Finding {
+        heading,
+        terms: text.split(';').map(choice => named_nodes(choice)[0]).sorted(),
+        detail,
+      }
+    }
+    else => Finding { heading, terms }
+  }
+}
+
+fn check_audit(vocabulary: Vocabulary, expected: Set<Finding>) {
+  found = audit.find_problems(vocabulary).map(problem => finding_of(vocabulary, problem))
+  expect Set.of(found) == expected
+  expect found.size == expected.size
+}
 
 // The first `concepts` nodes are declared to be concepts, and the others are whatever the facts
 // make of them. The seed chooses the file's order, and how each link is written.
@@ -21,6 +74,8 @@ fn check_against_model(concepts: Size, drawn: [Fact], objects: [List<Subject>], 
   }
 
   vocabulary = Vocabulary(skos.read_terms(statements))
+  check_audit(vocabulary, expected.findings())
+
   xml = records_xml(objects, edit rng)
   plan = Update(vocabulary, RecordXml.read(xml))
   revised = RecordXml.read(plan.revised_xml(vocabulary, xml))
