@@ -129,7 +129,7 @@ fn Model.outcome(self, subject: Subject) -> Outcome {
   :blocked(Finding { heading: "unknown label", detail: wording(subject.word, subject.locale) })
 }
 
-pub fn Model.term_of(self, subject: Subject) -> Node? {
+fn Model.term_of(self, subject: Subject) -> Node? {
   if @outcome(subject) is :current(term) { term } else { none }
 }
 
@@ -175,20 +175,43 @@ fn Model.rewritten(self, subject: Subject) -> Tag {
   tag
 }
 
-pub fn Model.revised_tags(self, subjects: [Subject]) -> List<Tag> {
+// Returns whether each of an object's tags is redundant.
+fn Model.redundancies(self, subjects: [Subject]) -> List<Bool> {
   plain_terms = subjects.map(it => if it.is_qualified { none } else { @term_of(it) })
   implied = nodes.filter(node => plain_terms.has(node)).flat_map(term => @implied_by(term))
+  List.filled_by(subjects.size, at => {
+    plain_terms[at] is some(term) and (implied.has(term) or plain_terms[..at].has(term))
+  })
+}
 
-  var tags = List<Tag>()
-  for at, subject in subjects {
-    if plain_terms[at] is some(term) and (implied.has(term) or plain_terms[..at].has(term)) {
-      continue
-    }
-
-    tags.push(@rewritten(subject))
+fn Model.staying(self, subjects: [Subject]) -> List<Subject> {
+  var kept = List<Subject>()
+  for at, is_redundant in @redundancies(subjects) {
+    if not is_redundant { kept.push(subjects[at]) }
   }
 
-  tags
+  kept
+}
+
+pub fn Model.revised_tags(self, subjects: [Subject]) -> List<Tag> {
+  @staying(subjects).map(subject => @rewritten(subject))
+}
+
+// Returns what the list of changes says of an object's tags.
+pub fn Model.actions(self, subjects: [Subject]) -> List<Text> {
+  var actions = List<Text>()
+  for at, is_redundant in @redundancies(subjects) {
+    subject = subjects[at]
+    match @outcome(subject) {
+      :blocked(_) => actions.push("queued")
+      :current(_) if is_redundant => actions.push("removed")
+      :current(term) if subject.uri == term => {}
+      :current(term) =>
+        actions.push(if @meanings(subject).has(term) { "linked" } else { "replaced" })
+    }
+  }
+
+  actions
 }
 
 fn Model.link_findings(self, node: Node) -> List<Finding> {
@@ -269,4 +292,43 @@ pub fn Model.findings(self) -> Set<Finding> {
   }
 
   found
+}
+
+// Returns the terms whose objects a bad link or label affects.
+fn Model.affected_terms(self, finding: Finding) -> List<Node> {
+  top = match finding.heading {
+    "broader loop" | "missing broader term" | "retired broader term" => finding.terms[0]
+    "missing narrower term" => finding.terms[1]
+    "replacement loop" | "missing successor" => return []
+    else => return finding.terms
+  }
+
+  nodes.filter(node => node == top or beyond(node, it => @parents(it)).has(top))
+}
+
+pub data Entry { finding: Finding, objects: List<Size>, blocks_tags: Bool }
+
+pub fn Model.queue(self, objects: [List<Subject>]) -> List<Entry> {
+  var entries = Map<Finding, Entry>()
+  for object, subjects in objects {
+    for subject in subjects {
+      :blocked(finding) = @outcome(subject) else continue
+      entries.get_or_insert(finding, Entry { finding, objects: [], blocks_tags: true }).objects
+        .push_unique(object)
+    }
+  }
+
+  kept_terms = objects.map(subjects => @staying(subjects).filter_map(it => @term_of(it)))
+  for finding in @findings() {
+    if entries.has(finding) or finding.heading is "split term" | "no successor" { continue }
+    affected = @affected_terms(finding)
+    var entry = Entry { finding, objects: [], blocks_tags: false }
+    for object, terms in kept_terms {
+      if terms.any(term => affected.has(term)) { entry.objects.push(object) }
+    }
+
+    entries[finding] = entry
+  }
+
+  entries.values().sorted_by(entry => -entry.objects.size)
 }

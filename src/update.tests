@@ -4,7 +4,7 @@ import ./facts {
   Class, End, Fact, Locale, Name, Node, Subject, Word, among_concepts, nodes, records_xml,
   vocabulary_xml,
 }
-import ./model { Finding, Model, loop_finding }
+import ./model { Entry, Finding, Model, loop_finding }
 import ./rdf { Rdf }
 import ./records { RecordXml }
 import ./skos
@@ -62,6 +62,36 @@ fn check_audit(vocabulary: Vocabulary, expected: Set<Finding>) {
   expect found.size == expected.size
 }
 
+fn check_queue(vocabulary: Vocabulary, plan: Update, expected: [Entry]) {
+  found = plan.queue.map(item => (finding_of(vocabulary, item.problem), item.objects))
+  expect Map.of_pairs(found) == Map.of(expected, entry => (entry.finding, entry.objects))
+
+  rows = csv.rows(plan.queue_csv(vocabulary), ',')[1..]
+  expect rows.size == expected.size
+  for at, entry in expected {
+    // The rules leave open the order of faults that tie.
+    (finding, objects) = found[at]
+    if entry.blocks_tags { expect finding == entry.finding }
+
+    names = objects.first_items(10).map(object => "record {object + 1}").join("; ")
+    description = plan.queue[at].problem.description(vocabulary)
+    expect rows[at] == ["{at + 1}", "{entry.objects.size}", finding.heading, description, names]
+  }
+}
+
+// `expected` has the actions for each object.
+fn check_changes(vocabulary: Vocabulary, plan: Update, expected: [List<Text>]) {
+  var sheet = csv.named_reader(plan.changes_csv(vocabulary), ',')
+  for object, actions in expected {
+    for action in actions {
+      expect sheet.next()
+      expect sheet.get("object") == "record {object + 1}" and sheet.get("action") == action
+    }
+  }
+
+  expect not sheet.next()
+}
+
 // The first `concepts` nodes are declared to be concepts, and the others are whatever the facts
 // make of them. The seed chooses the file's order, and how each link is written.
 fn check_against_model(concepts: Size, drawn: [Fact], objects: [List<Subject>], seed: u64) {
@@ -81,14 +111,8 @@ fn check_against_model(concepts: Size, drawn: [Fact], objects: [List<Subject>], 
   revised = RecordXml.read(plan.revised_xml(vocabulary, xml))
   expect revised.map(it => it.tags) == objects.map(subjects => expected.revised_tags(subjects))
 
-  // Each tag that the model can't settle is in the queue, under its object.
-  for object, subjects in objects {
-    for at, subject in subjects {
-      if expected.term_of(subject) is not none { continue }
-      expect plan.decisions[object][at] is :queue(problem)
-        and plan.queue.count(item => item.problem == problem and item.objects.has(object)) == 1
-    }
-  }
+  check_queue(vocabulary, plan, expected.queue(objects))
+  check_changes(vocabulary, plan, objects.map(subjects => expected.actions(subjects)))
 
   // Every problem can be put into words, and a second update has nothing left to do.
   expect plan.queue_csv(vocabulary).lines().size == plan.queue.size + 1
@@ -157,7 +181,7 @@ test "the terms that a label may mean match the model" (
   seed: u64,
 ) {
   drawn = labels.map(((node, name)) => Fact.label(node, name)) + successor_facts(successors)
-  check_against_model(4, drawn, every_wording(none), seed)
+  check_against_model(4, drawn, every_wording(none) + nodes.map(node => tagged_with([node])), seed)
 }
 
 test "a split is seen however its terms are described, and whichever ends state it" {
