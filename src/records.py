@@ -4,6 +4,7 @@ import xml.etree.ElementTree as ET
 from collections import namedtuple
 
 import entities
+import remainder
 from stet import Record, Tag
 
 # Looking for reference cycles among millions of new objects takes much of the time, and there are none.
@@ -39,6 +40,10 @@ def rewrite(xml, edits):
     for parent, children in removals.items():
         remove_children(parent, children)
     return serialize(document)
+
+
+def hash_remainder(xml):
+    return remainder.hash_of(xml)
 
 
 class DocumentBuilder(ET.TreeBuilder):
@@ -148,7 +153,7 @@ def remove_children(parent, removed):
 
 def join_text(before, after):
     is_layout = not (before + after).strip(" \t\n")
-    return after if is_layout else before + after
+    return after if is_layout and after else before + after  # The only space may be between two words.
 
 
 def restore_prefixes(root):

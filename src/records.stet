@@ -20,12 +20,18 @@ pub data Edit { record: Size, position: Size, tag: Tag? }
 pub port RecordXml {
   read(xml: [u8]) readonly -> List<Record> fails glue.LibraryError
   rewrite(xml: [u8], edits: [Edit]) readonly -> List<u8> fails glue.LibraryError
+
+  // Returns a hash of everything in the file that an edit mustn't change.
+  hash_remainder(xml: [u8]) readonly -> Text fails glue.LibraryError
 }
 
-pub data WrongRewrite {}
+pub table WrongRewrite | message: LogLine {
+  tags                 | "the new file didn't read back with the planned tags"
+  remainder            | "something other than its tags would have changed"
+}
 
 pub WrongRewrite is Shown {
-  fn text(self) -> LogLine { "the new file didn't read back with the planned tags" }
+  fn text(self) -> LogLine { @message }
 }
 
 fn edited(records: [Record], edits: [Edit]) -> List<Record> {
@@ -39,6 +45,10 @@ fn edited(records: [Record], edits: [Edit]) -> List<Record> {
 // Returns the file with these edits. `records` is what was read from it.
 pub fn rewrite(xml: [u8], records: [Record], edits: [Edit]) -> List<u8> {
   revised = RecordXml.rewrite(xml, edits)
-  if RecordXml.read(revised) != edited(records, edits) { fail WrongRewrite {} }
+  if RecordXml.read(revised) != edited(records, edits) { fail WrongRewrite.tags }
+  if RecordXml.hash_remainder(revised) != RecordXml.hash_remainder(xml) {
+    fail WrongRewrite.remainder
+  }
+
   revised
 }

@@ -90,9 +90,43 @@ test "a removed tag takes its line with it, but no other text" {
   ]) == "<record>one two<b /> three</record>"
 }
 
+test "a removed tag doesn't take the only space between two words" {
+  expect rewritten("<record><i>oude</i> <subject/><i>molen</i></record>", [removal(0)])
+    == "<record><i>oude</i> <i>molen</i></record>"
+}
+
 test "a file that doesn't read back as planned is refused" {
   xml = "<record><subject>a</subject><subject>b</subject></record>"
   records = RecordXml.read(xml)
   RecordXml.rewrite.answer_next(copy "<record><subject>b</subject></record>".bytes)
-  expect rewrite(xml, records, [removal(1)]) fails WrongRewrite {}
+  expect rewrite(xml, records, [removal(1)]) fails WrongRewrite.tags
+}
+
+test "a file in which anything else has changed is refused" {
+  xml = """
+    <!DOCTYPE record SYSTEM "a.dtd"><?page 1?>
+    <record xmlns:dc="dc" xmlns:unused="u" year="1650"><title>De  molen</title> <i>bij</i>Wijk<!--seen-->
+    <dc:subject ref="x"/><subject by="JV"><!--sure?--></subject><back><subject/></back></record>
+    """
+  (part, damaged) = each(
+    ("a.dtd", "b.dtd"),
+    ("<?page 1?>", ""),
+    (`"dc"`, `"other"`),
+    (`xmlns:unused="u"`, ""),
+    ("1650", "1651"),
+    ("De  molen", "De molen"),
+    (" <i>", "<i>"),
+    ("</i>Wijk", "Wijk</i>"),
+    ("Wijk", ""),
+    ("<!--seen-->", ""),
+    (`ref="x"`, `ref="y"`),
+    ("JV", "PL"),
+    ("sure?", "sure"),
+    ("back>", "front>"),
+  )
+  records = RecordXml.read(xml)
+  expect rewrite(xml, records, []) succeeds
+
+  RecordXml.rewrite.answer_next(xml.replace(part, damaged).into_bytes())
+  expect rewrite(xml, records, []) fails WrongRewrite.remainder
 }
