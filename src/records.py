@@ -115,16 +115,18 @@ def find_records(document):
 
 
 def read_tag(element, parent, record, language):
-    if any(map(is_element, element)):
-        name = record.element.get("id", "without an id")
-        raise ValueError(f"a <subject> of record {name} has an element inside it")
+    label = element.text or ""
+    is_qualified = parent is not record.element
+    for child in element[:]:  # A slice is quicker to loop over than its element.
+        if is_element(child):
+            name = record.element.get("id", "without an id")
+            raise ValueError(f"a <subject> of record {name} has an element inside it")
+        label += child.tail or ""
+        is_qualified = True
 
-    label = (element.text or "") + "".join(comment.tail or "" for comment in element)
-    is_qualified = (
-        parent is not record.element
-        or len(element) > 0
-        or any(name not in ("ref", LANG) and not is_declaration(name) for name in element.keys())
-    )
+    for name in element.keys():
+        if name != "ref" and name != LANG and not is_declaration(name):
+            is_qualified = True
     return Tag(element.get("ref"), label, language, is_qualified)
 
 
@@ -161,12 +163,18 @@ def restore_prefixes(root):
     waiting = [(root, {"xml": XML_URI})]
     while waiting:
         element, scope = waiting.pop()
-        declared = {name[len("xmlns:"):]: uri for name, uri in element.items() if is_declaration(name)}
-        if declared:
-            scope = scope | declared
+        has_prefixed_attribute = False
+        for name, value in element.items():
+            if name.startswith("{"):
+                has_prefixed_attribute = True
+            elif is_declaration(name):
+                scope = scope | {name[len("xmlns:"):]: value}
+
         element.tag = with_prefix(element.tag, scope, may_use_default=True)
-        element.attrib = {with_prefix(name, scope, may_use_default=False): value for name, value in element.items()}
-        waiting += [(child, scope) for child in element if is_element(child)]
+        if has_prefixed_attribute:
+            element.attrib = {with_prefix(name, scope, may_use_default=False): value for name, value in element.items()}
+        if len(element) > 0:
+            waiting += [(child, scope) for child in element if is_element(child)]
 
 
 def with_prefix(name, scope, may_use_default):
