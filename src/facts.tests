@@ -14,6 +14,7 @@ pub table Class      | element: Str {
   collection         | "Collection"
   ordered_collection | "OrderedCollection"
   scheme             | "ConceptScheme"
+  ontology           | "owl:Ontology"
 }
 
 // `tidied` is how a label is shown, and words with the same `key` match.
@@ -63,10 +64,12 @@ fn description(node: Node, body: Str) -> Text {
 
 // RDF/XML has several ways to write one link.
 fn link_xml(from: Node, name: Str, to: Node, edit rng: random.Rng) -> Text {
-  description(from, match rng.below(4) {
+  description(from, match rng.below(6) {
     0 => "<{name} rdf:resource='{to}'/>"
     1 => "<{name}> {to} </{name}>"
     2 => "<{name}>{description(to, "")}</{name}>"
+    3 => "<{name} rdf:resource=' {to} '/>"
+    4 => "<{name}><rdf:Description rdf:about=' {to} '/></{name}>"
     else => "<{name} rdf:parseType='Collection'>{description(to, "")}</{name}>"
   })
 }

@@ -1,7 +1,7 @@
 // Returns a line for each statement. The prefix x stands for "x:", to keep the lines short.
-fn lines_of(body: Str) -> List<Text> {
+fn lines_of(body: Str, root_attributes: Str = "") -> List<Text> {
   rdf = "http://www.w3.org/1999/02/22-rdf-syntax-ns#"
-  Rdf.read("<rdf:RDF xmlns:rdf='{rdf}' xmlns:x='x:'>{body}</rdf:RDF>")
+  Rdf.read("<rdf:RDF xmlns:rdf='{rdf}' xmlns:x='x:' {root_attributes}>{body}</rdf:RDF>")
     .map(it => "{it.subject} {it.predicate.trim_prefix(rdf)} {it.object}@{it.language}")
 }
 
@@ -29,6 +29,12 @@ test "a relative URI starts from xml:base" {
     """
   expect lines_of(body)
     == ["https://m.example/t/a x:up https://m.example/b@", "urn:m#c x:up urn:d@"]
+}
+
+test "the root's base and language hold for the whole file" {
+  body = `<rdf:Description rdf:about="a"><x:up rdf:resource="b" x:name="molen"/></rdf:Description>`
+  expect lines_of(body, `xml:base="https://m.example/" xml:lang="nl"`)
+    == ["https://m.example/a x:up https://m.example/b@", "https://m.example/b x:name molen@nl"]
 }
 
 test "nodes can be nested, listed or unnamed" {

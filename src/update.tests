@@ -1,7 +1,7 @@
 // Compares audits and whole updates, from XML to XML, with the slow model.
 import random
 import ./facts {
-  Class, End, Fact, Locale, Name, Node, Subject, Word, among_concepts, nodes, records_xml,
+  Class, End, Fact, Locale, Name, Node, Role, Subject, Word, among_concepts, nodes, records_xml,
   vocabulary_xml,
 }
 import ./model { Entry, Finding, Model, loop_finding }
@@ -182,6 +182,20 @@ test "the terms that a label may mean match the model" (
 ) {
   drawn = labels.map(((node, name)) => Fact.label(node, name)) + successor_facts(successors)
   check_against_model(4, drawn, every_wording(none) + nodes.map(node => tagged_with([node])), seed)
+}
+
+// Drawn labels seldom have the same text and language, so this tries such pairs.
+test "the audit of two like labels matches the model" {
+  locale = each(Locale.dutch, Locale.flemish, Locale.unstated)
+  first = Name { word: :mill, locale, role: :preferred }
+  second = Name {
+    word: each(Word.mill, Word.loud_mill),
+    locale: each(Locale.dutch, Locale.unstated),
+    role: each(Role.preferred, Role.alternative),
+  }
+
+  drawn = [Fact.label(0, first), Fact.label(each(0, 1), second)]
+  check_against_model(2, drawn, [tagged_with([0]), tagged_with([1, 0]), tagged_with([1])], 0)
 }
 
 test "a split is seen however its terms are described, and whichever ends state it" {
