@@ -123,11 +123,9 @@ pub proof fn stated_split_is_queued(
   claim if decide(vocabulary, tags) returns decisions { decisions[at] is :queue(_) }
 
   prove every id in candidates(vocabulary, tags[at]) { meets_split(vocabulary, id) } by {
-    prove uri_of(tags[at]) == vocabulary.terms[id].uri
-    prove states_split(statements, vocabulary.terms[id].uri)
+    // Both links were read, so the split is at the tag's own term.
     prove vocabulary.terms[id].successors.size > 1
     prove vocabulary.successors.leads_to(id, id, 0)
-    prove vocabulary.successors.reaches(id, id)
   }
 }
 

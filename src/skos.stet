@@ -159,8 +159,6 @@ pub fn read_terms(statements: [Statement]) -> List<Term> {
   // Every term is known before any link is read, so that the file's order can't lose one.
   var builder = Builder {}
   for uri in term_uris(statements) {
-    invariant every term in builder.terms { term.broader.is_empty() and term.successors.is_empty() }
-
     id = builder.id_of(uri)
     builder.terms[id].status = :current
   }

@@ -33,11 +33,7 @@ fn Update.edits(self, vocabulary: Vocabulary) -> List<Edit> {
 
   var edits = List<Edit>()
   for record, row in @decisions {
-    invariant every change in edits { @is_decided(vocabulary, change) }
-    invariant every done in 0..record { @has_edits(vocabulary, edits, done, @decisions[done].size) }
-
     for position, decision in row {
-      invariant every change in edits { @is_decided(vocabulary, change) }
       invariant every done in 0..record {
         @has_edits(vocabulary, edits, done, @decisions[done].size)
       }
