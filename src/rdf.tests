@@ -31,6 +31,11 @@ test "a relative URI starts from xml:base" {
     == ["https://m.example/t/a x:up https://m.example/b@", "urn:m#c x:up urn:d@"]
 }
 
+test "space around a URI isn't part of it" {
+  expect lines_of(`<rdf:Description rdf:about=" a "><x:up rdf:resource=" b "/></rdf:Description>`)
+    == ["a x:up b@"]
+}
+
 test "the root's base and language hold for the whole file" {
   body = `<rdf:Description rdf:about="a"><x:up rdf:resource="b" x:name="molen"/></rdf:Description>`
   expect lines_of(body, `xml:base="https://m.example/" xml:lang="nl"`)
