@@ -7,6 +7,8 @@
   `owl:deprecated`, `dcterms:isReplacedBy` and `dcterms:replaces`.
 - **Should an object stay under the broader terms of a retired term?** It doesn't: it moves with its tag, to wherever
   the successor stands. A broader tag that only the retired term implied is kept.
+- **Does the thesaurus have empty `dcterms:replaces` elements, or ones that hold an `rdf:Bag`?** Either could hide a
+  split, so such a file is refused. If the museum's export has them, it has to be cleaned first.
 
 ## Rules that always hold
 1. Removing a redundant tag never stops an object from being found under that broader term.
@@ -19,8 +21,7 @@
 ## Other rules
 **The vocabulary**
 - A concept needs a URI, and a vocabulary needs a concept, or the file is refused. Schemes and collections aren't terms.
-- A `replaces` has to name the old term by its URI. One that's empty or holds an `rdf:Bag` could hide a split, so the
-  file is refused.
+- A `replaces` has to name the old term by its URI, or the file is refused.
 - A link counts whichever end states it. A scheme or a collection in a link stands as a missing term, even if a term
   `replaces` it, so a tag that names one is queued.
 - A term that the vocabulary no longer describes still counts as retired if another term `replaces` it, and has any
@@ -54,11 +55,14 @@
 - A `<subject>` with an element inside it is refused. So is a file without records, unless its root is `<records>`.
 - ElementTree can't write elements that are nested about 1,000 deep, so such a file is refused.
 - Comments, prefixes and indentation are kept, but not every byte: the output is UTF-8, entities and CDATA are
-  written out, a DOCTYPE keeps only its reference, and ElementTree lays out each tag's attributes in its own way.
+  written out, a DOCTYPE keeps only its reference, and ElementTree lays out each tag's attributes in its own way. If a
+  namespace has two prefixes, its names all get one of them.
+- A removed tag takes its indentation with it, unless that's the only space between its neighbors.
 
 **The queue**
 - A problem that blocks a tag affects the objects with such a tag. A bad broader link or a broader loop affects every
-  object at or below it, and a bad label those that have its term. Those are counted in the revised records.
+  object at or below it, and a bad label those that have its term. Those are counted in the revised records, where a
+  queued tag has no term yet.
 - A fault is queued even if it affects no object. A split or dropped term isn't.
 - In a tie, problems that block tags come first, in the order of the records.
 - The CSV files are for a spreadsheet: UTF-8 with commas, and a ' before a cell that it would run or take for a number.

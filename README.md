@@ -40,24 +40,53 @@ successor, by its own `dcterms:isReplacedBy` or by another term's `dcterms:repla
 record, and names its term by `ref="URI"`, or else by a label as its text. [NOTES.md](NOTES.md) has the finer rules.
 
 ## What's proved
-These hold for the decisions about the terms and tags that were read:
+The proofs begin at the statements and tags that Python has read, and end at the queue and the edits that Python is given.
+
+**The vocabulary**
+- Every broader link and every successor of a current or retired term is read, whichever end states it and in whatever
+  order. No link is made up. Which URIs count as current or retired terms, and their labels, are only tested.
+
+**Replacements**
+- A tag is left as it was if the vocabulary's statements give its `ref` two different successors, whatever those are.
+- So is a tag if any term that it was found to mean has several successors, or leads to one that has. Otherwise it's
+  only ever given a current term that all of those terms lead to.
+- A `ref` finds no term but its own, and a label finds every term with a label that matches. When two labels match is
+  only tested.
+- Following replacements always ends, even if they form a loop.
+
+**Removals**
 - If a tag is removed, the object keeps a tag that's at or under its term (or that term's replacement, if it's retired),
   and so under every broader term of it too.
 - A tag is only removed for a kept tag that has the same term, or leads to it by broader links between current terms,
-  none of which is on a loop.
-- If any term that a tag was found to mean has several successors, or leads to one that has, the tag is left as it
-  was. Otherwise it's only ever given a current term that all of those terms lead to.
-- Following replacements always ends, even if they form a loop.
-- Every tag that's left for the curator has its object listed under its problem in the queue, and the queue is in order
-  of how many objects each item lists.
+  none of which is on a loop of the links that were read.
 
-The proofs about loops rest on a numbering of the terms, which comes from a library and is checked on every run.
+**The queue**
+- It has one item for each problem that blocks a tag and each fault that the audit found, and no others. It's in order
+  of how many objects each item lists.
+- An item lists each object that it affects once, and no other. Those are the objects with a tag that it blocks, or else
+  those that keep a term at or below its bad link, or a term with its bad label.
+
+**The output**
+- Every edit is what was decided for its tag, and every tag that has to change has an edit.
+- Nothing is written but the output folder, and only once the revised records have been made without a failure. The
+  library that creates it is never asked to replace a folder that has files in it.
 
 ## What's checked on every run
-Before anything is saved, the revised XML is read back, and has to have exactly the planned records and tags.
+- The revised XML is read back before anything is saved, and has to have exactly the planned records and tags.
+- Everything outside the tags has to be the same as in the original: elements, attributes, text, comments, processing
+  instructions, namespace declarations and the DOCTYPE's reference. So do a tag's other attributes and its comments.
+  This leaves out the width of the spacing directly in a record, the prefix that a name is written with, a tag's own
+  namespace declarations, and where a tag stands among the other content.
+- The proofs about loops rest on a numbering of the terms, which comes from a library and is checked.
 
 ## What's only tested
-- Reading the XML and its SKOS, finding a tag's terms by URI or label, and turning the decisions into edits.
-- That every tag that can be replaced or removed is. Whole updates are compared with a slow, plain model.
-- That the rest of a record comes through unchanged, and that no existing file is overwritten.
-- The audit's findings, that a loop is shown in full, which objects a fault affects, and the text of the reports.
+Audits and whole updates are compared with a slow, plain model (src/model.tests). The drawn vocabularies state links
+from either end, in any order, and have collections, deleted terms and labels in several languages. That covers:
+- Reading the XML, which URIs are terms, the links of collections and missing terms, and matching labels.
+- That every tag that can be replaced or removed is, and a rewritten tag's text and `xml:lang`.
+- The audit's findings, and that a loop is shown with every link.
+- The order of ties in the queue, the rows of queue.csv, and the objects and actions in changes.csv.
+
+Drawn files of records are edited and compared with the exact text that should come out (src/documents.tests). The
+reports' wording and the refusal of bad input have examples. That the folder appears whole or not at all, and that no
+existing file is overwritten, is tested on a simulated disk.
