@@ -68,6 +68,14 @@ test "an entity in an attribute is written out or refused, and never dropped" {
   expect RecordXml.read("{start}{doctype}>{record}") fails glue.LibraryError { .. }
 }
 
+test "an entity that's defined after a parameter entity isn't dropped" {
+  subset = "<!ENTITY % iso SYSTEM 'iso.ent'> %iso; <!ENTITY eacute 'é'>"
+  xml = "<!DOCTYPE record [{subset}]><record place='Caf&eacute;'/>"
+  expect rewritten(xml, []) fails glue.LibraryError {
+    message: "ValueError: its DOCTYPE has the parameter entity %iso;, which isn't supported",
+  }
+}
+
 test "an old encoding becomes UTF-8" {
   xml = concat([`<?xml version="1.0" encoding="ISO-8859-1"?><record>caf`, [0xe9], "</record>"])
   expect rewritten(xml, []) == "<record>café</record>"
