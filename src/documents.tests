@@ -180,3 +180,31 @@ test "whatever stands around a removed tag comes through" {
     }
   }
 }
+
+// Each way for a DOCTYPE to give a record the value "Café", and whether the program has to read it.
+table Definition | is_supported: Bool | attributes: Str | subset: Str {
+  entity         | true               | "a='Caf&a;'"    | "<!ENTITY a 'é'>"
+  nested_entity  | true               | "b='&b;'"       | "<!ENTITY b 'Caf&e;'><!ENTITY e '&#233;'>"
+  default_value  | true               | ""              | "<!ATTLIST record c CDATA 'Café'>"
+  parameter      | false              | ""              | `<!ENTITY % d "<!ATTLIST record d CDATA 'Café'>"> %d;`
+  after_include  | false              | "f='Caf&f;'"    | "<!ENTITY % iso SYSTEM 'iso.ent'> %iso; <!ENTITY f 'é'>"
+  after_unknown  | false              | "g='Caf&g;'"    | "%unknown; <!ENTITY g 'é'>"
+  picture        | false              | "h='h'"         | "<!NOTATION jpeg SYSTEM 'jpeg'><!ENTITY h SYSTEM 'Café' NDATA jpeg>"
+}
+
+test "whatever a DOCTYPE gives a record comes through, or else the file is refused" (
+  drawn: List<Definition>,
+) {
+  definitions = Set.of(drawn).keys()
+  start = each("", "<?xml version='1.0' standalone='yes'?>")
+  doctype = each("record", "record SYSTEM 'records.dtd'")
+  subset = definitions.map(it => it.subset).join("")
+  attributes = definitions.map(it => it.attributes).join(" ")
+  xml = "{start}<!DOCTYPE {doctype} [{subset}]><record {attributes}/>"
+  found = RecordXml.read(xml) catch _ {
+    expect definitions.any(it => not it.is_supported)
+    return
+  }
+
+  expect records.rewrite(xml, found, []).into_text()?.count("Café") == definitions.size
+}
