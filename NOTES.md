@@ -34,6 +34,7 @@
 
 **Both input files**
 - An external DTD is never read, so a file is refused if it uses an entity that it doesn't define itself.
+- So is a file whose DOCTYPE has a parameter entity (`%name;`) or an unparsed one (`NDATA`).
 
 **Tags**
 - A `ref` decides, whatever the text says. If it's unknown the tag is queued, and if it's current the tag isn't

@@ -16,7 +16,7 @@ XML = "{http://www.w3.org/XML/1998/namespace}"
 
 
 def read(xml):
-    entities.refuse_undefined(xml)
+    entities.refuse_unreadable(xml)
     root = ET.fromstring(xml)
     if root.tag != RDF + "RDF":
         raise ValueError("the outermost element isn't rdf:RDF")

@@ -18,7 +18,7 @@ Found = namedtuple("Found", "element tags")
 
 
 def read(xml):
-    entities.refuse_undefined(xml)
+    entities.refuse_unreadable(xml)
     return [
         Record(record.element.get("id"), [tag for _, tag in record.tags])
         for record in find_records(parse(xml))
