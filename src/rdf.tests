@@ -31,6 +31,10 @@ test "a relative URI starts from xml:base" {
     == ["https://m.example/t/a x:up https://m.example/b@", "urn:m#c x:up urn:d@"]
 }
 
+test "a base counts whatever its scheme" {
+  expect lines_of(`<x:Term rdf:about="7"/>`, `xml:base="ark:/1/"`) == ["ark:/1/7 type x:Term@"]
+}
+
 test "space around a URI isn't part of it" {
   expect lines_of(`<rdf:Description rdf:about=" a "><x:up rdf:resource=" b "/></rdf:Description>`)
     == ["a x:up b@"]
