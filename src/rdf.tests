@@ -1,3 +1,5 @@
+import url
+
 // Returns a line for each statement. The prefix x stands for "x:", to keep the lines short.
 fn lines_of(body: Str, root_attributes: Str = "") -> List<Text> {
   rdf = "http://www.w3.org/1999/02/22-rdf-syntax-ns#"
@@ -33,6 +35,32 @@ test "a relative URI starts from xml:base" {
 
 test "a base counts whatever its scheme" {
   expect lines_of(`<x:Term rdf:about="7"/>`, `xml:base="ark:/1/"`) == ["ark:/1/7 type x:Term@"]
+}
+
+table Segment | written: Str {
+  word        | "t"
+  number      | "7"
+  empty       | ""
+  same        | "."
+  parent      | ".."
+}
+
+fn path_of(segments: [Segment]) -> Text { segments.map(it => it.written).join("/") }
+
+test "a relative URI comes out as the url library resolves it" (
+  folders: List<Segment>,
+  segments: List<Segment>,
+) {
+  path = path_of(segments).trim_chars("/")
+  for root in ["https://m.example/a", "ark:/1", "x-museum://m/a", "info:m/a"] {
+    for base in [root, "{root}/{path_of(folders)}", "{root}/?v=2#top"] {
+      for reference in [path, "{path}#", "{path}?", "/t/{path}?q#f", "//n.example/{path}"] {
+        expected = url.resolve(base, reference) else continue
+        expect lines_of("<x:Term rdf:about='{reference}'/>", "xml:base='{base}'")
+          == ["{expected} type x:Term@"]
+      }
+    }
+  }
 }
 
 test "space around a URI isn't part of it" {
