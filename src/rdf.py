@@ -2,10 +2,10 @@
 import gc
 import itertools
 import xml.etree.ElementTree as ET
-from urllib.parse import urldefrag, urljoin, urlsplit
 
 import entities
 from stet import Statement
+from uris import resolve
 
 # Looking for reference cycles among millions of new objects takes much of the time, and there are none.
 gc.disable()
@@ -28,18 +28,10 @@ def uri_of(name):
     return name.removeprefix("{").replace("}", "", 1)
 
 
-def resolve(base, reference):
-    if reference.startswith("#"):  # urljoin would drop a base such as urn:x.
-        return urldefrag(base).url + reference
-    if not base or urlsplit(reference).scheme:
-        return reference
-    return urljoin(base, reference)
-
-
 def scope_of(element, base, language):
     """Returns the base URI and the language that hold inside an element."""
     if XML + "base" in element.attrib:
-        base = resolve(base, element.get(XML + "base"))
+        base = resolve(base, element.get(XML + "base").strip())
     return base, element.get(XML + "lang", language)
 
 

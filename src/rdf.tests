@@ -55,6 +55,7 @@ test "a relative URI comes out as the url library resolves it" (
   for root in ["https://m.example/a", "ark:/1", "x-museum://m/a", "info:m/a"] {
     for base in [root, "{root}/{path_of(folders)}", "{root}/?v=2#top"] {
       for reference in [path, "{path}#", "{path}?", "/t/{path}?q#f", "//n.example/{path}"] {
+        // There's no answer if a URI without a host would get a path that begins with //.
         expected = url.resolve(base, reference) else continue
         expect lines_of("<x:Term rdf:about='{reference}'/>", "xml:base='{base}'")
           == ["{expected} type x:Term@"]
@@ -66,6 +67,7 @@ test "a relative URI comes out as the url library resolves it" (
 test "space around a URI isn't part of it" {
   expect lines_of(`<rdf:Description rdf:about=" a "><x:up rdf:resource=" b "/></rdf:Description>`)
     == ["a x:up b@"]
+  expect lines_of(`<x:Term rdf:about="a"/>`, `xml:base=" http://m "`) == ["http://m/a type x:Term@"]
 }
 
 test "the root's base and language hold for the whole file" {
