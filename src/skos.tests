@@ -117,3 +117,13 @@ test "a replacement that doesn't name the old term is refused, since it could hi
     """
   expect terms_of(body) fails Refusal.replaces_without_uri("b")
 }
+
+test "a replacement that names the old term by its label is refused" {
+  body = """
+    <Concept rdf:about="old"><prefLabel>schaal</prefLabel></Concept>
+    <Concept rdf:about="a"><dct:replaces rdf:resource="old"/></Concept>
+    <Concept rdf:about="b"><dct:replaces>schaal</dct:replaces></Concept>
+    """
+  expect terms_of(body) fails Refusal.replaces_without_uri("b")
+  expect terms_of(body.replace(">schaal</dct", ">old</dct"))[0].successors == [1, 2]
+}
