@@ -1,0 +1,40 @@
+// Writes a vocabulary's facts with the slips that a person or an export might make. The file may be
+// refused, but it's never taken to say something else.
+import ./rdf { Rdf }
+import ./records { Tag }
+import ./revision
+import ./samples { skos_file }
+import ./skos
+import ./vocabulary { Vocabulary }
+
+fn vocabulary_unless_refused(body: Str) -> Vocabulary? {
+  xml = skos_file(body).replace("<rdf:RDF xmlns:rdf", "<rdf:RDF xml:base='http://m/' xmlns:rdf")
+  Vocabulary(skos.read_terms(Rdf.read(xml))) catch _ { return none }
+}
+
+// LINK stands for the property, and TO for the relative URI of the other term.
+const miswritten_links: List<Text> = [
+  "<LINK>TO</LINK>",
+  "<LINK>the label of TO</LINK>",
+  "<LINK>see: http://m/TO</LINK>",
+  "<LINK>http://m/TO http://m/other</LINK>",
+  "<LINK>http://m/TO&#160;</LINK>",
+  "<LINK>&lt;http://m/TO></LINK>",
+  "<LINK resource='TO'/>",
+  "<LINK rdf:about='TO'/>",
+  "<LINK rdf:about='TO'>label</LINK>",
+  "<LINK rdf:nodeID='TO'/>",
+  "<LINK><rdf:Bag><rdf:li rdf:resource='TO'/></rdf:Bag></LINK>",
+]
+
+test "no slip in a link lets a split term be replaced" {
+  slip = each(miswritten_links)
+  (from, property, to) = each(("old", "dct:isReplacedBy", "b"), ("b", "dct:replaces", "old"))
+  body = """
+    {each("", "<Concept rdf:about='old'/>")}
+    <Concept rdf:about='a'><dct:replaces rdf:resource='old'/></Concept>
+    <Concept rdf:about='{from}'>{slip.replace("LINK", property).replace("TO", to)}</Concept>
+    """
+  vocabulary = vocabulary_unless_refused(body) else return
+  expect revision.decide(vocabulary, [Tag { uri: "http://m/old" }]) is [:queue(:split(_))]
+}
