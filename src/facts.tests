@@ -2,9 +2,11 @@
 import random
 import ./samples { skos_file }
 
-// A node's URI is its number. With so few, drawn facts often meet.
+// With so few nodes, drawn facts often meet.
 pub type Node = Int where 0 <= it <= 6
 pub const nodes: List<Node> = [0, 1, 2, 3, 4, 5, 6]
+
+pub fn uri_for(node: Node) -> Text { "term:{node}" }
 
 // Which end states a link. The far end does so by `narrower` or `replaces`.
 pub type End = near | far
@@ -59,17 +61,17 @@ pub fn among_concepts(count: Size, facts: [Fact], edit rng: random.Rng) -> List<
 }
 
 fn description(node: Node, body: Str) -> Text {
-  "<rdf:Description rdf:about='{node}'>{body}</rdf:Description>"
+  "<rdf:Description rdf:about='{uri_for(node)}'>{body}</rdf:Description>"
 }
 
 // RDF/XML has several ways to write one link.
 fn link_xml(from: Node, name: Str, to: Node, edit rng: random.Rng) -> Text {
   description(from, match rng.below(6) {
-    0 => "<{name} rdf:resource='{to}'/>"
-    1 => "<{name}> {to} </{name}>"
+    0 => "<{name} rdf:resource='{uri_for(to)}'/>"
+    1 => "<{name}> {uri_for(to)} </{name}>"
     2 => "<{name}>{description(to, "")}</{name}>"
-    3 => "<{name} rdf:resource=' {to} '/>"
-    4 => "<{name}><rdf:Description rdf:about=' {to} '/></{name}>"
+    3 => "<{name} rdf:resource=' {uri_for(to)} '/>"
+    4 => "<{name}><rdf:Description rdf:about=' {uri_for(to)} '/></{name}>"
     else => "<{name} rdf:parseType='Collection'>{description(to, "")}</{name}>"
   })
 }
@@ -89,7 +91,7 @@ pub fn vocabulary_xml(facts: [Fact], edit rng: random.Rng) -> Text {
       :successor(term, next, :far) => link_xml(next, "dct:replaces", term, edit rng)
       :deprecated(term, value) => description(term, "<owl:deprecated>{value}</owl:deprecated>")
       :label(term, name) => description(term, name_xml(name))
-      :class(node, class) => "<{class.element} rdf:about='{node}'/>"
+      :class(node, class) => "<{class.element} rdf:about='{uri_for(node)}'/>"
     })
   }
 
@@ -105,7 +107,7 @@ pub data Subject {
 
 fn subject_xml(subject: Subject, inherited: Locale) -> Text {
   var attributes = ""
-  if subject.uri is some(node) { attributes.add(" ref='{node}'") }
+  if subject.uri is some(node) { attributes.add(" ref='{uri_for(node)}'") }
   if subject.locale != inherited { attributes.add(" xml:lang='{subject.locale.written}'") }
   if subject.is_qualified { attributes.add(" by='JV'") }
   "<subject{attributes}>{subject.word.written}</subject>"

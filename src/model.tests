@@ -1,5 +1,5 @@
 // A slow model of the program, written from the rules alone. It calls none of the program's code.
-import ./facts { Fact, Locale, Name, Node, Subject, Word, nodes }
+import ./facts { Fact, Locale, Name, Node, Subject, Word, nodes, uri_for }
 import ./records { Tag }
 
 pub data Model { facts: List<Fact> }
@@ -159,14 +159,14 @@ fn rank(name: Name, subject: Subject) -> Int {
 
 fn Model.rewritten(self, subject: Subject) -> Tag {
   var tag = Tag {
-    uri: subject.uri.map(node => "{node}"),
+    uri: subject.uri.map(node => uri_for(node)),
     label: subject.word.written,
     language: subject.locale.written,
     is_qualified: subject.is_qualified,
   }
 
   term = @term_of(subject) else return tag
-  tag.uri = "{term}"
+  tag.uri = uri_for(term)
   if subject.uri == term or subject.word.key == "" { return tag }
   names = @preferred_names(term)
   name = names.min_by(it => rank(it, subject)) else return tag

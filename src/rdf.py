@@ -53,8 +53,11 @@ class Reader:
                 self.read_property(child, subject, *scope_of(child, base, language))
         return self.statements
 
-    def add(self, subject, predicate, value, language=""):
-        self.statements.append(Statement(subject, predicate, value, language))
+    def add(self, subject, predicate, node):
+        self.statements.append(Statement(subject, predicate, node, False, ""))
+
+    def add_literal(self, subject, predicate, text, language):
+        self.statements.append(Statement(subject, predicate, text, True, language))
 
     def blank_name(self, element):
         # An rdf:nodeID can't begin with a digit, so it never meets one of these numbers.
@@ -79,7 +82,7 @@ class Reader:
             if name == RDF + "type":
                 self.add(subject, uri_of(name), resolve(base, value))
             elif name.startswith("{") and not name.startswith((RDF, XML)):
-                self.add(subject, uri_of(name), value, language)
+                self.add_literal(subject, uri_of(name), value, language)
 
     def read_property(self, element, subject, base, language):
         predicate = uri_of(element.tag)
@@ -97,4 +100,4 @@ class Reader:
             for child in element:
                 self.add(subject, predicate, self.add_node(child, base, language))
         else:
-            self.add(subject, predicate, "".join(element.itertext()), language)
+            self.add_literal(subject, predicate, "".join(element.itertext()), language)

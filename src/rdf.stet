@@ -4,7 +4,13 @@ import glue
 
 // The object is a URI or a literal's text, and `language` is a literal's xml:lang, or else empty.
 // A node without a URI gets a name that begins with "_:".
-pub data Statement { subject: Text, predicate: Text, object: Text, language: Text = "" }
+pub data Statement {
+  subject: Text,
+  predicate: Text,
+  object: Text,
+  is_literal: Bool = false,
+  language: Text = "",
+}
 
 pub port Rdf {
   read(xml: [u8]) readonly -> List<Statement> fails glue.LibraryError

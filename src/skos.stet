@@ -67,6 +67,12 @@ fn target_of(link: Statement) -> Str { link.object.trim() }
 
 fn is_unnamed(node: Str) -> Bool { node.is_empty() or node.starts_with("_:") }
 
+const scheme_chars = ascii_set_where(c => c is 'a'..='z' | 'A'..='Z' | '0'..='9' | '+' | '-' | '.')
+
+fn is_whole_uri(text: Str) -> Bool {
+  text.get(text.skip(0, scheme_chars)) == ':' and not text.char_list().any(c => c.is_space())
+}
+
 // Returns the terms that are described, in the file's order, and then those that are only known
 // because one of these replaces them.
 fn term_uris(statements: [Statement]) -> List<Text> {
@@ -78,15 +84,24 @@ fn term_uris(statements: [Statement]) -> List<Text> {
     uris.add(statement.subject)
   }
 
+  var replaced = List<Text>()
   for statement in statements {
     if property_of(statement) != :replaces { continue }
     retired = target_of(statement)
 
     // Any term could be meant, and would seem to have one successor fewer than it has.
     if is_unnamed(retired) { fail Refusal.replaces_without_uri(statement.subject) }
-    if not containers.has(statement.subject) and not containers.has(retired) { uris.add(retired) }
+    if containers.has(statement.subject) or containers.has(retired) { continue }
+
+    // The same goes for text such as a label, which would pass for the URI of a deleted term.
+    if statement.is_literal and not uris.has(retired) and not is_whole_uri(retired) {
+      fail Refusal.replaces_without_uri(statement.subject)
+    }
+
+    replaced.push(retired)
   }
 
+  uris.extend(replaced)
   uris.keys()
 }
 

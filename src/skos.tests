@@ -127,3 +127,9 @@ test "a replacement that names the old term by its label is refused" {
   expect terms_of(body) fails Refusal.replaces_without_uri("b")
   expect terms_of(body.replace(">schaal</dct", ">old</dct"))[0].successors == [1, 2]
 }
+
+test "a scheme may say in words what it replaces" {
+  scheme =
+    `<ConceptScheme rdf:about="s"><dct:replaces>the card index</dct:replaces></ConceptScheme>`
+  expect terms_of(scheme + `<Concept rdf:about="a"/>`).map(it => it.uri) == ["a"]
+}

@@ -2,16 +2,18 @@
 import random
 import ./facts {
   Class, End, Fact, Locale, Name, Node, Role, Subject, Word, among_concepts, nodes, records_xml,
-  vocabulary_xml,
+  uri_for, vocabulary_xml,
 }
 import ./model { Entry, Finding, Model, loop_finding }
 import ./rdf { Rdf }
 import ./records { RecordXml }
 import ./skos
 
-// Returns the terms that a text names, as in "molen <3>".
+// Returns the terms that a text names, as in "molen <term:3>".
 fn named_nodes(text: Str) -> List<Node> {
-  text.split('<').list()[1..].filter_map(part => Node.of(try part.cut('>').0.to_int()))
+  text.split('<')
+    .list()[1..]
+    .filter_map(part => Node.of(try part.cut('>').0.trim_prefix("term:").to_int()))
 }
 
 // Returns the links in a loop's description, such as "<0> -> <1> -> <0>; <1> -> <1>".
@@ -212,5 +214,5 @@ test "a split is seen however its terms are described, and whichever ends state 
 
   var rng = random.new(0)
   vocabulary = Vocabulary(skos.read_terms(Rdf.read(vocabulary_xml(drawn, edit rng))))
-  expect revision.decide(vocabulary, [Tag { uri: "0" }]) is [:queue(_)]
+  expect revision.decide(vocabulary, [Tag { uri: uri_for(0) }]) is [:queue(_)]
 }
