@@ -2,7 +2,7 @@
 import server/scenarios {
   CommandResult, check_all_or_nothing, read_file, run_command, start_command, write_file,
 }
-import ./samples { short_skos }
+import ./samples { short_skos, skos_file }
 
 fn with_vocabulary(short_form: Str, scene: fn()) {
   scenarios.run(main, autostart: false, files: [("terms", short_skos(short_form))], scene)
@@ -37,6 +37,22 @@ test "a vocabulary that can't be used exits with 2" with scenarios {
     expect run_command("audit other")
       == CommandResult { exit_code: 2, stderr: "thesaurus: other: no such file or folder\n" }
   })
+}
+
+fn expect_refusal(body: Str, message: Str) {
+  with_vocabulary("", () => {
+    write_file("terms", skos_file(body))
+    expect run_command("audit terms")
+      == CommandResult { exit_code: 2, stderr: "thesaurus: terms: {message}\n" }
+  })
+}
+
+test "a concept that stands directly in another is refused" with scenarios {
+  link = "<dct:replaces rdf:resource='old'/>"
+  expect_refusal(
+    "<Concept rdf:about='a'>{link}<Concept rdf:about='b'>{link}</Concept></Concept>",
+    "<Concept> is out of place in <a>: descriptions and their properties have to alternate",
+  )
 }
 
 const mills = "top nl=gebouw en=building; mill ^top nl=molen en=mill; old >mill; both >top >mill"
