@@ -12,7 +12,7 @@ fn vocabulary_unless_refused(body: Str) -> Vocabulary? {
   Vocabulary(skos.read_terms(Rdf.read(xml))) catch _ { return none }
 }
 
-// LINK stands for the property, and TO for the relative URI of the other term.
+// LINK stands for the property, and FROM and TO for the relative URIs of its ends.
 const miswritten_links: List<Text> = [
   "<LINK>TO</LINK>",
   "<LINK>the label of TO</LINK>",
@@ -25,15 +25,22 @@ const miswritten_links: List<Text> = [
   "<LINK rdf:about='TO'>label</LINK>",
   "<LINK rdf:nodeID='TO'/>",
   "<LINK><rdf:Bag><rdf:li rdf:resource='TO'/></rdf:Bag></LINK>",
+  "<links><LINK rdf:resource='TO'/></links>",
+  "<LINK rdf:resource='a'><rdf:Description rdf:about='TO'/></LINK>",
+  "<related rdf:resource='a'><LINK rdf:resource='TO'/></related>",
+  "<Concept rdf:about='FROM'><LINK rdf:resource='TO'/></Concept>",
+  "<rdf:Description rdf:about='FROM' LINK='http://m/TO'/>",
+  "</Concept><LINK rdf:resource='TO'/><Concept rdf:about='FROM'>",
 ]
 
 test "no slip in a link lets a split term be replaced" {
   slip = each(miswritten_links)
   (from, property, to) = each(("old", "dct:isReplacedBy", "b"), ("b", "dct:replaces", "old"))
+  link = slip.replace("LINK", property).replace("FROM", from).replace("TO", to)
   body = """
     {each("", "<Concept rdf:about='old'/>")}
     <Concept rdf:about='a'><dct:replaces rdf:resource='old'/></Concept>
-    <Concept rdf:about='{from}'>{slip.replace("LINK", property).replace("TO", to)}</Concept>
+    <Concept rdf:about='{from}'>{link}</Concept>
     """
   vocabulary = vocabulary_unless_refused(body) else return
   expect revision.decide(vocabulary, [Tag { uri: "http://m/old" }]) is [:queue(:split(_))]
