@@ -55,6 +55,13 @@ test "a concept that stands directly in another is refused" with scenarios {
   )
 }
 
+test "a link in a wrapper is refused, with the concept that it's in" with scenarios {
+  expect_refusal(
+    "<Concept rdf:about='a'><links><broader rdf:resource='b'/></links></Concept>",
+    "<broader> is out of place in <a>: descriptions and their properties have to alternate",
+  )
+}
+
 const mills = "top nl=gebouw en=building; mill ^top nl=molen en=mill; old >mill; both >top >mill"
 const update_command = "update terms records --out new"
 

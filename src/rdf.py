@@ -91,13 +91,17 @@ class Reader:
             target = resolve(base, element.get(RDF + "resource").strip())
             self.add(subject, predicate, target)
             self.read_attributes(element, target, base, language)
+            self.read_nodes(element, subject, predicate, base, language)  # There should be none.
         elif parse_type == "Resource" or RDF + "nodeID" in element.attrib:
             target = self.blank_name(element)
             self.add(subject, predicate, target)
             self.waiting.append((element, target, base, language))
         elif len(element) > 0 and parse_type != "Literal":
-            # Each member of a collection gets a statement, so a list of successors is a split.
-            for child in element:
-                self.add(subject, predicate, self.add_node(child, base, language))
+            self.read_nodes(element, subject, predicate, base, language)
         else:
             self.add_literal(subject, predicate, "".join(element.itertext()), language)
+
+    def read_nodes(self, element, subject, predicate, base, language):
+        """Each node in a property gets a statement, so a list of successors is a split."""
+        for child in element:
+            self.add(subject, predicate, self.add_node(child, base, language))

@@ -4,12 +4,13 @@ part skos_rules
 import ./rdf { Statement }
 import ./terms { Label, Term, TermId, tidy }
 
+const rdf_syntax = "http://www.w3.org/1999/02/22-rdf-syntax-ns#"
 const skos = "http://www.w3.org/2004/02/skos/core#"
 const dcterms = "http://purl.org/dc/terms/"
 const owl = "http://www.w3.org/2002/07/owl#"
 
 table Property    | namespace: Str | local_name: Str {
-  class           | "http://www.w3.org/1999/02/22-rdf-syntax-ns#" | "type"
+  class           | rdf_syntax     | "type"
   preferred_label | skos           | "prefLabel"
   other_label     | skos           | "altLabel"
   hidden_label    | skos           | "hiddenLabel"
@@ -20,11 +21,17 @@ table Property    | namespace: Str | local_name: Str {
   replaces        | dcterms        | "replaces"
 }
 
-fn property_of(statement: Statement) -> Property? {
-  Property.all.first_where(it => statement.predicate.strip_prefix(it.namespace) == it.local_name)
+fn property_named(uri: Str) -> Property? {
+  Property.all.first_where(it => uri.strip_prefix(it.namespace) == it.local_name)
 }
 
-pub type Refusal = no_terms | term_without_uri | replaces_without_uri(successor: Text)
+fn property_of(statement: Statement) -> Property? { property_named(statement.predicate) }
+
+pub type Refusal =
+  | no_terms
+  | term_without_uri
+  | replaces_without_uri(successor: Text)
+  | misplaced(element: Text, node: Text)
 
 pub fn Refusal.message(self) -> Text {
   match self {
@@ -33,7 +40,31 @@ pub fn Refusal.message(self) -> Text {
     :replaces_without_uri(successor) => {
       "<{successor}> replaces something without a URI: give each dcterms:replaces an rdf:resource"
     }
+    :misplaced(element, node) => {
+      place = if is_unnamed(node) { "" } else { " in <{node}>" }
+      "<{element}> is out of place{place}: descriptions and their properties have to alternate"
+    }
   }
+}
+
+// RDF/XML tells a description from a property by its depth alone. So after a stray wrapper or end
+// tag, each is taken for the other, and what they say would be lost.
+fn misplaced_element(statement: Statement) -> Str? {
+  if statement.predicate.strip_prefix(skos) == "Concept" { return "Concept" }
+  if statement.predicate.strip_prefix(rdf_syntax) == "Description" { return "Description" }
+  if property_of(statement) != :class { return none }
+  property_named(statement.object)?.local_name
+}
+
+// Names a URI that's near the fault, since a statement has no line number.
+fn check_nesting(statements: [Statement]) {
+  faults = statements.filter_map(it => some((try misplaced_element(it), it.subject[..])))
+  (element, node) = faults.min_by(it => is_unnamed(it.1)) else return
+  if is_unnamed(node) and statements.first_where(it => it.object == node) is some(outer) {
+    fail Refusal.misplaced(element, outer.subject)
+  }
+
+  fail Refusal.misplaced(element, node)
 }
 
 // These have labels too, and can replace one another, but nothing is tagged with them.
@@ -170,6 +201,8 @@ fn Builder.add(edit self, statement: Statement) {
 pub fn read_terms(statements: [Statement]) -> List<Term> {
   claim if succeeds { has_stated_links(result, statements) }
   claim if succeeds { has_only_stated_links(result, statements) }
+
+  check_nesting(statements)
 
   // Every term is known before any link is read, so that the file's order can't lose one.
   var builder = Builder {}
