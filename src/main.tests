@@ -62,6 +62,20 @@ test "a link in a wrapper is refused, with the concept that it's in" with scenar
   )
 }
 
+test "a label with markup in it is refused" with scenarios {
+  expect_refusal(
+    "<Concept rdf:about='a'><prefLabel>CO<sub>2</sub>-meter</prefLabel></Concept>",
+    "<a> has a label that isn't plain text",
+  )
+}
+
+test "a deprecation that's neither true nor false is refused" with scenarios {
+  expect_refusal(
+    "<Concept rdf:about='a'><owl:deprecated>ja</owl:deprecated></Concept>",
+    "<a> has an owl:deprecated that's neither true nor false",
+  )
+}
+
 const mills = "top nl=gebouw en=building; mill ^top nl=molen en=mill; old >mill; both >top >mill"
 const update_command = "update terms records --out new"
 
