@@ -45,3 +45,31 @@ test "no slip in a link lets a split term be replaced" {
   vocabulary = vocabulary_unless_refused(body) else return
   expect revision.decide(vocabulary, [Tag { uri: "http://m/old" }]) is [:queue(:split(_))]
 }
+
+test "a label is never read as anything but its words" {
+  slip = each(
+    "<LABEL>wind<i>molen</i></LABEL>",
+    "<LABEL rdf:parseType='Literal'>wind<i>molen</i></LABEL>",
+    "<LABEL>wind<!-- sic -->molen</LABEL>",
+    "<LABEL rdf:resource='labels/1'>windmolen</LABEL>",
+    "<LABEL rdf:nodeID='first'>windmolen</LABEL>",
+    "<LABEL rdf:value='windmolen'/>",
+    "<LABEL rdf:parseType='Resource'><rdf:value>windmolen</rdf:value></LABEL>",
+    "<LABEL><rdf:Alt><rdf:li>windmolen</rdf:li></rdf:Alt></LABEL>",
+  )
+  label = slip.replace("LABEL", each("prefLabel", "altLabel", "hiddenLabel"))
+  vocabulary = vocabulary_unless_refused("<Concept rdf:about='a'>{label}</Concept>") else return
+  expect vocabulary.terms[0].labels.map(it => it.text) == ["windmolen"]
+}
+
+test "a deprecated term stays current only if the value is false or blank" {
+  word = each("yes", "TRUE", "2019-01-01", "-1")
+  slip = each(
+    "<owl:deprecated>{word}</owl:deprecated>",
+    "<owl:deprecated value='{word}'/>",
+    "<owl:deprecated rdf:resource='{word}'/>",
+    "<owl:deprecated><rdf:value>{word}</rdf:value></owl:deprecated>",
+  )
+  vocabulary = vocabulary_unless_refused("<Concept rdf:about='a'>{slip}</Concept>") else return
+  expect vocabulary.terms[0].status == :retired
+}
