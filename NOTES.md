@@ -24,6 +24,8 @@
 - A `replaces` has to name the old term by its URI, or the file is refused. If that's written as text, it has to be a
   described term's URI, or a whole one, with a scheme and no spaces.
 - A file is refused if a concept stands where RDF/XML expects a property, or a link or a label where it expects a concept.
+- So is one in which a term's label is a link or has markup, unless that's `rdf:parseType="Literal"`, or its
+  `owl:deprecated` isn't true, false, 1, 0 or blank. A blank one counts as false.
 - A link counts whichever end states it. A scheme or a collection in a link stands as a missing term, even if a term
   `replaces` it, so a tag that names one is queued.
 - A term that the vocabulary no longer describes still counts as retired if another term `replaces` it, and has any

@@ -35,6 +35,13 @@ def scope_of(element, base, language):
     return base, element.get(XML + "lang", language)
 
 
+def has_only_attributes(element):
+    """Whether a property says something, but not in its text. RDF makes that a node, and not an empty literal."""
+    if element.text and not element.text.isspace():
+        return False
+    return any(name != RDF + "datatype" and not name.startswith(XML) for name in element.keys())
+
+
 class Reader:
     """Nested nodes wait in a list, so that a deep hierarchy can't overflow Python's stack."""
 
@@ -98,6 +105,8 @@ class Reader:
             self.waiting.append((element, target, base, language))
         elif len(element) > 0 and parse_type != "Literal":
             self.read_nodes(element, subject, predicate, base, language)
+        elif has_only_attributes(element) and parse_type != "Literal":
+            self.add(subject, predicate, self.blank_name(element))
         else:
             self.add_literal(subject, predicate, "".join(element.itertext()), language)
 

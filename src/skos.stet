@@ -32,6 +32,8 @@ pub type Refusal =
   | term_without_uri
   | replaces_without_uri(successor: Text)
   | misplaced(element: Text, node: Text)
+  | label_without_text(term: Text)
+  | unclear_deprecation(term: Text)
 
 pub fn Refusal.message(self) -> Text {
   match self {
@@ -44,6 +46,8 @@ pub fn Refusal.message(self) -> Text {
       place = if is_unnamed(node) { "" } else { " in <{node}>" }
       "<{element}> is out of place{place}: descriptions and their properties have to alternate"
     }
+    :label_without_text(term) => "<{term}> has a label that isn't plain text"
+    :unclear_deprecation(term) => "<{term}> has an owl:deprecated that's neither true nor false"
   }
 }
 
@@ -172,10 +176,20 @@ fn Builder.add_successor(edit self, retired: Str, successor: Str) {
 
 fn Builder.add_label(edit self, statement: Statement, is_preferred: Bool) {
   id = @find(statement.subject) else return
+  if not statement.is_literal { fail Refusal.label_without_text(statement.subject) }
   text = tidy(statement.object)
   if text.is_empty() { return }
   language = statement.language.lower_ascii()
   @terms[id].labels.push_unique(Label { text, language, is_preferred })
+}
+
+fn Builder.add_deprecation(edit self, statement: Statement) {
+  id = @find(statement.subject) else return
+  match statement.object.trim().lower_ascii() {
+    "true" | "1" => @terms[id].status = :retired
+    "false" | "0" | "" => {}
+    else => fail Refusal.unclear_deprecation(statement.subject)
+  }
 }
 
 fn Builder.add(edit self, statement: Statement) {
@@ -191,9 +205,7 @@ fn Builder.add(edit self, statement: Statement) {
     :narrower => @add_broader(target_of(statement), statement.subject)
     :replaced_by => @add_successor(statement.subject, target_of(statement))
     :replaces => @add_successor(target_of(statement), statement.subject)
-    :deprecated => if statement.object.trim().lower_ascii() is "true" | "1" {
-      if @find(statement.subject) is some(id) { @terms[id].status = :retired }
-    }
+    :deprecated => @add_deprecation(statement)
   }
 }
 

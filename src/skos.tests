@@ -34,7 +34,8 @@ test "a deleted term is retired if another says that it replaces it" {
 }
 
 test "deprecated retires a term only if it's true" {
-  (value, is_retired) = each(("true", true), (" 1 ", true), ("false", false), ("0", false))
+  (value, is_retired) =
+    each(("true", true), (" 1 ", true), ("false", false), ("0", false), ("", false))
   found =
     terms_of(`<Concept rdf:about="a"><owl:deprecated>` + value + "</owl:deprecated></Concept>")
   expect (found[0].status == :retired) == is_retired
@@ -132,4 +133,12 @@ test "a scheme may say in words what it replaces" {
   scheme =
     `<ConceptScheme rdf:about="s"><dct:replaces>the card index</dct:replaces></ConceptScheme>`
   expect terms_of(scheme + `<Concept rdf:about="a"/>`).map(it => it.uri) == ["a"]
+}
+
+test "markup is accepted in a note, and in a label that's declared a literal" {
+  body = """
+    <Concept rdf:about="a"><scopeNote>Zie <i>meter</i></scopeNote><altLabel rdf:datatype="string"/>
+      <prefLabel rdf:parseType="Literal">CO<sub>2</sub>-meter</prefLabel></Concept>
+    """
+  expect terms_of(body).map(it => it.title()) == ["CO2-meter <a>"]
 }
