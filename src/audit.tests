@@ -64,3 +64,7 @@ test "two current terms can't share a preferred label in one language" {
   expect findings("a nl=café en=pub; b nl-BE=Cafe\u{301} en=bar")
     == ["shared label: \"café\" (nl) is the preferred label of café <a>; Cafe\u{301} <b>"]
 }
+
+test "empty links at the top and the bottom of a hierarchy don't make a loop" {
+  expect link_findings("top ^; leaf ^top _").is_empty()
+}
