@@ -6,17 +6,18 @@ pub type Relation = broader | successor
 
 pub spec data Link { relation: Relation, from: [u8], to: [u8] }
 
-// Returns the link that a statement makes, from the narrower or the retired term.
+// Returns the link that a statement makes, from the narrower or the retired term. An empty
+// `broader` or `narrower` makes none, or all of them would meet in one term.
 pub spec fn stated_link(statement: Statement) -> Link? {
   subject = statement.subject.bytes
   object = statement.object.trim().bytes
   match statement.predicate {
-    "http://www.w3.org/2004/02/skos/core#broader" => Link {
+    "http://www.w3.org/2004/02/skos/core#broader" if not object.is_empty() => Link {
       relation: :broader,
       from: subject,
       to: object,
     }
-    "http://www.w3.org/2004/02/skos/core#narrower" => Link {
+    "http://www.w3.org/2004/02/skos/core#narrower" if not object.is_empty() => Link {
       relation: :broader,
       from: object,
       to: subject,
