@@ -28,6 +28,8 @@
   `owl:deprecated` isn't true, false, 1, 0 or blank. A blank one counts as false.
 - A link counts whichever end states it. A scheme or a collection in a link stands as a missing term, even if a term
   `replaces` it, so a tag that names one is queued.
+- An empty `broader` or `narrower` is no link. One that says something other than a URI leads to a missing term, and so
+  does such an `isReplacedBy`, or an empty one.
 - A term that the vocabulary no longer describes still counts as retired if another term `replaces` it, and has any
   labels that the file still gives it.
 - A successor that's missing, retired or a collection counts toward a split. A split blocks a tag even if its branches

@@ -201,6 +201,7 @@ fn Builder.add(edit self, statement: Statement) {
     :class => {}
     :preferred_label => @add_label(statement, is_preferred: true)
     :other_label | :hidden_label => @add_label(statement, is_preferred: false)
+    :broader | :narrower if target_of(statement).is_empty() => {}
     :broader => @add_broader(statement.subject, target_of(statement))
     :narrower => @add_broader(target_of(statement), statement.subject)
     :replaced_by => @add_successor(statement.subject, target_of(statement))

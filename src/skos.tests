@@ -142,3 +142,8 @@ test "markup is accepted in a note, and in a label that's declared a literal" {
     """
   expect terms_of(body).map(it => it.title()) == ["CO2-meter <a>"]
 }
+
+test "a broader link with a misspelled attribute isn't taken for an empty one" {
+  found = terms_of(`<Concept rdf:about="a"><broader resource="b"/><narrower about="c"/></Concept>`)
+  expect found.map(it => it.status) == [:current, :missing, :missing]
+}
