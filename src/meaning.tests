@@ -18,6 +18,12 @@ test "any label finds its term, whatever its case and spacing" {
   expect resolve_label("a nl=café", "Cafe") == :blocked(:unknown_label("cafe", ""))
 }
 
+test "a no-break space doesn't make an ambiguous label seem clear" {
+  label = each("oude kast", "oude\u{a0}kast", "oude \u{2009}kast")
+  expect resolve_label("a nl=oude\u{a0}kast; b nl=oude\u{202f}kast", label)
+    == :blocked(:ambiguous_label([0, 1], "oude kast"))
+}
+
 test "a language tells false friends apart" {
   words = "cream nl=room en=cream; chamber nl=kamer en=room"
   expect resolve_label(words, "room", "nl-NL") == :current(0)
