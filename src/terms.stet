@@ -37,7 +37,7 @@ pub fn Label.suits(self, language: Str) -> Bool {
 pub fn tidy(text: Str) -> Text { unicode.trim(text).words().list().join(" ") }
 
 // Labels with the same key count as the same, whatever their case and spacing.
-pub fn label_key(text: Str) -> Text { unicode.name_key(tidy(text)) }
+pub fn label_key(text: Str) -> Text { unicode.name_key(unicode.words(text).join(" ")) }
 
 // SKOS allows a term only one of these for each language tag.
 pub fn Term.preferred_texts(self, language: Str) -> List<Text> {
