@@ -12,6 +12,12 @@ pub fn uri_of(tag: Tag) -> Str? {
 
 // Returns the terms that a tag may mean. If it has a URI, its label is only there to be read.
 pub fn candidates(vocabulary: Vocabulary, tag: Tag) -> List<TermId> {
+  claim if tag.uri is some(ref) and not ref.trim().is_empty() {
+    every id in result { vocabulary.terms[id].uri == ref.trim() }
+  } else {
+    result == vocabulary.with_label(tag.label, tag.language)
+  }
+
   uri = uri_of(tag) else return vocabulary.with_label(tag.label, tag.language)
   if vocabulary.with_uri(uri) is some(id) { [id] } else { [] }
 }

@@ -42,7 +42,12 @@ pub fn Problem.heading(self) -> Str {
 }
 
 // A sound vocabulary may split or drop a term. That only matters if an object still has it.
-pub fn Problem.is_fault(self) -> Bool { self is not (:split(_) | :no_successor(_)) }
+pub fn Problem.is_fault(self) -> Bool {
+  // Every fault is queued, so no loop is kept from the curator.
+  claim if self is :broader_loop(_) | :successor_loop(_) { result }
+
+  self is not (:split(_) | :no_successor(_))
+}
 
 fn titles(vocabulary: Vocabulary, ids: [TermId], separator: Str) -> Text {
   ids.map(id => vocabulary.title(id)).join(separator)

@@ -87,6 +87,10 @@ fn first_plain_tags(tags: [Tag], outcomes: [Outcome]) -> Map<TermId, Size> {
 pub fn revised_tag(vocabulary: Vocabulary, tag: Tag, decision: Decision) -> Tag? {
   claim (result is none) == (decision is :remove(_, _))
   claim if decision is :queue(_) { result == tag }
+  claim if decision is :keep(term) {
+    uri = vocabulary.terms[term].uri
+    result is some(kept) and (kept.uri == uri or (kept == tag and uri_of(tag) == uri))
+  }
 
   match decision {
     :keep(term) => retagged(tag, vocabulary.terms[term])

@@ -213,6 +213,10 @@ fn Builder.add(edit self, statement: Statement) {
 // Returns the described terms, and after them those that only a link names.
 pub fn read_terms(statements: [Statement]) -> List<Term> {
   claim if succeeds { has_stated_links(result, statements) }
+  claim if succeeds {
+    every statement in statements { has_narrower_end(result, statement) }
+  }
+
   claim if succeeds { has_only_stated_links(result, statements) }
 
   check_nesting(statements)

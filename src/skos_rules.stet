@@ -36,16 +36,25 @@ pub spec fn targets(term: Term, relation: Relation) -> [TermId] {
   if relation == :broader { term.broader } else { term.successors }
 }
 
-// No link from a current or retired term is lost, whichever end states it and whatever it leads to.
+// No link is lost, whichever end states it and whatever it leads to, except a missing term's
+// successor.
 pub spec fn has_stated_links(terms: [Term], statements: [Statement]) -> Bool {
   every statement in statements {
     every term in terms {
       if stated_link(statement) is some(link)
           and link.from == term.uri
-          and term.status != :missing {
+          and (link.relation == :broader or term.status != :missing) {
         any to in targets(term, link.relation) { to < terms.size and terms[to].uri == link.to }
       }
     }
+  }
+}
+
+// Whatever has a broader link is among the terms, if only as a missing one, since a loop can run
+// through it.
+pub spec fn has_narrower_end(terms: [Term], statement: Statement) -> Bool {
+  if stated_link(statement) is some(link) and link.relation == :broader {
+    any term in terms { term.uri == link.from }
   }
 }
 
@@ -63,8 +72,10 @@ pub spec fn has_only_stated_links(terms: [Term], statements: [Statement]) -> Boo
 }
 
 spec fn Builder.has_read(self, statement: Statement) -> Bool {
-  every term in @terms {
-    if stated_link(statement) is some(link) and link.from == term.uri and term.status != :missing {
+  has_narrower_end(@terms, statement) and every term in @terms {
+    if stated_link(statement) is some(link)
+        and link.from == term.uri
+        and (link.relation == :broader or term.status != :missing) {
       any to in targets(term, link.relation) { to < @terms.size and @terms[to].uri == link.to }
     }
   }
