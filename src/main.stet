@@ -72,6 +72,12 @@ fn save_folder(folder: cli.File, files: [(Str, [u8])]) {
 }
 
 fn run_update(vocabulary_file: cli.File, records_file: cli.File, folder: cli.File) -> u8 {
+  claim before save_folder(_, files) {
+    any Update.revised_xml(_, _, _) returned checked {
+      files[0].0 == "records.xml" and files[0].1 == checked
+    }
+  }
+
   vocabulary = read_vocabulary(vocabulary_file)
   xml = io.read(records_file.path())
   objects = RecordXml.read(xml) catch e { fail Failure { message: "{records_file}: {e}" } }

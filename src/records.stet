@@ -44,6 +44,18 @@ fn edited(records: [Record], edits: [Edit]) -> List<Record> {
 
 // Returns the file with these edits. `records` is what was read from it.
 pub fn rewrite(xml: [u8], records: [Record], edits: [Edit]) -> List<u8> {
+  claim if succeeds {
+    any RecordXml.read(checked) returned found {
+      checked == result and found == edited(records, edits)
+    }
+  }
+
+  claim if succeeds {
+    any RecordXml.hash_remainder(original) returned hash {
+      original == xml and RecordXml.hash_remainder(result) returned hash
+    }
+  }
+
   revised = RecordXml.rewrite(xml, edits)
   if RecordXml.read(revised) != edited(records, edits) { fail WrongRewrite.tags }
   if RecordXml.hash_remainder(revised) != RecordXml.hash_remainder(xml) {

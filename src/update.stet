@@ -76,6 +76,10 @@ spec fn Update.has_edits(
 
 // Returns the file that the records were read from, with their tags revised.
 pub fn Update.revised_xml(self, vocabulary: Vocabulary, xml: [u8]) -> List<u8> {
+  claim if succeeds {
+    records.rewrite(xml, @records, @edits(vocabulary)) returned result
+  }
+
   records.rewrite(xml, @records, @edits(vocabulary))
 }
 
