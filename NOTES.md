@@ -9,6 +9,21 @@
   the successor stands. A broader tag that only the retired term implied is kept.
 - **Does the thesaurus have empty `dcterms:replaces` elements, or ones that hold an `rdf:Bag`?** Either could hide a
   split, so such a file is refused. If the museum's export has them, it has to be cleaned first.
+- **Should the audit list each `replaces` of a term that the file doesn't describe?** It's silently taken for a deleted
+  term. If the URI was only mistyped, the real term seems to have one successor fewer, which can hide a split.
+- **Does every concept have the type `skos:Concept`?** The program doesn't insist: anything with its own link or
+  deprecation is a term, even a dataset. What has only labels and `topConceptOf`, or is also typed as a collection,
+  isn't, so a label that it shares seems clear. The alternative is to go by types alone, and report the rest.
+- **Are all languages written like `nl` or `nl-NL`?** `nl_NL` and `dut` count as other languages, so such a label
+  doesn't match a Dutch tag, or make it ambiguous. They could be converted or reported instead.
+- **Is it a loop if it only closes through a replacement,** as when A is under a retired term whose successor is under
+  A? It isn't taken for one, so the successor can remove A. The link to the retired term is reported as a fault. The
+  same goes for a loop that a miswritten broader link would have closed.
+- **Is every `<subject>` from this thesaurus?** One with `scheme="iconclass"` is matched by its label like any other,
+  and can be given a `ref`. It could be left alone instead.
+- **Will the curator open the CSV files in Excel?** A Dutch Excel expects semicolons, an id such as MAR-12 turns into a
+  date, and a cell is too small for a loop of many hundreds of terms, which `audit` prints whole. An .xlsx file would
+  mend the first two.
 
 ## Rules that always hold
 1. Removing a redundant tag never stops an object from being found under that broader term.
@@ -21,15 +36,16 @@
 ## Other rules
 **The vocabulary**
 - A concept needs a URI, and a vocabulary needs a concept, or the file is refused. Schemes and collections aren't terms.
-- A `replaces` has to name the old term by its URI, or the file is refused. If that's written as text, it has to be a
-  described term's URI, or a whole one, with a scheme and no spaces.
-- A file is refused if a concept stands where RDF/XML expects a property, or a link or a label where it expects a concept.
+- A `replaces` has to name the old term by its URI, or the file is refused. If a concept writes that as text, it has to
+  be a described term's URI, or a whole one, with a scheme and no spaces.
+- A file is refused if a concept stands where RDF/XML expects a property, or a link or a label where it expects a node.
 - So is one in which a term's label is a link or has markup, unless that's `rdf:parseType="Literal"`, or its
   `owl:deprecated` isn't true, false, 1, 0 or blank. A blank one counts as false.
 - A link counts whichever end states it. A scheme or a collection in a link stands as a missing term, even if a term
   `replaces` it, so a tag that names one is queued.
 - An empty `broader` or `narrower` is no link. One that says something other than a URI leads to a missing term, and so
   does such an `isReplacedBy`, or an empty one.
+- Text beside an `rdf:resource` is ignored. Under an `xml:base`, `rdf:resource=""` is a link to that base, as in RDF.
 - A term that the vocabulary no longer describes still counts as retired if another term `replaces` it, and has any
   labels that the file still gives it.
 - A successor that's missing, retired or a collection counts toward a split. A split blocks a tag even if its branches
@@ -65,6 +81,9 @@
   written out, a DOCTYPE keeps only its reference, and ElementTree lays out each tag's attributes in its own way. If a
   namespace has two prefixes, its names all get one of them.
 - A removed tag takes its indentation with it, unless that's the only space between its neighbors.
+
+**The command**
+- If `update` can't print its totals, it exits with 2, though its folder is complete.
 
 **The queue**
 - A problem that blocks a tag affects the objects with such a tag. A bad broader link or a broader loop affects every

@@ -29,7 +29,8 @@ language. It exits with 1 if it finds any of those faults. Terms that were split
 
 The curator settles an item by editing the records or the vocabulary, and runs `update` again. Either command exits
 with 2 if it can't read an input or write its output. On 200,000 terms and 500,000 records with five tags each, an
-update takes about 40 seconds and 3.5 GB of memory.
+update takes about 40 seconds and 3.5 GB of memory. Some shapes cost more, since each tag is worked out afresh: 100,000
+tags with a label that 2,000 terms share take up to 15 seconds or 1.6 GB.
 
 ## The input files
 **The vocabulary** is RDF/XML, as in [example/vocabulary.xml](example/vocabulary.xml). The program reads SKOS's
@@ -41,10 +42,12 @@ record, and names its term by `ref="URI"`, or else by a label as its text. [NOTE
 
 ## What's proved
 The proofs begin at the statements and tags that Python has read, and end at the queue and the edits that Python is given.
+They say what never happens to a tag. That it's replaced or removed whenever it can be is only tested.
 
 **The vocabulary**
-- Every broader link and every successor of a current or retired term is read, whichever end states it and in whatever
-  order. No link is made up. Which URIs count as current or retired terms, and their labels, are only tested.
+- Every broader link is read, and every successor of a current or retired term, whichever end states it and in whatever
+  order. No link is made up, and an empty `broader` or `narrower` makes none.
+- Which URIs count as current or retired terms, and their labels, are only tested.
 
 **Replacements**
 - A tag is left as it was if the vocabulary's statements give its `ref` two different successors, whatever those are.
@@ -62,12 +65,13 @@ The proofs begin at the statements and tags that Python has read, and end at the
 
 **The queue**
 - It has one item for each problem that blocks a tag and each fault that the audit found, and no others. It's in order
-  of how many objects each item lists.
+  of how many objects each item lists. A loop always counts as a fault. Which other findings do is only tested.
 - An item lists each object that it affects once, and no other. Those are the objects with a tag that it blocks, or else
   those that keep a term at or below its bad link, or a term with its bad label.
 
 **The output**
 - Every edit is what was decided for its tag, and every tag that has to change has an edit.
+- What's passed on to be saved as records.xml is the file that was made with those edits and passed the checks below.
 - Nothing is written but the output folder, and only once the revised records have been made without a failure. The
   library that creates it is never asked to replace a folder that has files in it.
 
@@ -82,10 +86,13 @@ The proofs begin at the statements and tags that Python has read, and end at the
 ## What's only tested
 Audits and whole updates are compared with a slow, plain model (src/model.tests). The drawn vocabularies state links
 from either end, in any order, and have collections, deleted terms and labels in several languages. That covers:
-- Reading the XML, which URIs are terms, the links of collections and missing terms, and matching labels.
+- Reading the XML, which URIs are terms, and matching labels.
 - That every tag that can be replaced or removed is, and a rewritten tag's text and `xml:lang`.
 - The audit's findings, and that a loop is shown with every link.
 - The order of ties in the queue, the rows of queue.csv, and the objects and actions in changes.csv.
+
+Vocabularies with miswritten links, labels and deprecations have to be refused or read as they were meant
+(src/slips.tests). Drawn relative URIs are compared with those of Stet's url library.
 
 Drawn files of records are edited and compared with the exact text that should come out (src/documents.tests). The
 reports' wording and the refusal of bad input have examples. That the folder appears whole or not at all, and that no

@@ -91,7 +91,8 @@ fn Update.object_name(self, object: Size) -> Text {
 // Excel needs this mark to read a file as UTF-8.
 const byte_order_mark = "\u{feff}"
 
-// A spreadsheet's cell can't hold thousands of names, so the rest are left to the list of changes.
+// A spreadsheet's cell can't hold thousands of names. The list of changes has the rest, but only
+// if the item blocks their tags.
 const examples_per_item = 10
 
 pub fn Update.queue_csv(self, vocabulary: Vocabulary) -> Text {
