@@ -1,14 +1,6 @@
 # Notes
 
 ## Open questions
-- **What do the museum's records look like?** SPEC.md names no format. The program takes `<record id="…">` elements
-  with `<subject>` tags, which name a term by URI or by label. An export in another shape has to be converted first.
-- **How does the thesaurus mark a retired term?** SKOS has no way of its own, so the program takes the usual ones:
-  `owl:deprecated`, `dcterms:isReplacedBy` and `dcterms:replaces`.
-- **Should an object stay under the broader terms of a retired term?** It doesn't: it moves with its tag, to wherever
-  the successor stands. A broader tag that only the retired term implied is kept.
-- **Does the thesaurus have empty `dcterms:replaces` elements, or ones that hold an `rdf:Bag`?** Either could hide a
-  split, so such a file is refused. If the museum's export has them, it has to be cleaned first.
 - **Should the audit list each `replaces` of a term that the file doesn't describe?** It's silently taken for a deleted
   term. If the URI was only mistyped, the real term seems to have one successor fewer, which can hide a split.
 - **Does every concept have the type `skos:Concept`?** The program doesn't insist: anything with its own link or
@@ -16,14 +8,8 @@
   isn't, so a label that it shares seems clear. The alternative is to go by types alone, and report the rest.
 - **Are all languages written like `nl` or `nl-NL`?** `nl_NL` and `dut` count as other languages, so such a label
   doesn't match a Dutch tag, or make it ambiguous. They could be converted or reported instead.
-- **Is it a loop if it only closes through a replacement,** as when A is under a retired term whose successor is under
-  A? It isn't taken for one, so the successor can remove A. The link to the retired term is reported as a fault. The
-  same goes for a loop that a miswritten broader link would have closed.
 - **Is every `<subject>` from this thesaurus?** One with `scheme="iconclass"` is matched by its label like any other,
   and can be given a `ref`. It could be left alone instead.
-- **Will the curator open the CSV files in Excel?** A Dutch Excel expects semicolons, an id such as MAR-12 turns into a
-  date, and a cell is too small for a loop of many hundreds of terms, which `audit` prints whole. An .xlsx file would
-  mend the first two.
 
 ## Rules that always hold
 1. Removing a redundant tag never stops an object from being found under that broader term.
@@ -51,6 +37,8 @@
 - A successor that's missing, retired or a collection counts toward a split. A split blocks a tag even if its branches
   join again.
 - Loops that share a term are shown as one, with every link.
+- A loop that only closes through a replacement or a miswritten link isn't one. So if A is under a retired term whose
+  successor is under A, the successor can remove A. The bad link is reported as a fault.
 - A retired term's labels aren't audited, and nor are its broader links unless they form a loop.
 - A region doesn't change the language, so nl-BE is Dutch. But en-GB and en-US may each have a preferred label.
 
@@ -68,6 +56,8 @@
   language, or else in Dutch, English or any other, with `xml:lang` changed to suit. A tag without text gets none, and
   the text stays if the term has no preferred label.
 - Terms are replaced before redundant tags are removed. Of two tags with the same term, the first stays.
+- An object moves with its replaced tag, to wherever the successor stands. A broader tag that only the retired term
+  implied is kept.
 - No removal rests on a link into, out of or inside a loop, or on one with a retired or missing term at either end.
 - A queued tag is never removed, and never causes a removal. Nor is a qualified one, though it's updated: that's a tag
   with another attribute (such as `certainty="low"`) or a comment, or one that's deeper than directly in its record.
