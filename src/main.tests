@@ -30,6 +30,44 @@ test "an audit with a fault exits with 1, and prints no control characters" with
   })
 }
 
+fn concept(uri: Str, dutch: Str, english: Str, links: Str = "") -> Text {
+  "<Concept rdf:about='{uri}'>{labels(dutch, english)}{links}</Concept>"
+}
+
+fn labels(dutch: Str, english: Str) -> Text {
+  "<prefLabel xml:lang='nl'>{dutch}</prefLabel><prefLabel xml:lang='en'>{english}</prefLabel>"
+}
+
+fn replaces(uri: Str) -> Text { "<dct:replaces rdf:resource='{uri}'/>" }
+
+fn expect_audit(body: Str, exit_code: u8, lines: [Str]) {
+  with_vocabulary("", () => {
+    write_file("terms", skos_file(body))
+    expect run_command("audit terms") == CommandResult { exit_code, stdout: "{lines.join("\n")}\n" }
+  })
+}
+
+test "the audit notes a replaces that may be mistyped" with scenarios {
+  body = concept("t:4", "schaal", "dish", "<owl:deprecated>true</owl:deprecated>")
+    + concept("t:5", "weegschaal", "scales", replaces("t:4"))
+    + concept("t:6", "dienschaal", "platter", replaces("t:44"))
+  expect_audit(body, 0, [
+    "note: deleted term: <t:44> isn't described, but is replaced by dienschaal <t:6>",
+    "2 current terms, 2 retired, 0 faults",
+  ])
+}
+
+test "a deleted term is noted just before its split, unless it has a label" with scenarios {
+  body = "<rdf:Description rdf:about='t:1'>{labels("balans", "balance")}</rdf:Description>"
+    + concept("t:5", "weegschaal", "scales", replaces("t:1") + replaces("t:4"))
+    + concept("t:6", "dienschaal", "platter", replaces("t:4"))
+  expect_audit(body, 0, [
+    "note: deleted term: <t:4> isn't described, but is replaced by weegschaal <t:5>; dienschaal <t:6>",
+    "note: split term: <t:4> was split into weegschaal <t:5>; dienschaal <t:6>",
+    "2 current terms, 2 retired, 0 faults",
+  ])
+}
+
 test "a vocabulary that can't be used exits with 2" with scenarios {
   with_vocabulary("", () => {
     expect run_command("audit terms")
