@@ -226,6 +226,10 @@ fn Model.link_findings(self, node: Node) -> List<Finding> {
   }
 
   successors = @successors(node)
+  if @is_term(node) and not @is_described(node) and @names(node).is_empty() {
+    found.push(Finding { heading: "deleted term", terms: [node] + successors })
+  }
+
   if @is_term(node) and not @is_current(node) and successors.size != 1 {
     heading = if successors.is_empty() { "no successor" } else { "split term" }
     found.push(Finding { heading, terms: [node] + successors })
@@ -320,7 +324,8 @@ pub fn Model.queue(self, objects: [List<Subject>]) -> List<Entry> {
 
   kept_terms = objects.map(subjects => @staying(subjects).filter_map(it => @term_of(it)))
   for finding in @findings() {
-    if entries.has(finding) or finding.heading is "split term" | "no successor" { continue }
+    is_note = finding.heading is "split term" | "no successor" | "deleted term"
+    if entries.has(finding) or is_note { continue }
     affected = @affected_terms(finding)
     var entry = Entry { finding, objects: [], blocks_tags: false }
     for object, terms in kept_terms {
