@@ -1,8 +1,6 @@
 # Notes
 
 ## Open questions
-- **Should the audit list each `replaces` of a term that the file doesn't describe?** It's silently taken for a deleted
-  term. If the URI was only mistyped, the real term seems to have one successor fewer, which can hide a split.
 - **Does every concept have the type `skos:Concept`?** The program doesn't insist: anything with its own link or
   deprecation is a term, even a dataset. What has only labels and `topConceptOf`, or is also typed as a collection,
   isn't, so a label that it shares seems clear. The alternative is to go by types alone, and report the rest.
@@ -18,6 +16,7 @@
 4. Every loop is shown in full.
 5. Every tag that can't be brought up to date stays as it was, and is in the queue, which has the most objects first.
 6. Nothing in a record changes but its tags, and no file of mine is overwritten.
+7. The audit shows every term that's known only from `replaces` links and has no label.
 
 ## Other rules
 **The vocabulary**
@@ -33,7 +32,8 @@
   does such an `isReplacedBy`, or an empty one.
 - Text beside an `rdf:resource` is ignored. Under an `xml:base`, `rdf:resource=""` is a link to that base, as in RDF.
 - A term that the vocabulary no longer describes still counts as retired if another term `replaces` it, and has any
-  labels that the file still gives it.
+  labels that the file still gives it. If it has none, or only blank ones, the audit notes it, even if other links lead
+  to it too. That note comes just before any of its split, and is never queued.
 - A successor that's missing, retired or a collection counts toward a split. A split blocks a tag even if its branches
   join again.
 - Loops that share a term are shown as one, with every link.

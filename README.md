@@ -19,6 +19,13 @@ language. It exits with 1 if it finds any of those faults. Terms that were split
     fault: missing label: dienschaal <term:6> has no preferred label in English
     6 current terms, 2 retired, 2 faults
 
+**A mistyped URI in `replaces` can hide a split.** It can't be told from a deleted term, so if weegschaal replaces schaal
+`<t:4>` and dienschaal says `<t:44>`, `update` makes every schaal a weegschaal. The audit notes each term that's known
+only from `replaces` links and has no label. These notes aren't in the queue, so check them before you update. A typo
+that happens to name a described or labeled term gets no such note.
+
+    note: deleted term: <t:44> isn't described, but is replaced by dienschaal <t:6>
+
 `update` prints its totals and creates a folder, which has to be new or empty. The folder appears whole or not at all.
 
 | File | What it has |
@@ -47,7 +54,8 @@ They say what never happens to a tag. That it's replaced or removed whenever it 
 **The vocabulary**
 - Every broader link is read, and every successor of a current or retired term, whichever end states it and in whatever
   order. No link is made up, and an empty `broader` or `narrower` makes none.
-- Which URIs count as current or retired terms, and their labels, are only tested.
+- The audit finds every term that was read as deleted and without a label.
+- Which URIs count as current, retired or deleted terms, and their labels, are only tested.
 
 **Replacements**
 - A tag is left as it was if the vocabulary's statements give its `ref` two different successors, whatever those are.

@@ -18,6 +18,7 @@ fn successor_problems(terms: [Term], id: TermId) -> List<Problem> {
   term = terms[id]
   var problems = List<Problem>()
   if term.status == :retired and term.successors.is_empty() { problems.push(:no_successor(id)) }
+  if term.is_deleted and term.labels.is_empty() { problems.push(:deleted_term(id)) }
   if term.successors.size > 1 { problems.push(:split(id)) }
   for successor in term.successors {
     if terms[successor].status == :missing { problems.push(:missing_successor(id, successor)) }
@@ -66,16 +67,27 @@ fn shared_labels(terms: [Term]) -> List<Problem> {
 
 // Returns the loops, then each term's problems in the vocabulary's order, and then shared labels.
 pub fn find_problems(vocabulary: Vocabulary) -> List<Problem> {
+  // A mistyped `replaces` reads as such a term and can hide a split, so none goes unnoted.
+  claim notes_deleted_terms(result, vocabulary.terms)
+
   var problems = List<Problem>()
   for first in vocabulary.broader.loop_starts() { problems.push(:broader_loop(first)) }
   for first in vocabulary.successors.loop_starts() { problems.push(:successor_loop(first)) }
   for id in 0..vocabulary.terms.size {
+    invariant notes_deleted_terms(problems, vocabulary.terms[..id])
+
     problems.append(broader_problems(vocabulary.terms, id))
     problems.append(successor_problems(vocabulary.terms, id))
     problems.append(label_problems(vocabulary.terms[id], id))
   }
 
   problems + shared_labels(vocabulary.terms)
+}
+
+pub spec fn notes_deleted_terms(problems: [Problem], terms: [Term]) -> Bool {
+  every id, term in terms {
+    if term.is_deleted and term.labels.is_empty() { problems.has(:deleted_term(id)) }
+  }
 }
 
 fn count_terms(vocabulary: Vocabulary, status: Status) -> Int {

@@ -12,6 +12,7 @@ pub type Problem =
   | successor_loop(first: TermId)
   | missing_successor(term: TermId, successor: TermId)
   | no_successor(term: TermId)
+  | deleted_term(term: TermId)
   | split(term: TermId)
   | missing_label(term: TermId, language: Language)
   | several_labels(term: TermId, language: Text)
@@ -30,6 +31,7 @@ pub fn Problem.heading(self) -> Str {
     :successor_loop(_) => "replacement loop"
     :missing_successor(_, _) => "missing successor"
     :no_successor(_) => "no successor"
+    :deleted_term(_) => "deleted term"
     :split(_) => "split term"
     :missing_label(_, _) => "missing label"
     :several_labels(_, _) => "several preferred labels"
@@ -41,12 +43,12 @@ pub fn Problem.heading(self) -> Str {
   }
 }
 
-// A sound vocabulary may split or drop a term. That only matters if an object still has it.
+// A sound vocabulary may split, drop or delete a term. That's only queued if it blocks a tag.
 pub fn Problem.is_fault(self) -> Bool {
   // Every fault is queued, so no loop is kept from the curator.
   claim if self is :broader_loop(_) | :successor_loop(_) { result }
 
-  self is not (:split(_) | :no_successor(_))
+  self is not (:split(_) | :no_successor(_) | :deleted_term(_))
 }
 
 fn titles(vocabulary: Vocabulary, ids: [TermId], separator: Str) -> Text {
@@ -82,6 +84,10 @@ pub fn Problem.description(self, vocabulary: Vocabulary) -> Text {
       "{vocabulary.title(term)} is replaced by {missing}, which isn't in the vocabulary"
     }
     :no_successor(term) => "{vocabulary.title(term)} is retired, and nothing replaces it"
+    :deleted_term(term) => {
+      successors = titles(vocabulary, vocabulary.terms[term].successors, "; ")
+      "{vocabulary.title(term)} isn't described, but is replaced by {successors}"
+    }
     :split(term) => {
       choices = titles(vocabulary, vocabulary.terms[term].successors, "; ")
       "{vocabulary.title(term)} was split into {choices}"

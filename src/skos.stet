@@ -108,10 +108,8 @@ fn is_whole_uri(text: Str) -> Bool {
   text.get(text.skip(0, scheme_chars)) == ':' and not text.char_list().any(c => c.is_space())
 }
 
-// Returns the terms that are described, in the file's order, and then those that are only known
-// because one of these replaces them.
-fn term_uris(statements: [Statement]) -> List<Text> {
-  containers = container_uris(statements)
+// Returns the terms that are described, in the file's order.
+fn described_uris(statements: [Statement], containers: Set<Text>) -> Set<Text> {
   var uris = Set<Text>()
   for statement in statements {
     if not describes_term(statement) or containers.has(statement.subject) { continue }
@@ -119,7 +117,12 @@ fn term_uris(statements: [Statement]) -> List<Text> {
     uris.add(statement.subject)
   }
 
-  var replaced = List<Text>()
+  uris
+}
+
+// Returns the terms that are only known because a described one replaces them.
+fn deleted_uris(statements: [Statement], containers: Set<Text>, described: Set<Text>) -> Set<Text> {
+  var uris = Set<Text>()
   for statement in statements {
     if property_of(statement) != :replaces { continue }
     retired = target_of(statement)
@@ -127,17 +130,17 @@ fn term_uris(statements: [Statement]) -> List<Text> {
     // Any term could be meant, and would seem to have one successor fewer than it has.
     if is_unnamed(retired) { fail Refusal.replaces_without_uri(statement.subject) }
     if containers.has(statement.subject) or containers.has(retired) { continue }
+    if described.has(retired) { continue }
 
     // The same goes for text such as a label, which would pass for the URI of a deleted term.
-    if statement.is_literal and not uris.has(retired) and not is_whole_uri(retired) {
+    if statement.is_literal and not is_whole_uri(retired) {
       fail Refusal.replaces_without_uri(statement.subject)
     }
 
-    replaced.push(retired)
+    uris.add(retired)
   }
 
-  uris.extend(replaced)
-  uris.keys()
+  uris
 }
 
 type Builder { terms: List<Term> = [], ids: Map<Text, TermId> = Map() }
@@ -220,12 +223,16 @@ pub fn read_terms(statements: [Statement]) -> List<Term> {
   claim if succeeds { has_only_stated_links(result, statements) }
 
   check_nesting(statements)
+  containers = container_uris(statements)
+  described = described_uris(statements, containers)
+  deleted = deleted_uris(statements, containers, described)
 
   // Every term is known before any link is read, so that the file's order can't lose one.
   var builder = Builder {}
-  for uri in term_uris(statements) {
+  for uri in described.keys() + deleted.keys() {
     id = builder.id_of(uri)
     builder.terms[id].status = :current
+    builder.terms[id].is_deleted = deleted.has(uri)
   }
 
   if builder.terms.is_empty() { fail Refusal.no_terms }

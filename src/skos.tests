@@ -30,7 +30,7 @@ test "a split is seen when it's stated in different places, or leads to a missin
 
 test "a deleted term is retired if another says that it replaces it" {
   expect terms_of(`<Concept rdf:about="a"><dct:replaces rdf:resource="old"/></Concept>`)[1]
-    == Term { uri: "old", status: :retired, successors: [0] }
+    == Term { uri: "old", status: :retired, is_deleted: true, successors: [0] }
 }
 
 test "deprecated retires a term only if it's true" {

@@ -13,6 +13,7 @@ pub data Label { text: Text, language: Text, is_preferred: Bool }
 pub data Term {
   uri: Text,
   status: Status = :missing,
+  is_deleted: Bool = false,  // It's only a term because another one replaces it.
   labels: List<Label> = [],
   broader: List<TermId> = [],
   successors: List<TermId> = [],

@@ -33,7 +33,7 @@ fn finding_of(vocabulary: Vocabulary, problem: Problem) -> Finding {
   terms = named_nodes(text)
   match problem {
     :broader_loop(_) | :successor_loop(_) => loop_finding(heading, shown_links(text))
-    :split(_) => Finding { heading, terms: terms[..1] + terms[1..].sorted() }
+    :split(_) | :deleted_term(_) => Finding { heading, terms: terms[..1] + terms[1..].sorted() }
     :missing_label(_, language) => Finding { heading, terms, detail: language.code }
     :several_labels(_, detail) | :label_without_language(_, detail) => Finding {
       heading,

@@ -42,6 +42,7 @@ fn touched_objects(index: Usage, problem: Problem) -> List<Size> {
     :successor_loop(_)
       | :missing_successor(_, _)
       | :no_successor(_)
+      | :deleted_term(_)
       | :split(_)
       | :unknown_uri(_)
       | :unknown_label(_, _)
