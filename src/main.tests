@@ -34,6 +34,10 @@ fn concept(uri: Str, dutch: Str, english: Str, links: Str = "") -> Text {
   "<Concept rdf:about='{uri}'>{labels(dutch, english)}{links}</Concept>"
 }
 
+fn untyped(uri: Str, dutch: Str, english: Str, links: Str = "") -> Text {
+  "<rdf:Description rdf:about='{uri}'>{labels(dutch, english)}{links}</rdf:Description>"
+}
+
 fn labels(dutch: Str, english: Str) -> Text {
   "<prefLabel xml:lang='nl'>{dutch}</prefLabel><prefLabel xml:lang='en'>{english}</prefLabel>"
 }
@@ -58,7 +62,7 @@ test "the audit notes a replaces that may be mistyped" with scenarios {
 }
 
 test "a deleted term is noted just before its split, unless it has a label" with scenarios {
-  body = "<rdf:Description rdf:about='t:1'>{labels("balans", "balance")}</rdf:Description>"
+  body = untyped("t:1", "balans", "balance")
     + concept("t:5", "weegschaal", "scales", replaces("t:1") + replaces("t:4"))
     + concept("t:6", "dienschaal", "platter", replaces("t:4"))
   expect_audit(body, 0, [
@@ -66,6 +70,18 @@ test "a deleted term is noted just before its split, unless it has a label" with
     "note: split term: <t:4> was split into weegschaal <t:5>; dienschaal <t:6>",
     "2 current terms, 2 retired, 0 faults",
   ])
+}
+
+test "a top concept is a term if it has a label, unless it's a collection" with scenarios {
+  tops = ["t:2", "t:3", "t:9"].map(uri => "<hasTopConcept rdf:resource='{uri}'/>").join("")
+  body = """
+    <ConceptScheme rdf:about='s:1'>{tops}</ConceptScheme>
+    {concept("t:1", "molen", "mill", "<broader rdf:resource='t:2'/>")}
+    {untyped("t:2", "gebouw", "building")}
+    <Collection rdf:about='t:3'>{labels("gebouwen naar functie", "buildings by function")}
+      <topConceptOf rdf:resource='s:1'/></Collection>
+    """
+  expect_audit(body, 0, ["2 current terms, 0 retired, 0 faults"])
 }
 
 test "a vocabulary that can't be used exits with 2" with scenarios {
@@ -184,6 +200,32 @@ test "the queue names ten objects, and the changes name them all" with scenarios
       and queue.ends_with("record 9; record 10\"\r\n")
     expect read_file("new/changes.csv")?.count("item 1: unknown label") == 11
   })
+}
+
+fn expect_update(body: Str, objects: Str, totals: [Str], queue: [Str]) {
+  with_records("<records>{objects}</records>", () => {
+    write_file("terms", skos_file(body))
+    expect run_command(update_command) == CommandResult { stdout: "{totals.join("\n")}\n" }
+    expect read_file("new/queue.csv")
+      == sheet(["item,objects,problem,description,first objects"] + queue)
+  })
+}
+
+test "a label that a top concept without a type shares is ambiguous" with scenarios {
+  body = concept("t:1", "bank", "bench")
+    + untyped("t:2", "bank", "bank", "<topConceptOf rdf:resource='s:1'/>")
+  objects = """
+    <record id="A"><subject>bank</subject></record>
+    <record id="B"><subject ref="t:2">bank</subject></record>
+    """
+  totals = [
+    "2 objects, 2 tags: 1 unchanged, 0 linked, 0 replaced, 0 removed, 1 queued",
+    "2 items for the curator",
+  ]
+  expect_update(body, objects, totals, [
+    `"1","1","ambiguous label","""bank"" may mean bank <t:1>; bank <t:2>","A"`,
+    `"2","1","shared label","""bank"" (nl) is the preferred label of bank <t:1>; bank <t:2>","B"`,
+  ])
 }
 
 test "a folder with files in it is left alone" with scenarios {
