@@ -8,7 +8,7 @@ pub const nodes: List<Node> = [0, 1, 2, 3, 4, 5, 6]
 
 pub fn uri_for(node: Node) -> Text { "term:{node}" }
 
-// Which end states a link. The far end does so by `narrower` or `replaces`.
+// Which end states a link. The far end does so by `narrower`, `replaces` or `hasTopConcept`.
 pub type End = near | far
 
 pub table Class      | element: Str {
@@ -49,6 +49,7 @@ pub data Name { word: Word, locale: Locale, role: Role }
 pub type Fact =
   | broader(Node, Node, End)
   | successor(Node, Node, End)
+  | top(term: Node, scheme: Node, End)
   | deprecated(Node, Bool)
   | label(Node, Name)
   | class(Node, Class)
@@ -89,6 +90,8 @@ pub fn vocabulary_xml(facts: [Fact], edit rng: random.Rng) -> Text {
       :broader(term, parent, :far) => link_xml(parent, "narrower", term, edit rng)
       :successor(term, next, :near) => link_xml(term, "dct:isReplacedBy", next, edit rng)
       :successor(term, next, :far) => link_xml(next, "dct:replaces", term, edit rng)
+      :top(term, scheme, :near) => link_xml(term, "topConceptOf", scheme, edit rng)
+      :top(term, scheme, :far) => link_xml(scheme, "hasTopConcept", term, edit rng)
       :deprecated(term, value) => description(term, "<owl:deprecated>{value}</owl:deprecated>")
       :label(term, name) => description(term, name_xml(name))
       :class(node, class) => "<{class.element} rdf:about='{uri_for(node)}'/>"

@@ -21,10 +21,15 @@ fn Model.is_container(self, node: Node) -> Bool {
   @facts.any(fact => fact is :class(subject, class) and subject == node and class != :concept)
 }
 
+fn Model.has_label(self, node: Node) -> Bool {
+  @facts.any(fact => fact is :label(subject, name) and subject == node and name.word.key != "")
+}
+
 fn Model.is_described(self, node: Node) -> Bool {
   not @is_container(node) and @facts.any(fact => match fact {
     :broader(from, to, end) | :successor(from, to, end) => node
       == if end == :near { from } else { to }
+    :top(term, _, end) => node == term and (end == :near or @has_label(node))
     :deprecated(subject, _) | :class(subject, _) => node == subject
     :label(_, _) => false
   })

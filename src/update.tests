@@ -186,6 +186,21 @@ test "the terms that a label may mean match the model" (
   check_against_model(4, drawn, every_wording(none) + nodes.map(node => tagged_with([node])), seed)
 }
 
+test "the terms that a label may mean match the model, among top concepts without a type" (
+  labels: [(Node, Name); 8],
+  tops: [Link; 4],
+  successor: Link,
+  typed: (Node, Class),
+  seed: u64,
+) {
+  drawn = labels.map(((node, name)) => Fact.label(node, name))
+    + tops.map(((term, scheme, end)) => Fact.top(term, scheme, end))
+    + successor_facts([successor])
+    + [Fact.class(typed.0, typed.1)]
+  objects = Word.all.map(word => List.filled(1, Subject { uri: none, word }))
+  check_against_model(1, drawn, objects + [tagged_with(nodes)], seed)
+}
+
 // Drawn labels seldom have the same text and language, so this tries such pairs.
 test "the audit of two like labels matches the model" {
   locale = each(Locale.dutch, Locale.flemish, Locale.unstated)
