@@ -1,9 +1,8 @@
 # Notes
 
 ## Open questions
-- **Does every concept have the type `skos:Concept`?** The program doesn't insist: anything with its own link or
-  deprecation is a term, even a dataset. What has only labels and `topConceptOf`, or is also typed as a collection,
-  isn't, so a label that it shares seems clear. The alternative is to go by types alone, and report the rest.
+- **Should a `topConceptOf` or `hasTopConcept` at the wrong depth be refused,** as a `broader` is? It's ignored, so that
+  files with one still open. If nothing else makes its concept a term, a label that it shares seems clear.
 - **Are all languages written like `nl` or `nl-NL`?** `nl_NL` and `dut` count as other languages, so such a label
   doesn't match a Dutch tag, or make it ambiguous. They could be converted or reported instead.
 - **Is every `<subject>` from this thesaurus?** One with `scheme="iconclass"` is matched by its label like any other,
@@ -20,7 +19,10 @@
 
 ## Other rules
 **The vocabulary**
-- A concept needs a URI, and a vocabulary needs a concept, or the file is refused. Schemes and collections aren't terms.
+- A term needn't have the type `skos:Concept`. Anything is one that has its own `broader`, `narrower`, `topConceptOf`,
+  `isReplacedBy`, `replaces` or `owl:deprecated`. So is anything that a `hasTopConcept` names, if it has a label of any
+  kind that isn't blank. Schemes and collections are never terms.
+- A term needs a URI, and a vocabulary needs a term, or the file is refused.
 - A `replaces` has to name the old term by its URI, or the file is refused. If a concept writes that as text, it has to
   be a described term's URI, or a whole one, with a scheme and no spaces.
 - A file is refused if a concept stands where RDF/XML expects a property, or a link or a label where it expects a node.

@@ -41,8 +41,8 @@ tags with a label that 2,000 terms share take up to 15 seconds or 1.6 GB.
 
 ## The input files
 **The vocabulary** is RDF/XML, as in [example/vocabulary.xml](example/vocabulary.xml). The program reads SKOS's
-`prefLabel`, `altLabel`, `hiddenLabel`, `broader` and `narrower`. A term is retired if it's `owl:deprecated` or has a
-successor, by its own `dcterms:isReplacedBy` or by another term's `dcterms:replaces`.
+`prefLabel`, `altLabel`, `hiddenLabel`, `broader`, `narrower`, `topConceptOf` and `hasTopConcept`. A term is retired if
+it's `owl:deprecated` or has a successor, by its own `dcterms:isReplacedBy` or by another term's `dcterms:replaces`.
 
 **The records** are `<record>` elements, as in [example/records.xml](example/records.xml). A tag is a `<subject>` in a
 record, and names its term by `ref="URI"`, or else by a label as its text. [NOTES.md](NOTES.md) has the finer rules.
@@ -93,7 +93,8 @@ They say what never happens to a tag. That it's replaced or removed whenever it 
 
 ## What's only tested
 Audits and whole updates are compared with a slow, plain model (src/model.tests). The drawn vocabularies state links
-from either end, in any order, and have collections, deleted terms and labels in several languages. That covers:
+from either end, in any order, and have collections, deleted terms, top concepts without a type and labels in several
+languages. That covers:
 - Reading the XML, which URIs are terms, and matching labels.
 - That every tag that can be replaced or removed is, and a rewritten tag's text and `xml:lang`.
 - The audit's findings, and that a loop is shown with every link.

@@ -16,6 +16,8 @@ table Property    | namespace: Str | local_name: Str {
   hidden_label    | skos           | "hiddenLabel"
   broader         | skos           | "broader"
   narrower        | skos           | "narrower"
+  top_concept_of  | skos           | "topConceptOf"
+  has_top_concept | skos           | "hasTopConcept"
   deprecated      | owl            | "deprecated"
   replaced_by     | dcterms        | "isReplacedBy"
   replaces        | dcterms        | "replaces"
@@ -57,7 +59,10 @@ fn misplaced_element(statement: Statement) -> Str? {
   if statement.predicate.strip_prefix(skos) == "Concept" { return "Concept" }
   if statement.predicate.strip_prefix(rdf_syntax) == "Description" { return "Description" }
   if property_of(statement) != :class { return none }
-  property_named(statement.object)?.local_name
+  property = try property_named(statement.object)
+
+  // Whether to refuse these too is an open question in NOTES.md.
+  if property is :top_concept_of | :has_top_concept { none } else { property.local_name }
 }
 
 // Names a URI that's near the fault, since a statement has no line number.
@@ -88,12 +93,28 @@ fn container_uris(statements: [Statement]) -> Set<Text> {
   uris
 }
 
-// A concept needn't state its type if it has a link or is deprecated.
-fn describes_term(statement: Statement) -> Bool {
+// Returns what the `hasTopConcept` links name.
+fn top_concept_uris(statements: [Statement]) -> Set<Text> {
+  var uris = Set<Text>()
+  for statement in statements {
+    if property_of(statement) == :has_top_concept and not target_of(statement).is_empty() {
+      uris.add(target_of(statement))
+    }
+  }
+
+  uris
+}
+
+// A concept needn't state its type if it has a link or is deprecated, or is a top concept with a
+// label.
+fn describes_term(statement: Statement, top_concepts: Set<Text>) -> Bool {
   match property_of(statement) else return false {
     :class => statement.object.strip_prefix(skos) == "Concept"
-    :broader | :narrower | :deprecated | :replaced_by | :replaces => true
-    :preferred_label | :other_label | :hidden_label => false
+    :broader | :narrower | :top_concept_of | :deprecated | :replaced_by | :replaces => true
+    :preferred_label | :other_label | :hidden_label => {
+      top_concepts.has(statement.subject) and not tidy(statement.object).is_empty()
+    }
+    :has_top_concept => false
   }
 }
 
@@ -110,9 +131,10 @@ fn is_whole_uri(text: Str) -> Bool {
 
 // Returns the terms that are described, in the file's order.
 fn described_uris(statements: [Statement], containers: Set<Text>) -> Set<Text> {
+  top_concepts = top_concept_uris(statements)
   var uris = Set<Text>()
   for statement in statements {
-    if not describes_term(statement) or containers.has(statement.subject) { continue }
+    if not describes_term(statement, top_concepts) or containers.has(statement.subject) { continue }
     if is_unnamed(statement.subject) { fail Refusal.term_without_uri }
     uris.add(statement.subject)
   }
@@ -201,7 +223,7 @@ fn Builder.add(edit self, statement: Statement) {
   claim @only_adds(statement, old self)
 
   match property_of(statement) else return {
-    :class => {}
+    :class | :top_concept_of | :has_top_concept => {}
     :preferred_label => @add_label(statement, is_preferred: true)
     :other_label | :hidden_label => @add_label(statement, is_preferred: false)
     :broader | :narrower if target_of(statement).is_empty() => {}

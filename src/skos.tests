@@ -107,6 +107,24 @@ test "a concept needs a URI" {
   expect terms_of(each("<Concept/>", `<Concept rdf:about=""/>`)) fails Refusal.term_without_uri
 }
 
+test "a top concept needs a URI too" {
+  body = each(
+    `<rdf:Description><topConceptOf rdf:resource="s"/></rdf:Description>`,
+    "<ConceptScheme><hasTopConcept rdf:parseType='Resource'><prefLabel>bank</prefLabel>"
+      + "</hasTopConcept></ConceptScheme>",
+  )
+  expect terms_of(body) fails Refusal.term_without_uri
+}
+
+test "an empty hasTopConcept names nothing, and a misplaced one isn't refused" {
+  link = each("<hasTopConcept/>", `<links><hasTopConcept rdf:resource="a"/></links>`)
+  body = """
+    <rdf:Description rdf:about=""><prefLabel>this file</prefLabel>{link}</rdf:Description>
+    <Concept rdf:about="a"/>
+    """
+  expect terms_of(body).map(it => it.uri) == ["a"]
+}
+
 test "a replacement that doesn't name the old term is refused, since it could hide a split" {
   link = each(
     `<dct:replaces resource="old"/>`,
