@@ -84,6 +84,22 @@ test "a top concept is a term if it has a label, unless it's a collection" with 
   expect_audit(body, 0, ["2 current terms, 0 retired, 0 faults"])
 }
 
+test "the audit goes as if each language had its usual code" with scenarios {
+  body = """
+    <Concept rdf:about="t:1">
+      <prefLabel xml:lang="nl_NL">molen</prefLabel><prefLabel xml:lang="eng">mill</prefLabel>
+    </Concept>
+    <Concept rdf:about="t:2">
+      <prefLabel xml:lang="NLD">toren</prefLabel><prefLabel xml:lang="en_GB">tower</prefLabel>
+      <prefLabel xml:lang="dut">torentje</prefLabel>
+    </Concept>
+    """
+  expect_audit(body, 1, [
+    `fault: several preferred labels: toren <t:2> has "toren", "torentje" (nl)`,
+    "2 current terms, 0 retired, 1 fault",
+  ])
+}
+
 test "a vocabulary that can't be used exits with 2" with scenarios {
   with_vocabulary("", () => {
     expect run_command("audit terms")
@@ -225,6 +241,23 @@ test "a label that a top concept without a type shares is ambiguous" with scenar
   expect_update(body, objects, totals, [
     `"1","1","ambiguous label","""bank"" may mean bank <t:1>; bank <t:2>","A"`,
     `"2","1","shared label","""bank"" (nl) is the preferred label of bank <t:1>; bank <t:2>","B"`,
+  ])
+}
+
+test "a label in nl_NL makes a Dutch tag ambiguous, and dut and ENG match" with scenarios {
+  body = concept("t:1", "bank", "bench")
+    + concept("t:2", "bankgebouw", "bank building", "<altLabel xml:lang='nl_NL'>bank</altLabel>")
+  objects = """
+    <record id="A" xml:lang="nl"><subject>bank</subject></record>
+    <record id="B" xml:lang="dut"><subject>bankgebouw</subject></record>
+    <record id="C"><subject xml:lang="ENG">bench</subject></record>
+    """
+  totals = [
+    "3 objects, 3 tags: 0 unchanged, 2 linked, 0 replaced, 0 removed, 1 queued",
+    "1 item for the curator",
+  ]
+  expect_update(body, objects, totals, [
+    `"1","1","ambiguous label","""bank"" may mean bank <t:1>; bankgebouw <t:2>","A"`,
   ])
 }
 
