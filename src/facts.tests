@@ -29,13 +29,21 @@ pub table Word  | written: Str    | tidied: Str | key: Str {
   empty         | ""              | ""          | ""
 }
 
-pub table Locale | written: Str | lower: Str | language: Str {
-  dutch          | "nl"         | "nl"       | "nl"
-  english        | "en"         | "en"       | "en"
-  unstated       | ""           | ""         | ""
-  flemish        | "nl-BE"      | "nl-be"    | "nl"
-  british        | "EN-GB"      | "en-gb"    | "en"
-  german         | "de"         | "de"       | "de"
+// `lower` is the usual code, which all of a locale's spellings stand for.
+pub table Locale | spellings: Str              | lower: Str | language: Str {
+  dutch          | "nl dut NLD"                | "nl"       | "nl"
+  english        | "en eng ENG"                | "en"       | "en"
+  unstated       | ""                          | ""         | ""
+  flemish        | "nl-BE nl_BE DUT-be nld_BE" | "nl-be"    | "nl"
+  british        | "EN-GB en_GB eng-GB Eng_gb" | "en-gb"    | "en"
+  german         | "de DE"                     | "de"       | "de"
+}
+
+pub type Spelling = Int where 0 <= it <= 3
+
+pub fn Locale.written(self, spelling: Spelling) -> Text {
+  choices = @spellings.split(' ').list()
+  choices[spelling % choices.size]
 }
 
 pub table Role | element: Str {
@@ -77,9 +85,9 @@ fn link_xml(from: Node, name: Str, to: Node, edit rng: random.Rng) -> Text {
   })
 }
 
-fn name_xml(name: Name) -> Text {
+fn name_xml(name: Name, spelling: Spelling) -> Text {
   element = name.role.element
-  "<{element} xml:lang='{name.locale.written}'>{name.word.written}</{element}>"
+  "<{element} xml:lang='{name.locale.written(spelling)}'>{name.word.written}</{element}>"
 }
 
 pub fn vocabulary_xml(facts: [Fact], edit rng: random.Rng) -> Text {
@@ -93,7 +101,7 @@ pub fn vocabulary_xml(facts: [Fact], edit rng: random.Rng) -> Text {
       :top(term, scheme, :near) => link_xml(term, "topConceptOf", scheme, edit rng)
       :top(term, scheme, :far) => link_xml(scheme, "hasTopConcept", term, edit rng)
       :deprecated(term, value) => description(term, "<owl:deprecated>{value}</owl:deprecated>")
-      :label(term, name) => description(term, name_xml(name))
+      :label(term, name) => description(term, name_xml(name, rng.below(4)))
       :class(node, class) => "<{class.element} rdf:about='{uri_for(node)}'/>"
     })
   }
@@ -105,13 +113,15 @@ pub data Subject {
   uri: Node?,
   word: Word = :empty,
   locale: Locale = :unstated,
+  spelling: Spelling = 0,
   is_qualified: Bool = false,
 }
 
-fn subject_xml(subject: Subject, inherited: Locale) -> Text {
+fn subject_xml(subject: Subject, inherited: Str) -> Text {
+  language = subject.locale.written(subject.spelling)
   var attributes = ""
   if subject.uri is some(node) { attributes.add(" ref='{uri_for(node)}'") }
-  if subject.locale != inherited { attributes.add(" xml:lang='{subject.locale.written}'") }
+  if language != inherited { attributes.add(" xml:lang='{language}'") }
   if subject.is_qualified { attributes.add(" by='JV'") }
   "<subject{attributes}>{subject.word.written}</subject>"
 }
@@ -120,9 +130,9 @@ fn subject_xml(subject: Subject, inherited: Locale) -> Text {
 pub fn records_xml(objects: [List<Subject>], edit rng: random.Rng) -> Text {
   var xml = "<records>"
   for subjects in objects {
-    locale = Locale.all[rng.below(Locale.all.size)]
-    xml.add(if locale == :unstated { "<record>" } else { "<record xml:lang='{locale.written}'>" })
-    for subject in subjects { xml.add(subject_xml(subject, locale)) }
+    language = Locale.all[rng.below(Locale.all.size)].written(subjects.first()?.spelling else 0)
+    xml.add(if language.is_empty() { "<record>" } else { "<record xml:lang='{language}'>" })
+    for subject in subjects { xml.add(subject_xml(subject, language)) }
     xml.add("</record>")
   }
 

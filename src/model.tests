@@ -166,7 +166,7 @@ fn Model.rewritten(self, subject: Subject) -> Tag {
   var tag = Tag {
     uri: subject.uri.map(node => uri_for(node)),
     label: subject.word.written,
-    language: subject.locale.written,
+    language: subject.locale.written(subject.spelling),
     is_qualified: subject.is_qualified,
   }
 

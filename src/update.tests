@@ -1,8 +1,8 @@
 // Compares audits and whole updates, from XML to XML, with the slow model.
 import random
 import ./facts {
-  Class, End, Fact, Locale, Name, Node, Role, Subject, Word, among_concepts, nodes, records_xml,
-  uri_for, vocabulary_xml,
+  Class, End, Fact, Locale, Name, Node, Role, Spelling, Subject, Word, among_concepts, nodes,
+  records_xml, uri_for, vocabulary_xml,
 }
 import ./model { Entry, Finding, Model, loop_finding }
 import ./rdf { Rdf }
@@ -95,7 +95,7 @@ fn check_changes(vocabulary: Vocabulary, plan: Update, expected: [List<Text>]) {
 }
 
 // The first `concepts` nodes are declared to be concepts, and the others are whatever the facts
-// make of them. The seed chooses the file's order, and how each link is written.
+// make of them. The seed chooses the file's order, and how its links and languages are written.
 fn check_against_model(concepts: Size, drawn: [Fact], objects: [List<Subject>], seed: u64) {
   var rng = random.new(seed)
   expected = Model { facts: among_concepts(concepts, drawn, edit rng) }
@@ -156,10 +156,10 @@ test "replacements match the model, among deleted terms and a collection" (
 }
 
 // Returns an object for each of the words in each language.
-fn every_wording(uri: Node?) -> List<List<Subject>> {
+fn every_wording(uri: Node?, spelling: Spelling) -> List<List<Subject>> {
   var objects = List<List<Subject>>()
   for word in Word.all {
-    for locale in Locale.all { objects.push([Subject { uri, word, locale }]) }
+    for locale in Locale.all { objects.push([Subject { uri, word, locale, spelling }]) }
   }
 
   objects
@@ -170,20 +170,23 @@ type FewLabels = List<(Word, Locale)> where it.size <= 4
 test "a rewritten tag's text and language match the model" (
   labels: FewLabels,
   old_name: Name,
+  spelling: Spelling,
   seed: u64,
 ) {
   preferred = labels.map(((word, locale)) => Fact.label(0, Name { word, locale, role: :preferred }))
   drawn = preferred + [Fact.successor(1, 0, :near), Fact.label(1, old_name)]
-  check_against_model(1, drawn, every_wording(none) + every_wording(1), seed)
+  check_against_model(1, drawn, every_wording(none, spelling) + every_wording(1, spelling), seed)
 }
 
 test "the terms that a label may mean match the model" (
   labels: [(Node, Name); 8],
   successors: [Link; 3],
+  spelling: Spelling,
   seed: u64,
 ) {
   drawn = labels.map(((node, name)) => Fact.label(node, name)) + successor_facts(successors)
-  check_against_model(4, drawn, every_wording(none) + nodes.map(node => tagged_with([node])), seed)
+  objects = every_wording(none, spelling) + nodes.map(node => tagged_with([node]))
+  check_against_model(4, drawn, objects, seed)
 }
 
 test "the terms that a label may mean match the model, among top concepts without a type" (
