@@ -3,14 +3,13 @@
 ## Open questions
 - **Should a `topConceptOf` or `hasTopConcept` at the wrong depth be refused,** as a `broader` is? It's ignored, so that
   files with one still open. If nothing else makes its concept a term, a label that it shares seems clear.
-- **Are all languages written like `nl` or `nl-NL`?** `nl_NL` and `dut` count as other languages, so such a label
-  doesn't match a Dutch tag, or make it ambiguous. They could be converted or reported instead.
 - **Is every `<subject>` from this thesaurus?** One with `scheme="iconclass"` is matched by its label like any other,
   and can be given a `ref`. It could be left alone instead.
 
 ## Rules that always hold
 1. Removing a redundant tag never stops an object from being found under that broader term.
 2. A term with several successors is never replaced automatically, and nor is a label that could mean several terms.
+   Such a label is never linked either, however the terms' types or languages are written under the rules below.
 3. A loop is never used to justify a removal.
 4. Every loop is shown in full.
 5. Every tag that can't be brought up to date stays as it was, and is in the queue, which has the most objects first.
@@ -45,6 +44,8 @@
 - A region doesn't change the language, so nl-BE is Dutch. But en-GB and en-US may each have a preferred label.
 
 **Both input files**
+- Whatever the case, `_` in a language counts as `-`, `dut` and `nld` as `nl`, and `eng` as `en`, with or without a
+  region. Matching, the audit and the reports go as if the usual code had been written.
 - An external DTD is never read, so a file is refused if it uses an entity that it doesn't define itself.
 - So is a file whose DOCTYPE has a parameter entity (`%name;`) or an unparsed one (`NDATA`).
 
@@ -55,8 +56,10 @@
   tag has or inherits an `xml:lang`, labels in other languages don't match.
 - A label that matches several terms is ambiguous, unless they all come to the same term or the same problem.
 - A rewritten tag's text becomes a preferred label of its term: the one that it already matches, or the one in its
-  language, or else in Dutch, English or any other, with `xml:lang` changed to suit. A tag without text gets none, and
-  the text stays if the term has no preferred label.
+  language, or else in Dutch, English or any other. A tag without text gets none, and the text stays if the term has no
+  preferred label.
+- A tag's `xml:lang` keeps its spelling, unless its new label is in another language. Then it gets that label's usual
+  code, in lower case, as in `nl-be`.
 - Terms are replaced before redundant tags are removed. Of two tags with the same term, the first stays.
 - An object moves with its replaced tag, to wherever the successor stands. A broader tag that only the retired term
   implied is kept.

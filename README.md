@@ -94,7 +94,7 @@ They say what never happens to a tag. That it's replaced or removed whenever it 
 ## What's only tested
 Audits and whole updates are compared with a slow, plain model (src/model.tests). The drawn vocabularies state links
 from either end, in any order, and have collections, deleted terms, top concepts without a type and labels in several
-languages. That covers:
+languages, which both files spell in several ways. That covers:
 - Reading the XML, which URIs are terms, and matching labels.
 - That every tag that can be replaced or removed is, and a rewritten tag's text and `xml:lang`.
 - The audit's findings, and that a loop is shown with every link.

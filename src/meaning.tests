@@ -56,6 +56,13 @@ test "a rewritten tag gets the preferred label in its own language, or else in D
     == Tag { uri: "a", label: "molen", language: "nl" }
 }
 
+test "a language keeps its spelling, unless the new label is in another" {
+  expect retag("a nl=molen nl-BE=meulen", Tag { label: "x", language: "DUT_be" })
+    == Tag { uri: "a", label: "meulen", language: "DUT_be" }
+  expect retag("a NLD_be=meulen", Tag { label: "x", language: "eng" })
+    == Tag { uri: "a", label: "meulen", language: "nl-be" }
+}
+
 test "a tag without a language keeps a preferred label in English" {
   expect retag("a nl=molen en=mill", Tag { label: "Mill" }) == Tag { uri: "a", label: "mill" }
 }

@@ -2,7 +2,7 @@
 part skos_rules
 
 import ./rdf { Statement }
-import ./terms { Label, Term, TermId, tidy }
+import ./terms { Label, Term, TermId, tidy, usual_language }
 
 const rdf_syntax = "http://www.w3.org/1999/02/22-rdf-syntax-ns#"
 const skos = "http://www.w3.org/2004/02/skos/core#"
@@ -204,7 +204,7 @@ fn Builder.add_label(edit self, statement: Statement, is_preferred: Bool) {
   if not statement.is_literal { fail Refusal.label_without_text(statement.subject) }
   text = tidy(statement.object)
   if text.is_empty() { return }
-  language = statement.language.lower_ascii()
+  language = usual_language(statement.language)
   @terms[id].labels.push_unique(Label { text, language, is_preferred })
 }
 

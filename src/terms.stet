@@ -7,7 +7,7 @@ pub type TermId = Size
 // A missing term is one that a link names, but that the vocabulary doesn't describe.
 pub type Status = current | retired | missing
 
-// `language` is a tag in lower case, such as "nl" or "en-gb", or else empty.
+// `language` is as `usual_language` writes it, such as "nl" or "en-gb", or else empty.
 pub data Label { text: Text, language: Text, is_preferred: Bool }
 
 pub data Term {
@@ -26,8 +26,24 @@ pub table Language | code: Str | title: Str {
   english          | "en"      | "English"
 }
 
-// Returns a language tag without its region, so that nl-BE counts as Dutch.
-pub fn main_language(tag: Str) -> Text { tag.cut('-').0.lower_ascii() }
+// Returns a language's usual code without its region, so that nl-BE, nl_NL and dut count as Dutch.
+pub fn main_language(tag: Str) -> Text {
+  code = tag[..code_size(tag)].lower_ascii()
+  match code {
+    "dut" | "nld" => "nl"
+    "eng" => "en"
+    else => code
+  }
+}
+
+// Returns a language's usual code with its region, in lower case, as in "nl-be" for DUT_BE.
+pub fn usual_language(tag: Str) -> Text {
+  main_language(tag) + tag[code_size(tag)..].replace("_", "-").lower_ascii()
+}
+
+const separators = ascii_set("-_")
+
+fn code_size(tag: Str) -> Size { tag.find_in(separators) else tag.size }
 
 // Whether this label can be meant in that language. If either is unstated, it can.
 pub fn Label.suits(self, language: Str) -> Bool {
@@ -47,7 +63,8 @@ pub fn Term.preferred_texts(self, language: Str) -> List<Text> {
 
 // Prefers a label with exactly this tag to one from another region.
 pub fn Term.preferred_label(self, language: Str) -> read Label? {
-  @labels.first_where(it => it.is_preferred and it.language == language.lower_ascii())
+  usual = usual_language(language)
+  @labels.first_where(it => it.is_preferred and it.language == usual)
     else @labels.first_where(it => {
       it.is_preferred and main_language(it.language) == main_language(language)
     })
