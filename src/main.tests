@@ -261,6 +261,31 @@ test "a label in nl_NL makes a Dutch tag ambiguous, and dut and ENG match" with 
   ])
 }
 
+test "tags from other vocabularies are queued, with one item for each scheme" with scenarios {
+  body = "<ConceptScheme rdf:about='s:1'/>"
+    + concept("t:1", "molen", "mill")
+    + concept("t:2", "meulen", "old mill", "<dct:isReplacedBy rdf:resource='t:1'/>")
+  objects = """
+    <record id="A">
+      <subject scheme="iconclass">molen</subject><subject scheme="iconclass">47D31</subject>
+    </record>
+    <record id="B">
+      <subject scheme=" iconclass " ref="ic:25F">25F</subject><subject scheme="aat">mill</subject>
+    </record>
+    <record id="C"><subject scheme="s:1">molen</subject></record>
+    <record id="D"><subject scheme=" ">molen</subject></record>
+    <record id="E"><subject scheme="eigen" ref="t:2">meulen</subject></record>
+    """
+  totals = [
+    "5 objects, 7 tags: 0 unchanged, 2 linked, 1 replaced, 0 removed, 4 queued",
+    "2 items for the curator",
+  ]
+  expect_update(body, objects, totals, [
+    `"1","2","other scheme","tags with the scheme ""iconclass"" aren't matched to this vocabulary","A; B"`,
+    `"2","1","other scheme","tags with the scheme ""aat"" aren't matched to this vocabulary","B"`,
+  ])
+}
+
 test "a folder with files in it is left alone" with scenarios {
   with_records("<records/>", () => {
     expect run_command(update_command).exit_code == 0
