@@ -40,7 +40,7 @@ data Failure { message: Text }
 
 fn read_vocabulary(file: cli.File) -> Vocabulary {
   xml = io.read(file.path())
-  Vocabulary(skos.read_terms(Rdf.read(xml))) catch e {
+  skos.read_vocabulary(Rdf.read(xml)) catch e {
     fail match e {
       glue.LibraryError(reason) => Failure { message: "{file}: {reason}" }
       skos.Refusal(refusal) => Failure { message: "{file}: {refusal.message()}" }

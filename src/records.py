@@ -127,7 +127,7 @@ def read_tag(element, parent, record, language):
     for name in element.keys():
         if name != "ref" and name != LANG and not is_declaration(name):
             is_qualified = True
-    return Tag(element.get("ref"), label, language, is_qualified)
+    return Tag(element.get("ref"), label, language, element.get("scheme", ""), is_qualified)
 
 
 def replace_tag(element, old_tag, tag):

@@ -3,12 +3,13 @@
 import glue
 
 // A <subject> element. `uri` is its ref, and `language` its xml:lang, which may be inherited.
-// A tag is qualified if it says more than its term: it has another attribute or a comment, or it
-// stands deeper than directly in its record.
+// A tag is qualified if it says more than its term: it has a scheme, another attribute or a
+// comment, or it stands deeper than directly in its record.
 pub data Tag {
   uri: Text? = none,
   label: Text = "",
   language: Text = "",
+  scheme: Text = "",
   is_qualified: Bool = false,
 }
 

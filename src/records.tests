@@ -29,6 +29,10 @@ test "a tag that says more than its term is qualified" {
   expect tags_of(body) == [Tag { label: "molen", is_qualified: true }]
 }
 
+test "a tag's scheme is read as it's written, and qualifies it" {
+  expect tags_of(`<subject scheme=" AAT"/>`) == [Tag { scheme: " AAT", is_qualified: true }]
+}
+
 test "another namespace's subject isn't a tag, and a part's tags are its own" {
   expect tags_of(`<dc:subject xmlns:dc="dc">a</dc:subject><record><subject/></record>`).is_empty()
   expect RecordXml.read(`<record xmlns="m"><record><subject/></record></record>`)[1].tags.size == 1

@@ -38,5 +38,5 @@ fn property_for(word: Str) -> Text {
 }
 
 pub fn vocabulary_of(short_form: Str) -> Vocabulary {
-  Vocabulary(skos.read_terms(Rdf.read(short_skos(short_form))))
+  skos.read_vocabulary(Rdf.read(short_skos(short_form)))
 }

@@ -3,6 +3,7 @@ part skos_rules
 
 import ./rdf { Statement }
 import ./terms { Label, Term, TermId, tidy, usual_language }
+import ./vocabulary { Vocabulary }
 
 const rdf_syntax = "http://www.w3.org/1999/02/22-rdf-syntax-ns#"
 const skos = "http://www.w3.org/2004/02/skos/core#"
@@ -266,4 +267,21 @@ pub fn read_terms(statements: [Statement]) -> List<Term> {
   }
 
   builder.terms
+}
+
+fn scheme_uris(statements: [Statement]) -> Set<Text> {
+  var uris = Set<Text>()
+  for statement in statements {
+    if property_of(statement) == :class
+        and statement.object.strip_prefix(skos) == "ConceptScheme"
+        and not is_unnamed(statement.subject) {
+      uris.add(statement.subject)
+    }
+  }
+
+  uris
+}
+
+pub fn read_vocabulary(statements: [Statement]) -> Vocabulary {
+  Vocabulary(read_terms(statements), scheme_uris(statements))
 }

@@ -61,6 +61,15 @@ test "a scheme isn't a term" {
   expect terms_of(scheme) fails Refusal.no_terms
 }
 
+test "the vocabulary's schemes are what it types as one and gives a URI" {
+  body = """
+    <ConceptScheme rdf:about="s"/> <ConceptScheme/> <Collection rdf:about="group"/>
+    <rdf:Description rdf:about="t"><rdf:type rdf:resource="{skos}ConceptScheme"/></rdf:Description>
+    <Concept rdf:about="a"><topConceptOf rdf:resource="u"/><inScheme rdf:resource="u"/></Concept>
+    """
+  expect read_vocabulary(Rdf.read(skos_file(body))).schemes.keys() == ["s", "t"]
+}
+
 test "a collection that replaces a term counts toward a split" {
   body = """
     <Concept rdf:about="a"><dct:isReplacedBy rdf:resource="b"/></Concept> <Concept rdf:about="b"/>

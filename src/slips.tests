@@ -9,7 +9,7 @@ import ./vocabulary { Vocabulary }
 
 fn vocabulary_unless_refused(body: Str) -> Vocabulary? {
   xml = skos_file(body).replace("<rdf:RDF xmlns:rdf", "<rdf:RDF xml:base='http://m/' xmlns:rdf")
-  Vocabulary(skos.read_terms(Rdf.read(xml))) catch _ { return none }
+  skos.read_vocabulary(Rdf.read(xml)) catch _ { return none }
 }
 
 // LINK stands for the property, and FROM and TO for the relative URIs of its ends.

@@ -105,7 +105,7 @@ fn check_against_model(concepts: Size, drawn: [Fact], objects: [List<Subject>], 
     return
   }
 
-  vocabulary = Vocabulary(skos.read_terms(statements))
+  vocabulary = skos.read_vocabulary(statements)
   check_audit(vocabulary, expected.findings())
 
   xml = records_xml(objects, edit rng)
@@ -231,6 +231,6 @@ test "a split is seen however its terms are described, and whichever ends state 
   if each(false, true) { drawn.reverse() }
 
   var rng = random.new(0)
-  vocabulary = Vocabulary(skos.read_terms(Rdf.read(vocabulary_xml(drawn, edit rng))))
+  vocabulary = skos.read_vocabulary(Rdf.read(vocabulary_xml(drawn, edit rng)))
   expect revision.decide(vocabulary, [Tag { uri: uri_for(0) }]) is [:queue(_)]
 }

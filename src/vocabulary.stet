@@ -4,6 +4,7 @@ import ./terms { Label, Term, TermId, label_key }
 
 pub type Vocabulary {
   pub readonly terms: List<Term>,
+  pub readonly schemes: Set<Text>,  // The URIs of its own concept schemes.
   pub readonly broader: Links,
   pub readonly successors: Links,
   pub readonly sound_broader: Links,  // The broader links that may justify a removal.
@@ -33,7 +34,7 @@ pub type Vocabulary {
     }
   }
 
-pub fn Vocabulary.new(take terms: List<Term>) -> Vocabulary {
+pub fn Vocabulary.new(take terms: List<Term>, take schemes: Set<Text>) -> Vocabulary {
   claim result.terms == old terms
 
   broader = Links(terms.map(term => term.broader))
@@ -46,7 +47,7 @@ pub fn Vocabulary.new(take terms: List<Term>) -> Vocabulary {
   }
 
   labels_by_key = label_index(terms)
-  Vocabulary { terms, broader, successors, sound_broader, ids_by_uri, labels_by_key }
+  Vocabulary { terms, schemes, broader, successors, sound_broader, ids_by_uri, labels_by_key }
 }
 
 type LabelIndex = Map<Text, List<(TermId, Label)>>
