@@ -109,20 +109,40 @@ pub fn vocabulary_xml(facts: [Fact], edit rng: random.Rng) -> Text {
   skos_file(body)
 }
 
+pub type SchemeName = blank | iconclass | loud_iconclass | uri(Node)
+pub data Scheme { name: SchemeName, is_padded: Bool }
+
+pub fn Scheme.trimmed(self) -> Text {
+  match @name {
+    :blank => ""
+    :iconclass => "iconclass"
+    :loud_iconclass => "ICONCLASS"
+    :uri(node) => uri_for(node)
+  }
+}
+
+pub fn Scheme.written(self) -> Text {
+  if @is_padded { " {@trimmed()}\u{a0}" } else { @trimmed() }
+}
+
 pub data Subject {
   uri: Node?,
   word: Word = :empty,
   locale: Locale = :unstated,
   spelling: Spelling = 0,
-  is_qualified: Bool = false,
+  scheme: Scheme? = none,
+  has_author: Bool = false,
 }
+
+pub fn Subject.is_qualified(self) -> Bool { @has_author or @scheme is not none }
 
 fn subject_xml(subject: Subject, inherited: Str) -> Text {
   language = subject.locale.written(subject.spelling)
   var attributes = ""
   if subject.uri is some(node) { attributes.add(" ref='{uri_for(node)}'") }
   if language != inherited { attributes.add(" xml:lang='{language}'") }
-  if subject.is_qualified { attributes.add(" by='JV'") }
+  if subject.scheme is some(scheme) { attributes.add(" scheme='{scheme.written()}'") }
+  if subject.has_author { attributes.add(" by='JV'") }
   "<subject{attributes}>{subject.word.written}</subject>"
 }
 

@@ -119,7 +119,21 @@ fn Model.meanings(self, subject: Subject) -> List<Node> {
   nodes.filter(node => @names(node).any(name => matches(name, subject)))
 }
 
+fn Model.foreign_scheme(self, subject: Subject) -> Text? {
+  scheme = try subject.scheme
+  if subject.uri is some(uri) and @is_term(uri) { return none }
+  match scheme.name {
+    :blank => none
+    :uri(node) if @facts.has(:class(node, :scheme)) => none
+    else => scheme.trimmed()
+  }
+}
+
 fn Model.outcome(self, subject: Subject) -> Outcome {
+  if @foreign_scheme(subject) is some(detail) {
+    return :blocked(Finding { heading: "other scheme", detail })
+  }
+
   terms = @meanings(subject)
   outcomes = terms.map(term => @replacement(term))
   if outcomes.first() is some(first) {
@@ -167,7 +181,8 @@ fn Model.rewritten(self, subject: Subject) -> Tag {
     uri: subject.uri.map(node => uri_for(node)),
     label: subject.word.written,
     language: subject.locale.written(subject.spelling),
-    is_qualified: subject.is_qualified,
+    scheme: subject.scheme?.written() else "",
+    is_qualified: subject.is_qualified(),
   }
 
   term = @term_of(subject) else return tag
@@ -182,7 +197,7 @@ fn Model.rewritten(self, subject: Subject) -> Tag {
 
 // Returns whether each of an object's tags is redundant.
 fn Model.redundancies(self, subjects: [Subject]) -> List<Bool> {
-  plain_terms = subjects.map(it => if it.is_qualified { none } else { @term_of(it) })
+  plain_terms = subjects.map(it => if it.is_qualified() { none } else { @term_of(it) })
   implied = nodes.filter(node => plain_terms.has(node)).flat_map(term => @implied_by(term))
   List.filled_by(subjects.size, at => {
     plain_terms[at] is some(term) and (implied.has(term) or plain_terms[..at].has(term))

@@ -1,4 +1,5 @@
 // Decides what happens to each tag of one record.
+import unicode
 import ./links
 import ./meaning { candidates, resolve, retagged, uri_of }
 import ./problems { Problem }
@@ -55,6 +56,11 @@ pub fn decide(vocabulary: Vocabulary, tags: [Tag]) -> List<Decision> {
     }
   }
 
+  // So does a tag from another vocabulary, whatever its label.
+  claim every at, tag in tags {
+    if is_foreign(vocabulary, tag) { result[at] is :queue(_) }
+  }
+
   outcomes = tags.map(tag => resolve(vocabulary, tag))
   first_at = first_plain_tags(tags, outcomes)
   covers = redundancy.most_specific(vocabulary.sound_broader, first_at.keys())
@@ -64,6 +70,13 @@ pub fn decide(vocabulary: Vocabulary, tags: [Tag]) -> List<Decision> {
     :current(term) if covers[term] == term and first_at[term] == at => Decision.keep(term)
     :current(term) => Decision.remove(term, covers[term])
   })
+}
+
+spec fn is_foreign(vocabulary: Vocabulary, tag: Tag) -> Bool {
+  scheme = unicode.trim(tag.scheme)
+  not scheme.is_empty() and not vocabulary.schemes.has(scheme) and every term in vocabulary.terms {
+    if tag.uri is some(ref) and ref.trim() == term.uri { term.status == :missing }
+  }
 }
 
 // Maps each term of an unqualified tag to the position of the first such tag.

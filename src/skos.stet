@@ -283,5 +283,11 @@ fn scheme_uris(statements: [Statement]) -> Set<Text> {
 }
 
 pub fn read_vocabulary(statements: [Statement]) -> Vocabulary {
+  claim if succeeds {
+    read_terms(statements) returns found and result.terms == found
+  }
+
+  claim if succeeds { are_stated_schemes(result.schemes, statements) }
+
   Vocabulary(read_terms(statements), scheme_uris(statements))
 }

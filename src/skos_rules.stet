@@ -71,6 +71,17 @@ pub spec fn has_only_stated_links(terms: [Term], statements: [Statement]) -> Boo
   }
 }
 
+// Nothing passes for one of the vocabulary's own schemes unless the file says that it's a scheme.
+pub spec fn are_stated_schemes(uris: Set<Text>, statements: [Statement]) -> Bool {
+  every uri in uris {
+    any statement in statements {
+      statement.subject == uri
+        and statement.predicate == "http://www.w3.org/1999/02/22-rdf-syntax-ns#type"
+        and statement.object == "http://www.w3.org/2004/02/skos/core#ConceptScheme"
+    }
+  }
+}
+
 spec fn Builder.has_read(self, statement: Statement) -> Bool {
   has_narrower_end(@terms, statement) and every term in @terms {
     if stated_link(statement) is some(link)

@@ -1,8 +1,8 @@
 // Compares audits and whole updates, from XML to XML, with the slow model.
 import random
 import ./facts {
-  Class, End, Fact, Locale, Name, Node, Role, Spelling, Subject, Word, among_concepts, nodes,
-  records_xml, uri_for, vocabulary_xml,
+  Class, End, Fact, Locale, Name, Node, Role, Scheme, SchemeName, Spelling, Subject, Word,
+  among_concepts, nodes, records_xml, uri_for, vocabulary_xml,
 }
 import ./model { Entry, Finding, Model, loop_finding }
 import ./rdf { Rdf }
@@ -126,8 +126,12 @@ fn check_against_model(concepts: Size, drawn: [Fact], objects: [List<Subject>], 
 fn tagged_with(terms: [Node]) -> List<Subject> { terms.map(term => Subject { uri: term }) }
 
 test "an update matches the model" (drawn: List<Fact>, objects: List<List<Subject>>, seed: u64) {
-  check_against_model(6, drawn, objects, seed)
-  check_against_model(2, drawn, objects, seed)
+  check_against_model(4, drawn, objects, seed)
+
+  // Most drawn tags have a scheme, which keeps them from being matched or removed.
+  plain = objects.map(subjects => subjects.map(it => Subject { ..it, scheme: none }))
+  check_against_model(6, drawn, plain, seed)
+  check_against_model(2, drawn, plain, seed)
 }
 
 // Many facts of every kind soon retire or loop most terms, so the next tests each draw a few links.
@@ -202,6 +206,30 @@ test "the terms that a label may mean match the model, among top concepts withou
     + [Fact.class(typed.0, typed.1)]
   objects = Word.all.map(word => List.filled(1, Subject { uri: none, word }))
   check_against_model(1, drawn, objects + [tagged_with(nodes)], seed)
+}
+
+// The nodes are two current terms, a deleted one, a missing one, a scheme, a collection and an
+// unknown one. The tag stands beside a broader one, or around one with its label's term.
+test "a tag with a scheme matches the model, whatever its scheme and its ref name" {
+  drawn: List<Fact> = [
+    :broader(1, 0, :near),
+    :label(1, Name { word: :mill, locale: :dutch, role: :preferred }),
+    :successor(2, 1, :far),
+    :broader(0, 3, :near),
+    :class(4, :scheme),
+    :class(5, :collection),
+  ]
+  is_padded = each(false, true)
+  var objects = List<List<Subject>>()
+  for name in nodes.map(node => SchemeName.uri(node)) + [:blank, :iconclass, :loud_iconclass] {
+    for uri in nodes.map(node => some(node)) + [none] {
+      subject = Subject { uri, word: :loud_mill, scheme: Scheme { name, is_padded } }
+      objects.push([Subject { uri: 0 }, subject])
+      objects.push([subject, Subject { uri: 1 }, subject])
+    }
+  }
+
+  check_against_model(2, drawn, objects, 0)
 }
 
 // Drawn labels seldom have the same text and language, so this tries such pairs.
