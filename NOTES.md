@@ -3,8 +3,6 @@
 ## Open questions
 - **Should a `topConceptOf` or `hasTopConcept` at the wrong depth be refused,** as a `broader` is? It's ignored, so that
   files with one still open. If nothing else makes its concept a term, a label that it shares seems clear.
-- **Is every `<subject>` from this thesaurus?** One with `scheme="iconclass"` is matched by its label like any other,
-  and can be given a `ref`. It could be left alone instead.
 
 ## Rules that always hold
 1. Removing a redundant tag never stops an object from being found under that broader term.
@@ -15,6 +13,7 @@
 5. Every tag that can't be brought up to date stays as it was, and is in the queue, which has the most objects first.
 6. Nothing in a record changes but its tags, and no file of mine is overwritten.
 7. The audit shows every term that's known only from `replaces` links and has no label.
+8. A foreign tag is never changed or removed, and never causes a removal.
 
 ## Other rules
 **The vocabulary**
@@ -50,6 +49,8 @@
 - So is a file whose DOCTYPE has a parameter entity (`%name;`) or an unparsed one (`NDATA`).
 
 **Tags**
+- A `scheme` is trimmed of any kind of space, and its case counts. A URI is only one of the vocabulary's schemes if it
+  has the type `skos:ConceptScheme`, and not just because an `inScheme` or a `topConceptOf` names it.
 - A `ref` decides, whatever the text says. If it's unknown the tag is queued, and if it's current the tag isn't
   rewritten. A blank `ref` counts as none.
 - A label matches any kind of label of any term, retired or not, whatever its case and spacing. Accents count. If the
@@ -65,7 +66,8 @@
   implied is kept.
 - No removal rests on a link into, out of or inside a loop, or on one with a retired or missing term at either end.
 - A queued tag is never removed, and never causes a removal. Nor is a qualified one, though it's updated: that's a tag
-  with another attribute (such as `certainty="low"`) or a comment, or one that's deeper than directly in its record.
+  with another attribute (such as `certainty="low"`, or any `scheme`) or a comment, or one that's deeper than directly
+  in its record.
 
 **The records file**
 - Each `<record>` is one object, even if ids repeat. One without an id is called by its position, as in "record 2".

@@ -45,7 +45,13 @@ tags with a label that 2,000 terms share take up to 15 seconds or 1.6 GB.
 it's `owl:deprecated` or has a successor, by its own `dcterms:isReplacedBy` or by another term's `dcterms:replaces`.
 
 **The records** are `<record>` elements, as in [example/records.xml](example/records.xml). A tag is a `<subject>` in a
-record, and names its term by `ref="URI"`, or else by a label as its text. [NOTES.md](NOTES.md) has the finer rules.
+record, and names its term by `ref="URI"`, or else by a label as its text.
+
+A tag is *foreign* if its `scheme`, trimmed, is neither blank nor the URI of a `skos:ConceptScheme` in the vocabulary,
+and it has no `ref` to a current or retired term. So `<subject scheme="iconclass">molen</subject>` stays as it was, and
+the queue has one `other scheme` item for all the foreign tags of that scheme.
+
+[NOTES.md](NOTES.md) has the finer rules.
 
 ## What's proved
 The proofs begin at the statements and tags that Python has read, and end at the queue and the edits that Python is given.
@@ -64,6 +70,11 @@ They say what never happens to a tag. That it's replaced or removed whenever it 
 - A `ref` finds no term but its own, and a label finds every term with a label that matches. When two labels match is
   only tested.
 - Following replacements always ends, even if they form a loop.
+
+**Foreign tags**
+- A foreign tag is queued, is never changed or removed, and never causes a removal.
+- No URI passes for one of the vocabulary's schemes unless a statement gives it that type.
+- That other tags with a `scheme` are still updated, and that each scheme has its own item, is only tested.
 
 **Removals**
 - If a tag is removed, the object keeps a tag that's at or under its term (or that term's replacement, if it's retired),
@@ -95,7 +106,7 @@ They say what never happens to a tag. That it's replaced or removed whenever it 
 Audits and whole updates are compared with a slow, plain model (src/model.tests). The drawn vocabularies state links
 from either end, in any order, and have collections, deleted terms, top concepts without a type and labels in several
 languages, which both files spell in several ways. That covers:
-- Reading the XML, which URIs are terms, and matching labels.
+- Reading the XML, which URIs are terms, and matching labels and their languages.
 - That every tag that can be replaced or removed is, and a rewritten tag's text and `xml:lang`.
 - The audit's findings, and that a loop is shown with every link.
 - The order of ties in the queue, the rows of queue.csv, and the objects and actions in changes.csv.

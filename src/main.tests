@@ -282,7 +282,7 @@ test "tags from other vocabularies are queued, with one item for each scheme" wi
   ]
   expect_update(body, objects, totals, [
     `"1","2","other scheme","tags with the scheme ""iconclass"" aren't matched to this vocabulary","A; B"`,
-    `"2","1","other scheme","tags with the scheme ""aat"" aren't matched to this vocabulary","B"`,
+    `2,1,other scheme,"tags with the scheme ""aat"" aren't matched to this vocabulary",B`,
   ])
 }
 

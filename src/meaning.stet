@@ -1,4 +1,5 @@
 // Works out which current term a tag stands for, and how the tag should then read.
+import unicode
 import ./records { Tag }
 import ./succession { Outcome, ends_at, follow, meets_split }
 import ./terms { Label, Term, TermId, label_key, main_language, tidy }
@@ -22,6 +23,14 @@ pub fn candidates(vocabulary: Vocabulary, tag: Tag) -> List<TermId> {
   if vocabulary.with_uri(uri) is some(id) { [id] } else { [] }
 }
 
+// Returns the tag's scheme if it's another vocabulary's. A ref to one of our terms outweighs it.
+fn foreign_scheme(vocabulary: Vocabulary, tag: Tag) -> Str? {
+  scheme = unicode.trim(tag.scheme)
+  if scheme.is_empty() or vocabulary.schemes.has(scheme) { return none }
+  if uri_of(tag) is some(uri) and vocabulary.with_uri(uri) is not none { return none }
+  scheme
+}
+
 // A label that several terms have is only ambiguous if they lead different ways. It's common for a
 // retired term to pass its label on to its successor.
 pub fn resolve(vocabulary: Vocabulary, tag: Tag) -> Outcome {
@@ -31,6 +40,7 @@ pub fn resolve(vocabulary: Vocabulary, tag: Tag) -> Outcome {
     }
   }
 
+  if foreign_scheme(vocabulary, tag) is some(scheme) { return :blocked(:other_scheme(scheme)) }
   ids = candidates(vocabulary, tag)
   first = ids.first() else {
     if uri_of(tag) is some(uri) { return :blocked(:unknown_uri(uri)) }

@@ -21,6 +21,7 @@ pub type Problem =
   | unknown_uri(uri: Text)
   | unknown_label(label: Text, language: Text)
   | ambiguous_label(terms: List<TermId>, label: Text)
+  | other_scheme(scheme: Text)
 
 pub fn Problem.heading(self) -> Str {
   match self {
@@ -40,6 +41,7 @@ pub fn Problem.heading(self) -> Str {
     :unknown_uri(_) => "unknown term"
     :unknown_label(_, _) => "unknown label"
     :ambiguous_label(_, _) => "ambiguous label"
+    :other_scheme(_) => "other scheme"
   }
 }
 
@@ -110,5 +112,6 @@ pub fn Problem.description(self, vocabulary: Vocabulary) -> Text {
     :ambiguous_label(terms, label) => {
       "\"{label}\" may mean {terms.map(id => choice_text(vocabulary, id)).join("; ")}"
     }
+    :other_scheme(scheme) => "tags with the scheme \"{scheme}\" aren't matched to this vocabulary"
   }
 }

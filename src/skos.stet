@@ -269,12 +269,20 @@ pub fn read_terms(statements: [Statement]) -> List<Term> {
   builder.terms
 }
 
+fn declares_scheme(statement: Statement) -> Bool {
+  claim if result { states_scheme(statement) }
+
+  statement.object.strip_prefix(skos) == "ConceptScheme" and property_of(statement) == :class
+}
+
 fn scheme_uris(statements: [Statement]) -> Set<Text> {
+  claim are_stated_schemes(result, statements)
+
   var uris = Set<Text>()
   for statement in statements {
-    if property_of(statement) == :class
-        and statement.object.strip_prefix(skos) == "ConceptScheme"
-        and not is_unnamed(statement.subject) {
+    invariant are_stated_schemes(uris, statements)
+
+    if declares_scheme(statement) and not is_unnamed(statement.subject) {
       uris.add(statement.subject)
     }
   }

@@ -74,12 +74,13 @@ pub spec fn has_only_stated_links(terms: [Term], statements: [Statement]) -> Boo
 // Nothing passes for one of the vocabulary's own schemes unless the file says that it's a scheme.
 pub spec fn are_stated_schemes(uris: Set<Text>, statements: [Statement]) -> Bool {
   every uri in uris {
-    any statement in statements {
-      statement.subject == uri
-        and statement.predicate == "http://www.w3.org/1999/02/22-rdf-syntax-ns#type"
-        and statement.object == "http://www.w3.org/2004/02/skos/core#ConceptScheme"
-    }
+    any statement in statements { statement.subject == uri and states_scheme(statement) }
   }
+}
+
+pub spec fn states_scheme(statement: Statement) -> Bool {
+  statement.predicate == "http://www.w3.org/1999/02/22-rdf-syntax-ns#type"
+    and statement.object == "http://www.w3.org/2004/02/skos/core#ConceptScheme"
 }
 
 spec fn Builder.has_read(self, statement: Statement) -> Bool {

@@ -54,6 +54,7 @@ fn finding_of(vocabulary: Vocabulary, problem: Problem) -> Finding {
         detail,
       }
     }
+    :other_scheme(detail) => Finding { heading, detail }
     else => Finding { heading, terms }
   }
 }

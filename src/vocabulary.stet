@@ -35,7 +35,7 @@ pub type Vocabulary {
   }
 
 pub fn Vocabulary.new(take terms: List<Term>, take schemes: Set<Text>) -> Vocabulary {
-  claim result.terms == old terms
+  claim result.terms == old terms and result.schemes == old schemes
 
   broader = Links(terms.map(term => term.broader))
   successors = Links(terms.map(term => term.successors))

@@ -46,7 +46,8 @@ fn touched_objects(index: Usage, problem: Problem) -> List<Size> {
       | :split(_)
       | :unknown_uri(_)
       | :unknown_label(_, _)
-      | :ambiguous_label(_, _) => []
+      | :ambiguous_label(_, _)
+      | :other_scheme(_) => []
   }
 }
 
