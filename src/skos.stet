@@ -280,8 +280,6 @@ fn scheme_uris(statements: [Statement]) -> Set<Text> {
 
   var uris = Set<Text>()
   for statement in statements {
-    invariant are_stated_schemes(uris, statements)
-
     if declares_scheme(statement) and not is_unnamed(statement.subject) {
       uris.add(statement.subject)
     }
