@@ -288,12 +288,16 @@ fn scheme_uris(statements: [Statement]) -> Set<Text> {
   uris
 }
 
-pub fn read_vocabulary(statements: [Statement]) -> Vocabulary {
+// Takes the statements, so that they're freed before the vocabulary's indexes are built.
+pub fn read_vocabulary(take statements: List<Statement>) -> Vocabulary {
   claim if succeeds {
-    read_terms(statements) returns found and result.terms == found
+    read_terms(old statements) returns stated and result.terms == stated
   }
 
-  claim if succeeds { are_stated_schemes(result.schemes, statements) }
+  claim if succeeds { are_stated_schemes(result.schemes, old statements) }
 
-  Vocabulary(read_terms(statements), scheme_uris(statements))
+  found = read_terms(statements)
+  schemes = scheme_uris(statements)
+  statements = []
+  Vocabulary(found, schemes)
 }
