@@ -47,7 +47,8 @@ fn code_size(tag: Str) -> Size { tag.find_in(separators) else tag.size }
 
 // Whether this label can be meant in that language. If either is unstated, it can.
 pub fn Label.suits(self, language: Str) -> Bool {
-  @language.is_empty() or language.is_empty() or main_language(@language) == main_language(language)
+  if @language.is_empty() or language.is_empty() or @language == language { return true }
+  main_language(@language) == main_language(language)
 }
 
 // Returns text without the line breaks and indentation that an XML file's layout adds.
