@@ -33,7 +33,7 @@
 - Text beside an `rdf:resource` is ignored. Under an `xml:base`, `rdf:resource=""` is a link to that base, as in RDF.
 - A term that the vocabulary no longer describes still counts as retired if another term `replaces` it, and has any
   labels that the file still gives it. If it has none, or only blank ones, the audit notes it, even if other links lead
-  to it too. That note comes just before any of its split, and is never queued.
+  to it too. That note comes just before its "split term" note, if it has one, and is never queued.
 - A successor that's missing, retired or a collection counts toward a split. A split blocks a tag even if its branches
   join again.
 - Loops that share a term are shown as one, with every link.

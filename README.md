@@ -12,17 +12,17 @@ Building needs Python 3.11 or later and a C compiler. Keep the folder `tmp/main.
     tmp/main update example/vocabulary.xml example/records.xml --out tmp/revised
 
 `audit` lists loops, links to missing or retired terms, and labels that are missing, doubled, shared or without a
-language. It exits with 1 if it finds any of those faults. Terms that were split or dropped are only notes.
+language. It exits with 1 if it finds any of those faults. Terms that were split, dropped or deleted are only notes.
 
     fault: broader loop: aardewerk <term:7> -> keramiek <term:8> -> aardewerk <term:7>
     note: split term: schaal <term:4> was split into weegschaal <term:5>; dienschaal <term:6>
     fault: missing label: dienschaal <term:6> has no preferred label in English
     6 current terms, 2 retired, 2 faults
 
-**A mistyped URI in `replaces` can hide a split.** It can't be told from a deleted term, so if weegschaal replaces schaal
-`<t:4>` and dienschaal says `<t:44>`, `update` makes every schaal a weegschaal. The audit notes each term that's known
-only from `replaces` links and has no label. These notes aren't in the queue, so check them before you update. A typo
-that happens to name a described or labeled term gets no such note.
+**A mistyped URI in `replaces` can hide a split.** It can't be told from a deleted term, so if weegschaal replaces
+schaal `<t:4>` and dienschaal says `<t:44>`, `update` makes every schaal a weegschaal. The audit notes each term that's
+known only from `replaces` links and has no label. These notes aren't in the queue, so check them before you update. A
+typo that happens to name a described or labeled term gets no such note.
 
     note: deleted term: <t:44> isn't described, but is replaced by dienschaal <t:6>
 
@@ -36,8 +36,8 @@ that happens to name a described or labeled term gets no such note.
 
 The curator settles an item by editing the records or the vocabulary, and runs `update` again. Either command exits
 with 2 if it can't read an input or write its output. On 200,000 terms and 500,000 records with five tags each, an
-update takes about 40 seconds and 3.5 GB of memory. Some shapes cost more, since each tag is worked out afresh: 100,000
-tags with a label that 2,000 terms share take up to 15 seconds or 1.6 GB.
+update takes about 45 seconds and 2 to 4 GB of memory. Some shapes cost more, since each tag is worked out afresh:
+100,000 tags with a label that 2,000 terms share take up to 15 seconds or 1.7 GB.
 
 ## The input files
 **The vocabulary** is RDF/XML, as in [example/vocabulary.xml](example/vocabulary.xml). The program reads SKOS's
