@@ -1,19 +1,22 @@
 # Notes
 
 ## Open questions
-- **Should a `topConceptOf` or `hasTopConcept` at the wrong depth be refused,** as a `broader` is? It's ignored, so that
-  files with one still open. If nothing else makes its concept a term, a label that it shares seems clear.
+None.
 
 ## Rules that always hold
-1. Removing a redundant tag never stops an object from being found under that broader term.
+1. Whatever the sheet says, removing a redundant tag never stops an object from being found under that broader term.
 2. A term with several successors is never replaced automatically, and nor is a label that could mean several terms.
    Such a label is never linked either, however the terms' types or languages are written under the rules below.
 3. A loop is never used to justify a removal.
 4. Every loop is shown in full.
-5. Every tag that can't be brought up to date stays as it was, and is in the queue, which has the most objects first.
+5. Every tag that can't be brought up to date, and that no row settles, stays as it was, and is in the queue, which has
+   the most objects first.
 6. Nothing in a record changes but its tags, and no file of mine is overwritten.
 7. The audit shows every term that's known only from `replaces` links and has no label.
 8. A foreign tag is never changed or removed, and never causes a removal.
+9. A tag that would be queued only ever changes as the row that governs it says, and changes.csv names that row.
+10. A sheet that's handed back unfilled gives the same files as no sheet.
+11. Whatever `update` wrote in the sheet reads back as it was meant.
 
 ## Other rules
 **The vocabulary**
@@ -26,6 +29,7 @@
 - A file is refused if a concept stands where RDF/XML expects a property, or a link or a label where it expects a node.
 - So is one in which a term's label is a link or has markup, unless that's `rdf:parseType="Literal"`, or its
   `owl:deprecated` isn't true, false, 1, 0 or blank. A blank one counts as false.
+- A `topConceptOf` or `hasTopConcept` at the wrong depth is ignored.
 - A link counts whichever end states it. A scheme or a collection in a link stands as a missing term, even if a term
   `replaces` it, so a tag that names one is queued.
 - An empty `broader` or `narrower` is no link. One that says something other than a URI leads to a missing term, and so
@@ -65,7 +69,7 @@
 - An object moves with its replaced tag, to wherever the successor stands. A broader tag that only the retired term
   implied is kept.
 - No removal rests on a link into, out of or inside a loop, or on one with a retired or missing term at either end.
-- A queued tag is never removed, and never causes a removal. Nor is a qualified one, though it's updated: that's a tag
+- A queued tag is never redundant, and never causes a removal. Nor is a qualified one, though it's updated: that's a tag
   with another attribute (such as `certainty="low"`, or any `scheme`) or a comment, or one that's deeper than directly
   in its record.
 
@@ -77,7 +81,22 @@
 - Comments, prefixes and indentation are kept, but not every byte: the output is UTF-8, entities and CDATA are
   written out, a DOCTYPE keeps only its reference, and ElementTree lays out each tag's attributes in its own way. If a
   namespace has two prefixes, its names all get one of them.
-- A removed tag takes its indentation with it, unless that's the only space between its neighbors.
+- A removed tag takes its indentation with it, unless that's the only space between its neighbors. The comments inside
+  it go too. The element around it stays, even if it's left empty.
+
+**The sheet**
+- A `<title>` belongs to a record as a tag does, so `dc:title` isn't one. Its text includes that of elements inside it.
+- The `language` column shows the usual code with its region, as in `nl-be`. Spaces around an `xml:lang` don't keep two
+  tags from being alike.
+- Case counts in a heading, an object and a ref. A sheet that has a needed heading twice is refused.
+- Cells that a row leaves off are blank, and cells beyond the last heading are ignored. A stray quote gets the sheet
+  refused.
+- Cells are trimmed of any kind of space, except that a `ref` keeps a no-break space, as it does in a tag.
+- The ' that guards a cell is taken off when it's read, so `'007` and `007` are the same object. A decision is read as
+  it was typed, so `'40-'45` keeps both of its apostrophes.
+- A term that's labeled "remove" or "later" has to be named by its `<URI>`.
+- A row whose object names no record isn't bad, only unused. Nor does a row without a decision make a later one bad.
+- A `later` that governs a tag counts as used. That tag isn't settled, so changes.csv doesn't name the row.
 
 **The command**
 - If `update` can't print its totals, it exits with 2, though its folder is complete.
