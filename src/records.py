@@ -13,14 +13,14 @@ gc.disable()
 XML_URI = "http://www.w3.org/XML/1998/namespace"
 LANG = "{" + XML_URI + "}lang"
 
-# A record's element, and each of its tags as an element and a Tag.
-Found = namedtuple("Found", "element tags")
+# A record's element, each of its tags as an element and a Tag, and its titles' elements.
+Found = namedtuple("Found", "element tags titles")
 
 
 def read(xml):
     entities.refuse_unreadable(xml)
     return [
-        Record(record.element.get("id"), [tag for _, tag in record.tags])
+        Record(record.element.get("id"), [tag for _, tag in record.tags], title_of(record))
         for record in find_records(parse(xml))
     ]
 
@@ -94,7 +94,7 @@ def has_name(element, local_name):
 
 
 def find_records(document):
-    """Returns the records in the file's order. A tag belongs to the nearest record around it."""
+    """Returns the records in the file's order. A tag or a title belongs to the nearest record around it."""
     records = []
     root = next(filter(is_element, document))
     waiting = [(root, document, None, "")]
@@ -102,16 +102,33 @@ def find_records(document):
         element, parent, record, language = waiting.pop()
         language = element.get(LANG, language)
         if has_name(element, "record"):
-            record = Found(element, [])
+            record = Found(element, [], [])
             records.append(record)
         elif record and element.tag == record.element.tag.removesuffix("record") + "subject":
             record.tags.append((element, read_tag(element, parent, record, language)))
+        elif record and element.tag == record.element.tag.removesuffix("record") + "title":
+            record.titles.append(element)
         if len(element) > 0:
             waiting += [(child, element, record, language) for child in reversed(element) if is_element(child)]
 
     if not records and not has_name(root, "records"):
         raise ValueError("it has no <record> elements")
     return records
+
+
+def title_of(record):
+    """Returns all the text in a record's first title. ElementTree's itertext would include its comments."""
+    texts = []
+    waiting = record.titles[:1]
+    while waiting:
+        node = waiting.pop()
+        if isinstance(node, str):
+            texts.append(node)
+        elif is_element(node):
+            texts.append(node.text or "")
+            for child in reversed(node):
+                waiting += [child.tail or "", child]
+    return "".join(texts)
 
 
 def read_tag(element, parent, record, language):

@@ -13,7 +13,8 @@ pub data Tag {
   is_qualified: Bool = false,
 }
 
-pub data Record { id: Text?, tags: List<Tag> }
+// `title` is the text of its first <title>, if it has one.
+pub data Record { id: Text?, tags: List<Tag>, title: Text = "" }
 
 // Replaces the tag at a position in a record, or removes it if `tag` is none.
 pub data Edit { record: Size, position: Size, tag: Tag? }
@@ -43,11 +44,18 @@ fn edited(records: [Record], edits: [Edit]) -> List<Record> {
   })
 }
 
+// Titles are left to the remainder's hash, since one that has a tag inside it changes with the tag.
+fn have_same_tags(found: [Record], planned: [Record]) -> Bool {
+  found.size == planned.size and every at, record in found {
+    record.id == planned[at].id and record.tags == planned[at].tags
+  }
+}
+
 // Returns the file with these edits. `records` is what was read from it.
 pub fn rewrite(xml: [u8], records: [Record], edits: [Edit]) -> List<u8> {
   claim if succeeds {
     any RecordXml.read(checked) returned found {
-      checked == result and found == edited(records, edits)
+      checked == result and have_same_tags(found, edited(records, edits))
     }
   }
 
@@ -58,7 +66,7 @@ pub fn rewrite(xml: [u8], records: [Record], edits: [Edit]) -> List<u8> {
   }
 
   revised = RecordXml.rewrite(xml, edits)
-  if RecordXml.read(revised) != edited(records, edits) { fail WrongRewrite.tags }
+  if not have_same_tags(RecordXml.read(revised), edited(records, edits)) { fail WrongRewrite.tags }
   if RecordXml.hash_remainder(revised) != RecordXml.hash_remainder(xml) {
     fail WrongRewrite.remainder
   }

@@ -17,7 +17,26 @@ test "a tag has a URI, a label or both, and inherits its language" {
     </records>
     """
   tags = [Tag { uri: "a", language: "nl" }, Tag { uri: "b", label: "mill", language: "en" }]
-  expect RecordXml.read(xml) == [Record { id: "A-1", tags }, Record { id: none, tags: [] }]
+  expect RecordXml.read(xml)
+    == [Record { id: "A-1", tags }, Record { id: none, tags: [], title: "Molen" }]
+}
+
+test "a record's title is all the text of the first one that's its own" {
+  xml = """
+    <record xmlns="m" xmlns:dc="dc">
+      <dc:title>Anders</dc:title><record><title>Deksel</title></record><record/>
+      <names><title>De <i>oude<!-- ? --> molen</i> bij Wijk</title>!</names><title>Mill</title>
+    </record>
+    """
+  expect RecordXml.read(xml).map(it => it.title) == ["De oude molen bij Wijk", "Deksel", ""]
+}
+
+test "a tag inside a title can be replaced" {
+  xml = "<record><title>De <subject>meulen</subject></title></record>"
+  tag = Tag { uri: "a", label: "molen", is_qualified: true }
+  expect RecordXml.read(xml)[0].title == "De meulen"
+  expect rewritten(xml, [Edit { record: 0, position: 0, tag }])
+    == `<record><title>De <subject ref="a">molen</subject></title></record>`
 }
 
 test "a tag that says more than its term is qualified" {
