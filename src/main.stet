@@ -30,7 +30,7 @@ type Command =
   | update(vocabulary: cli.File, records: cli.File, Output)  // write revised records and a queue
 
 data Output {
-  out: cli.File,  // a new folder for records.xml, queue.csv and changes.csv
+  out: cli.File,  // a new folder for records.xml, queue.csv, changes.csv and decisions.csv
 }
 
 Command is cli.Cli
@@ -88,7 +88,13 @@ fn run_update(vocabulary_file: cli.File, records_file: cli.File, folder: cli.Fil
 
   queue = plan.queue_csv(vocabulary)
   changes = plan.changes_csv(vocabulary)
-  save_folder(folder, [("records.xml", revised), ("queue.csv", queue), ("changes.csv", changes)])
+  decisions = plan.decisions_csv()
+  save_folder(folder, [
+    ("records.xml", revised),
+    ("queue.csv", queue),
+    ("changes.csv", changes),
+    ("decisions.csv", decisions),
+  ])
   io.write_stdout(plan.summary(vocabulary))
   0
 }

@@ -218,6 +218,30 @@ test "the queue names ten objects, and the changes name them all" with scenarios
   })
 }
 
+test "the sheet has a general row for each set of alike tags, and then its objects" with scenarios {
+  xml = """
+    <records>
+      <record id="007"><subject>'s-Hertogenbosch</subject><subject scheme="aat">kom</subject></record>
+      <record id="B"><title> Twee
+        kommen</title><subject xml:lang="DUT_BE"> Kom</subject><subject xml:lang="nl">kom</subject></record>
+      <record><subject xml:lang="nl">KOM</subject><subject ref=" both ">kom</subject></record>
+    </records>
+    """
+  with_records(xml, () => {
+    expect run_command(update_command).exit_code == 0
+    expect read_file("new/decisions.csv") == sheet([
+      "item,object,title,ref,label,language,decision",
+      "1,,,,Kom,nl-be,",
+      "1,B,Twee kommen,,Kom,nl-be,",
+      "1,record 3,,,Kom,nl-be,",
+      `"2","","","","'s-Hertogenbosch","",""`,
+      `"2","'007","","","'s-Hertogenbosch","",""`,
+      "4,,,both,kom,,",
+      "4,record 3,,both,kom,,",
+    ])
+  })
+}
+
 fn expect_update(body: Str, objects: Str, totals: [Str], queue: [Str]) {
   with_records("<records>{objects}</records>", () => {
     write_file("terms", skos_file(body))

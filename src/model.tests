@@ -357,3 +357,29 @@ pub fn Model.queue(self, objects: [List<Subject>]) -> List<Entry> {
 
   entries.values().sorted_by(entry => -entry.objects.size)
 }
+
+fn are_alike(a: Subject, b: Subject) -> Bool {
+  a.uri == b.uri and (a.uri is not none or wording(a.word, a.locale) == wording(b.word, b.locale))
+}
+
+// Returns the rows of decisions.csv, for objects without ids or titles.
+pub fn Model.sheet(self, objects: [List<Subject>]) -> List<List<Text>> {
+  var rows = List<List<Text>>()
+  for at, entry in @queue(objects) {
+    if not entry.blocks_tags or entry.finding.heading == "other scheme" { continue }
+    blocked =
+      objects.map(subjects => subjects.filter(it => @outcome(it) == :blocked(entry.finding)))
+    tags = blocked.flat_map(subjects => subjects)
+    for position, first in tags {
+      if tags[..position].any(it => are_alike(it, first)) { continue }
+      ref = first.uri.map(node => uri_for(node)) else ""
+      holders = entry.objects.filter(object => blocked[object].any(it => are_alike(it, first)))
+      names: List<Text> = [""] + holders.map(object => "record {object + 1}")
+      for name in names {
+        rows.push(["{at + 1}", name, "", ref, first.word.tidied, first.locale.lower, ""])
+      }
+    }
+  }
+
+  rows
+}

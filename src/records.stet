@@ -1,6 +1,7 @@
 // Reads and rewrites the tags of object records, with Python's ElementTree. records.py answers the
 // port. It decides nothing, and what it writes is read back and checked here.
 import glue
+import ./terms { tidy }
 
 // A <subject> element. `uri` is its ref, and `language` its xml:lang, which may be inherited.
 // A tag is qualified if it says more than its term: it has a scheme, another attribute or a
@@ -15,6 +16,12 @@ pub data Tag {
 
 // `title` is the text of its first <title>, if it has one.
 pub data Record { id: Text?, tags: List<Tag>, title: Text = "" }
+
+// How the reports and the curator's sheet name the record at this position.
+pub fn object_name(records: [Record], object: Size) -> Text {
+  id = tidy(records[object].id else "")
+  if id.is_empty() { "record {object + 1}" } else { id }
+}
 
 // Replaces the tag at a position in a record, or removes it if `tag` is none.
 pub data Edit { record: Size, position: Size, tag: Tag? }

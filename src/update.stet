@@ -3,9 +3,11 @@ import csv
 import ./audit
 import ./meaning { candidates, uri_of }
 import ./problems { Problem }
-import ./records { Edit, Record, Tag }
+import ./records { Edit, Record, Tag, object_name }
 import ./revision { Decision }
+import ./sheet { AlikeTags, Likeness, likeness }
 import ./terms { tidy }
+import ./usage { add_object }
 import ./vocabulary { Vocabulary }
 import ./worklist { Item }
 
@@ -83,11 +85,6 @@ pub fn Update.revised_xml(self, vocabulary: Vocabulary, xml: [u8]) -> List<u8> {
   records.rewrite(xml, @records, @edits(vocabulary))
 }
 
-fn Update.object_name(self, object: Size) -> Text {
-  id = tidy(@records[object].id else "")
-  if id.is_empty() { "record {object + 1}" } else { id }
-}
-
 // Excel needs this mark to read a file as UTF-8.
 const byte_order_mark = "\u{feff}"
 
@@ -96,11 +93,12 @@ const byte_order_mark = "\u{feff}"
 const examples_per_item = 10
 
 pub fn Update.queue_csv(self, vocabulary: Vocabulary) -> Text {
-  var sheet = csv.Writer.for_people(',', [:general, :general, :general, :general, :words])
-  sheet.write_row(["item", "objects", "problem", "description", "first objects"])
+  var out = csv.Writer.for_people(',', [:general, :general, :general, :general, :words])
+  out.write_row(["item", "objects", "problem", "description", "first objects"])
   for at, item in @queue {
-    examples = item.objects.first_items(examples_per_item).map(object => @object_name(object))
-    sheet.write_row([
+    examples =
+      item.objects.first_items(examples_per_item).map(object => object_name(@records, object))
+    out.write_row([
       "{at + 1}",
       "{item.objects.size}",
       item.problem.heading(),
@@ -109,7 +107,7 @@ pub fn Update.queue_csv(self, vocabulary: Vocabulary) -> Text {
     ])
   }
 
-  byte_order_mark + sheet.take_text()
+  byte_order_mark + out.take_text()
 }
 
 // A tag is linked if it only gains the URI of a term that its label already named.
@@ -130,13 +128,17 @@ fn tag_text(tag: Tag) -> Text {
   if label.is_empty() { "<{uri}>" } else { "{label} <{uri}>" }
 }
 
+fn Update.item_numbers(self) -> Map<Problem, Int> {
+  var numbers = Map<Problem, Int>()
+  for at, item in @queue { numbers[item.problem] = at + 1 }
+  numbers
+}
+
 // Lists every tag that was changed, removed or queued.
 pub fn Update.changes_csv(self, vocabulary: Vocabulary) -> Text {
-  var item_numbers = Map<Problem, Int>()
-  for at, item in @queue { item_numbers[item.problem] = at + 1 }
-
-  var sheet = csv.Writer.for_people(',', [:words, :words])
-  sheet.write_row(["object", "tag", "action", "detail"])
+  item_numbers = @item_numbers()
+  var out = csv.Writer.for_people(',', [:words, :words])
+  out.write_row(["object", "tag", "action", "detail"])
   for object, record in @records {
     for position, tag in record.tags {
       decision = @decisions[object][position]
@@ -149,11 +151,28 @@ pub fn Update.changes_csv(self, vocabulary: Vocabulary) -> Text {
         :queue(problem) => "item {item_numbers[problem]}: {problem.heading()}"
       }
 
-      sheet.write_row([@object_name(object), tag_text(tag), action.name, detail])
+      out.write_row([object_name(@records, object), tag_text(tag), action.name, detail])
     }
   }
 
-  byte_order_mark + sheet.take_text()
+  byte_order_mark + out.take_text()
+}
+
+// Lists the tags that are still queued, except foreign ones, for the curator to settle.
+pub fn Update.decisions_csv(self) -> Text {
+  item_numbers = @item_numbers()
+  var sets = Map<Likeness, AlikeTags>()
+  for object, record in @records {
+    for position, tag in record.tags {
+      if @decisions[object][position] is :queue(problem) and problem is not :other_scheme(_) {
+        item = item_numbers[problem]
+        edit set = sets.get_or_insert_by(likeness(tag), () => AlikeTags { item, first: tag })
+        add_object(edit set.objects, object)
+      }
+    }
+  }
+
+  byte_order_mark + sheet.write(sets.values().sorted_by(set => set.item), @records)
 }
 
 pub fn Update.summary(self, vocabulary: Vocabulary) -> Text {

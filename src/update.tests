@@ -84,15 +84,15 @@ fn check_queue(vocabulary: Vocabulary, plan: Update, expected: [Entry]) {
 
 // `expected` has the actions for each object.
 fn check_changes(vocabulary: Vocabulary, plan: Update, expected: [List<Text>]) {
-  var sheet = csv.named_reader(plan.changes_csv(vocabulary), ',')
+  var changes = csv.named_reader(plan.changes_csv(vocabulary), ',')
   for object, actions in expected {
     for action in actions {
-      expect sheet.next()
-      expect sheet.get("object") == "record {object + 1}" and sheet.get("action") == action
+      expect changes.next()
+      expect changes.get("object") == "record {object + 1}" and changes.get("action") == action
     }
   }
 
-  expect not sheet.next()
+  expect not changes.next()
 }
 
 // The first `concepts` nodes are declared to be concepts, and the others are whatever the facts
@@ -116,6 +116,7 @@ fn check_against_model(concepts: Size, drawn: [Fact], objects: [List<Subject>], 
 
   check_queue(vocabulary, plan, expected.queue(objects))
   check_changes(vocabulary, plan, objects.map(subjects => expected.actions(subjects)))
+  expect csv.rows(plan.decisions_csv(), ',')[1..] == expected.sheet(objects)
 
   // Every problem can be put into words, and a second update has nothing left to do.
   expect plan.queue_csv(vocabulary).lines().size == plan.queue.size + 1
