@@ -26,7 +26,6 @@ table Element  | tag_name: Str | written: Str                          | rewritt
   rebound      | "dc:part"     | " xmlns:dc='parts'"                   | ` xmlns:dc="parts"`
 }
 
-// A qualified tag is never removed, so one that draws that fate is kept.
 type Fate = removed | kept | relinked | relabeled | translated
 type Form = bare_ref | bare_label | full | with_attribute | with_comment
 
@@ -93,10 +92,8 @@ fn Draft.add_content(edit self, content: Content) {
   @texts[@texts.size - 1].add(content.rewritten)
 }
 
-fn Draft.add_tag(edit self, form: Form, drawn: Fate) {
+fn Draft.add_tag(edit self, form: Form, fate: Fate) {
   parent = @open[@open.size - 1]
-  is_qualified = form is :with_attribute | :with_comment or parent.element.tag_name != "record"
-  fate = if drawn == :removed and is_qualified { Fate.kept } else { drawn }
   @fates[parent.record].push(fate)
   if fate != :removed {
     return @add_markup(tag_xml(form, :kept), tag_xml(form, fate))
@@ -172,11 +169,13 @@ test "nothing in a file changes but its edited tags" (
 }
 
 test "whatever stands around a removed tag comes through" {
+  parent = each(Element.record, Element.note)
+  form = each(Form.full, Form.with_comment)
   sides: List<List<Step>> = [[], [:tag(:full, :kept)], [:tag(:full, :removed)]]
   neighbors = sides + Content.all.map(content => List.filled(1, Step.content(content)))
   for left in neighbors {
     for right in neighbors {
-      check_rewrite([Step.open(:record)] + left + [Step.tag(:full, :removed)] + right, false)
+      check_rewrite([Step.open(parent)] + left + [Step.tag(form, :removed)] + right, false)
     }
   }
 }

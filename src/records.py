@@ -13,14 +13,14 @@ gc.disable()
 XML_URI = "http://www.w3.org/XML/1998/namespace"
 LANG = "{" + XML_URI + "}lang"
 
-# A record's element, each of its tags as an element and a Tag, and its titles' elements.
+# A record's element, each of its tags as an element, its parent and a Tag, and its titles' elements.
 Found = namedtuple("Found", "element tags titles")
 
 
 def read(xml):
     entities.refuse_unreadable(xml)
     return [
-        Record(record.element.get("id"), [tag for _, tag in record.tags], title_of(record))
+        Record(record.element.get("id"), [tag for _, _, tag in record.tags], title_of(record))
         for record in find_records(parse(xml))
     ]
 
@@ -31,9 +31,9 @@ def rewrite(xml, edits):
     removals = {}
     for edit in edits:
         record = records[edit.record]
-        element, old_tag = record.tags[edit.position]
+        element, parent, old_tag = record.tags[edit.position]
         if edit.tag is None:
-            removals.setdefault(record.element, set()).add(element)
+            removals.setdefault(parent, set()).add(element)
         else:
             replace_tag(element, old_tag, edit.tag)
 
@@ -42,8 +42,8 @@ def rewrite(xml, edits):
     return serialize(document)
 
 
-def hash_remainder(xml):
-    return remainder.hash_of(xml)
+def hash_remainder(xml, removals):
+    return remainder.hash_of(xml, {(edit.record, edit.position) for edit in removals})
 
 
 class DocumentBuilder(ET.TreeBuilder):
@@ -105,7 +105,7 @@ def find_records(document):
             record = Found(element, [], [])
             records.append(record)
         elif record and element.tag == record.element.tag.removesuffix("record") + "subject":
-            record.tags.append((element, read_tag(element, parent, record, language)))
+            record.tags.append((element, parent, read_tag(element, parent, record, language)))
         elif record and element.tag == record.element.tag.removesuffix("record") + "title":
             record.titles.append(element)
         if len(element) > 0:

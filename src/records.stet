@@ -30,8 +30,9 @@ pub port RecordXml {
   read(xml: [u8]) readonly -> List<Record> fails glue.LibraryError
   rewrite(xml: [u8], edits: [Edit]) readonly -> List<u8> fails glue.LibraryError
 
-  // Returns a hash of everything in the file that an edit mustn't change.
-  hash_remainder(xml: [u8]) readonly -> Text fails glue.LibraryError
+  // Returns a hash of everything in the file that an edit mustn't change, as if these tags were
+  // already removed. Only a qualified tag has to be listed, since no other counts in the hash.
+  hash_remainder(xml: [u8], removals: [Edit]) readonly -> Text fails glue.LibraryError
 }
 
 pub table WrongRewrite | message: LogLine {
@@ -67,14 +68,18 @@ pub fn rewrite(xml: [u8], records: [Record], edits: [Edit]) -> List<u8> {
   }
 
   claim if succeeds {
-    any RecordXml.hash_remainder(original) returned hash {
-      original == xml and RecordXml.hash_remainder(result) returned hash
+    any RecordXml.hash_remainder(original, skipped) returned hash {
+      original == xml
+        and skipped.all(change => edits.has(change) and change.tag is none)
+        and RecordXml.hash_remainder(result, []) returned hash
     }
   }
 
   revised = RecordXml.rewrite(xml, edits)
   if not have_same_tags(RecordXml.read(revised), edited(records, edits)) { fail WrongRewrite.tags }
-  if RecordXml.hash_remainder(revised) != RecordXml.hash_remainder(xml) {
+  removals =
+    edits.filter(it => it.tag is none and records[it.record].tags[it.position].is_qualified)
+  if RecordXml.hash_remainder(revised, []) != RecordXml.hash_remainder(xml, removals) {
     fail WrongRewrite.remainder
   }
 

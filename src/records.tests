@@ -161,3 +161,14 @@ test "a file in which anything else has changed is refused" {
   RecordXml.rewrite.answer_next(xml.replace(part, damaged).into_bytes())
   expect rewrite(xml, records, []) fails WrongRewrite.remainder
 }
+
+test "removing a qualified tag excuses no other change" {
+  xml = `<record><back>  <subject by="JV"><!--?--></subject> <subject by="PL"><!--!--></subject></back></record>`
+  after = `<record><back> <subject by="PL"><!--!--></subject></back></record>`
+  expect rewritten(xml, [removal(0)]) == after
+
+  (part, damaged) =
+    each(("PL", "JV"), ("<!--!-->", ""), ("<back>", "<back><!--?-->"), ("> <", ">  <"))
+  RecordXml.rewrite.answer_next(after.replace(part, damaged).into_bytes())
+  expect rewritten(xml, [removal(0)]) fails WrongRewrite.remainder
+}
