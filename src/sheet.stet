@@ -33,3 +33,76 @@ pub fn write(sets: [AlikeTags], records: [Record]) -> Text {
 
   out.take_text()
 }
+
+// A row that has a decision. `number` is what a spreadsheet shows beside it, and `object` is empty
+// in a general row.
+pub data Row { number: Size, object: Text, tag: Likeness, decision: Text }
+
+// The columns that a sheet needs.
+pub type Column = object | ref | label | language | decision
+
+pub type BadHeadings = missing(List<Column>) | doubled(Column)
+
+pub fn BadHeadings.message(self) -> Text {
+  match self {
+    :missing(columns) => "it has no column for {columns.map(it => "\"{it.name}\"").join(" or ")}"
+    :doubled(column) => "it has several columns for \"{column.name}\""
+  }
+}
+
+// Returns the rows that have a decision.
+pub fn read_rows(text: Str) -> List<Row> {
+  separator: csv.Separator = if columns_found(text, ';') > columns_found(text, ',') {
+    ';'
+  } else {
+    ','
+  }
+
+  var reader = csv.reader(text, separator), rows = List<Row>()
+  places = places_of(read_headings(edit reader))
+  while reader.next() {
+    cells = places.map(at => reader.row.get(at) else "")  // A row may leave off its last cells.
+    if row_of(reader.row_number, cells) is some(row) { rows.push(row) }
+  }
+
+  rows
+}
+
+fn read_headings(edit reader: csv.Reader) -> List<Text> {
+  if reader.next() { reader.row.map(cell => copy unicode.trim(cell)) } else { [] }
+}
+
+// Only the headings tell the separator, since titles and notes may be full of the other one.
+fn columns_found(text: Str, separator: csv.Separator) -> Int {
+  var reader = csv.reader(text, separator)
+  headings = read_headings(edit reader) catch _ { return 0 }  // Quotes only fit the right one.
+  Column.all.count(column => headings.has(column.name))
+}
+
+// Returns where each Column stands.
+fn places_of(headings: [Text]) -> List<Size> {
+  var places = List<Size>(), missing = List<Column>()
+  for column in Column.all {
+    if headings.count(it => it == column.name) > 1 { fail BadHeadings.doubled(column) }
+    if headings.find(column.name) is some(at) { places.push(at) } else { missing.push(column) }
+  }
+
+  if not missing.is_empty() { fail BadHeadings.missing(missing) }
+  places
+}
+
+fn row_of(number: Size, cells: [Str]) -> Row? {
+  [object, ref, label, language, typed] = cells else panic("there's a cell for each Column")
+
+  // `write` never guards a decision, so a ' in one is the curator's own.
+  decision = unicode.trim(typed)
+  if decision.is_empty() { return none }
+
+  // A no-break space is part of a tag's ref, and trimming it would name another.
+  uri = csv.unescape_formula(ref.trim())
+  tag = Tag { uri, label: unguarded(label), language: unguarded(language) }
+  Row { number, object: tidy(unguarded(object)), tag: likeness(tag), decision }
+}
+
+// Takes off the ' marks that keep a spreadsheet from running or converting a cell.
+fn unguarded(cell: Str) -> Text { csv.unescape_formula(unicode.trim(cell)) }
