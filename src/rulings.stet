@@ -1,0 +1,70 @@
+// What the curator has decided, and which row governs a tag.
+import ./meaning { resolve }
+import ./records { Record, Tag, object_name }
+import ./sheet { Likeness, Row, likeness }
+import ./terms { TermId }
+import ./vocabulary { Vocabulary }
+
+pub type Verdict = remove | later | term(TermId)
+
+pub data Ruling { row: Size, verdict: Verdict }
+
+// The name of an object, which is empty for all of them, and the tags that a row is about.
+pub type Scope = (Text, Likeness)
+
+// A sheet without bad rows. `by_scope` is in the sheet's order.
+pub type Rulings { pub readonly by_scope: Map<Scope, Ruling> }
+
+// Each reason begins with its row, as in "row 3: ".
+pub data BadRows { reasons: List<Text> }
+
+pub fn Rulings.empty() -> Rulings { Rulings { by_scope: Map() } }
+
+pub fn Rulings.new(vocabulary: Vocabulary, records: [Record], rows: [Row]) -> Rulings {
+  var name_counts = Map<Text, Int>()
+  for object in 0..records.size { name_counts.increment(object_name(records, object)) }
+
+  var by_scope = Map<Scope, Ruling>(), first_rows = Map<Scope, Size>(), reasons = List<Text>()
+  for row in rows {
+    if name_counts.get(row.object) is some(count) and count > 1 {
+      reasons.push("row {row.number}: its object \"{row.object}\" names {count} records")
+    }
+
+    scope: Scope = (row.object, row.tag)
+    if first_rows.get(scope) is some(earlier) {
+      reasons.push("row {row.number}: it's for the same object and tags as row {earlier}")
+    } else {
+      first_rows[scope] = row.number
+    }
+
+    verdict = verdict_of(vocabulary, row.decision) catch problem {
+      reasons.push("row {row.number}: {problem.heading()}: {problem.description(vocabulary)}")
+      continue
+    }
+
+    by_scope[scope] = Ruling { row: row.number, verdict }
+  }
+
+  if not reasons.is_empty() { fail BadRows { reasons } }
+  Rulings { by_scope }
+}
+
+// Fails with the problem that the decision's term would be queued for.
+fn verdict_of(vocabulary: Vocabulary, decision: Str) -> Verdict {
+  if decision.equals_no_case_ascii("remove") { return :remove }
+  if decision.equals_no_case_ascii("later") { return :later }
+  match resolve(vocabulary, Tag { uri: closing_uri(decision), label: decision }) {
+    :current(term) => :term(term)
+    :blocked(problem) => fail problem
+  }
+}
+
+fn closing_uri(decision: Str) -> Str? { (try decision.strip_suffix(">")).cut_last('<').1 }
+
+// Returns the ruling that governs this tag of the named object, if any does.
+pub fn Rulings.governing(self, vocabulary: Vocabulary, object: Str, tag: Tag) -> Ruling? {
+  if @by_scope.is_empty() { return none }  // An update without a sheet does no work for one.
+  alike = likeness(tag)
+  ruling = try (@by_scope.get((object, alike)) else @by_scope.get(("", alike)))
+  if resolve(vocabulary, tag) is :current(_) | :blocked(:other_scheme(_)) { none } else { ruling }
+}

@@ -1,0 +1,68 @@
+import ./samples { vocabulary_of }
+
+const dishes = "a nl=bord en=plate nl~remove; b nl=kom nl~plate; old nl=nap >b; split >a >b"
+
+fn rulings_of(ids: [Str], lines: [Str]) -> Rulings {
+  rows = sheet.read_rows("object,ref,label,language,decision\n{lines.join("\n")}")
+  Rulings(vocabulary_of(dishes), ids.map(id => Record { id, tags: [] }), rows)
+}
+
+test "a decision is a word, or else a term that's followed to its replacement" {
+  (decision, verdict) = each(
+    ("ReMove", Verdict.remove),
+    ("LATER", Verdict.later),
+    ("remove <a>", Verdict.term(0)),
+    ("bord <a> or rather < old >", Verdict.term(1)),
+    ("NAP", Verdict.term(1)),
+  )
+  expect verdict_of(vocabulary_of(dishes), decision) == verdict
+}
+
+test "every bad row is named, with each of its reasons" {
+  lines = [
+    ",split,,,<a> bord",
+    ",split,schaal,nl,later",
+    "A,split,,,plate",
+    "record 3,,schaal,,<split>",
+    "B,,Schaal,nl,",
+    "B,,schaal,dut,<nowhere>",
+    "B,,SCHAAL,nl-BE,kom",
+    "B,,schaal,,kom",
+    "nobody,,schaal,,kom",
+  ]
+  _ = rulings_of(["A", " A", "", "record 3", "B"], lines) catch BadRows(bad) {
+    expect bad.reasons == [
+      `row 2: unknown label: no term has the label "<a> bord"`,
+      "row 3: it's for the same object and tags as row 2",
+      `row 4: its object "A" names 2 records`,
+      `row 4: ambiguous label: "plate" may mean bord <a>; kom <b>`,
+      `row 5: its object "record 3" names 2 records`,
+      "row 5: split term: <split> was split into bord <a>; kom <b>",
+      "row 7: unknown term: <nowhere> isn't in the vocabulary",
+      "row 8: it's for the same object and tags as row 7",
+    ]
+    return
+  }
+
+  panic("the sheet was accepted")
+}
+
+test "an object's own row outranks the general one, wherever it stands" {
+  found = rulings_of(["A", "B", "C"], ["A,split,,,later", ",split,,,kom", "B,split,,,remove"])
+  vocabulary = vocabulary_of(dishes)
+  expect ["A", "B", "C"].filter_map(
+    it => found.governing(vocabulary, it, Tag { uri: "split" })?.row
+  ) == [2, 4, 3]
+}
+
+test "no row governs a tag that's unlike it, wouldn't be queued or is foreign" {
+  found = rulings_of(["A"], [",,schaal,,remove", ",old,,,remove", "A,,kom,,remove"])
+  tag = each(
+    Tag { label: "schaal", language: "nl" },
+    Tag { uri: "split", label: "schaal" },
+    Tag { uri: "old" },
+    Tag { label: "kom" },
+    Tag { label: "schaal", scheme: "aat" },
+  )
+  expect found.governing(vocabulary_of(dishes), "A", tag) is none
+}
