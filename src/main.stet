@@ -1,13 +1,16 @@
 // thesaurus audit VOCABULARY
-// thesaurus update VOCABULARY RECORDS --out FOLDER
+// thesaurus update VOCABULARY RECORDS --out FOLDER [--decisions SHEET]
 import cli
+import csv
 import file_trees
 import glue
 import io
 import system
 import ./audit
 import ./rdf { Rdf }
-import ./records { RecordXml }
+import ./records { Record, RecordXml }
+import ./rulings { BadRows, Rulings }
+import ./sheet
 import ./skos
 import ./update { Update }
 import ./vocabulary { Vocabulary }
@@ -27,16 +30,18 @@ claim before file_trees.save_tree_with(_, options, _) {
 // Audits a SKOS vocabulary in Dutch and English, and updates object records to its current terms.
 type Command =
   | audit(vocabulary: cli.File)  // print what's wrong with the vocabulary
-  | update(vocabulary: cli.File, records: cli.File, Output)  // write revised records and a queue
+  | update(vocabulary: cli.File, records: cli.File, Options)  // write revised records and a queue
 
-data Output {
-  out: cli.File,  // a new folder for records.xml, queue.csv, changes.csv and decisions.csv
+data Options {
+  out: cli.File,         // a new folder for records.xml, queue.csv, changes.csv and decisions.csv
+  decisions: cli.File?,  // a decisions.csv that the curator has filled in
 }
 
 Command is cli.Cli
-Output is cli.Cli { out as "-o --out FOLDER" }
+Options is cli.Cli { out as "-o --out FOLDER", decisions as "--decisions SHEET" }
 
-data Failure { message: Text }
+// Each of the details gets a line of its own.
+data Failure { message: Text, details: List<Text> = [] }
 
 fn read_vocabulary(file: cli.File) -> Vocabulary {
   xml = io.read(file.path())
@@ -71,7 +76,18 @@ fn save_folder(folder: cli.File, files: [(Str, [u8])]) {
   }
 }
 
-fn run_update(vocabulary_file: cli.File, records_file: cli.File, folder: cli.File) -> u8 {
+fn read_rulings(file: cli.File, vocabulary: Vocabulary, objects: [Record]) -> Rulings {
+  text = io.read_text(file.path())
+  Rulings(vocabulary, objects, sheet.read_rows(text)) catch e {
+    fail match e {
+      csv.ParseError(reason) => Failure { message: "{file}: {reason}" }
+      sheet.BadHeadings(reason) => Failure { message: "{file}: {reason.message()}" }
+      BadRows(rows) => Failure { message: "{file} has bad rows:", details: rows.reasons }
+    }
+  }
+}
+
+fn run_update(vocabulary_file: cli.File, records_file: cli.File, options: Options) -> u8 {
   claim before save_folder(_, files) {
     any Update.revised_xml(_, _, _) returned checked {
       files[0].0 == "records.xml" and files[0].1 == checked
@@ -81,7 +97,12 @@ fn run_update(vocabulary_file: cli.File, records_file: cli.File, folder: cli.Fil
   vocabulary = read_vocabulary(vocabulary_file)
   xml = io.read(records_file.path())
   objects = RecordXml.read(xml) catch e { fail Failure { message: "{records_file}: {e}" } }
-  plan = Update(vocabulary, objects)
+  rulings = match options.decisions {
+    some(file) => read_rulings(file, vocabulary, objects)
+    none => Rulings.empty()
+  }
+
+  plan = Update(vocabulary, objects, rulings)
   revised = plan.revised_xml(vocabulary, xml) catch e {
     fail Failure { message: "{records_file} couldn't be rewritten: {e}" }
   }
@@ -89,31 +110,34 @@ fn run_update(vocabulary_file: cli.File, records_file: cli.File, folder: cli.Fil
   queue = plan.queue_csv(vocabulary)
   changes = plan.changes_csv(vocabulary)
   decisions = plan.decisions_csv()
-  save_folder(folder, [
+  save_folder(options.out, [
     ("records.xml", revised),
     ("queue.csv", queue),
     ("changes.csv", changes),
     ("decisions.csv", decisions),
   ])
   io.write_stdout(plan.summary(vocabulary))
+  if options.decisions is not none { io.write_stdout(plan.sheet_summary(vocabulary)) }
   0
 }
 
 fn run(command: Command) -> u8 {
   match command {
     :audit(vocabulary) => run_audit(vocabulary)
-    :update(vocabulary, objects, output) => run_update(vocabulary, objects, output.out)
+    :update(vocabulary, objects, options) => run_update(vocabulary, objects, options)
   }
 }
 
 fn main() -> u8 {
   command = cli.read<Command>("thesaurus") catch e { return cli.report(e) }
   run(command) catch e {
-    message = match e {
-      Failure(failure) => failure.message
-      io.Error(reason) => reason.unquoted()
+    Failure { message, details } = match e {
+      Failure(failure) => failure
+      io.Error(reason) => Failure { message: reason.unquoted() }
     }
 
-    io.report(2, "thesaurus: {system.unquoted_line(message)}")
+    Log.line("thesaurus: {system.unquoted_line(message)}")
+    for detail in details { Log.line("  {system.unquoted_line(detail)}") }
+    2
   }
 }

@@ -6,26 +6,55 @@ import ./problems { Problem }
 import ./rdf { Statement }
 import ./records { Tag }
 import ./redundancy
+import ./rulings { Rulings }
 import ./skos { stated_link }
 import ./succession { Outcome, meets_split }
 import ./terms { TermId }
 import ./vocabulary { Vocabulary }
 
 // A removed tag's `cover` is the kept term that implies it, or its own term if it's a duplicate.
-pub type Decision = keep(term: TermId) | remove(term: TermId, cover: TermId) | queue(Problem)
+// A tag that the curator removes is discarded, and never gets a term.
+pub type Decision =
+  | keep(term: TermId)
+  | remove(term: TermId, cover: TermId)
+  | queue(Problem)
+  | discard
 
-pub fn Decision.outcome(self) -> Outcome {
+pub fn Decision.outcome(self) -> Outcome? {
   match self {
     :keep(term) | :remove(term, _) => :current(term)
     :queue(problem) => :blocked(problem)
+    :discard => none
+  }
+}
+
+// Returns what a tag comes to once the curator has had a say, or none if it's discarded.
+fn ruled_outcome(vocabulary: Vocabulary, rulings: Rulings, object: Str, tag: Tag) -> Outcome? {
+  match rulings.governing(vocabulary, object, tag)?.verdict {
+    some(:remove) => none
+    some(:term(term)) => :current(term)
+    some(:later) | none => resolve(vocabulary, tag)
   }
 }
 
 // Terms are replaced first, so that only the links of the terms that end up in the record count.
 // A tag that's qualified or waits for the curator is never removed, and never removes another.
-pub fn decide(vocabulary: Vocabulary, tags: [Tag]) -> List<Decision> {
+pub fn decide(
+  vocabulary: Vocabulary,
+  rulings: Rulings,
+  object: Str,
+  tags: [Tag],
+) -> List<Decision> {
   claim result.size == tags.size
-  claim every at, tag in tags { result[at].outcome() == resolve(vocabulary, tag) }
+
+  // A tag comes to what the row that governs it says, and otherwise to what the vocabulary does.
+  claim every at, tag in tags {
+    match rulings.governing(vocabulary, object, tag)?.verdict {
+      some(:remove) => result[at] == :discard
+      some(:term(term)) => result[at].outcome() == :current(term)
+      else => result[at].outcome() == resolve(vocabulary, tag)
+    }
+  }
 
   // A removal rests on a tag that stays, and on links that touch no loop.
   claim every at, decision in result {
@@ -52,23 +81,24 @@ pub fn decide(vocabulary: Vocabulary, tags: [Tag]) -> List<Decision> {
   // If any term that a tag may mean leads to a split, the tag goes to the curator.
   claim every at, tag in tags {
     if candidates(vocabulary, tag).any(id => meets_split(vocabulary, id)) {
-      result[at] is :queue(_)
+      result[at] is :queue(_) or rulings.settling_row(vocabulary, object, tag) is not none
     }
   }
 
-  // So does a tag from another vocabulary, whatever its label.
+  // A tag from another vocabulary stays queued, whatever its label and whatever the sheet says.
   claim every at, tag in tags {
     if is_foreign(vocabulary, tag) { result[at] is :queue(_) }
   }
 
-  outcomes = tags.map(tag => resolve(vocabulary, tag))
+  outcomes = tags.map(tag => ruled_outcome(vocabulary, rulings, object, tag))
   first_at = first_plain_tags(tags, outcomes)
   covers = redundancy.most_specific(vocabulary.sound_broader, first_at.keys())
   List.filled_by(tags.size, at => match outcomes[at] {
-    :blocked(problem) => Decision.queue(problem)
-    :current(term) if tags[at].is_qualified => Decision.keep(term)
-    :current(term) if covers[term] == term and first_at[term] == at => Decision.keep(term)
-    :current(term) => Decision.remove(term, covers[term])
+    none => Decision.discard
+    some(:blocked(problem)) => Decision.queue(problem)
+    some(:current(term)) if tags[at].is_qualified => Decision.keep(term)
+    some(:current(term)) if covers[term] == term and first_at[term] == at => Decision.keep(term)
+    some(:current(term)) => Decision.remove(term, covers[term])
   })
 }
 
@@ -80,7 +110,7 @@ spec fn is_foreign(vocabulary: Vocabulary, tag: Tag) -> Bool {
 }
 
 // Maps each term of an unqualified tag to the position of the first such tag.
-fn first_plain_tags(tags: [Tag], outcomes: [Outcome]) -> Map<TermId, Size> {
+fn first_plain_tags(tags: [Tag], outcomes: [Outcome?]) -> Map<TermId, Size> {
   require outcomes.size == tags.size
   claim every term, at in result {
     at < tags.size and not tags[at].is_qualified and outcomes[at] == :current(term)
@@ -88,7 +118,7 @@ fn first_plain_tags(tags: [Tag], outcomes: [Outcome]) -> Map<TermId, Size> {
 
   var first_at = Map<TermId, Size>()
   for at, outcome in outcomes {
-    if outcome is :current(term) and not tags[at].is_qualified and not first_at.has(term) {
+    if outcome is some(:current(term)) and not tags[at].is_qualified and not first_at.has(term) {
       first_at[term] = at
     }
   }
@@ -98,7 +128,7 @@ fn first_plain_tags(tags: [Tag], outcomes: [Outcome]) -> Map<TermId, Size> {
 
 // Returns the tag that takes this one's place, if any does.
 pub fn revised_tag(vocabulary: Vocabulary, tag: Tag, decision: Decision) -> Tag? {
-  claim (result is none) == (decision is :remove(_, _))
+  claim (result is none) == (decision is :remove(_, _) | :discard)
   claim if decision is :queue(_) { result == tag }
   claim if decision is :keep(term) {
     uri = vocabulary.terms[term].uri
@@ -107,7 +137,7 @@ pub fn revised_tag(vocabulary: Vocabulary, tag: Tag, decision: Decision) -> Tag?
 
   match decision {
     :keep(term) => retagged(tag, vocabulary.terms[term])
-    :remove(_, _) => none
+    :remove(_, _) | :discard => none
     :queue(_) => tag
   }
 }
@@ -128,16 +158,20 @@ spec fn states_split(statements: [Statement], uri: Str) -> Bool {
 }
 
 // This goes from the file's statements to the decision, so that nothing between them, such as
-// which URIs count as terms, can let a split through.
+// which URIs count as terms, can let a split through. Only the curator can.
 pub proof fn stated_split_is_queued(
   statements: [Statement],
   vocabulary: Vocabulary,
+  rulings: Rulings,
+  object: Str,
   tags: [Tag],
   at: Size,
 ) {
   require skos.read_terms(statements) returns found and vocabulary.terms == found
   require at < tags.size, uri_of(tags[at]) is some(uri) and states_split(statements, uri)
-  claim if decide(vocabulary, tags) returns decisions { decisions[at] is :queue(_) }
+  claim if decide(vocabulary, rulings, object, tags) returns decisions {
+    decisions[at] is :queue(_) or rulings.settling_row(vocabulary, object, tags[at]) is not none
+  }
 
   prove every id in candidates(vocabulary, tags[at]) { meets_split(vocabulary, id) } by {
     // Both links were read, so the split is at the tag's own term.

@@ -1,7 +1,7 @@
 import ./samples { vocabulary_of }
 
 fn decide_uris(short_form: Str, uris: [Str]) -> List<Decision> {
-  decide(vocabulary_of(short_form), uris.map(uri => Tag { uri }))
+  decide(vocabulary_of(short_form), Rulings.empty(), "A", uris.map(uri => Tag { uri }))
 }
 
 test "a tag goes if a replacement implies it" {
@@ -29,5 +29,6 @@ test "a removal is credited to a tag that stays" {
 test "a qualified tag is neither removed nor a reason to remove" {
   is_first = each(true, false)
   tags = [Tag { uri: "a", is_qualified: is_first }, Tag { uri: "b", is_qualified: not is_first }]
-  expect decide(vocabulary_of(each("a; b ^a", "a; b >a")), tags).all(it => it is :keep(_))
+  expect decide(vocabulary_of(each("a; b ^a", "a; b >a")), Rulings.empty(), "A", tags)
+    .all(it => it is :keep(_))
 }

@@ -3,6 +3,7 @@
 import ./rdf { Rdf }
 import ./records { Tag }
 import ./revision
+import ./rulings { Rulings }
 import ./samples { skos_file }
 import ./skos
 import ./vocabulary { Vocabulary }
@@ -43,7 +44,8 @@ test "no slip in a link lets a split term be replaced" {
     <Concept rdf:about='{from}'>{link}</Concept>
     """
   vocabulary = vocabulary_unless_refused(body) else return
-  expect revision.decide(vocabulary, [Tag { uri: "http://m/old" }]) is [:queue(:split(_))]
+  expect revision.decide(vocabulary, Rulings.empty(), "A", [Tag { uri: "http://m/old" }])
+    is [:queue(:split(_))]
 }
 
 test "a label is never read as anything but its words" {

@@ -5,6 +5,7 @@ import ./meaning { candidates, uri_of }
 import ./problems { Problem }
 import ./records { Edit, Record, Tag, object_name }
 import ./revision { Decision }
+import ./rulings { Rulings }
 import ./sheet { AlikeTags, Likeness, likeness }
 import ./terms { tidy }
 import ./usage { add_object }
@@ -12,20 +13,37 @@ import ./vocabulary { Vocabulary }
 import ./worklist { Item }
 
 // `decisions` has a row for each record, and in that a decision for each of its tags.
-pub type Update { records: List<Record>, decisions: List<List<Decision>>, queue: List<Item> }
+pub type Update {
+  records: List<Record>,
+  rulings: Rulings,
+  decisions: List<List<Decision>>,
+  queue: List<Item>,
+}
 
-pub fn Update.new(vocabulary: Vocabulary, take records: List<Record>) -> Update {
-  claim result.records == old records
+pub fn Update.new(
+  vocabulary: Vocabulary,
+  take records: List<Record>,
+  take rulings: Rulings,
+) -> Update {
+  claim result.records == old records and identical(result.rulings, old rulings)
   claim every object, record in result.records {
-    result.decisions[object] == revision.decide(vocabulary, record.tags)
+    result.decisions[object] == revision.decide(
+      vocabulary,
+      result.rulings,
+      object_name(result.records, object),
+      record.tags,
+    )
   }
 
   claim result.queue
     == worklist.queue_of(vocabulary, audit.find_problems(vocabulary), result.decisions)
 
-  decisions = records.map(record => revision.decide(vocabulary, record.tags))
+  decisions = List.filled_by(records.size, object => {
+    revision.decide(vocabulary, rulings, object_name(records, object), records[object].tags)
+  })
+
   queue = worklist.queue_of(vocabulary, audit.find_problems(vocabulary), decisions)
-  Update { records, decisions, queue }
+  Update { records, rulings, decisions, queue }
 }
 
 // Returns an edit for each tag that its decision changes.
@@ -110,14 +128,22 @@ pub fn Update.queue_csv(self, vocabulary: Vocabulary) -> Text {
   byte_order_mark + out.take_text()
 }
 
-// A tag is linked if it only gains the URI of a term that its label already named.
+// A tag is linked if it only gains the URI of a term that its label already named, and the curator
+// didn't have to choose that term.
 type Action = unchanged | linked | replaced | removed | queued
 
-fn action_of(vocabulary: Vocabulary, tag: Tag, decision: Decision) -> Action {
+fn Update.action_of(
+  self,
+  vocabulary: Vocabulary,
+  object: Str,
+  tag: Tag,
+  decision: Decision,
+) -> Action {
   match decision {
     :keep(term) if uri_of(tag) == vocabulary.terms[term].uri => :unchanged
+    :keep(_) if @rulings.settling_row(vocabulary, object, tag) is not none => :replaced
     :keep(term) => if candidates(vocabulary, tag).has(term) { :linked } else { :replaced }
-    :remove(_, _) => :removed
+    :remove(_, _) | :discard => :removed
     :queue(_) => :queued
   }
 }
@@ -140,18 +166,21 @@ pub fn Update.changes_csv(self, vocabulary: Vocabulary) -> Text {
   var out = csv.Writer.for_people(',', [:words, :words])
   out.write_row(["object", "tag", "action", "detail"])
   for object, record in @records {
+    name = object_name(@records, object)
     for position, tag in record.tags {
       decision = @decisions[object][position]
-      action = action_of(vocabulary, tag, decision)
+      action = @action_of(vocabulary, name, tag, decision)
       if action == :unchanged { continue }
-      detail = match decision {
+      var detail = match decision {
         :keep(term) => vocabulary.title(term)
         :remove(term, cover) if term == cover => "another tag has {vocabulary.title(term)}"
         :remove(term, cover) => "{vocabulary.title(term)} is implied by {vocabulary.title(cover)}"
         :queue(problem) => "item {item_numbers[problem]}: {problem.heading()}"
+        :discard => "by the curator"
       }
 
-      out.write_row([object_name(@records, object), tag_text(tag), action.name, detail])
+      if @rulings.settling_row(vocabulary, name, tag) is some(row) { detail.add(" (row {row})") }
+      out.write_row([name, tag_text(tag), action.name, detail])
     }
   }
 
@@ -178,8 +207,9 @@ pub fn Update.decisions_csv(self) -> Text {
 pub fn Update.summary(self, vocabulary: Vocabulary) -> Text {
   var actions = List<Action>()
   for object, record in @records {
+    name = object_name(@records, object)
     for position, tag in record.tags {
-      actions.push(action_of(vocabulary, tag, @decisions[object][position]))
+      actions.push(@action_of(vocabulary, name, tag, @decisions[object][position]))
     }
   }
 
@@ -190,4 +220,24 @@ pub fn Update.summary(self, vocabulary: Vocabulary) -> Text {
     {@queue.size.with_noun("item", "items")} for the curator
 
     """
+}
+
+// Says how many tags the curator settled, and which rows governed none.
+pub fn Update.sheet_summary(self, vocabulary: Vocabulary) -> Text {
+  var settled = 0, used_rows = Set<Size>()
+  for object, record in @records {
+    name = object_name(@records, object)
+    for tag in record.tags {
+      ruling = @rulings.governing(vocabulary, name, tag) else continue
+      used_rows.add(ruling.row)
+      if ruling.verdict != :later { settled += 1 }
+    }
+  }
+
+  var text = "{settled.with_noun("tag", "tags")} settled by the curator\n"
+  for _, ruling in @rulings.by_scope {
+    if not used_rows.has(ruling.row) { text.add("row {ruling.row} wasn't used\n") }
+  }
+
+  text
 }

@@ -110,7 +110,7 @@ fn check_against_model(concepts: Size, drawn: [Fact], objects: [List<Subject>], 
   check_audit(vocabulary, expected.findings())
 
   xml = records_xml(objects, edit rng)
-  plan = Update(vocabulary, RecordXml.read(xml))
+  plan = Update(vocabulary, RecordXml.read(xml), Rulings.empty())
   revised = RecordXml.read(plan.revised_xml(vocabulary, xml))
   expect revised.map(it => it.tags) == objects.map(subjects => expected.revised_tags(subjects))
 
@@ -120,7 +120,7 @@ fn check_against_model(concepts: Size, drawn: [Fact], objects: [List<Subject>], 
 
   // Every problem can be put into words, and a second update has nothing left to do.
   expect plan.queue_csv(vocabulary).lines().size == plan.queue.size + 1
-  expect Update(vocabulary, revised)
+  expect Update(vocabulary, revised, Rulings.empty())
     .summary(vocabulary)
     .contains(" 0 linked, 0 replaced, 0 removed")
 }
@@ -262,5 +262,5 @@ test "a split is seen however its terms are described, and whichever ends state 
 
   var rng = random.new(0)
   vocabulary = skos.read_vocabulary(Rdf.read(vocabulary_xml(drawn, edit rng)))
-  expect revision.decide(vocabulary, [Tag { uri: uri_for(0) }]) is [:queue(_)]
+  expect revision.decide(vocabulary, Rulings.empty(), "A", [Tag { uri: uri_for(0) }]) is [:queue(_)]
 }

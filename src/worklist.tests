@@ -1,12 +1,15 @@
 import ./audit
 import ./records { Tag }
 import ./revision
+import ./rulings { Rulings }
 import ./samples { vocabulary_of }
 
 // Each object is the URIs of its tags, with spaces between them.
 fn items_for(short_form: Str, objects: [Str]) -> List<Item> {
   vocabulary = vocabulary_of(short_form)
-  decisions = objects.map(uris => revision.decide(vocabulary, uris.words().map(uri => Tag { uri })))
+  decisions = objects.map(
+    uris => revision.decide(vocabulary, Rulings.empty(), "A", uris.words().map(uri => Tag { uri }))
+  )
   queue_of(vocabulary, audit.find_problems(vocabulary), decisions)
 }
 
