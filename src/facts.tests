@@ -158,3 +158,30 @@ pub fn records_xml(objects: [List<Subject>], edit rng: random.Rng) -> Text {
 
   xml + "</records>"
 }
+
+pub type Choice = remove | later | uri(Node) | label(Word)
+
+// A row of the curator's sheet. It's a general one if `object` is none.
+pub data Line { object: Size?, subject: Subject, choice: Choice }
+
+pub fn sheet_csv(lines: [Line]) -> Text {
+  var text = "object;ref;label;language;decision\n"
+  for line in lines {
+    subject = line.subject
+    cells: List<Text> = [
+      line.object.map(object => "record {object + 1}") else "",
+      subject.uri.map(node => uri_for(node)) else "",
+      subject.word.written,
+      subject.locale.written(subject.spelling),
+      match line.choice {
+        :remove => "Remove"
+        :later => "later"
+        :uri(node) => "cafe <{uri_for(node)}>"
+        :label(word) => word.written
+      },
+    ]
+    text.add("\"{cells.join("\";\"")}\"\n")
+  }
+
+  text
+}

@@ -1,8 +1,8 @@
 // A slow model of the program, written from the rules alone. It calls none of the program's code.
-import ./facts { Fact, Locale, Name, Node, Subject, Word, nodes, uri_for }
+import ./facts { Choice, Fact, Line, Locale, Name, Node, Subject, Word, nodes, uri_for }
 import ./records { Tag }
 
-pub data Model { facts: List<Fact> }
+pub data Model { facts: List<Fact>, lines: List<Line> = [] }
 
 // A problem, in a form that doesn't depend on the file's order. A loop's `terms` are its members,
 // and its `detail` has all of its links.
@@ -72,7 +72,7 @@ fn loop_through(heading: Str, start: Node, links: fn(Node) -> List<Node>) -> Fin
   )
 }
 
-type Outcome = current(Node) | blocked(Finding)
+type Outcome = current(Node) | blocked(Finding) | gone
 
 fn Model.replacement(self, term: Node) -> Outcome {
   if @is_current(term) { return :current(term) }
@@ -148,8 +148,70 @@ fn Model.outcome(self, subject: Subject) -> Outcome {
   :blocked(Finding { heading: "unknown label", detail: wording(subject.word, subject.locale) })
 }
 
-fn Model.term_of(self, subject: Subject) -> Node? {
-  if @outcome(subject) is :current(term) { term } else { none }
+fn are_alike(a: Subject, b: Subject) -> Bool {
+  a.uri == b.uri and (a.uri is not none or wording(a.word, a.locale) == wording(b.word, b.locale))
+}
+
+fn is_filled(line: Line) -> Bool { line.choice is not :label(:blank | :empty) }
+
+// Returns the position of the first line that decides such tags for just this object, or for all.
+fn Model.line_for(self, object: Size?, subject: Subject) -> Size? {
+  @lines.find_where(it => is_filled(it) and it.object == object and are_alike(it.subject, subject))
+}
+
+fn Model.chosen(self, choice: Choice) -> Outcome? {
+  match choice {
+    :remove => :gone
+    :later => none
+    :uri(node) => @outcome(Subject { uri: node })
+    :label(word) => @outcome(Subject { uri: none, word })
+  }
+}
+
+pub fn Model.bad_rows(self) -> List<Int> {
+  var rows = List<Int>()
+  for at, line in @lines {
+    if not is_filled(line) { continue }
+    if @chosen(line.choice) is some(:blocked(_)) or @line_for(line.object, line.subject) != at {
+      rows.push(at + 2)
+    }
+  }
+
+  rows
+}
+
+fn Model.governing_line(self, object: Size, subject: Subject) -> Size? {
+  if @outcome(subject) is :current(_) or @foreign_scheme(subject) is not none { return none }
+  @line_for(object, subject) else @line_for(none, subject)
+}
+
+fn Model.settling_line(self, object: Size, subject: Subject) -> Size? {
+  at = try @governing_line(object, subject)
+  if @lines[at].choice == :later { none } else { at }
+}
+
+fn Model.final_outcome(self, object: Size, subject: Subject) -> Outcome {
+  at = @governing_line(object, subject) else return @outcome(subject)
+  @chosen(@lines[at].choice) else @outcome(subject)
+}
+
+// Returns the lines that follow the totals.
+pub fn Model.sheet_summary(self, objects: [List<Subject>]) -> Text {
+  var settled = 0, used = List<Size?>(), unused = ""
+  for object, subjects in objects {
+    settled += subjects.count(it => @settling_line(object, it) is not none)
+    used.append(subjects.map(it => @governing_line(object, it)))
+  }
+
+  for at, line in @lines {
+    if is_filled(line) and not used.has(at) { unused.add("row {at + 2} wasn't used\n") }
+  }
+
+  "{settled} {if settled == 1 { "tag" } else { "tags" }} settled by the curator\n{unused}"
+}
+
+fn Model.term_of(self, object: Size, subject: Subject) -> Node? {
+  if @final_outcome(object, subject) is :current(term) { term } else { none }
 }
 
 fn Model.is_sound(self, node: Node) -> Bool {
@@ -176,7 +238,7 @@ fn rank(name: Name, subject: Subject) -> Int {
   wishes.find(true) else wishes.size
 }
 
-fn Model.rewritten(self, subject: Subject) -> Tag {
+fn Model.rewritten(self, object: Size, subject: Subject) -> Tag {
   var tag = Tag {
     uri: subject.uri.map(node => uri_for(node)),
     label: subject.word.written,
@@ -185,7 +247,7 @@ fn Model.rewritten(self, subject: Subject) -> Tag {
     is_qualified: subject.is_qualified(),
   }
 
-  term = @term_of(subject) else return tag
+  term = @term_of(object, subject) else return tag
   tag.uri = uri_for(term)
   if subject.uri == term or subject.word.key == "" { return tag }
   names = @preferred_names(term)
@@ -196,38 +258,43 @@ fn Model.rewritten(self, subject: Subject) -> Tag {
 }
 
 // Returns whether each of an object's tags is redundant.
-fn Model.redundancies(self, subjects: [Subject]) -> List<Bool> {
-  plain_terms = subjects.map(it => if it.is_qualified() { none } else { @term_of(it) })
+fn Model.redundancies(self, object: Size, subjects: [Subject]) -> List<Bool> {
+  plain_terms = subjects.map(it => if it.is_qualified() { none } else { @term_of(object, it) })
   implied = nodes.filter(node => plain_terms.has(node)).flat_map(term => @implied_by(term))
   List.filled_by(subjects.size, at => {
     plain_terms[at] is some(term) and (implied.has(term) or plain_terms[..at].has(term))
   })
 }
 
-fn Model.staying(self, subjects: [Subject]) -> List<Subject> {
+fn Model.staying(self, object: Size, subjects: [Subject]) -> List<Subject> {
   var kept = List<Subject>()
-  for at, is_redundant in @redundancies(subjects) {
-    if not is_redundant { kept.push(subjects[at]) }
+  for at, is_redundant in @redundancies(object, subjects) {
+    if not is_redundant and @final_outcome(object, subjects[at]) != :gone {
+      kept.push(subjects[at])
+    }
   }
 
   kept
 }
 
-pub fn Model.revised_tags(self, subjects: [Subject]) -> List<Tag> {
-  @staying(subjects).map(subject => @rewritten(subject))
+pub fn Model.revised_tags(self, object: Size, subjects: [Subject]) -> List<Tag> {
+  @staying(object, subjects).map(subject => @rewritten(object, subject))
 }
 
-// Returns what the list of changes says of an object's tags.
-pub fn Model.actions(self, subjects: [Subject]) -> List<Text> {
-  var actions = List<Text>()
-  for at, is_redundant in @redundancies(subjects) {
+// Returns what the list of changes says of an object's tags: an action, and any row that it names.
+pub fn Model.actions(self, object: Size, subjects: [Subject]) -> List<(Text, Int?)> {
+  var actions = List<(Text, Int?)>()
+  for at, is_redundant in @redundancies(object, subjects) {
     subject = subjects[at]
-    match @outcome(subject) {
-      :blocked(_) => actions.push("queued")
-      :current(_) if is_redundant => actions.push("removed")
+    row = @settling_line(object, subject).map(line => line + 2)
+    match @final_outcome(object, subject) {
+      :blocked(_) => actions.push(("queued", row))
+      :gone => actions.push(("removed", row))
+      :current(_) if is_redundant => actions.push(("removed", row))
       :current(term) if subject.uri == term => {}
-      :current(term) =>
-        actions.push(if @meanings(subject).has(term) { "linked" } else { "replaced" })
+      :current(term) if row is none and @meanings(subject).has(term) =>
+        actions.push(("linked", row))
+      :current(_) => actions.push(("replaced", row))
     }
   }
 
@@ -336,13 +403,16 @@ pub fn Model.queue(self, objects: [List<Subject>]) -> List<Entry> {
   var entries = Map<Finding, Entry>()
   for object, subjects in objects {
     for subject in subjects {
-      :blocked(finding) = @outcome(subject) else continue
+      :blocked(finding) = @final_outcome(object, subject) else continue
       entries.get_or_insert(finding, Entry { finding, objects: [], blocks_tags: true }).objects
         .push_unique(object)
     }
   }
 
-  kept_terms = objects.map(subjects => @staying(subjects).filter_map(it => @term_of(it)))
+  kept_terms = List.filled_by(objects.size, object => {
+    @staying(object, objects[object]).filter_map(it => @term_of(object, it))
+  })
+
   for finding in @findings() {
     is_note = finding.heading is "split term" | "no successor" | "deleted term"
     if entries.has(finding) or is_note { continue }
@@ -358,17 +428,15 @@ pub fn Model.queue(self, objects: [List<Subject>]) -> List<Entry> {
   entries.values().sorted_by(entry => -entry.objects.size)
 }
 
-fn are_alike(a: Subject, b: Subject) -> Bool {
-  a.uri == b.uri and (a.uri is not none or wording(a.word, a.locale) == wording(b.word, b.locale))
-}
-
 // Returns the rows of decisions.csv, for objects without ids or titles.
 pub fn Model.sheet(self, objects: [List<Subject>]) -> List<List<Text>> {
   var rows = List<List<Text>>()
   for at, entry in @queue(objects) {
     if not entry.blocks_tags or entry.finding.heading == "other scheme" { continue }
-    blocked =
-      objects.map(subjects => subjects.filter(it => @outcome(it) == :blocked(entry.finding)))
+    blocked = List.filled_by(objects.size, object => {
+      objects[object].filter(it => @final_outcome(object, it) == :blocked(entry.finding))
+    })
+
     tags = blocked.flat_map(subjects => subjects)
     for position, first in tags {
       if tags[..position].any(it => are_alike(it, first)) { continue }

@@ -1,8 +1,8 @@
 // Compares audits and whole updates, from XML to XML, with the slow model.
 import random
 import ./facts {
-  Class, End, Fact, Locale, Name, Node, Role, Scheme, SchemeName, Spelling, Subject, Word,
-  among_concepts, nodes, records_xml, uri_for, vocabulary_xml,
+  Choice, Class, End, Fact, Line, Locale, Name, Node, Role, Scheme, SchemeName, Spelling, Subject,
+  Word, among_concepts, nodes, records_xml, sheet_csv, uri_for, vocabulary_xml,
 }
 import ./model { Entry, Finding, Model, loop_finding }
 import ./rdf { Rdf }
@@ -83,23 +83,40 @@ fn check_queue(vocabulary: Vocabulary, plan: Update, expected: [Entry]) {
 }
 
 // `expected` has the actions for each object.
-fn check_changes(vocabulary: Vocabulary, plan: Update, expected: [List<Text>]) {
+fn check_changes(vocabulary: Vocabulary, plan: Update, expected: [List<(Text, Int?)>]) {
   var changes = csv.named_reader(plan.changes_csv(vocabulary), ',')
   for object, actions in expected {
-    for action in actions {
+    for (action, row) in actions {
       expect changes.next()
       expect changes.get("object") == "record {object + 1}" and changes.get("action") == action
+      ending = changes.get("detail")?.cut_text(" (row ").1
+      expect (ending else "") == (row.map(number => "{number})") else "")
     }
   }
 
   expect not changes.next()
 }
 
+// Returns the numbers of the rows that the sheet is refused for.
+fn refused_rows(vocabulary: Vocabulary, objects: [Record], lines: [Line]) -> List<Int> {
+  _ = Rulings(vocabulary, objects, sheet.read_rows(sheet_csv(lines))) catch rulings.BadRows(bad) {
+    return Set.of(bad.reasons.filter_map(it => it.cut(':').0.trim_prefix("row ").to_int())).keys()
+  }
+
+  []
+}
+
 // The first `concepts` nodes are declared to be concepts, and the others are whatever the facts
 // make of them. The seed chooses the file's order, and how its links and languages are written.
-fn check_against_model(concepts: Size, drawn: [Fact], objects: [List<Subject>], seed: u64) {
+fn check_against_model(
+  concepts: Size,
+  drawn: [Fact],
+  objects: [List<Subject>],
+  seed: u64,
+  lines: [Line] = [],
+) {
   var rng = random.new(seed)
-  expected = Model { facts: among_concepts(concepts, drawn, edit rng) }
+  var expected = Model { facts: among_concepts(concepts, drawn, edit rng), lines }
   statements = Rdf.read(vocabulary_xml(expected.facts, edit rng))
   if not nodes.any(node => expected.is_term(node)) {
     expect skos.read_terms(statements) fails skos.Refusal.no_terms
@@ -110,13 +127,27 @@ fn check_against_model(concepts: Size, drawn: [Fact], objects: [List<Subject>], 
   check_audit(vocabulary, expected.findings())
 
   xml = records_xml(objects, edit rng)
-  plan = Update(vocabulary, RecordXml.read(xml), Rulings.empty())
+  found = RecordXml.read(xml)
+  bad_rows = expected.bad_rows()
+  expect refused_rows(vocabulary, found, lines) == bad_rows
+
+  // The curator empties the bad rows' decisions, and tries again.
+  for row in bad_rows { expected.lines[row - 2].choice = :label(:empty) }
+  filled = Rulings(vocabulary, found, sheet.read_rows(sheet_csv(expected.lines)))
+  plan = Update(vocabulary, found, filled)
   revised = RecordXml.read(plan.revised_xml(vocabulary, xml))
-  expect revised.map(it => it.tags) == objects.map(subjects => expected.revised_tags(subjects))
+  expect revised.map(it => it.tags)
+    == List.filled_by(objects.size, at => expected.revised_tags(at, objects[at]))
 
   check_queue(vocabulary, plan, expected.queue(objects))
-  check_changes(vocabulary, plan, objects.map(subjects => expected.actions(subjects)))
+  check_changes(
+    vocabulary,
+    plan,
+    List.filled_by(objects.size, at => expected.actions(at, objects[at])),
+  )
   expect csv.rows(plan.decisions_csv(), ',')[1..] == expected.sheet(objects)
+  expect sheet.read_rows(plan.decisions_csv()).is_empty()
+  expect plan.sheet_summary(vocabulary) == expected.sheet_summary(objects)
 
   // Every problem can be put into words, and a second update has nothing left to do.
   expect plan.queue_csv(vocabulary).lines().size == plan.queue.size + 1
@@ -263,4 +294,55 @@ test "a split is seen however its terms are described, and whichever ends state 
   var rng = random.new(0)
   vocabulary = skos.read_vocabulary(Rdf.read(vocabulary_xml(drawn, edit rng)))
   expect revision.decide(vocabulary, Rulings.empty(), "A", [Tag { uri: uri_for(0) }]) is [:queue(_)]
+}
+
+// A row about the tag at some position, in its own object or in all of them.
+data Pick { object: u8, position: u8, is_general: Bool, spelling: Spelling, choice: Choice }
+
+fn lines_for(picks: [Pick], objects: [List<Subject>]) -> List<Line> {
+  picks.map(pick => {
+    object = pick.object % objects.size
+    subject = objects[object][pick.position % objects[object].size]
+    Line {
+      object: if pick.is_general { none } else { object },
+      subject: Subject { ..subject, spelling: pick.spelling },
+      choice: pick.choice,
+    }
+  })
+}
+
+// The objects share their tags, so that general rows meet the objects' own.
+test "an update with a sheet matches the model" (
+  drawn: List<Fact>,
+  tags: [Subject; 6],
+  picks: [Pick; 8],
+  seed: u64,
+) {
+  plain = tags.map(it => Subject { ..it, scheme: none })
+  objects: List<List<Subject>> = [tags[..], plain, plain[2..] + tags[..3]]
+  check_against_model(4, drawn, objects, seed, lines_for(picks, objects))
+}
+
+// Node 4 is split, 5 and 6 may be unknown, and "post mill" is ambiguous in Dutch.
+test "removals after the curator's choices match the model" (
+  links: [Link; 4],
+  picks: [Pick; 10],
+  seed: u64,
+) {
+  mill = Name { word: :mill, locale: :dutch, role: :preferred }
+  drawn = broader_facts(links)
+    + broader_facts([(1, 0, :near)])
+    + successor_facts([(4, 1, :near), (4, 2, :far)])
+    + [Fact.label(1, mill), Fact.label(2, mill), Fact.label(3, Name { ..mill, word: :cafe })]
+  labels = [
+    Subject { uri: none, word: :mill, locale: :dutch },
+    Subject { uri: none, word: :loud_mill, locale: :flemish, has_author: true },
+    Subject { uri: none, word: :mill, locale: :english },
+  ]
+  objects = [
+    tagged_with([4, 0, 5]),
+    tagged_with([1, 4, 6]) + labels[..],
+    tagged_with([3]) + labels[1..],
+  ]
+  check_against_model(4, drawn, objects, seed, lines_for(picks, objects))
 }
