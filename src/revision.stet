@@ -56,6 +56,11 @@ pub fn decide(
     }
   }
 
+  // No sheet can discard or redirect a tag that the vocabulary is clear about.
+  claim every at, tag in tags {
+    if resolve(vocabulary, tag) is :current(term) { result[at].outcome() == :current(term) }
+  }
+
   // A removal rests on a tag that stays, and on links that touch no loop.
   claim every at, decision in result {
     if decision is :remove(term, cover) {

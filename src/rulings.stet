@@ -2,6 +2,7 @@
 import ./meaning { resolve }
 import ./records { Record, Tag, object_name }
 import ./sheet { Likeness, Row, likeness }
+import ./succession { Outcome }
 import ./terms { TermId }
 import ./vocabulary { Vocabulary }
 
@@ -21,11 +22,29 @@ pub data BadRows { reasons: List<Text> }
 pub fn Rulings.empty() -> Rulings { Rulings { by_scope: Map() } }
 
 pub fn Rulings.new(vocabulary: Vocabulary, records: [Record], rows: [Row]) -> Rulings {
+  // No row is lost or overwritten by another, and no ruling is made up.
+  claim if succeeds {
+    every row in rows { has_row(vocabulary, result.by_scope, row) }
+  }
+
+  claim if succeeds {
+    every scope, _ in result.by_scope {
+      any row in rows { scope == (row.object, row.tag) }
+    }
+  }
+
+  claim if rows.is_empty() { succeeds and identical(result, Rulings.empty()) }
+
   var name_counts = Map<Text, Int>()
   for object in 0..records.size { name_counts.increment(object_name(records, object)) }
 
   var by_scope = Map<Scope, Ruling>(), first_rows = Map<Scope, Size>(), reasons = List<Text>()
-  for row in rows {
+  for at, row in rows {
+    invariant every taken, _ in by_scope { first_rows.has(taken) }
+    invariant if reasons.is_empty() {
+      every done in rows[..at] { has_row(vocabulary, by_scope, done) }
+    }
+
     if name_counts.get(row.object) is some(count) and count > 1 {
       reasons.push("row {row.number}: its object \"{row.object}\" names {count} records")
     }
@@ -49,20 +68,47 @@ pub fn Rulings.new(vocabulary: Vocabulary, records: [Record], rows: [Row]) -> Ru
   Rulings { by_scope }
 }
 
+spec fn has_row(vocabulary: Vocabulary, by_scope: Map<Scope, Ruling>, row: Row) -> Bool {
+  by_scope.get((row.object, row.tag)) is some(ruling)
+    and ruling.row == row.number
+    and says(vocabulary, row.decision, ruling.verdict)
+}
+
+spec fn says(vocabulary: Vocabulary, decision: Str, verdict: Verdict) -> Bool {
+  if decision.equals_no_case_ascii("remove") { return verdict == :remove }
+  if decision.equals_no_case_ascii("later") { return verdict == :later }
+  :term(term) = verdict else return false
+  if look_up(vocabulary, decision) returns outcome { outcome == :current(term) }
+}
+
 // Fails with the problem that the decision's term would be queued for.
 fn verdict_of(vocabulary: Vocabulary, decision: Str) -> Verdict {
+  claim if succeeds { says(vocabulary, decision, result) }
+
   if decision.equals_no_case_ascii("remove") { return :remove }
   if decision.equals_no_case_ascii("later") { return :later }
-  match resolve(vocabulary, Tag { uri: closing_uri(decision), label: decision }) {
+  match look_up(vocabulary, decision) {
     :current(term) => :term(term)
     :blocked(problem) => fail problem
   }
+}
+
+// A decision's term is found as that of a tag without a language would be.
+fn look_up(vocabulary: Vocabulary, decision: Str) -> Outcome {
+  resolve(vocabulary, Tag { uri: closing_uri(decision), label: decision })
 }
 
 fn closing_uri(decision: Str) -> Str? { (try decision.strip_suffix(">")).cut_last('<').1 }
 
 // Returns the ruling that governs this tag of the named object, if any does.
 pub fn Rulings.governing(self, vocabulary: Vocabulary, object: Str, tag: Tag) -> Ruling? {
+  claim if resolve(vocabulary, tag) is :blocked(problem) and problem is not :other_scheme(_) {
+    has_own_row = @by_scope.has((object, likeness(tag)))
+    result == @by_scope.get((if has_own_row { object } else { "" }, likeness(tag)))
+  } else {
+    result is none
+  }
+
   if @by_scope.is_empty() { return none }  // An update without a sheet does no work for one.
   alike = likeness(tag)
   ruling = try (@by_scope.get((object, alike)) else @by_scope.get(("", alike)))

@@ -92,6 +92,8 @@ fn places_of(headings: [Text]) -> List<Size> {
 }
 
 fn row_of(number: Size, cells: [Str]) -> Row? {
+  claim (result is none) == unicode.trim(cells[Int(Column.decision)]).is_empty()
+
   [object, ref, label, language, typed] = cells else panic("there's a cell for each Column")
 
   // `write` never guards a decision, so a ' in one is the curator's own.

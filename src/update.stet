@@ -160,6 +160,31 @@ fn Update.item_numbers(self) -> Map<Problem, Int> {
   numbers
 }
 
+fn Update.detail_of(
+  self,
+  vocabulary: Vocabulary,
+  item_numbers: Map<Problem, Int>,
+  object: Str,
+  tag: Tag,
+  decision: Decision,
+) -> Text {
+  claim if @rulings.governing(vocabulary, object, tag) is some(ruling)
+      and ruling.verdict != :later {
+    result.ends_with(" (row {ruling.row})")
+  }
+
+  var detail = match decision {
+    :keep(term) => vocabulary.title(term)
+    :remove(term, cover) if term == cover => "another tag has {vocabulary.title(term)}"
+    :remove(term, cover) => "{vocabulary.title(term)} is implied by {vocabulary.title(cover)}"
+    :queue(problem) => "item {item_numbers[problem]}: {problem.heading()}"
+    :discard => "by the curator"
+  }
+
+  if @rulings.settling_row(vocabulary, object, tag) is some(row) { detail.add(" (row {row})") }
+  detail
+}
+
 // Lists every tag that was changed, removed or queued.
 pub fn Update.changes_csv(self, vocabulary: Vocabulary) -> Text {
   item_numbers = @item_numbers()
@@ -171,15 +196,7 @@ pub fn Update.changes_csv(self, vocabulary: Vocabulary) -> Text {
       decision = @decisions[object][position]
       action = @action_of(vocabulary, name, tag, decision)
       if action == :unchanged { continue }
-      var detail = match decision {
-        :keep(term) => vocabulary.title(term)
-        :remove(term, cover) if term == cover => "another tag has {vocabulary.title(term)}"
-        :remove(term, cover) => "{vocabulary.title(term)} is implied by {vocabulary.title(cover)}"
-        :queue(problem) => "item {item_numbers[problem]}: {problem.heading()}"
-        :discard => "by the curator"
-      }
-
-      if @rulings.settling_row(vocabulary, name, tag) is some(row) { detail.add(" (row {row})") }
+      detail = @detail_of(vocabulary, item_numbers, name, tag, decision)
       out.write_row([name, tag_text(tag), action.name, detail])
     }
   }
