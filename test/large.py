@@ -65,3 +65,32 @@ with open("revised/queue.csv", encoding="utf-8-sig", newline="") as file:
 counts = [(row["problem"], int(row["objects"])) for row in queue]
 assert counts == [("broader loop", OBJECTS), ("split term", len(range(0, OBJECTS, 3)))], counts
 assert queue[0]["description"].count(" -> ") == RING
+
+
+def hand_back(name, decision_for):
+    with open("revised/decisions.csv", encoding="utf-8-sig", newline="") as file:
+        headings, *rows = csv.reader(file)
+    with open(f"{name}.csv", "w", encoding="utf-8-sig", newline="") as file:
+        csv.writer(file, delimiter=";").writerows([headings] + [row[:-1] + [decision_for(row[1])] for row in rows])
+    command = [program, "update", "vocabulary.xml", "records.xml", "--out", name, "--decisions", f"{name}.csv"]
+    return subprocess.run(command, capture_output=True, text=True)
+
+
+# However many rows are bad, each is named.
+splits = range(0, OBJECTS, 3)
+refused = hand_back("refused", lambda _: "<split>")
+assert refused.returncode == 2 and not os.path.exists("refused")
+named = [line.split(":")[0].strip() for line in refused.stderr.splitlines()[1:]]
+assert named == [f"row {number}" for number in range(2, len(splits) + 3)], refused.stderr[-500:]
+
+# Every object has its own row, so the general one isn't used.
+settled = hand_back("settled", lambda name: "nl ring2" if name else "remove")
+assert settled.returncode == 0, settled.stderr
+assert settled.stdout.endswith(f"\n{len(splits):,} tags settled by the curator\nrow 2 wasn't used\n"), settled.stdout
+for n, record in enumerate(ET.parse("settled/records.xml").getroot()):
+    uris = [tag.get("ref") for tag in record.iter("subject")]
+    assert uris == [f"t{term_of(n)}", "ring0", "ring2" if n % 3 == 0 else "ring1"], (n, uris)
+
+with open("settled/changes.csv", encoding="utf-8-sig", newline="") as file:
+    details = [row["detail"] for row in csv.DictReader(file) if row["tag"] == "<split>"]
+assert details == [f"nl ring2 <ring2> (row {n // 3 + 3})" for n in splits]
