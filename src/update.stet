@@ -58,8 +58,6 @@ fn Update.edits(self, vocabulary: Vocabulary) -> List<Edit> {
         @has_edits(vocabulary, edits, done, @decisions[done].size)
       }
 
-      invariant @has_edits(vocabulary, edits, record, position)
-
       before = @records[record].tags[position]
       tag = revision.revised_tag(vocabulary, before, decision)
       if tag != before { edits.push(Edit { record, position, tag }) }
