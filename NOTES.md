@@ -1,7 +1,9 @@
 # Notes
 
 ## Open questions
-None.
+- **Should the sheet guard every id that has a digit?** Objects are named as in the other reports, so `007` gets a ' but
+  `MAR12` doesn't, and Excel may save that as a date. Its row is then reported as unused, and a general row governs its
+  tags. Guarding them all would show `SK-101` as `'SK-101`.
 
 ## Rules that always hold
 1. Whatever the sheet says, removing a redundant tag never stops an object from being found under that broader term.

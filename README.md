@@ -33,11 +33,44 @@ typo that happens to name a described or labeled term gets no such note.
 | records.xml | The revised records |
 | queue.csv | Each problem that blocks a tag, and each of the audit's faults, with the most objects first. It names the first ten objects of each. |
 | changes.csv | Every tag that was replaced, linked (given the URI that its label stood for), removed or queued, and why |
+| decisions.csv | The tags that are still queued, except foreign ones, for the curator to settle |
 
-The curator settles an item by editing the records or the vocabulary, and runs `update` again. Either command exits
-with 2 if it can't read an input or write its output. On 200,000 terms and 500,000 records with five tags each, an
-update takes about 45 seconds and 2 to 4 GB of memory. Some shapes cost more, since each tag is worked out afresh:
-100,000 tags with a label that 2,000 terms share take up to 15 seconds or 1.7 GB.
+Either command exits with 2 if it can't read an input or write its output. On 200,000 terms and 500,000 records with
+five tags each, an update takes about 45 seconds and 2 to 4 GB of memory, or 65 seconds with a million decisions. Some
+shapes cost more, since each tag is worked out afresh: 100,000 tags with a label that 2,000 terms share take up to 15
+seconds or 1.7 GB.
+
+## Handing decisions back
+The curator fills in the `decision` column of decisions.csv, and saves it as UTF-8, with commas or semicolons. Faults in
+the vocabulary, and foreign tags, are still settled by editing the XML.
+
+    tmp/main update example/vocabulary.xml tmp/revised/records.xml --out tmp/settled --decisions tmp/revised/decisions.csv
+
+The new folder's sheet only has what's left, so use it with that folder's records.xml.
+
+Tags are *alike* if they have the same `ref`, or have none and agree in label and language. Each set of alike tags has a
+general row, without an object, and then a row for each of its objects. A row governs the queued tags that are alike to
+it, except foreign ones, and an object's own row outranks the general one.
+
+| Decision | What happens to the tag |
+|-|-|
+| `weegschaal <term:5>`, `<term:5>` or `weegschaal` | It gets that term, or its replacement, and then removes other tags or is removed under the usual rules. |
+| `remove` | It goes, even if it's qualified. |
+| `later` | It stays queued. |
+
+Rows without a decision are ignored, and so are all columns but `object`, `ref`, `label`, `language` and `decision`.
+A settled tag's detail in changes.csv ends with its row, as in `(row 3)`. After the totals, `update` counts those tags,
+and names each row whose decision governed none:
+
+    3 tags settled by the curator
+    row 5 wasn't used
+
+**Check the rows that weren't used.** A spreadsheet may turn an id such as MAR12 into a date. That row then names no
+object, and the general row governs its tags instead.
+
+`update` exits with 2, and writes nothing, if the sheet can't be read, lacks a column or has bad rows, all of which it
+names. A row is bad if its term would itself be queued, if its object names several records, or if an earlier row
+decides the same tags for the same object.
 
 ## The input files
 **The vocabulary** is RDF/XML, as in [example/vocabulary.xml](example/vocabulary.xml). The program reads SKOS's
@@ -54,8 +87,8 @@ the queue has one `other scheme` item for all the foreign tags of that scheme.
 [NOTES.md](NOTES.md) has the finer rules.
 
 ## What's proved
-The proofs begin at the statements and tags that Python has read, and end at the queue and the edits that Python is given.
-They say what never happens to a tag. That it's replaced or removed whenever it can be is only tested.
+The proofs begin at the statements, tags and rows that were read, and end at the queue and the edits that Python is given.
+They mostly say what never happens to a tag. That it's replaced or removed whenever it can be is only tested.
 
 **The vocabulary**
 - Every broader link is read, and every successor of a current or retired term, whichever end states it and in whatever
@@ -63,7 +96,7 @@ They say what never happens to a tag. That it's replaced or removed whenever it 
 - The audit finds every term that was read as deleted and without a label.
 - Which URIs count as current, retired or deleted terms, and their labels, are only tested.
 
-**Replacements**
+**Replacements,** unless a row of the sheet settles the tag
 - A tag is left as it was if the vocabulary's statements give its `ref` two different successors, whatever those are.
 - So is a tag if any term that it was found to mean has several successors, or leads to one that has. Otherwise it's
   only ever given a current term that all of those terms lead to.
@@ -72,13 +105,21 @@ They say what never happens to a tag. That it's replaced or removed whenever it 
 - Following replacements always ends, even if they form a loop.
 
 **Foreign tags**
-- A foreign tag is queued, is never changed or removed, and never causes a removal.
+- Whatever the sheet says, a foreign tag is queued, is never changed or removed, and never causes a removal.
 - No URI passes for one of the vocabulary's schemes unless a statement gives it that type.
 - That other tags with a `scheme` are still updated, and that each scheme has its own item, is only tested.
 
-**Removals**
-- If a tag is removed, the object keeps a tag that's at or under its term (or that term's replacement, if it's retired),
-  and so under every broader term of it too.
+**The sheet**
+- If a sheet is accepted, each row that was read is kept with its number and its decision, and none is made up.
+- A tag that would be queued, and isn't foreign, is governed by its object's row, or else by the general one. It's
+  removed, given a term or left queued just as that row says, and stays queued if there's none. No other tag is governed.
+- A settled tag's detail ends with that row. That changes.csv has a line with that detail is only tested.
+- A row is skipped just if its decision is blank, and with no rows left an update starts from the same as with no sheet.
+- Reading the CSV, when tags are alike, the `<URI>` in a decision and the list of bad rows are only tested.
+
+**Removing redundant tags,** whatever the sheet says
+- If a tag is removed, the object keeps a tag that's at or under its term (or that term's replacement, if it's retired,
+  or the term that the curator gave it), and so under every broader term of it too.
 - A tag is only removed for a kept tag that has the same term, or leads to it by broader links between current terms,
   none of which is on a loop of the links that were read.
 
@@ -97,9 +138,9 @@ They say what never happens to a tag. That it's replaced or removed whenever it 
 ## What's checked on every run
 - The revised XML is read back before anything is saved, and has to have exactly the planned records and tags.
 - Everything outside the tags has to be the same as in the original: elements, attributes, text, comments, processing
-  instructions, namespace declarations and the DOCTYPE's reference. So do a tag's other attributes and its comments.
-  This leaves out the width of the spacing directly in a record, the prefix that a name is written with, a tag's own
-  namespace declarations, and where a tag stands among the other content.
+  instructions, namespace declarations and the DOCTYPE's reference. So do a kept tag's other attributes and its comments.
+  This leaves out a removed tag's indentation, the width of the spacing directly in a record, the prefix that a name is
+  written with, a tag's own namespace declarations, and where a tag stands among the other content.
 - The proofs about loops rest on a numbering of the terms, which comes from a library and is checked.
 
 ## What's only tested
@@ -109,7 +150,11 @@ languages, which both files spell in several ways. That covers:
 - Reading the XML, which URIs are terms, and matching labels and their languages.
 - That every tag that can be replaced or removed is, and a rewritten tag's text and `xml:lang`.
 - The audit's findings, and that a loop is shown with every link.
-- The order of ties in the queue, the rows of queue.csv, and the objects and actions in changes.csv.
+- The order of ties in the queue, the rows of queue.csv, and the objects, actions and row numbers in changes.csv.
+- The rows of decisions.csv, and for drawn sheets, which rows are bad or unused and how many tags are settled.
+
+Drawn ids, refs, labels and languages, full of what a spreadsheet might misread, are written to a sheet and have to read
+back as they were meant (src/sheet.tests). No sheet has been through a real Excel.
 
 Vocabularies with miswritten links, labels and deprecations have to be refused or read as they were meant
 (src/slips.tests). Drawn relative URIs are compared with those of Stet's url library.
