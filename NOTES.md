@@ -1,9 +1,11 @@
 # Notes
 
 ## Open questions
-- **Should the sheet guard every id that has a digit?** Objects are named as in the other reports, so `007` gets a ' but
-  `MAR12` doesn't, and Excel may save that as a date. Its row is then reported as unused, and a general row governs its
-  tags. Guarding them all would show `SK-101` as `'SK-101`.
+- **Should `--broaden` move a tag up from a split term?** Such a tag is stuck at a retired term too, but moving it would
+  replace that term automatically, against SPEC.md and rule 2. So it stays queued, as does one that meets a split on its
+  way up, or whose label is ambiguous.
+- **May a tag that moves up along a broader loop be removed, or remove another?** That removal would rest on the loop,
+  against rule 3. So such a tag stays queued in just the objects where that would happen, and moves up in the others.
 
 ## Rules that always hold
 1. Whatever the sheet says, removing a redundant tag never stops an object from being found under that broader term.
@@ -16,9 +18,12 @@
 6. Nothing in a record changes but its tags, and no file of mine is overwritten.
 7. The audit shows every term that's known only from `replaces` links and has no label.
 8. A foreign tag is never changed or removed, and never causes a removal.
-9. A tag that would be queued only ever changes as the row that governs it says, and changes.csv names that row.
+9. A tag that would be queued only ever changes as the row that governs it says, and changes.csv names that row. If no
+   row governs it, it can only move up, and only with `--broaden`.
 10. A sheet that's handed back unfilled gives the same files as no sheet.
 11. Whatever `update` wrote in the sheet reads back as it was meant.
+12. A tag that moves up only gets a current term that its old term leads to, by broader links and replacements, and
+    changes.csv says that it moved.
 
 ## Other rules
 **The vocabulary**
@@ -70,10 +75,19 @@
 - Terms are replaced before redundant tags are removed. Of two tags with the same term, the first stays.
 - An object moves with its replaced tag, to wherever the successor stands. A broader tag that only the retired term
   implied is kept.
-- No removal rests on a link into, out of or inside a loop, or on one with a retired or missing term at either end.
+- No term implies another by a link into, out of or inside a loop, or by one with a retired or missing term at either
+  end.
 - A queued tag is never redundant, and never causes a removal. Nor is a qualified one, though it's updated: that's a tag
   with another attribute (such as `certainty="low"`, or any `scheme`) or a comment, or one that's deeper than directly
   in its record.
+
+**Moving up**
+- Whether a label is ambiguous is decided first. So it stays queued even if all of its terms would move up to the same one.
+- A broader term that's missing, retired or a collection counts toward several. One that's stated twice counts once.
+- A tag whose way up comes back to a term that it has passed stays queued.
+- A tag whose way up takes a link inside a broader loop moves last, in its record's order. It stays queued if its new
+  term is the same as, implies or is implied by that of a tag that's kept, unless either is qualified. A link that only
+  leads into a loop doesn't hold a tag back.
 
 **The records file**
 - Each `<record>` is one object, even if ids repeat. One without an id is called by its position, as in "record 2".
