@@ -1,5 +1,5 @@
 // thesaurus audit VOCABULARY
-// thesaurus update VOCABULARY RECORDS --out FOLDER [--decisions SHEET]
+// thesaurus update VOCABULARY RECORDS --out FOLDER [--decisions SHEET] [--broaden]
 import cli
 import csv
 import file_trees
@@ -35,6 +35,7 @@ type Command =
 data Options {
   out: cli.File,         // a new folder for records.xml, queue.csv, changes.csv and decisions.csv
   decisions: cli.File?,  // a decisions.csv that the curator has filled in
+  broaden: Bool,         // move tags up from retired terms that nothing replaces
 }
 
 Command is cli.Cli
@@ -102,7 +103,7 @@ fn run_update(vocabulary_file: cli.File, records_file: cli.File, options: Option
     none => Rulings.empty()
   }
 
-  plan = Update(vocabulary, objects, rulings)
+  plan = Update(vocabulary, objects, rulings, options.broaden)
   revised = plan.revised_xml(vocabulary, xml) catch e {
     fail Failure { message: "{records_file} couldn't be rewritten: {e}" }
   }

@@ -548,3 +548,152 @@ test "a sheet is refused if it lacks a column or can't be read" with scenarios {
     expect_sheet_refusal(["filled: it isn't UTF-8 text"])
   })
 }
+
+const steelyards = """
+  t:1 nl=voorwerp en=object; t:2 ^t:1 nl=meetinstrument en=instrument;
+  t:3 ^t:2 nl=weegschaal en=scales; t:4 ^t:3 retired nl=unster; t:11 ^t:1 nl=lepel en=spoon;
+  """
+
+const broaden_command = "update terms records --out new --broaden"
+
+// Returns a record for each run of tags, with the ids A-1, A-2 and so on.
+fn numbered(objects: [Str]) -> Text {
+  List.filled_by(objects.size, at => "<record id=\"A-{at + 1}\">{objects[at]}</record>").join("")
+}
+
+fn refs(uris: Str) -> Text {
+  uris.words().map(uri => "<subject ref=\"{uri}\" />").join("")
+}
+
+fn with_steelyards(more_terms: Str, objects: [Str], scene: fn()) {
+  with_vocabulary(steelyards + more_terms, () => {
+    write_file("records", "<records>{numbered(objects)}</records>")
+    scene()
+  })
+}
+
+fn expect_printed(command: Str, lines: [Str]) {
+  expect run_command(command) == CommandResult { stdout: "{lines.join("\n")}\n" }
+}
+
+test "a tag that's stuck at a retired term moves up, but only with --broaden" with scenarios {
+  with_steelyards("", [`<subject ref="t:4">unster</subject>`, "<subject>Unster</subject>"], () => {
+    expect_printed("update terms records --out plain", [
+      "2 objects, 2 tags: 0 unchanged, 0 linked, 0 replaced, 0 removed, 2 queued",
+      "1 item for the curator",
+    ])
+    expect_printed(broaden_command, [
+      "2 objects, 2 tags: 0 unchanged, 0 linked, 2 replaced, 0 removed, 0 queued",
+      "0 items for the curator",
+      "2 tags moved up",
+    ])
+    expect_revised(numbered([`<subject ref="t:3">weegschaal</subject>`; 2]))
+    expect_printed("update terms new/records.xml --out again", [
+      "2 objects, 2 tags: 2 unchanged, 0 linked, 0 replaced, 0 removed, 0 queued",
+      "0 items for the curator",
+    ])
+  })
+}
+
+test "a tag moves up through retired terms and their replacements" with scenarios {
+  more_terms = "t:5 retired ^t:4; t:6 retired >t:4; t:7 retired ^t:1 >t:3; t:8 retired ^t:7"
+  with_steelyards(
+    more_terms,
+    [refs("t:2 t:5"), refs("t:2 t:6"), refs("t:2 t:8"), refs("t:2 t:7")],
+    () => {
+      expect_printed(broaden_command, [
+        "4 objects, 8 tags: 0 unchanged, 0 linked, 4 replaced, 4 removed, 0 queued",
+        "0 items for the curator",
+        "3 tags moved up",
+      ])
+      expect_revised(numbered([`<subject ref="t:3" />`; 4]))
+    },
+  )
+}
+
+test "the changes say that a tag moved up, whether it's then kept or removed" with scenarios {
+  doubtful = `<subject ref="t:3"/><subject ref="t:4" certainty="low"/>`
+  with_steelyards("t:5 retired ^t:2", [refs("t:3 t:4"), refs("t:5 t:3"), doubtful], () => {
+    expect_printed(broaden_command, [
+      "3 objects, 6 tags: 3 unchanged, 0 linked, 1 replaced, 2 removed, 0 queued",
+      "0 items for the curator",
+      "3 tags moved up",
+    ])
+    expect read_file("new/changes.csv") == sheet([
+      "object,tag,action,detail",
+      `"A-1","<t:4>","removed","another tag has weegschaal <t:3> (moved up)"`,
+      `"A-2","<t:5>","removed","meetinstrument <t:2> is implied by weegschaal <t:3> (moved up)"`,
+      `"A-3","<t:4>","replaced","weegschaal <t:3> (moved up)"`,
+    ])
+  })
+}
+
+// Expects these totals, and the same files, with and without --broaden.
+fn expect_no_moves(totals: [Str]) {
+  expect_printed("update terms records --out plain", totals)
+  expect_printed(broaden_command, totals + ["0 tags moved up"])
+  for name in ["records.xml", "queue.csv", "changes.csv", "decisions.csv"] {
+    expect read_file("plain/{name}") is some(plain) and read_file("new/{name}") == plain
+  }
+}
+
+test "a tag that can't be brought to a current term keeps its problem" with scenarios {
+  more_terms = """
+    t:5 retired; t:6 retired ^t:5; t:7 retired ^t:3 ^t:11; t:8 retired ^t:99; t:9 retired ^t:2 >t:98
+    """
+  with_steelyards(
+    more_terms,
+    [refs("t:5"), refs("t:6"), refs("t:7"), refs("t:8"), refs("t:9")],
+    () => {
+      expect_no_moves([
+        "5 objects, 5 tags: 0 unchanged, 0 linked, 0 replaced, 0 removed, 5 queued",
+        "5 items for the curator",
+      ])
+    },
+  )
+}
+
+test "no tag moves up from or through a split, or if it's ambiguous or foreign" with scenarios {
+  more_terms = """
+    t:5 ^t:1 >t:3 >t:11; t:6 retired ^t:5; t:7 retired ^t:3 nl=bascule; t:8 retired ^t:3 nl=bascule
+    """
+  others = `<subject>bascule</subject><subject scheme="aat">unster</subject>`
+  with_steelyards(more_terms, [refs("t:5 t:6"), others], () => {
+    expect_no_moves([
+      "2 objects, 4 tags: 0 unchanged, 0 linked, 0 replaced, 0 removed, 4 queued",
+      "4 items for the curator",
+    ])
+  })
+}
+
+test "a tag that a row governs doesn't move up, even if the row says later" with scenarios {
+  lines = [
+    needed_columns,
+    "A-1,t:4,,,later",
+    "A-2,t:4,,,lepel",
+    "A-3,t:4,,,remove",
+    "A-9,t:4,,,remove",
+  ]
+  with_steelyards("", [`<subject ref="t:4"/>`; 4], () => {
+    write_file("filled", sheet(lines))
+    expect_printed("{settle_command} --broaden", [
+      "4 objects, 4 tags: 0 unchanged, 0 linked, 2 replaced, 1 removed, 1 queued",
+      "1 item for the curator",
+      "1 tag moved up",
+      "2 tags settled by the curator",
+      "row 5 wasn't used",
+    ])
+  })
+}
+
+test "a row's own term doesn't move up, so the row is still bad" with scenarios {
+  stderr = """
+    thesaurus: filled has bad rows:
+      row 2: no successor: unster <t:4> is retired, and nothing replaces it
+
+    """
+  with_steelyards("", ["<subject>weeghaak</subject>"], () => {
+    write_file("filled", sheet([needed_columns, ",,weeghaak,,unster"]))
+    expect run_command("{settle_command} --broaden") == CommandResult { exit_code: 2, stderr }
+  })
+}

@@ -1,5 +1,6 @@
 // Decides what happens to each tag of one record.
 import unicode
+import ./broadening { Move, move_up }
 import ./links
 import ./meaning { candidates, resolve, retagged, uri_of }
 import ./problems { Problem }
@@ -37,6 +38,13 @@ fn ruled_outcome(vocabulary: Vocabulary, rulings: Rulings, object: Str, tag: Tag
   }
 }
 
+// A tag can move up if it's stuck at a retired term that nothing replaces, and no row governs it.
+fn move_for(vocabulary: Vocabulary, rulings: Rulings, object: Str, tag: Tag) -> Move? {
+  :blocked(:no_successor(stuck)) = resolve(vocabulary, tag) else return none
+  if rulings.governing(vocabulary, object, tag) is not none { return none }
+  move_up(vocabulary, stuck)
+}
+
 // Terms are replaced first, so that only the links of the terms that end up in the record count.
 // A tag that's qualified or waits for the curator is never removed, and never removes another.
 pub fn decide(
@@ -44,6 +52,7 @@ pub fn decide(
   rulings: Rulings,
   object: Str,
   tags: [Tag],
+  may_broaden: Bool = false,
 ) -> List<Decision> {
   claim result.size == tags.size
 
@@ -52,6 +61,10 @@ pub fn decide(
     match rulings.governing(vocabulary, object, tag)?.verdict {
       some(:remove) => result[at] == :discard
       some(:term(term)) => result[at].outcome() == :current(term)
+      none if may_broaden and resolve(vocabulary, tag) is :blocked(:no_successor(stuck)) => {
+        result[at] == :queue(:no_successor(stuck))
+          or (move_up(vocabulary, stuck) is some(up) and result[at].outcome() == :current(up.term))
+      }
       else => result[at].outcome() == resolve(vocabulary, tag)
     }
   }
@@ -95,7 +108,13 @@ pub fn decide(
     if is_foreign(vocabulary, tag) { result[at] is :queue(_) }
   }
 
-  outcomes = tags.map(tag => ruled_outcome(vocabulary, rulings, object, tag))
+  moves =
+    tags.map(tag => if may_broaden { move_for(vocabulary, rulings, object, tag) } else { none })
+  outcomes = List.filled_by(tags.size, at => match moves[at] {
+    some(up) if not up.uses_loop => some(Outcome.current(up.term))
+    else => ruled_outcome(vocabulary, rulings, object, tags[at])
+  })
+
   first_at = first_plain_tags(tags, outcomes)
   covers = redundancy.most_specific(vocabulary.sound_broader, first_at.keys())
   List.filled_by(tags.size, at => match outcomes[at] {

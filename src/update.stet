@@ -1,7 +1,7 @@
 // What an update does to a whole collection, and the reports that tell the curator about it.
 import csv
 import ./audit
-import ./meaning { candidates, uri_of }
+import ./meaning { candidates, resolve, uri_of }
 import ./problems { Problem }
 import ./records { Edit, Record, Tag, object_name }
 import ./revision { Decision }
@@ -16,6 +16,7 @@ import ./worklist { Item }
 pub type Update {
   records: List<Record>,
   rulings: Rulings,
+  may_broaden: Bool,
   decisions: List<List<Decision>>,
   queue: List<Item>,
 }
@@ -24,14 +25,17 @@ pub fn Update.new(
   vocabulary: Vocabulary,
   take records: List<Record>,
   take rulings: Rulings,
+  may_broaden: Bool = false,
 ) -> Update {
   claim result.records == old records and identical(result.rulings, old rulings)
+  claim result.may_broaden == may_broaden
   claim every object, record in result.records {
     result.decisions[object] == revision.decide(
       vocabulary,
       result.rulings,
       object_name(result.records, object),
       record.tags,
+      may_broaden,
     )
   }
 
@@ -39,11 +43,12 @@ pub fn Update.new(
     == worklist.queue_of(vocabulary, audit.find_problems(vocabulary), result.decisions)
 
   decisions = List.filled_by(records.size, object => {
-    revision.decide(vocabulary, rulings, object_name(records, object), records[object].tags)
+    name = object_name(records, object)
+    revision.decide(vocabulary, rulings, name, records[object].tags, may_broaden)
   })
 
   queue = worklist.queue_of(vocabulary, audit.find_problems(vocabulary), decisions)
-  Update { records, rulings, decisions, queue }
+  Update { records, rulings, may_broaden, decisions, queue }
 }
 
 // Returns an edit for each tag that its decision changes.
@@ -146,6 +151,20 @@ fn Update.action_of(
   }
 }
 
+// A blocked tag that no row governs can only get a term by moving up.
+fn Update.has_moved_up(
+  self,
+  vocabulary: Vocabulary,
+  object: Str,
+  tag: Tag,
+  decision: Decision,
+) -> Bool {
+  @may_broaden
+    and decision is :keep(_) | :remove(_, _)
+    and resolve(vocabulary, tag) is :blocked(_)
+    and @rulings.governing(vocabulary, object, tag) is none
+}
+
 fn tag_text(tag: Tag) -> Text {
   label = tidy(tag.label)
   uri = uri_of(tag) else return label
@@ -180,6 +199,7 @@ fn Update.detail_of(
   }
 
   if @rulings.settling_row(vocabulary, object, tag) is some(row) { detail.add(" (row {row})") }
+  if @has_moved_up(vocabulary, object, tag, decision) { detail.add(" (moved up)") }
   detail
 }
 
@@ -220,21 +240,24 @@ pub fn Update.decisions_csv(self) -> Text {
 }
 
 pub fn Update.summary(self, vocabulary: Vocabulary) -> Text {
-  var actions = List<Action>()
+  var actions = List<Action>(), moved = 0
   for object, record in @records {
     name = object_name(@records, object)
     for position, tag in record.tags {
-      actions.push(@action_of(vocabulary, name, tag, @decisions[object][position]))
+      decision = @decisions[object][position]
+      actions.push(@action_of(vocabulary, name, tag, decision))
+      if @has_moved_up(vocabulary, name, tag, decision) { moved += 1 }
     }
   }
 
   counts =
     Action.all.map(action => "{actions.count(it => it == action).with_commas()} {action.name}")
-  """
+  totals = """
     {@records.size.with_noun("object", "objects")}, {actions.size.with_noun("tag", "tags")}: {counts.join(", ")}
     {@queue.size.with_noun("item", "items")} for the curator
 
     """
+  if @may_broaden { "{totals}{moved.with_noun("tag", "tags")} moved up\n" } else { totals }
 }
 
 // Says how many tags the curator settled, and which rows governed none.
