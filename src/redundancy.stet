@@ -23,6 +23,12 @@ pub fn most_specific(broader: Links, terms: [TermId]) -> Map<TermId, TermId> {
   covers
 }
 
+// Whether the terms are the same, or one of them implies the other.
+pub fn either_implies(broader: Links, one: TermId, other: TermId) -> Bool {
+  covers = most_specific(broader, [one, other])
+  covers[one] == covers[other]
+}
+
 pub spec fn is_covered(broader: Links, terms: [TermId], covers: Map<TermId, TermId>) -> Bool {
   every term, specific in covers {
     terms.has(specific) and covers.get(specific) == specific and broader.reaches(specific, term)

@@ -117,13 +117,39 @@ pub fn decide(
 
   first_at = first_plain_tags(tags, outcomes)
   covers = redundancy.most_specific(vocabulary.sound_broader, first_at.keys())
-  List.filled_by(tags.size, at => match outcomes[at] {
+  var decisions = List.filled_by(tags.size, at => match outcomes[at] {
     none => Decision.discard
     some(:blocked(problem)) => Decision.queue(problem)
     some(:current(term)) if tags[at].is_qualified => Decision.keep(term)
     some(:current(term)) if covers[term] == term and first_at[term] == at => Decision.keep(term)
     some(:current(term)) => Decision.remove(term, covers[term])
   })
+
+  move_along_loops(vocabulary, tags, moves, edit decisions)
+  decisions
+}
+
+// No removal may rest on a loop. So these moves come after the removals, and a tag stays queued if
+// its move would call for another one.
+fn move_along_loops(
+  vocabulary: Vocabulary,
+  tags: [Tag],
+  moves: [Move?],
+  edit decisions: List<Decision>,
+) {
+  require moves.size == tags.size, decisions.size == tags.size
+
+  for at, tag in tags {
+    up = moves[at] else continue
+    if not up.uses_loop { continue }
+    calls_for_removal = not tag.is_qualified and any other, decision in decisions {
+      decision is :keep(kept)
+        and not tags[other].is_qualified
+        and redundancy.either_implies(vocabulary.sound_broader, kept, up.term)
+    }
+
+    if not calls_for_removal { decisions[at] = :keep(up.term) }
+  }
 }
 
 spec fn is_foreign(vocabulary: Vocabulary, tag: Tag) -> Bool {

@@ -32,3 +32,34 @@ test "a qualified tag is neither removed nor a reason to remove" {
   expect decide(vocabulary_of(each("a; b ^a", "a; b >a")), Rulings.empty(), "A", tags)
     .all(it => it is :keep(_))
 }
+
+fn broaden_uris(short_form: Str, uris: [Str]) -> List<Decision> {
+  tags = uris.map(uri => Tag { uri })
+  decide(vocabulary_of(short_form), Rulings.empty(), "A", tags, may_broaden: true)
+}
+
+// From `a`, the way up runs along a loop to `b`, and then out of it to `new`.
+const looped = "a retired ^b; b ^a >new; new ^top; top; low ^new; other ^top"
+
+test "a tag moves up along a loop if no removal comes of it" {
+  expect broaden_uris("a retired ^b; b ^a", ["a"]) == [:keep(1)]
+  expect broaden_uris(looped, ["a", "top", "other"]) == [:keep(2), :remove(3, 5), :keep(5)]
+}
+
+test "a tag stays queued if moving along a loop would remove it or another" {
+  (uri, term) = each(("new", 2), ("top", 3), ("low", 4))
+  expect broaden_uris(looped, ["a", uri]) == [:queue(:no_successor(0)), :keep(term)]
+  expect broaden_uris(looped, ["a", "a"]) == [:keep(2), :queue(:no_successor(0))]
+}
+
+test "a qualified tag moves along a loop, and doesn't keep another from it" {
+  is_first = each(true, false)
+  tags = [Tag { uri: "a", is_qualified: is_first }, Tag { uri: "new", is_qualified: not is_first }]
+  expect decide(vocabulary_of(looped), Rulings.empty(), "A", tags, may_broaden: true)
+    == [:keep(2), :keep(2)]
+}
+
+test "a tag that moves up into a loop can be a duplicate, but implies nothing" {
+  expect broaden_uris("a retired ^b; b ^c; c ^b", ["b", "a", "c"])
+    == [:keep(1), :remove(1, 1), :keep(2)]
+}
