@@ -2,7 +2,7 @@
 import ./facts { Choice, Fact, Line, Locale, Name, Node, Subject, Word, nodes, uri_for }
 import ./records { Tag }
 
-pub data Model { facts: List<Fact>, lines: List<Line> = [] }
+pub data Model { facts: List<Fact>, lines: List<Line> = [], may_broaden: Bool = false }
 
 // A problem, in a form that doesn't depend on the file's order. A loop's `terms` are its members,
 // and its `detail` has all of its links.
@@ -190,7 +190,7 @@ fn Model.settling_line(self, object: Size, subject: Subject) -> Size? {
   if @lines[at].choice == :later { none } else { at }
 }
 
-fn Model.final_outcome(self, object: Size, subject: Subject) -> Outcome {
+fn Model.ruled_outcome(self, object: Size, subject: Subject) -> Outcome {
   at = @governing_line(object, subject) else return @outcome(subject)
   @chosen(@lines[at].choice) else @outcome(subject)
 }
@@ -210,8 +210,45 @@ pub fn Model.sheet_summary(self, objects: [List<Subject>]) -> Text {
   "{settled} {if settled == 1 { "tag" } else { "tags" }} settled by the curator\n{unused}"
 }
 
-fn Model.term_of(self, object: Size, subject: Subject) -> Node? {
-  if @final_outcome(object, subject) is :current(term) { term } else { none }
+fn Outcome.term(self) -> Node? {
+  if self is :current(term) { term } else { none }
+}
+
+// Returns where a stuck tag ends up, and whether it moves from a term that's on a broader loop. A
+// tag that has made a move for every node is going in circles.
+fn Model.moved_up(self, outcome: Outcome, moves: Int = 0) -> (Node, Bool)? {
+  :blocked(finding) = outcome else return none
+  if finding.heading != "no successor" or moves == nodes.size { return none }
+  stuck = finding.terms[0]
+  [parent] = @parents(stuck) else return none
+  if not @is_term(parent) { return none }
+
+  is_looped = beyond(stuck, it => @parents(it)).has(stuck)
+  next = @replacement(parent)
+  if next is :current(term) { return (term, is_looped) }
+  (end, is_looped_later) = try @moved_up(next, moves + 1)
+  (end, is_looped or is_looped_later)
+}
+
+// The tags that move along a loop go last, and only if that makes no tag redundant.
+fn Model.final_outcomes(self, object: Size, subjects: [Subject]) -> List<Outcome> {
+  var outcomes = subjects.map(subject => @ruled_outcome(object, subject))
+  if not @may_broaden { return outcomes }
+
+  var looped = List<(Size, Node)>()
+  for at, subject in subjects {
+    (term, is_looped) = @moved_up(outcomes[at]) else continue
+    if @governing_line(object, subject) is not none { continue }
+    if is_looped { looped.push((at, term)) } else { outcomes[at] = :current(term) }
+  }
+
+  for (at, term) in looped {
+    var trial = outcomes
+    trial[at] = :current(term)
+    if @redundancies(subjects, trial) == @redundancies(subjects, outcomes) { outcomes = trial }
+  }
+
+  outcomes
 }
 
 fn Model.is_sound(self, node: Node) -> Bool {
@@ -238,7 +275,7 @@ fn rank(name: Name, subject: Subject) -> Int {
   wishes.find(true) else wishes.size
 }
 
-fn Model.rewritten(self, object: Size, subject: Subject) -> Tag {
+fn Model.rewritten(self, subject: Subject, outcome: Outcome) -> Tag {
   var tag = Tag {
     uri: subject.uri.map(node => uri_for(node)),
     label: subject.word.written,
@@ -247,7 +284,7 @@ fn Model.rewritten(self, object: Size, subject: Subject) -> Tag {
     is_qualified: subject.is_qualified(),
   }
 
-  term = @term_of(object, subject) else return tag
+  term = outcome.term() else return tag
   tag.uri = uri_for(term)
   if subject.uri == term or subject.word.key == "" { return tag }
   names = @preferred_names(term)
@@ -258,43 +295,50 @@ fn Model.rewritten(self, object: Size, subject: Subject) -> Tag {
 }
 
 // Returns whether each of an object's tags is redundant.
-fn Model.redundancies(self, object: Size, subjects: [Subject]) -> List<Bool> {
-  plain_terms = subjects.map(it => if it.is_qualified() { none } else { @term_of(object, it) })
+fn Model.redundancies(self, subjects: [Subject], outcomes: [Outcome]) -> List<Bool> {
+  plain_terms = List.filled_by(subjects.size, at => {
+    if subjects[at].is_qualified() { none } else { outcomes[at].term() }
+  })
+
   implied = nodes.filter(node => plain_terms.has(node)).flat_map(term => @implied_by(term))
   List.filled_by(subjects.size, at => {
     plain_terms[at] is some(term) and (implied.has(term) or plain_terms[..at].has(term))
   })
 }
 
-fn Model.staying(self, object: Size, subjects: [Subject]) -> List<Subject> {
-  var kept = List<Subject>()
-  for at, is_redundant in @redundancies(object, subjects) {
-    if not is_redundant and @final_outcome(object, subjects[at]) != :gone {
-      kept.push(subjects[at])
-    }
+fn Model.staying(self, object: Size, subjects: [Subject]) -> List<(Subject, Outcome)> {
+  outcomes = @final_outcomes(object, subjects)
+  var kept = List<(Subject, Outcome)>()
+  for at, is_redundant in @redundancies(subjects, outcomes) {
+    if not is_redundant and outcomes[at] != :gone { kept.push((subjects[at], outcomes[at])) }
   }
 
   kept
 }
 
 pub fn Model.revised_tags(self, object: Size, subjects: [Subject]) -> List<Tag> {
-  @staying(object, subjects).map(subject => @rewritten(object, subject))
+  @staying(object, subjects).map(((subject, outcome)) => @rewritten(subject, outcome))
 }
 
-// Returns what the list of changes says of an object's tags: an action, and any row that it names.
-pub fn Model.actions(self, object: Size, subjects: [Subject]) -> List<(Text, Int?)> {
-  var actions = List<(Text, Int?)>()
-  for at, is_redundant in @redundancies(object, subjects) {
+// Returns what the list of changes says of an object's tags: an action, and how its detail ends.
+pub fn Model.actions(self, object: Size, subjects: [Subject]) -> List<(Text, Text)> {
+  outcomes = @final_outcomes(object, subjects)
+  var actions = List<(Text, Text)>()
+  for at, is_redundant in @redundancies(subjects, outcomes) {
     subject = subjects[at]
-    row = @settling_line(object, subject).map(line => line + 2)
-    match @final_outcome(object, subject) {
-      :blocked(_) => actions.push(("queued", row))
-      :gone => actions.push(("removed", row))
-      :current(_) if is_redundant => actions.push(("removed", row))
+    ending: Text = match @settling_line(object, subject) {
+      some(line) => "(row {line + 2})"
+      none => if outcomes[at] == @outcome(subject) { "" } else { "(moved up)" }
+    }
+
+    match outcomes[at] {
+      :blocked(_) => actions.push(("queued", ending))
+      :gone => actions.push(("removed", ending))
+      :current(_) if is_redundant => actions.push(("removed", ending))
       :current(term) if subject.uri == term => {}
-      :current(term) if row is none and @meanings(subject).has(term) =>
-        actions.push(("linked", row))
-      :current(_) => actions.push(("replaced", row))
+      :current(term) if ending == "" and @meanings(subject).has(term) =>
+        actions.push(("linked", ending))
+      :current(_) => actions.push(("replaced", ending))
     }
   }
 
@@ -402,15 +446,15 @@ pub data Entry { finding: Finding, objects: List<Size>, blocks_tags: Bool }
 pub fn Model.queue(self, objects: [List<Subject>]) -> List<Entry> {
   var entries = Map<Finding, Entry>()
   for object, subjects in objects {
-    for subject in subjects {
-      :blocked(finding) = @final_outcome(object, subject) else continue
+    for outcome in @final_outcomes(object, subjects) {
+      :blocked(finding) = outcome else continue
       entries.get_or_insert(finding, Entry { finding, objects: [], blocks_tags: true }).objects
         .push_unique(object)
     }
   }
 
   kept_terms = List.filled_by(objects.size, object => {
-    @staying(object, objects[object]).filter_map(it => @term_of(object, it))
+    @staying(object, objects[object]).filter_map(((_, outcome)) => outcome.term())
   })
 
   for finding in @findings() {
@@ -430,11 +474,12 @@ pub fn Model.queue(self, objects: [List<Subject>]) -> List<Entry> {
 
 // Returns the rows of decisions.csv, for objects without ids or titles.
 pub fn Model.sheet(self, objects: [List<Subject>]) -> List<List<Text>> {
+  staying = List.filled_by(objects.size, object => @staying(object, objects[object]))
   var rows = List<List<Text>>()
   for at, entry in @queue(objects) {
     if not entry.blocks_tags or entry.finding.heading == "other scheme" { continue }
-    blocked = List.filled_by(objects.size, object => {
-      objects[object].filter(it => @final_outcome(object, it) == :blocked(entry.finding))
+    blocked = staying.map(kept => {
+      kept.filter(((_, outcome)) => outcome == :blocked(entry.finding)).map(it => it.0)
     })
 
     tags = blocked.flat_map(subjects => subjects)

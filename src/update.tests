@@ -83,18 +83,22 @@ fn check_queue(vocabulary: Vocabulary, plan: Update, expected: [Entry]) {
 }
 
 // `expected` has the actions for each object.
-fn check_changes(vocabulary: Vocabulary, plan: Update, expected: [List<(Text, Int?)>]) {
+fn check_changes(vocabulary: Vocabulary, plan: Update, expected: [List<(Text, Text)>]) {
   var changes = csv.named_reader(plan.changes_csv(vocabulary), ',')
   for object, actions in expected {
-    for (action, row) in actions {
+    for (action, ending) in actions {
       expect changes.next()
       expect changes.get("object") == "record {object + 1}" and changes.get("action") == action
-      ending = changes.get("detail")?.cut_text(" (row ").1
-      expect (ending else "") == (row.map(number => "{number})") else "")
+      expect changes.get("detail") is some(detail) and detail[detail.find_or_end('(')..] == ending
     }
   }
 
   expect not changes.next()
+
+  moved = expected.sum(actions => actions.count(((_, ending)) => ending == "(moved up)"))
+  line = "{moved} {if moved == 1 { "tag" } else { "tags" }} moved up"
+  expect plan.summary(vocabulary).lines()[2..].join("\n")
+    == if plan.may_broaden { line } else { "" }
 }
 
 // Returns the numbers of the rows that the sheet is refused for.
@@ -133,8 +137,21 @@ fn check_against_model(
 
   // The curator empties the bad rows' decisions, and tries again.
   for row in bad_rows { expected.lines[row - 2].choice = :label(:empty) }
+  for may_broaden in [false, true] {
+    check_update(vocabulary, xml, found, objects, Model { ..expected, may_broaden })
+  }
+}
+
+// `found` is what was read from `xml`, which states the objects.
+fn check_update(
+  vocabulary: Vocabulary,
+  xml: Str,
+  found: [Record],
+  objects: [List<Subject>],
+  expected: Model,
+) {
   filled = Rulings(vocabulary, found, sheet.read_rows(sheet_csv(expected.lines)))
-  plan = Update(vocabulary, found, filled)
+  plan = Update(vocabulary, found, filled, expected.may_broaden)
   revised = RecordXml.read(plan.revised_xml(vocabulary, xml))
   expect revised.map(it => it.tags)
     == List.filled_by(objects.size, at => expected.revised_tags(at, objects[at]))
@@ -154,6 +171,10 @@ fn check_against_model(
   expect Update(vocabulary, revised, Rulings.empty())
     .summary(vocabulary)
     .contains(" 0 linked, 0 replaced, 0 removed")
+  if expected.may_broaden {
+    again = Update(vocabulary, revised, filled, may_broaden: true)
+    expect again.summary(vocabulary).ends_with("\n0 tags moved up\n")
+  }
 }
 
 fn tagged_with(terms: [Node]) -> List<Subject> { terms.map(term => Subject { uri: term }) }
@@ -345,4 +366,27 @@ test "removals after the curator's choices match the model" (
     tagged_with([3]) + labels[1..],
   ]
   check_against_model(4, drawn, objects, seed, lines_for(picks, objects))
+}
+
+// Each node has a broader term, and the first three are retired, so that many tags can move up and
+// many loops form. Node 6 is usually missing, and two nodes share a label.
+test "moving up matches the model" (
+  parents: [(Node, End); 6],
+  more_broader: Link?,
+  successors: [Link?; 2],
+  labeled: [Node; 2],
+  picks: [Pick; 3],
+  seed: u64,
+) {
+  mill = Name { word: :mill, locale: :dutch, role: :preferred }
+  var drawn = nodes[..3].map(node => Fact.deprecated(node, true))
+    + successor_facts(successors.filter_map(link => link))
+    + labeled.map(node => Fact.label(node, mill))
+  for node, (parent, end) in parents { drawn.push(:broader(node, parent, end)) }
+  if more_broader is some(link) { drawn.append(broader_facts([link])) }
+
+  others = [Subject { uri: none, word: :loud_mill }, Subject { uri: 0, has_author: true }]
+  objects = nodes.map(node => tagged_with([0, node]))
+    + [tagged_with(nodes), tagged_with([3, 2, 1]) + others[..]]
+  check_against_model(6, drawn, objects, seed, lines_for(picks, objects))
 }
