@@ -1,7 +1,7 @@
 // Works out which current term a tag stands for, and how the tag should then read.
 import unicode
 import ./records { Tag }
-import ./succession { Outcome, ends_at, follow, meets_split }
+import ./succession { Outcome, ends_at, follow, is_stuck_at, meets_split }
 import ./terms { Label, Term, TermId, label_key, main_language, tidy }
 import ./vocabulary { Vocabulary }
 
@@ -38,6 +38,11 @@ pub fn resolve(vocabulary: Vocabulary, tag: Tag) -> Outcome {
     not candidates(vocabulary, tag).is_empty() and every id in candidates(vocabulary, tag) {
       ends_at(vocabulary, id, end) and not meets_split(vocabulary, id)
     }
+  }
+
+  claim if result is :blocked(:no_successor(end)) {
+    not candidates(vocabulary, tag).is_empty()
+      and every id in candidates(vocabulary, tag) { is_stuck_at(vocabulary, id, end) }
   }
 
   if foreign_scheme(vocabulary, tag) is some(scheme) { return :blocked(:other_scheme(scheme)) }

@@ -1,6 +1,6 @@
 // Decides what happens to each tag of one record.
 import unicode
-import ./broadening { Move, move_up }
+import ./broadening { Move, move_up, rises_to }
 import ./links
 import ./meaning { candidates, resolve, retagged, uri_of }
 import ./problems { Problem }
@@ -9,7 +9,7 @@ import ./records { Tag }
 import ./redundancy
 import ./rulings { Rulings }
 import ./skos { stated_link }
-import ./succession { Outcome, meets_split }
+import ./succession { Outcome, is_stuck_at, meets_split }
 import ./terms { TermId }
 import ./vocabulary { Vocabulary }
 
@@ -56,7 +56,8 @@ pub fn decide(
 ) -> List<Decision> {
   claim result.size == tags.size
 
-  // A tag comes to what the row that governs it says, and otherwise to what the vocabulary does.
+  // A tag comes to what the row that governs it says, and otherwise to what the vocabulary does. If
+  // it doesn't move up after all, it keeps its problem.
   claim every at, tag in tags {
     match rulings.governing(vocabulary, object, tag)?.verdict {
       some(:remove) => result[at] == :discard
@@ -66,6 +67,18 @@ pub fn decide(
           or (move_up(vocabulary, stuck) is some(up) and result[at].outcome() == :current(up.term))
       }
       else => result[at].outcome() == resolve(vocabulary, tag)
+    }
+  }
+
+  // If a blocked tag gets a term without a row, each term that it may mean leads up to that one.
+  claim every at, tag in tags {
+    if resolve(vocabulary, tag) is :blocked(problem)
+        and rulings.governing(vocabulary, object, tag) is none
+        and result[at].outcome() is some(:current(term)) {
+      may_broaden
+        and problem is :no_successor(stuck)
+        and candidates(vocabulary, tag).all(id => is_stuck_at(vocabulary, id, stuck))
+        and rises_to(vocabulary, stuck, term, may_loop: true)
     }
   }
 
@@ -80,6 +93,17 @@ pub fn decide(
       not tags[at].is_qualified
         and vocabulary.sound_broader.reaches(cover, term)
         and any other, tag in tags { not tag.is_qualified and result[other] == :keep(cover) }
+    }
+  }
+
+  // Nor did the removed tag, or the one that it's removed for, need a loop to get its term.
+  claim every at, decision in result {
+    if decision is :remove(term, cover) {
+      needs_no_loop(vocabulary, rulings, object, tags[at], term) and any other, tag in tags {
+        not tag.is_qualified
+          and result[other] == :keep(cover)
+          and needs_no_loop(vocabulary, rulings, object, tag, cover)
+      }
     }
   }
 
@@ -138,8 +162,11 @@ fn move_along_loops(
   edit decisions: List<Decision>,
 ) {
   require moves.size == tags.size, decisions.size == tags.size
+  claim only_moves_along_loops(moves, old decisions, decisions)
 
   for at, tag in tags {
+    invariant only_moves_along_loops(moves, old decisions, decisions)
+
     up = moves[at] else continue
     if not up.uses_loop { continue }
     calls_for_removal = not tag.is_qualified and any other, decision in decisions {
@@ -149,6 +176,28 @@ fn move_along_loops(
     }
 
     if not calls_for_removal { decisions[at] = :keep(up.term) }
+  }
+}
+
+spec fn only_moves_along_loops(moves: [Move?], before: [Decision], after: [Decision]) -> Bool {
+  before.size == moves.size and after.size == moves.size and every at, decision in after {
+    decision == before[at]
+      or (moves[at] is some(up) and up.uses_loop and decision == :keep(up.term))
+  }
+}
+
+spec fn needs_no_loop(
+  vocabulary: Vocabulary,
+  rulings: Rulings,
+  object: Str,
+  tag: Tag,
+  term: TermId,
+) -> Bool {
+  if resolve(vocabulary, tag) returns outcome
+      and outcome is :blocked(:no_successor(stuck))
+      and rulings.governing(vocabulary, object, tag) returns ruling
+      and ruling is none {
+    rises_to(vocabulary, stuck, term, may_loop: false)
   }
 }
 

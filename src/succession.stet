@@ -20,11 +20,22 @@ pub spec fn ends_at(vocabulary: Vocabulary, start: TermId, end: TermId) -> Bool 
     and vocabulary.successors.reaches(start, end)
 }
 
+// Whether replacements lead from `start` to `end` without a split, and stop short of a current
+// term.
+pub spec fn is_stuck_at(vocabulary: Vocabulary, start: TermId, end: TermId) -> Bool {
+  end < vocabulary.terms.size
+    and vocabulary.terms[end].status != :current
+    and vocabulary.terms[end].successors.is_empty()
+    and vocabulary.successors.reaches(start, end)
+    and not meets_split(vocabulary, start)
+}
+
 // A split blocks the way even if its branches join again later.
 pub fn follow(vocabulary: Vocabulary, start: TermId) -> Outcome {
   require start < vocabulary.terms.size
   claim terminates
   claim if result is :current(end) { ends_at(vocabulary, start, end) }
+  claim if result is :blocked(:no_successor(end)) { is_stuck_at(vocabulary, start, end) }
   claim if meets_split(vocabulary, start) { result is :blocked(_) }
 
   successors = vocabulary.successors

@@ -190,6 +190,13 @@ fn Update.detail_of(
     result.ends_with(" (row {ruling.row})")
   }
 
+  claim if @may_broaden
+      and resolve(vocabulary, tag) is :blocked(_)
+      and @rulings.governing(vocabulary, object, tag) is none
+      and decision.outcome() is some(:current(_)) {
+    result.ends_with(" (moved up)")
+  }
+
   var detail = match decision {
     :keep(term) => vocabulary.title(term)
     :remove(term, cover) if term == cover => "another tag has {vocabulary.title(term)}"
