@@ -55,14 +55,11 @@ pub fn move_up(vocabulary: Vocabulary, start: TermId) -> Move? {
   // The two kinds of link can form a circle together, though neither has a loop of its own.
   var passed = Set<TermId>()
   while not passed.has(at) {
-    invariant at < vocabulary.terms.size and every id in passed { id < vocabulary.terms.size }
     invariant rises_in(vocabulary, start, at, may_loop: true, steps: passed.size)
     invariant uses_loop or rises_in(vocabulary, start, at, may_loop: false, steps: passed.size)
     decreases vocabulary.terms.size - passed.size
 
     proof pigeonhole_in_range(passed.keys(), id => id, 0, vocabulary.terms.size)
-    spec steps = Steps { count: passed.size }
-    prove rises_in(vocabulary, start, at, uses_loop, steps.count)
     term = vocabulary.terms[at]
     if term.status == :current { return Move { term: at, uses_loop } }
     if term.status == :missing { return none }

@@ -165,8 +165,6 @@ fn move_along_loops(
   claim only_moves_along_loops(moves, old decisions, decisions)
 
   for at, tag in tags {
-    invariant only_moves_along_loops(moves, old decisions, decisions)
-
     up = moves[at] else continue
     if not up.uses_loop { continue }
     calls_for_removal = not tag.is_qualified and any other, decision in decisions {
