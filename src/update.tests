@@ -390,3 +390,17 @@ test "moving up matches the model" (
     + [tagged_with(nodes), tagged_with([3, 2, 1]) + others[..]]
   check_against_model(6, drawn, objects, seed, lines_for(picks, objects))
 }
+
+// Drawn links seldom give a loop that a tag can move along, so this tries them. Node 0 is retired
+// and under 1, and 1 and 2 may lead back to it, or out to the line of 3, 4 and 5.
+test "moving up along a loop matches the model" {
+  var drawn = [Fact.deprecated(0, true), Fact.deprecated(1, each(false, true))]
+    + broader_facts([(0, 1, :near), (1, each(0, 2), :near), (2, each(0, 1, 4), :near)])
+    + broader_facts([(3, 4, :near), (4, 5, :near)])
+  if each(none, some(2), some(4)) is some(next) { drawn.push(:successor(1, next, :near)) }
+
+  doubtful = Subject { uri: 0, has_author: true }
+  objects = nodes.map(node => tagged_with([0, node]))
+    + nodes.map(node => tagged_with([node, 1, 0]) + [doubtful])
+  check_against_model(6, drawn, objects, 0)
+}
