@@ -1,6 +1,7 @@
 #!/usr/bin/env python3
 """Runs the built program on a large collection, and checks the result. It takes a number of terms and of objects."""
 import csv
+import filecmp
 import os
 import subprocess
 import sys
@@ -24,19 +25,23 @@ def term_of(number):
 
 
 # A binary tree of current terms, a retired twin for each, a long loop and one split.
-with open("vocabulary.xml", "w") as out:
-    out.write(
-        '<rdf:RDF xmlns:rdf="http://www.w3.org/1999/02/22-rdf-syntax-ns#"'
-        ' xmlns="http://www.w3.org/2004/02/skos/core#" xmlns:dct="http://purl.org/dc/terms/">\n'
-    )
-    for n in range(TERMS):
-        out.write(concept(f"t{n}", link("broader", f"t{n // 2}") if n else ""))
-        out.write(concept(f"old{n}", link("dct:isReplacedBy", f"t{n}"), is_labeled=False))
-    for n in range(RING):
-        out.write(concept(f"ring{n}", link("broader", f"ring{(n + 1) % RING}")))
-    out.write(concept("split", link("dct:isReplacedBy", "t1") + link("dct:isReplacedBy", "t2")))
-    out.write("</rdf:RDF>\n")
+def write_vocabulary(retirement):
+    with open("vocabulary.xml", "w") as out:
+        out.write(
+            '<rdf:RDF xmlns:rdf="http://www.w3.org/1999/02/22-rdf-syntax-ns#"'
+            ' xmlns="http://www.w3.org/2004/02/skos/core#" xmlns:dct="http://purl.org/dc/terms/"'
+            ' xmlns:owl="http://www.w3.org/2002/07/owl#">\n'
+        )
+        for n in range(TERMS):
+            out.write(concept(f"t{n}", link("broader", f"t{n // 2}") if n else ""))
+            out.write(concept(f"old{n}", retirement(f"t{n}"), is_labeled=False))
+        for n in range(RING):
+            out.write(concept(f"ring{n}", link("broader", f"ring{(n + 1) % RING}")))
+        out.write(concept("split", link("dct:isReplacedBy", "t1") + link("dct:isReplacedBy", "t2")))
+        out.write("</rdf:RDF>\n")
 
+
+write_vocabulary(lambda twin: link("dct:isReplacedBy", twin))
 with open("records.xml", "w") as out:
     out.write("<records>\n")
     for n in range(OBJECTS):
@@ -94,3 +99,15 @@ for n, record in enumerate(ET.parse("settled/records.xml").getroot()):
 with open("settled/changes.csv", encoding="utf-8-sig", newline="") as file:
     details = [row["detail"] for row in csv.DictReader(file) if row["tag"] == "<split>"]
 assert details == [f"nl ring2 <ring2> (row {n // 3 + 3})" for n in splits]
+
+# If each retired term is under its twin, and isn't replaced by it, moving up gives the same records and queue.
+write_vocabulary(lambda twin: "<owl:deprecated>true</owl:deprecated>" + link("broader", twin))
+command = [program, "update", "vocabulary.xml", "records.xml", "--out", "broadened", "--broaden"]
+totals = subprocess.check_output(command, text=True)
+assert totals.endswith(f"\n{OBJECTS:,} tags moved up\n"), totals
+for name in ("records.xml", "queue.csv", "decisions.csv"):
+    assert filecmp.cmp(f"broadened/{name}", f"revised/{name}", shallow=False), name
+
+with open("broadened/changes.csv", encoding="utf-8-sig", newline="") as file:
+    moved = [row["tag"] for row in csv.DictReader(file) if row["detail"].endswith(" (moved up)")]
+assert moved == [f"<old{term_of(n)}>" for n in range(OBJECTS)]
