@@ -40,6 +40,23 @@ five tags each, an update takes about 45 seconds and 2 to 4 GB of memory, or 65 
 shapes cost more, since each tag is worked out afresh: 100,000 tags with a label that 2,000 terms share take up to 15
 seconds or 1.7 GB.
 
+## Moving tags up
+With `--broaden`, a tag that's stuck at a retired term without a successor isn't queued, but moves up to that term's
+broader term. If that's retired too, the tag goes on to its replacement, or moves up again. It's rewritten as a replaced
+tag is, and then removes other tags or is removed under the usual rules. Its detail in changes.csv ends with
+`(moved up)`, and a line follows the totals:
+
+    2 tags moved up
+
+A tag stays queued, under the same problem as without `--broaden`, if:
+- A term that it has to move up from has no broader term, several or a missing one.
+- It meets a split term, a missing successor or a replacement loop, or its way up goes in a circle.
+- Its label is ambiguous.
+- It would move along a broader loop, and then be removed or remove another tag.
+
+A tag that a row of the sheet governs doesn't move up, even if the row says `later`. Each new sheet is blank, so write
+`later` again to keep holding the tag back.
+
 ## Handing decisions back
 The curator fills in the `decision` column of decisions.csv, and saves it as UTF-8, with commas or semicolons. Faults in
 the vocabulary, and foreign tags, are still settled by editing the XML.
@@ -69,8 +86,8 @@ and names each row whose decision governed none:
 object, and the general row governs its tags instead.
 
 `update` exits with 2, and writes nothing, if the sheet can't be read, lacks a column or has bad rows, all of which it
-names. A row is bad if its term would itself be queued, if its object names several records, or if an earlier row
-decides the same tags for the same object.
+names. A row is bad if its term would itself be queued without `--broaden`, if its object names several records, or if
+an earlier row decides the same tags for the same object.
 
 ## The input files
 **The vocabulary** is RDF/XML, as in [example/vocabulary.xml](example/vocabulary.xml). The program reads SKOS's
@@ -104,6 +121,14 @@ They mostly say what never happens to a tag. That it's replaced or removed whene
   only tested.
 - Following replacements always ends, even if they form a loop.
 
+**Moving up**
+- Without `--broaden`, no tag moves up. With it, only a tag that would be queued for "no successor" can, and it otherwise
+  stays queued for that, unless a row settles it.
+- A tag that moves up gets a current term that every term it was found to mean leads to, by replacements and broader
+  links. It passes no split, and only moves up from a retired term with no successor and one broader term.
+- Its detail ends with `(moved up)`. Looking for the way up always ends.
+- That a tag moves up whenever it can, that changes.csv has a line with that detail, and the count are only tested.
+
 **Foreign tags**
 - Whatever the sheet says, a foreign tag is queued, is never changed or removed, and never causes a removal.
 - No URI passes for one of the vocabulary's schemes unless a statement gives it that type.
@@ -112,16 +137,17 @@ They mostly say what never happens to a tag. That it's replaced or removed whene
 **The sheet**
 - If a sheet is accepted, each row that was read is kept with its number and its decision, and none is made up.
 - A tag that would be queued, and isn't foreign, is governed by its object's row, or else by the general one. It's
-  removed, given a term or left queued just as that row says, and stays queued if there's none. No other tag is governed.
+  removed, given a term or left queued just as that row says. If there's none, it stays queued or moves up. No other tag
+  is governed.
 - A settled tag's detail ends with that row. That changes.csv has a line with that detail is only tested.
 - A row is skipped just if its decision is blank, and with no rows left an update starts from the same as with no sheet.
 - Reading the CSV, when tags are alike, the `<URI>` in a decision and the list of bad rows are only tested.
 
 **Removing redundant tags,** whatever the sheet says
 - If a tag is removed, the object keeps a tag that's at or under its term (or that term's replacement, if it's retired,
-  or the term that the curator gave it), and so under every broader term of it too.
+  or the term that it moved up to or the curator gave it), and so under every broader term of it too.
 - A tag is only removed for a kept tag that has the same term, or leads to it by broader links between current terms,
-  none of which is on a loop of the links that were read.
+  none of which is on a loop of the links that were read. Neither tag needed a link inside a loop to move up.
 
 **The queue**
 - It has one item for each problem that blocks a tag and each fault that the audit found, and no others. It's in order
@@ -146,9 +172,9 @@ They mostly say what never happens to a tag. That it's replaced or removed whene
 ## What's only tested
 Audits and whole updates are compared with a slow, plain model (src/model.tests). The drawn vocabularies state links
 from either end, in any order, and have collections, deleted terms, top concepts without a type and labels in several
-languages, which both files spell in several ways. That covers:
+languages, which both files spell in several ways. Each is updated with and without `--broaden`. That covers:
 - Reading the XML, which URIs are terms, and matching labels and their languages.
-- That every tag that can be replaced or removed is, and a rewritten tag's text and `xml:lang`.
+- That every tag that can be replaced, moved up or removed is, and a rewritten tag's text and `xml:lang`.
 - The audit's findings, and that a loop is shown with every link.
 - The order of ties in the queue, the rows of queue.csv, and the objects, actions and row numbers in changes.csv.
 - The rows of decisions.csv, and for drawn sheets, which rows are bad or unused and how many tags are settled.
