@@ -104,8 +104,11 @@ the queue has one `other scheme` item for all the foreign tags of that scheme.
 [NOTES.md](NOTES.md) has the finer rules.
 
 ## What's proved
-The proofs begin at the statements, tags and rows that were read, and end at the queue and the edits that Python is given.
-They mostly say what never happens to a tag. That it's replaced or removed whenever it can be is only tested.
+The proofs cover the decisions that are made once the files have been read, and mostly say what never happens to a tag.
+For all the rules below, these parts are only tested:
+- Reading the XML and the CSV, and passing on the command's options.
+- That a tag is replaced, moved up or found redundant whenever it can be.
+- Writing what was decided into the CSV files, the audit's report and the totals.
 
 **The vocabulary**
 - Every broader link is read, and every successor of a current or retired term, whichever end states it and in whatever
@@ -114,20 +117,20 @@ They mostly say what never happens to a tag. That it's replaced or removed whene
 - Which URIs count as current, retired or deleted terms, and their labels, are only tested.
 
 **Replacements,** unless a row of the sheet settles the tag
-- A tag is left as it was if the vocabulary's statements give its `ref` two different successors, whatever those are.
-- So is a tag if any term that it was found to mean has several successors, or leads to one that has. Otherwise it's
-  only ever given a current term that all of those terms lead to.
-- A `ref` finds no term but its own, and a label finds every term with a label that matches. When two labels match is
-  only tested.
+- A tag is left as it was if the vocabulary gives its `ref` two different successors, whatever those are.
+- It's also left if any term that it was found to mean is split, or has replacements that lead to a split.
+  Otherwise it's only ever given a current term that all of those terms lead to.
+- A `ref` finds no term but its own, and a label finds every term with a label that matches. When two labels match, and
+  that a label finds no other terms, is only tested.
 - Following replacements always ends, even if they form a loop.
 
 **Moving up**
-- Without `--broaden`, no tag moves up. With it, only a tag that would be queued for "no successor" can, and it otherwise
-  stays queued for that, unless a row settles it.
+- A tag only moves up with `--broaden`, if it would be queued for "no successor" and no row governs it. If such a tag
+  doesn't move, it stays queued for the same problem.
 - A tag that moves up gets a current term that every term it was found to mean leads to, by replacements and broader
   links. It passes no split, and only moves up from a retired term with no successor and one broader term.
-- Its detail ends with `(moved up)`. Looking for the way up always ends.
-- That a tag moves up whenever it can, that changes.csv has a line with that detail, and the count are only tested.
+- Its detail for changes.csv ends with `(moved up)`.
+- Looking for the way up always ends.
 
 **Foreign tags**
 - Whatever the sheet says, a foreign tag is queued, is never changed or removed, and never causes a removal.
@@ -135,29 +138,33 @@ They mostly say what never happens to a tag. That it's replaced or removed whene
 - That other tags with a `scheme` are still updated, and that each scheme has its own item, is only tested.
 
 **The sheet**
-- If a sheet is accepted, each row that was read is kept with its number and its decision, and none is made up.
+- If a sheet is accepted, each row that has a decision is kept with its number, and none is made up. A sheet without
+  decisions decides nothing.
 - A tag that would be queued, and isn't foreign, is governed by its object's row, or else by the general one. It's
   removed, given a term or left queued just as that row says. If there's none, it stays queued or moves up. No other tag
   is governed.
-- A settled tag's detail ends with that row. That changes.csv has a line with that detail is only tested.
-- A row is skipped just if its decision is blank, and with no rows left an update starts from the same as with no sheet.
-- Reading the CSV, when tags are alike, the `<URI>` in a decision and the list of bad rows are only tested.
+- A settled tag's detail for changes.csv ends with that row's number.
+- What a row means is only tested: which object it names, which tags are alike to it, and which current term its label
+  or `<URI>` stands for. So is which rows are bad or unused.
 
 **Removing redundant tags,** whatever the sheet says
-- If a tag is removed, the object keeps a tag that's at or under its term (or that term's replacement, if it's retired,
-  or the term that it moved up to or the curator gave it), and so under every broader term of it too.
-- A tag is only removed for a kept tag that has the same term, or leads to it by broader links between current terms,
-  none of which is on a loop of the links that were read. Neither tag needed a link inside a loop to move up.
+- If a tag is removed as redundant, the object is still found under its term, and under every broader term of that.
+  This goes by the term that the tag has once it's replaced, moved up or settled. So an object may no longer be found
+  under a retired term's broader terms.
+- A tag is only redundant if a kept tag has the same term, or leads to it by broader links between current terms, none
+  of which is on a loop. Neither tag needed a link inside a loop to move up.
 
 **The queue**
-- It has one item for each problem that blocks a tag and each fault that the audit found, and no others. It's in order
-  of how many objects each item lists. A loop always counts as a fault. Which other findings do is only tested.
-- An item lists each object that it affects once, and no other. Those are the objects with a tag that it blocks, or else
-  those that keep a term at or below its bad link, or a term with its bad label.
+- It has one item for each problem that blocks a tag and each fault that the audit found, and no others, with the most
+  objects first.
+- Every loop that the audit finds counts as a fault. That it finds every loop and shows it in full is only tested, as
+  are its other faults.
+- An item counts each object that it affects once, and no other. Those are the objects with a tag that it blocks, or
+  else those that keep a term at or below its bad link, or a term with its bad label.
 
 **The output**
-- Every edit is what was decided for its tag, and every tag that has to change has an edit.
-- What's passed on to be saved as records.xml is the file that was made with those edits and passed the checks below.
+- Python is asked to make every change that was decided for a tag, and no other.
+- The file that's handed on to be saved as records.xml is the one that Python made, and has passed the checks below.
 - Nothing is written but the output folder, and only once the revised records have been made without a failure. The
   library that creates it is never asked to replace a folder that has files in it.
 
