@@ -58,3 +58,85 @@ Each of these was seen, and follows a ticket, README.md or NOTES.md, but could h
 The owner has already accepted these, which are still so: a mistyped `replaces` can hide a split, an id that Excel turns
 into a date falls to the general row (even a `remove`), a misplaced `topConceptOf` can make a label seem clear, and an
 object leaves its retired term's broader terms. NOTES.md's two open questions behave as it says.
+
+## 2027-01-08, second review, at b99dc23
+Three more bugs, of which the first gives tags a wrong term. The code hasn't changed, so the two above are still open.
+
+### What was tried
+All on the built program, and where the first review didn't look:
+- 600 drawn vocabularies, each written plainly and again as shuffled RDF/XML with relative URIs, entities, attributes,
+  repeated links and quoted examples. Both gave the same records and totals, every loop had every link, and the reports
+  agreed with one another.
+- Updating each of those results again, which changed nothing. Using a sheet on the revised records instead of the
+  originals differed in two, both with `--broaden` along a loop (case 8).
+- Misspelled properties, mixed content, two schemes in one file, another thesaurus's concepts inside ours, SKOS-XL, DTD
+  defaults, a hierarchy 100,000 deep, and stale or mangled sheets.
+- Odd options, folder names and environments, an input that's replaced during a run, and runs that are killed. None left
+  half a folder. If just Python's process is killed, or under `ulimit -f 200`, the program panics with exit 101, not 2.
+- 50,000 terms in 42 languages with 40 notes each (39 s, 6 GB), 30 generations of terms with the same labels (17 s),
+  100,000 terms with two parents each (14 s), and 40 images of 5 MB in attributes (11 s).
+
+### Bugs
+**1. A miswritten `isReplacedBy` hides a split, and nothing warns of it.** Change one letter in the example:
+
+    sed '/isReplacedBy.*term:6/s/isReplacedBy/isreplacedBy/' example/vocabulary.xml > tmp/slip.xml
+    tmp/main update tmp/slip.xml example/records.xml --out tmp/slip
+
+Or spell it properly, but put this in place of schaal's two links:
+
+    <dcterms:isReplacedBy>term:5 <rdf:Description rdf:about="term:6"/></dcterms:isReplacedBy>
+
+- Right: the file is refused, or BK-202 and BK-203 stay queued. README.md says that vocabularies with miswritten links
+  "have to be refused or read as they were meant", and SPEC.md that a split term is never replaced automatically. Dublin
+  Core has no `isreplacedBy`, and the second file isn't valid RDF/XML. The accepted exceptions are a mistyped URI in
+  `replaces` and text beside an `rdf:resource`, and these are neither.
+- Seen: exit 0, and both objects become a weegschaal, or with the second file a dienschaal. The audit has no fault or
+  note about schaal at all.
+
+**2. An empty `--out` folder loses its group, and that group's right to write.** With a umask of 022:
+
+    mkdir tmp/shared; chgrp staff tmp/shared; chmod 2770 tmp/shared
+    tmp/main update example/vocabulary.xml example/records.xml --out tmp/shared
+
+- Right: the folder stays `drwxrws--- root staff`, or is refused. README.md allows an empty folder, and this is how one
+  is set up for just the curators, who have to fill in its sheet.
+- Seen: exit 0, and it's `drwxr-x--- root root`. By those permissions the curators can't open it, and the default group
+  of whoever ran the update can read the records.
+
+**3. Commenting out most of a large export takes minutes.** This has one record, and 150,000 more in a comment (310 MiB),
+as someone might leave it for a quick trial:
+
+    python3 -c 'r = "<record><note>" + "tekst " * 350 + "</note><subject ref=\"term:3\"/></record>\n"; print(
+      "<records>", r, "<!--", r * 150_000, "--></records>")' > tmp/trial.xml
+    tmp/main update example/vocabulary.xml tmp/trial.xml --out tmp/trial
+
+- Right: seconds. Updating all 150,001 records takes 13 s, and ElementTree reads this file in 1.2 s.
+- Seen: the right answer after 159 s. A comment of 98 MiB takes 22 s, so only very large files suffer.
+
+### For the owner to decide
+Each of these was seen. None is clearly against the rules, but each could hurt a user. The worst is first.
+
+1. **A tag's `scheme` doesn't limit its match.** Say the file has a scheme for places and one for objects, and only the
+   latter has "huizen", retired for "woningen". Then `<subject scheme="s:plaatsen">Huizen</subject>`, the town, becomes
+   woningen. Likewise an AAT concept that's described inside a `closeMatch` counts as ours, and tags get its URI.
+2. **The sheet can show an object with another object's label.** If molen, kerk and weegschaal all have the placeholder
+   `ref="0"`, every row says molen, as the ticket asks. A general `windmolen` then overwrites all three.
+3. **"The tag is empty" is said of tags that aren't.** `<subject uri="term:2"/>` and `<subject term="molen"/>` are alike
+   to `<subject/>`. A general `remove` deletes them all, and changes.csv shows only blank tags.
+4. **A filled row can be skipped without being named as unused,** so that a general `remove` takes its tag. That happens
+   if it has semicolons in a sheet with commas, or if its whole line is in quotes. Given `--decisions` twice, `update`
+   silently skips the whole first sheet.
+5. **What stands before a decision's `<URI>` isn't checked.** `weegschaal <term:6>` gives dienschaal, and
+   `later <term:7>` gives aardewerk.
+6. **Other ways of stating links and labels are passed over.** A second successor in `dc:isReplacedBy` hides a split, as
+   in bug 1. With `https` in the dcterms namespace, `--broaden` moves a split term's tags up. A second "bank" in SKOS-XL,
+   or in the language `und`, doesn't stop a Dutch tag from being linked to the first.
+7. **`replaces` outweighs `owl:deprecated` false.** If weegschaal took over only part of schaal, and schaal says that it's
+   still current, every schaal becomes a weegschaal. The audit doesn't note the conflict.
+8. **Over two runs, a move along a loop can lead to a removal.** Say unster moves up along a loop to weegschaal, and the
+   curator then settles the object's other tag as instrument, which is above that. It's removed as redundant. One run
+   with the same sheet keeps it, and queues unster. This bears on NOTES.md's second open question.
+9. **A row for "record 1" goes by position alone.** If a new export has another schaal first, that one gets the
+   decision, though the row's title is different.
+10. **Wording goes with a tag.** Of a Dutch and an English tag for one term, only the first stays. A bare `ref` removes a
+    later "windmolen De Zwaan" with the same `ref`. A tag inside a title turns "Twee wiekenmolens" into "Twee windmolen".
