@@ -1,11 +1,7 @@
 # Notes
 
 ## Open questions
-- **Should `--broaden` move a tag up from a split term?** Such a tag is stuck at a retired term too, but moving it would
-  replace that term automatically, against SPEC.md and rule 2. So it stays queued, as does one that meets a split on its
-  way up, or whose label is ambiguous.
-- **May a tag that moves up along a broader loop be removed, or remove another?** That removal would rest on the loop,
-  against rule 3. So such a tag stays queued in just the objects where that would happen, and moves up in the others.
+None.
 
 ## Rules that always hold
 1. Whatever the sheet says, removing a redundant tag never stops an object from being found under that broader term.
@@ -87,7 +83,7 @@
 - A tag whose way up comes back to a term that it has passed stays queued.
 - A tag whose way up takes a link inside a broader loop moves last, in its record's order. It stays queued if its new
   term is the same as, implies or is implied by that of a tag that's kept, unless either is qualified. A link that only
-  leads into a loop doesn't hold a tag back.
+  leads into a loop doesn't hold a tag back. Only that run counts: in a later one, a tag that has moved is like any other.
 
 **The records file**
 - Each `<record>` is one object, even if ids repeat. One without an id is called by its position, as in "record 2".

@@ -62,7 +62,7 @@ fn misplaced_element(statement: Statement) -> Str? {
   if property_of(statement) != :class { return none }
   property = try property_named(statement.object)
 
-  // Whether to refuse these too is an open question in NOTES.md.
+  // The owner has chosen to have these two ignored.
   if property is :top_concept_of | :has_top_concept { none } else { property.local_name }
 }
 
