@@ -112,8 +112,11 @@ test "a vocabulary that can't be used exits with 2" with scenarios {
 fn expect_refusal(body: Str, message: Str) {
   with_vocabulary("", () => {
     write_file("terms", skos_file(body))
-    expect run_command("audit terms")
-      == CommandResult { exit_code: 2, stderr: "thesaurus: terms: {message}\n" }
+    write_file("records", "<records/>")
+    for command in ["audit terms", update_command] {
+      expect run_command(command)
+        == CommandResult { exit_code: 2, stderr: "thesaurus: terms: {message}\n" }
+    }
   })
 }
 
@@ -547,6 +550,39 @@ test "a sheet is refused if it lacks a column or can't be read" with scenarios {
     write_file("filled", concat(["{needed_columns}\n,,caf", [0xe9], ",,remove"]))
     expect_sheet_refusal(["filled: it isn't UTF-8 text"])
   })
+}
+
+// Schaal and its two successors, with these links in schaal and in dienschaal.
+fn dishes(in_schaal: Str, in_dienschaal: Str = "") -> Text {
+  concept("t:4", "schaal", "dish", in_schaal)
+    + concept("t:5", "weegschaal", "scales")
+    + concept("t:6", "dienschaal", "serving dish", in_dienschaal)
+}
+
+const to_weegschaal = "<dct:isReplacedBy rdf:resource='t:5'/>"
+
+test "a property in the wrong case is refused" with scenarios {
+  expect_refusal(
+    dishes("{to_weegschaal}<dct:isreplacedBy rdf:resource='t:6'/>"),
+    "the property isreplacedBy in <http://purl.org/dc/terms/> has to be"
+      + " isReplacedBy in <http://purl.org/dc/terms/>",
+  )
+}
+
+test "a replaces in another namespace is refused" with scenarios {
+  link = "<dc:replaces xmlns:dc='http://purl.org/dc/elements/1.1/' rdf:resource='t:4'/>"
+  expect_refusal(
+    dishes(to_weegschaal, link),
+    "the property replaces in <http://purl.org/dc/elements/1.1/> has to be"
+      + " replaces in <http://purl.org/dc/terms/>",
+  )
+}
+
+test "a link with both text and an element is refused" with scenarios {
+  expect_refusal(
+    dishes("<dct:isReplacedBy>t:5 <rdf:Description rdf:about='t:6'/></dct:isReplacedBy>"),
+    "<t:4> has both text and an element in its isReplacedBy",
+  )
 }
 
 const steelyards = """
