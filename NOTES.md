@@ -6,7 +6,8 @@ None.
 ## Rules that always hold
 1. Whatever the sheet says, removing a redundant tag never stops an object from being found under that broader term.
 2. A term with several successors is never replaced automatically, and nor is a label that could mean several terms.
-   Such a label is never linked either, however the terms' types or languages are written under the rules below.
+   Such a label is never linked either. That holds however the terms' links, types or languages are written under
+   README.md's rules and those below.
 3. A loop is never used to justify a removal.
 4. Every loop is shown in full.
 5. Every tag that can't be brought up to date, and that no row settles, stays as it was, and is in the queue, which has
@@ -32,7 +33,10 @@ None.
 - A file is refused if a concept stands where RDF/XML expects a property, or a link or a label where it expects a node.
 - So is one in which a term's label is a link or has markup, unless that's `rdf:parseType="Literal"`, or its
   `owl:deprecated` isn't true, false, 1, 0 or blank. A blank one counts as false.
-- A `topConceptOf` or `hasTopConcept` at the wrong depth is ignored.
+- A miswritten property gets the file refused whatever it describes, and as an attribute too, but not inside
+  `rdf:parseType="Literal"`. The case of its namespace counts as well.
+- A `topConceptOf` or `hasTopConcept` at the wrong depth is ignored. One with both text and an element is refused, as
+  any link is.
 - A link counts whichever end states it. A scheme or a collection in a link stands as a missing term, even if a term
   `replaces` it, so a tag that names one is queued.
 - An empty `broader` or `narrower` is no link. One that says something other than a URI leads to a missing term, and so

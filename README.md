@@ -94,6 +94,14 @@ an earlier row decides the same tags for the same object.
 `prefLabel`, `altLabel`, `hiddenLabel`, `broader`, `narrower`, `topConceptOf` and `hasTopConcept`. A term is retired if
 it's `owl:deprecated` or has a successor, by its own `dcterms:isReplacedBy` or by another term's `dcterms:replaces`.
 
+Both commands refuse a vocabulary, and name the property as it's spelled, if:
+- A property differs only in case from one that the program reads.
+- One is called `isReplacedBy` or `replaces`, in any case, outside the dcterms namespace.
+- A link has both an element and text that isn't blank directly inside it.
+
+**Other misspellings are passed over, and can hide a split.** If one of schaal's two links says `isReplaceBy`, every
+schaal gets the other successor, and the audit says nothing.
+
 **The records** are `<record>` elements, as in [example/records.xml](example/records.xml). A tag is a `<subject>` in a
 record, and names its term by `ref="URI"`, or else by a label as its text.
 

@@ -4,7 +4,7 @@ import itertools
 import xml.etree.ElementTree as ET
 
 import entities
-from stet import Statement
+from stet import Document, Name, Statement
 from uris import resolve
 
 # Looking for reference cycles among millions of new objects takes much of the time, and there are none.
@@ -28,6 +28,11 @@ def uri_of(name):
     return name.removeprefix("{").replace("}", "", 1)
 
 
+def parts_of(name):
+    namespace, _, local_name = name.removeprefix("{").rpartition("}")
+    return Name(namespace, local_name)
+
+
 def scope_of(element, base, language):
     """Returns the base URI and the language that hold inside an element."""
     if XML + "base" in element.attrib:
@@ -42,11 +47,27 @@ def has_only_attributes(element):
     return any(name != RDF + "datatype" and not name.startswith(XML) for name in element.keys())
 
 
+def is_mixed(element):
+    """Whether it has both an element and text that isn't blank directly inside it."""
+    if len(element) == 0:
+        return False
+    return any(text and not text.isspace() for text in [element.text, *(child.tail for child in element)])
+
+
+class Predicates(dict):
+    """The URI for each property name that has been looked up."""
+
+    def __missing__(self, name):
+        self[name] = uri_of(name)
+        return self[name]
+
+
 class Reader:
     """Nested nodes wait in a list, so that a deep hierarchy can't overflow Python's stack."""
 
     def __init__(self, root):
         self.statements = []
+        self.predicates = Predicates()
         self.waiting = []
         self.blank_numbers = itertools.count(1)
         base, language = scope_of(root, "", "")
@@ -58,13 +79,13 @@ class Reader:
             self.read_attributes(element, subject, base, language)
             for child in element:
                 self.read_property(child, subject, *scope_of(child, base, language))
-        return self.statements
+        return Document(self.statements, [parts_of(name) for name in self.predicates])
 
-    def add(self, subject, predicate, node):
-        self.statements.append(Statement(subject, predicate, node, False, ""))
+    def add(self, subject, predicate, node, mixed=False):
+        self.statements.append(Statement(subject, predicate, node, False, "", mixed))
 
-    def add_literal(self, subject, predicate, text, language):
-        self.statements.append(Statement(subject, predicate, text, True, language))
+    def add_literal(self, subject, predicate, text, language, mixed=False):
+        self.statements.append(Statement(subject, predicate, text, True, language, mixed))
 
     def blank_name(self, element):
         # An rdf:nodeID can't begin with a digit, so it never meets one of these numbers.
@@ -86,13 +107,14 @@ class Reader:
 
     def read_attributes(self, element, subject, base, language):
         for name, value in element.attrib.items():
+            predicate = self.predicates[name]
             if name == RDF + "type":
-                self.add(subject, uri_of(name), resolve(base, value))
+                self.add(subject, predicate, resolve(base, value))
             elif name.startswith("{") and not name.startswith((RDF, XML)):
-                self.add_literal(subject, uri_of(name), value, language)
+                self.add_literal(subject, predicate, value, language)
 
     def read_property(self, element, subject, base, language):
-        predicate = uri_of(element.tag)
+        predicate = self.predicates[element.tag]
         parse_type = element.get(RDF + "parseType")
         if RDF + "resource" in element.attrib:
             target = resolve(base, element.get(RDF + "resource").strip())
@@ -101,16 +123,18 @@ class Reader:
             self.read_nodes(element, subject, predicate, base, language)  # There should be none.
         elif parse_type == "Resource" or RDF + "nodeID" in element.attrib:
             target = self.blank_name(element)
-            self.add(subject, predicate, target)
+            self.add(subject, predicate, target, is_mixed(element))
             self.waiting.append((element, target, base, language))
         elif len(element) > 0 and parse_type != "Literal":
             self.read_nodes(element, subject, predicate, base, language)
         elif has_only_attributes(element) and parse_type != "Literal":
             self.add(subject, predicate, self.blank_name(element))
+            self.predicates.update((name, uri_of(name)) for name in element.keys())
         else:
-            self.add_literal(subject, predicate, "".join(element.itertext()), language)
+            self.add_literal(subject, predicate, "".join(element.itertext()), language, is_mixed(element))
 
     def read_nodes(self, element, subject, predicate, base, language):
         """Each node in a property gets a statement, so a list of successors is a split."""
+        mixed = is_mixed(element)
         for child in element:
-            self.add(subject, predicate, self.add_node(child, base, language))
+            self.add(subject, predicate, self.add_node(child, base, language), mixed)

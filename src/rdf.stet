@@ -10,8 +10,15 @@ pub data Statement {
   object: Text,
   is_literal: Bool = false,
   language: Text = "",
+  is_mixed: Bool = false,  // Its element has both another one and text directly inside it.
 }
 
+// A predicate joins these two parts, and no longer shows where they meet.
+pub data Name { namespace: Text, local_name: Text }
+
+// `property_names` has each name once, even that of an attribute that makes no statement.
+pub data Document { statements: List<Statement>, property_names: List<Name> }
+
 pub port Rdf {
-  read(xml: [u8]) readonly -> List<Statement> fails glue.LibraryError
+  read(xml: [u8]) readonly -> Document fails glue.LibraryError
 }

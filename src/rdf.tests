@@ -3,7 +3,7 @@ import url
 // Returns a line for each statement. The prefix x stands for "x:", to keep the lines short.
 fn lines_of(body: Str, root_attributes: Str = "") -> List<Text> {
   rdf = "http://www.w3.org/1999/02/22-rdf-syntax-ns#"
-  Rdf.read("<rdf:RDF xmlns:rdf='{rdf}' xmlns:x='x:' {root_attributes}>{body}</rdf:RDF>")
+  Rdf.read("<rdf:RDF xmlns:rdf='{rdf}' xmlns:x='x:' {root_attributes}>{body}</rdf:RDF>").statements
     .map(it => "{it.subject} {it.predicate.trim_prefix(rdf)} {it.object}@{it.language}")
 }
 

@@ -1,7 +1,7 @@
 // Gathers what RDF statements say about each term, whichever end of a link they state it from.
 part skos_rules
 
-import ./rdf { Statement }
+import ./rdf { Document, Name, Statement }
 import ./terms { Label, Term, TermId, tidy, usual_language }
 import ./vocabulary { Vocabulary }
 
@@ -10,18 +10,18 @@ const skos = "http://www.w3.org/2004/02/skos/core#"
 const dcterms = "http://purl.org/dc/terms/"
 const owl = "http://www.w3.org/2002/07/owl#"
 
-table Property    | namespace: Str | local_name: Str {
-  class           | rdf_syntax     | "type"
-  preferred_label | skos           | "prefLabel"
-  other_label     | skos           | "altLabel"
-  hidden_label    | skos           | "hiddenLabel"
-  broader         | skos           | "broader"
-  narrower        | skos           | "narrower"
-  top_concept_of  | skos           | "topConceptOf"
-  has_top_concept | skos           | "hasTopConcept"
-  deprecated      | owl            | "deprecated"
-  replaced_by     | dcterms        | "isReplacedBy"
-  replaces        | dcterms        | "replaces"
+table Property    | namespace: Str | local_name: Str | is_link: Bool {
+  class           | rdf_syntax     | "type"          | false
+  preferred_label | skos           | "prefLabel"     | false
+  other_label     | skos           | "altLabel"      | false
+  hidden_label    | skos           | "hiddenLabel"   | false
+  broader         | skos           | "broader"       | true
+  narrower        | skos           | "narrower"      | true
+  top_concept_of  | skos           | "topConceptOf"  | true
+  has_top_concept | skos           | "hasTopConcept" | true
+  deprecated      | owl            | "deprecated"    | false
+  replaced_by     | dcterms        | "isReplacedBy"  | true
+  replaces        | dcterms        | "replaces"      | true
 }
 
 fn property_named(uri: Str) -> Property? {
@@ -37,6 +37,8 @@ pub type Refusal =
   | misplaced(element: Text, node: Text)
   | label_without_text(term: Text)
   | unclear_deprecation(term: Text)
+  | miswritten(written: Name, meant: Name)
+  | mixed_link(element: Text, node: Text)
 
 pub fn Refusal.message(self) -> Text {
   match self {
@@ -51,6 +53,35 @@ pub fn Refusal.message(self) -> Text {
     }
     :label_without_text(term) => "<{term}> has a label that isn't plain text"
     :unclear_deprecation(term) => "<{term}> has an owl:deprecated that's neither true nor false"
+    :miswritten(written, meant) => "the property {name_text(written)} has to be {name_text(meant)}"
+    :mixed_link(element, node) => "<{node}> has both text and an element in its {element}"
+  }
+}
+
+fn name_text(name: Name) -> Text {
+  place = if name.namespace.is_empty() { "without a namespace" } else { "in <{name.namespace}>" }
+  "{name.local_name} {place}"
+}
+
+// A property that's nearly one of ours would be passed over, and could take a successor with it.
+fn check_name(written: Name) {
+  uri = written.namespace + written.local_name
+  if property_named(uri) is not none { return }
+  meant = Property.all.first_where(it => {
+    uri.equals_no_case_ascii(it.namespace + it.local_name)
+      or (it is :replaced_by | :replaces and written.local_name.equals_no_case_ascii(it.local_name))
+  }) else return
+
+  fail Refusal.miswritten(written, Name {
+    namespace: meant.namespace,
+    local_name: meant.local_name,
+  })
+}
+
+// Text beside an element isn't read, though it may name one more term.
+fn check_content(statement: Statement) {
+  if statement.is_mixed and property_of(statement) is some(property) and property.is_link {
+    fail Refusal.mixed_link(property.local_name, statement.subject)
   }
 }
 
@@ -288,13 +319,17 @@ fn scheme_uris(statements: [Statement]) -> Set<Text> {
   uris
 }
 
-// Takes the statements, so that they're freed before the vocabulary's indexes are built.
-pub fn read_vocabulary(take statements: List<Statement>) -> Vocabulary {
+// Takes the document, so that its statements are freed before the vocabulary's indexes are built.
+pub fn read_vocabulary(take document: Document) -> Vocabulary {
   claim if succeeds {
-    read_terms(old statements) returns stated and result.terms == stated
+    read_terms(old document.statements) returns stated and result.terms == stated
   }
 
-  claim if succeeds { are_stated_schemes(result.schemes, old statements) }
+  claim if succeeds { are_stated_schemes(result.schemes, old document.statements) }
+
+  for name in document.property_names { check_name(name) }
+  var statements = take document.statements
+  for statement in statements { check_content(statement) }
 
   found = read_terms(statements)
   schemes = scheme_uris(statements)

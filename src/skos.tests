@@ -1,7 +1,7 @@
 import ./rdf { Rdf }
 import ./samples { skos_file }
 
-fn terms_of(body: Str) -> List<Term> { read_terms(Rdf.read(skos_file(body))) }
+fn terms_of(body: Str) -> List<Term> { read_vocabulary(Rdf.read(skos_file(body))).terms }
 
 test "a link counts once, whichever ends state it" {
   body = """

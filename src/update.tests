@@ -121,13 +121,13 @@ fn check_against_model(
 ) {
   var rng = random.new(seed)
   var expected = Model { facts: among_concepts(concepts, drawn, edit rng), lines }
-  statements = Rdf.read(vocabulary_xml(expected.facts, edit rng))
+  document = Rdf.read(vocabulary_xml(expected.facts, edit rng))
   if not nodes.any(node => expected.is_term(node)) {
-    expect skos.read_terms(statements) fails skos.Refusal.no_terms
+    expect skos.read_vocabulary(document) fails skos.Refusal.no_terms
     return
   }
 
-  vocabulary = skos.read_vocabulary(statements)
+  vocabulary = skos.read_vocabulary(document)
   check_audit(vocabulary, expected.findings())
 
   xml = records_xml(objects, edit rng)
