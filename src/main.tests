@@ -585,6 +585,33 @@ test "a link with both text and an element is refused" with scenarios {
   )
 }
 
+fn listed(link: Str, list: Str, uris: [Str]) -> Text {
+  members = uris.map(uri => "<rdf:li rdf:resource='{uri}'/>").join("")
+  "<{link}><{list}>{members}</{list}></{link}>"
+}
+
+test "successors in a bag are a split" with scenarios {
+  expect_audit(dishes(listed("dct:isReplacedBy", "rdf:Bag", ["t:5", "t:6"])), 0, [
+    "note: split term: schaal <t:4> was split into weegschaal <t:5>; dienschaal <t:6>",
+    "2 current terms, 1 retired, 0 faults",
+  ])
+}
+
+test "an update follows the members of any kind of list" with scenarios {
+  links = listed("broader", "rdf:Bag", ["t:2"]) + listed("dct:replaces", "rdf:Seq", ["t:7"])
+  body = dishes(listed("dct:isReplacedBy", "rdf:Alt", ["t:5", "t:6"]))
+    + "<Concept rdf:about='t:5'>{links}</Concept>"
+    + concept("t:2", "meetinstrument", "measuring instrument")
+    + concept("t:7", "balans", "balance")
+  totals = [
+    "2 objects, 3 tags: 0 unchanged, 0 linked, 1 replaced, 1 removed, 1 queued",
+    "1 item for the curator",
+  ]
+  expect_update(body, numbered([refs("t:4"), refs("t:7 t:2")]), totals, [
+    `"1","1","split term","schaal <t:4> was split into weegschaal <t:5>; dienschaal <t:6>","A-1"`,
+  ])
+}
+
 const steelyards = """
   t:1 nl=voorwerp en=object; t:2 ^t:1 nl=meetinstrument en=instrument;
   t:3 ^t:2 nl=weegschaal en=scales; t:4 ^t:3 retired nl=unster; t:11 ^t:1 nl=lepel en=spoon;
