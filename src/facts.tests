@@ -74,15 +74,43 @@ fn description(node: Node, body: Str) -> Text {
 }
 
 // RDF/XML has several ways to write one link.
-fn link_xml(from: Node, name: Str, to: Node, edit rng: random.Rng) -> Text {
-  description(from, match rng.below(6) {
+fn property_xml(name: Str, to: Node, edit rng: random.Rng) -> Text {
+  match rng.below(6) {
     0 => "<{name} rdf:resource='{uri_for(to)}'/>"
     1 => "<{name}> {uri_for(to)} </{name}>"
     2 => "<{name}>{description(to, "")}</{name}>"
     3 => "<{name} rdf:resource=' {uri_for(to)} '/>"
     4 => "<{name}><rdf:Description rdf:about=' {uri_for(to)} '/></{name}>"
     else => "<{name} rdf:parseType='Collection'>{description(to, "")}</{name}>"
-  })
+  }
+}
+
+// Returns one property with all the targets in a list, of which a member may be a list again.
+pub fn list_xml(name: Str, targets: [Node], edit rng: random.Rng) -> Text {
+  var members = "<note>no member</note>"
+  for at, to in targets {
+    member: Text = if rng.below(3) == 0 { "rdf:_{at + 1}" } else { "rdf:li" }
+    is_list = rng.below(6) == 0
+    members.add(
+      if is_list { list_xml(member, [to], edit rng) } else { property_xml(member, to, edit rng) }
+    )
+  }
+
+  class = ["Bag", "Seq", "Alt"][rng.below(3)]
+  if rng.below(4) > 0 {
+    return "<{name}> <rdf:{class}>{members}</rdf:{class}> </{name}>"
+  }
+
+  typed = "<rdf:type rdf:resource='http://www.w3.org/1999/02/22-rdf-syntax-ns#{class}'/>"
+  "<{name} rdf:parseType='Resource'>{members}{typed}</{name}>"
+}
+
+fn link_xml(from: Node, name: Str, to: Node, edit rng: random.Rng) -> Text {
+  is_list = name is not ("topConceptOf" | "hasTopConcept") and rng.below(4) == 0
+  description(
+    from,
+    if is_list { list_xml(name, [to], edit rng) } else { property_xml(name, to, edit rng) },
+  )
 }
 
 fn name_xml(name: Name, spelling: Spelling) -> Text {

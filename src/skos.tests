@@ -1,3 +1,5 @@
+import random
+import ./facts { Node, list_xml, uri_for }
 import ./rdf { Rdf }
 import ./samples { skos_file }
 
@@ -173,4 +175,42 @@ test "markup is accepted in a note, and in a label that's declared a literal" {
 test "a broader link with a misspelled attribute isn't taken for an empty one" {
   found = terms_of(`<Concept rdf:about="a"><broader resource="b"/><narrower about="c"/></Concept>`)
   expect found.map(it => it.status) == [:current, :missing, :missing]
+}
+
+const listing_links: List<Text> = ["broader", "narrower", "dct:isReplacedBy", "dct:replaces"]
+
+fn terms_with(links: Str) -> List<Term> {
+  terms_of("<Concept rdf:about='term:0'>{links}</Concept>")
+}
+
+test "a list reads as a link to each of its members, in their place" (
+  first: Node,
+  others: List<Node>,
+  seed: u64,
+) {
+  var rng = random.new(seed)
+  members: List<Node> = [first] + others
+  for name in listing_links {
+    plain = members.map(to => "<{name} rdf:resource='{uri_for(to)}'/>").join("")
+    last = "<{name} rdf:resource='last'/>"
+    expect terms_with(list_xml(name, members, edit rng) + last) == terms_with(plain + last)
+  }
+}
+
+test "a list that's empty, has a URI or stands elsewhere is a missing term" {
+  member = "<rdf:li rdf:resource='b'/>"
+  (link, uri) = each(
+    ("<broader><rdf:Bag/></broader>", "_:1"),
+    ("<broader><rdf:Bag rdf:about='list'>MEMBER</rdf:Bag></broader>", "list"),
+    ("<broader><rdf:Seq rdf:ID='list'>MEMBER</rdf:Seq></broader>", "#list"),
+    ("<broader><rdf:Description>MEMBER</rdf:Description></broader>", "_:1"),
+    ("<broader rdf:nodeID='n'/><note><rdf:Bag rdf:nodeID='n'>MEMBER</rdf:Bag></note>", "_:n"),
+  )
+  expect terms_with(link.replace("MEMBER", member))[1..] == [Term { uri, status: :missing }]
+}
+
+test "a list of top concepts makes no terms" {
+  top = "<rdf:Description rdf:about='b'><prefLabel>bank</prefLabel></rdf:Description>"
+  expect terms_with("<hasTopConcept><rdf:Bag><rdf:li>{top}</rdf:li></rdf:Bag></hasTopConcept>").size
+    == 1
 }

@@ -49,6 +49,31 @@ test "no slip in a link lets a split term be replaced" {
     is [:queue(:split(_))]
 }
 
+test "no slip in a list lets a split term be replaced" {
+  slip = each(
+    "<rdf:Bag>FIRST http://m/b</rdf:Bag>",
+    "<rdf:Bag>FIRST</rdf:Bag>http://m/b",
+    "<rdf:Bag>FIRST</rdf:Bag><rdf:li rdf:resource='b'/>",
+    "<rdf:Bag>FIRST<li rdf:resource='b'/></rdf:Bag>",
+    "<rdf:Bag>FIRST<rdf:LI rdf:resource='b'/></rdf:Bag>",
+    "<rdf:Bag>FIRST<rdf:li resource='b'/></rdf:Bag>",
+    "<rdf:Bag>FIRST<rdf:li/></rdf:Bag>",
+    "<rdf:Bag>FIRST<Concept rdf:about='b'/></rdf:Bag>",
+    "<rdf:Bag>FIRST<dct:isReplacedBy rdf:resource='b'/></rdf:Bag>",
+    "<rdf:Bag rdf:_2='http://m/b'>FIRST</rdf:Bag>",
+    "<rdf:Bag><rdf:li>http://m/b <rdf:Description rdf:about='a'/></rdf:li></rdf:Bag>",
+    "<rdf:Bag><rdf:li>http://m/b <rdf:Bag>FIRST</rdf:Bag></rdf:li></rdf:Bag>",
+  )
+  list = slip.replace("FIRST", "<rdf:li rdf:resource='a'/>")
+  body = """
+    <Concept rdf:about='a'/> <Concept rdf:about='b'/>
+    <Concept rdf:about='old'><dct:isReplacedBy>{list}</dct:isReplacedBy></Concept>
+    """
+  vocabulary = vocabulary_unless_refused(body) else return
+  expect revision.decide(vocabulary, Rulings.empty(), "A", [Tag { uri: "http://m/old" }])
+    is [:queue(:split(_))]
+}
+
 test "a label is never read as anything but its words" {
   slip = each(
     "<LABEL>wind<i>molen</i></LABEL>",
