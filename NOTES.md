@@ -41,6 +41,10 @@ None.
   `replaces` it, so a tag that names one is queued.
 - An empty `broader` or `narrower` is no link. One that says something other than a URI leads to a missing term, and so
   does such an `isReplacedBy`, or an empty one.
+- A list's members are its `rdf:li`s and numbered ones such as `rdf:_2`, in the file's order. Each is read or refused as
+  the link itself would be, so it may be a list again.
+- A list that's empty, has its own URI or isn't inside the link is what the link leads to, and its members don't count.
+  One that has text or another namespace's `li` among its members counts beside them, so that no split is hidden.
 - Text beside an `rdf:resource` is ignored. Under an `xml:base`, `rdf:resource=""` is a link to that base, as in RDF.
 - A term that the vocabulary no longer describes still counts as retired if another term `replaces` it, and has any
   labels that the file still gives it. If it has none, or only blank ones, the audit notes it, even if other links lead

@@ -93,6 +93,8 @@ an earlier row decides the same tags for the same object.
 **The vocabulary** is RDF/XML, as in [example/vocabulary.xml](example/vocabulary.xml). The program reads SKOS's
 `prefLabel`, `altLabel`, `hiddenLabel`, `broader`, `narrower`, `topConceptOf` and `hasTopConcept`. A term is retired if
 it's `owl:deprecated` or has a successor, by its own `dcterms:isReplacedBy` or by another term's `dcterms:replaces`.
+In a `broader`, `narrower`, `isReplacedBy` or `replaces`, each member of a nested `rdf:Bag`, `rdf:Seq` or `rdf:Alt`
+counts as a link of its own.
 
 Both commands refuse a vocabulary, and name the property as it's spelled, if:
 - A property differs only in case from one that the program reads.

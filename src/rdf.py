@@ -13,6 +13,7 @@ gc.disable()
 RDF_URI = "http://www.w3.org/1999/02/22-rdf-syntax-ns#"
 RDF = "{" + RDF_URI + "}"
 XML = "{http://www.w3.org/XML/1998/namespace}"
+MEMBERS = (RDF + "li", RDF + "_")
 
 
 def read(xml):
@@ -54,6 +55,13 @@ def is_mixed(element):
     return any(text and not text.isspace() for text in [element.text, *(child.tail for child in element)])
 
 
+def has_stray_member(element):
+    """Whether something in a node looks like a member of a list, but isn't one."""
+    return is_mixed(element) or any(
+        child.tag != RDF + "li" and child.tag.rpartition("}")[2].lower() == "li" for child in element
+    )
+
+
 class Predicates(dict):
     """The URI for each property name that has been looked up."""
 
@@ -79,13 +87,16 @@ class Reader:
             self.read_attributes(element, subject, base, language)
             for child in element:
                 self.read_property(child, subject, *scope_of(child, base, language))
+            if subject.startswith("_:") and has_stray_member(element):
+                # It stands as a member without a URI, or a list of two successors would seem to have one.
+                self.add(subject, RDF_URI + "li", subject)
         return Document(self.statements, [parts_of(name) for name in self.predicates])
 
-    def add(self, subject, predicate, node, mixed=False):
-        self.statements.append(Statement(subject, predicate, node, False, "", mixed))
+    def add(self, subject, predicate, node, nested=False, mixed=False):
+        self.statements.append(Statement(subject, predicate, node, False, "", nested, mixed))
 
     def add_literal(self, subject, predicate, text, language, mixed=False):
-        self.statements.append(Statement(subject, predicate, text, True, language, mixed))
+        self.statements.append(Statement(subject, predicate, text, True, language, False, mixed))
 
     def blank_name(self, element):
         # An rdf:nodeID can't begin with a digit, so it never meets one of these numbers.
@@ -110,7 +121,7 @@ class Reader:
             predicate = self.predicates[name]
             if name == RDF + "type":
                 self.add(subject, predicate, resolve(base, value))
-            elif name.startswith("{") and not name.startswith((RDF, XML)):
+            elif name.startswith(MEMBERS) or (name.startswith("{") and not name.startswith((RDF, XML))):
                 self.add_literal(subject, predicate, value, language)
 
     def read_property(self, element, subject, base, language):
@@ -123,7 +134,7 @@ class Reader:
             self.read_nodes(element, subject, predicate, base, language)  # There should be none.
         elif parse_type == "Resource" or RDF + "nodeID" in element.attrib:
             target = self.blank_name(element)
-            self.add(subject, predicate, target, is_mixed(element))
+            self.add(subject, predicate, target, nested=len(element) > 0, mixed=is_mixed(element))
             self.waiting.append((element, target, base, language))
         elif len(element) > 0 and parse_type != "Literal":
             self.read_nodes(element, subject, predicate, base, language)
@@ -137,4 +148,4 @@ class Reader:
         """Each node in a property gets a statement, so a list of successors is a split."""
         mixed = is_mixed(element)
         for child in element:
-            self.add(subject, predicate, self.add_node(child, base, language), mixed)
+            self.add(subject, predicate, self.add_node(child, base, language), nested=True, mixed=mixed)

@@ -10,11 +10,14 @@ pub data Statement {
   object: Text,
   is_literal: Bool = false,
   language: Text = "",
-  is_mixed: Bool = false,  // Its element has both another one and text directly inside it.
+  is_nested: Bool = false,  // The object is described inside its element.
+  is_mixed: Bool = false,   // Its element has both another one and text directly inside it.
 }
 
 // A predicate joins these two parts, and no longer shows where they meet.
 pub data Name { namespace: Text, local_name: Text }
+
+pub fn Name.uri(self) -> Text { @namespace + @local_name }
 
 // `property_names` has each name once, even that of an attribute that makes no statement.
 pub data Document { statements: List<Statement>, property_names: List<Name> }

@@ -1,5 +1,5 @@
 // Gathers what RDF statements say about each term, whichever end of a link they state it from.
-part skos_rules
+part skos_lists, skos_rules
 
 import ./rdf { Document, Name, Statement }
 import ./terms { Label, Term, TermId, tidy, usual_language }
@@ -65,17 +65,18 @@ fn name_text(name: Name) -> Text {
 
 // A property that's nearly one of ours would be passed over, and could take a successor with it.
 fn check_name(written: Name) {
-  uri = written.namespace + written.local_name
-  if property_named(uri) is not none { return }
-  meant = Property.all.first_where(it => {
-    uri.equals_no_case_ascii(it.namespace + it.local_name)
-      or (it is :replaced_by | :replaces and written.local_name.equals_no_case_ascii(it.local_name))
-  }) else return
+  known = Property.all.map(it => Name { namespace: it.namespace, local_name: it.local_name })
+    + [Name { namespace: rdf_syntax, local_name: "li" }]
+  if known.first_where(name => is_slip_for(written, name)) is some(meant) {
+    fail Refusal.miswritten(written, meant)
+  }
+}
 
-  fail Refusal.miswritten(written, Name {
-    namespace: meant.namespace,
-    local_name: meant.local_name,
-  })
+fn is_slip_for(written: Name, meant: Name) -> Bool {
+  if written.uri() == meant.uri() { return false }
+  written.uri().equals_no_case_ascii(meant.uri())
+    or (meant.local_name is "isReplacedBy" | "replaces"
+      and written.local_name.equals_no_case_ascii(meant.local_name))
 }
 
 // Text beside an element isn't read, though it may name one more term.
@@ -322,13 +323,14 @@ fn scheme_uris(statements: [Statement]) -> Set<Text> {
 // Takes the document, so that its statements are freed before the vocabulary's indexes are built.
 pub fn read_vocabulary(take document: Document) -> Vocabulary {
   claim if succeeds {
-    read_terms(old document.statements) returns stated and result.terms == stated
+    read_terms(with_lists_unpacked(old document.statements)) returns stated
+      and result.terms == stated
   }
 
   claim if succeeds { are_stated_schemes(result.schemes, old document.statements) }
 
   for name in document.property_names { check_name(name) }
-  var statements = take document.statements
+  var statements = with_lists_unpacked(take document.statements)
   for statement in statements { check_content(statement) }
 
   found = read_terms(statements)

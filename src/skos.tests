@@ -139,7 +139,8 @@ test "an empty hasTopConcept names nothing, and a misplaced one isn't refused" {
 test "a replacement that doesn't name the old term is refused, since it could hide a split" {
   link = each(
     `<dct:replaces resource="old"/>`,
-    `<dct:replaces><rdf:Bag><rdf:li rdf:resource="old"/></rdf:Bag></dct:replaces>`,
+    `<dct:replaces><rdf:Bag><rdf:li resource="old"/></rdf:Bag></dct:replaces>`,
+    "<dct:replaces><rdf:Bag/></dct:replaces>",
   )
   body = """
     <Concept rdf:about="a"><dct:replaces rdf:resource="old"/></Concept>

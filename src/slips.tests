@@ -113,6 +113,7 @@ const dcterms = "http://purl.org/dc/terms/"
 
 table Known       | namespace: Str                   | local_name: Str {
   class           | "http://www.w3.org/1999/02/22-rdf-syntax-ns#" | "type"
+  member          | "http://www.w3.org/1999/02/22-rdf-syntax-ns#" | "li"
   preferred_label | core                             | "prefLabel"
   other_label     | core                             | "altLabel"
   hidden_label    | core                             | "hiddenLabel"
