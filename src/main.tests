@@ -521,6 +521,15 @@ test "a sheet is refused if its terms would be queued" with scenarios {
   ]))
 }
 
+test "a sheet is refused if a decision names two terms" with scenarios {
+  with_sheet(pharmacy, [needed_columns, "A-1,t:4,,,weegschaal <t:5>; dienschaal <t:6>"], () => {
+    expect_sheet_refusal([
+      "filled has bad rows:",
+      `row 2: "weegschaal <t:5>; dienschaal" isn't a label of dienschaal <t:6>`,
+    ])
+  })
+}
+
 test "a sheet is refused if an object names several records" with scenarios {
   objects = `<record id="E-1"><subject ref="t:4">schaal</subject></record>`.repeat(2)
   with_sheet(objects, [needed_columns, "E-1,t:4,,,weegschaal"], () => {
