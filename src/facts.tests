@@ -187,7 +187,7 @@ pub fn records_xml(objects: [List<Subject>], edit rng: random.Rng) -> Text {
   xml + "</records>"
 }
 
-pub type Choice = remove | later | uri(Node) | label(Word)
+pub type Choice = remove | later | uri(Node) | label(Word) | both(Word, Node)
 
 // A row of the curator's sheet. It's a general one if `object` is none.
 pub data Line { object: Size?, subject: Subject, choice: Choice }
@@ -204,7 +204,8 @@ pub fn sheet_csv(lines: [Line]) -> Text {
       match line.choice {
         :remove => "Remove"
         :later => "later"
-        :uri(node) => "cafe <{uri_for(node)}>"
+        :uri(node) => "<{uri_for(node)}>"
+        :both(word, node) => "{word.written} <{uri_for(node)}>"
         :label(word) => word.written
       },
     ]

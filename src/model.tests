@@ -163,16 +163,24 @@ fn Model.chosen(self, choice: Choice) -> Outcome? {
   match choice {
     :remove => :gone
     :later => none
-    :uri(node) => @outcome(Subject { uri: node })
+    :uri(node) | :both(_, node) => @outcome(Subject { uri: node })
     :label(word) => @outcome(Subject { uri: none, word })
   }
+}
+
+fn Model.disagrees(self, choice: Choice) -> Bool {
+  choice is :both(word, node)
+    and word.key != ""
+    and not @names(node).any(name => name.word.key == word.key)
 }
 
 pub fn Model.bad_rows(self) -> List<Int> {
   var rows = List<Int>()
   for at, line in @lines {
     if not is_filled(line) { continue }
-    if @chosen(line.choice) is some(:blocked(_)) or @line_for(line.object, line.subject) != at {
+    if @chosen(line.choice) is some(:blocked(_))
+        or @disagrees(line.choice)
+        or @line_for(line.object, line.subject) != at {
       rows.push(at + 2)
     }
   }

@@ -1,9 +1,10 @@
 // What the curator has decided, and which row governs a tag.
+import unicode
 import ./meaning { resolve }
 import ./records { Record, Tag, object_name }
 import ./sheet { Likeness, Row, likeness }
 import ./succession { Outcome }
-import ./terms { TermId }
+import ./terms { TermId, label_key }
 import ./vocabulary { Vocabulary }
 
 pub type Verdict = remove | later | term(TermId)
@@ -25,6 +26,11 @@ pub fn Rulings.new(vocabulary: Vocabulary, records: [Record], rows: [Row]) -> Ru
   // No row is lost or overwritten by another, and no ruling is made up.
   claim if succeeds {
     every row in rows { has_row(vocabulary, result.by_scope, row) }
+  }
+
+  // No decision names one term in words and another by its URI.
+  claim if succeeds {
+    every row in rows { is_consistent(vocabulary, row.decision) }
   }
 
   claim if succeeds {
@@ -79,6 +85,22 @@ spec fn says(vocabulary: Vocabulary, decision: Str, verdict: Verdict) -> Bool {
   if decision.equals_no_case_ascii("later") { return verdict == :later }
   :term(term) = verdict else return false
   if look_up(vocabulary, decision) returns outcome { outcome == :current(term) }
+}
+
+spec fn is_consistent(vocabulary: Vocabulary, decision: Str) -> Bool {
+  if decision.strip_suffix(">") is some(rest)
+      and rest.cut_last('<') is (words, some(uri))
+      and not unicode.trim(words).is_empty()
+      and not uri.trim().is_empty() {
+    any term in vocabulary.terms {
+      term.uri == uri.trim()
+        and any label in term.labels { match_as_labels(label.text, unicode.trim(words)) }
+    }
+  }
+}
+
+spec fn match_as_labels(one: Str, other: Str) -> Bool {
+  if label_key(one) returns key and label_key(other) returns other_key { key == other_key }
 }
 
 // Fails with the problem that the decision's term would be queued for.

@@ -344,6 +344,19 @@ test "an update with a sheet matches the model" (
   check_against_model(4, drawn, objects, seed, lines_for(picks, objects))
 }
 
+// Each object has a row, and together those put each word before each URI.
+test "the decisions whose label and URI disagree match the model" (
+  labels: [(Node, Name); 8],
+  successors: [Link; 2],
+  seed: u64,
+) {
+  drawn = labels.map(((node, name)) => Fact.label(node, name)) + successor_facts(successors)
+  subject = Subject { uri: none }
+  choices = nodes.flat_map(node => Word.all.map(word => Choice.both(word, node)))
+  lines = List.filled_by(choices.size, object => Line { object, subject, choice: choices[object] })
+  check_against_model(5, drawn, lines.map(_ => List.filled(1, subject)), seed, lines)
+}
+
 // Node 4 is split, 5 and 6 may be unknown, and "post mill" is ambiguous in Dutch.
 test "removals after the curator's choices match the model" (
   links: [Link; 4],
