@@ -21,6 +21,7 @@ None.
 11. Whatever `update` wrote in the sheet reads back as it was meant.
 12. A tag that moves up only gets a current term that its old term leads to, by broader links and replacements, and
     changes.csv says that it moved.
+13. No sheet is accepted with a decision whose label and URI disagree.
 
 ## Other rules
 **The vocabulary**

@@ -86,8 +86,11 @@ and names each row whose decision governed none:
 object, and the general row governs its tags instead.
 
 `update` exits with 2, and writes nothing, if the sheet can't be read, lacks a column or has bad rows, all of which it
-names. A row is bad if its term would itself be queued without `--broaden`, if its object names several records, or if
-an earlier row decides the same tags for the same object.
+names. A row is bad if:
+- Its term would itself be queued without `--broaden`.
+- What stands before its closing `<URI>` is neither blank nor one label of the very term that the URI names. That may be
+  of any kind or language, whatever its case and spacing. So a decision can't name two terms.
+- Its object names several records, or an earlier row decides the same tags for the same object.
 
 ## The input files
 **The vocabulary** is RDF/XML, as in [example/vocabulary.xml](example/vocabulary.xml). The program reads SKOS's

@@ -48,7 +48,9 @@ pub fn Rulings.new(vocabulary: Vocabulary, records: [Record], rows: [Row]) -> Ru
   for at, row in rows {
     invariant every taken, _ in by_scope { first_rows.has(taken) }
     invariant if reasons.is_empty() {
-      every done in rows[..at] { has_row(vocabulary, by_scope, done) }
+      every done in rows[..at] {
+        has_row(vocabulary, by_scope, done) and is_consistent(vocabulary, done.decision)
+      }
     }
 
     if name_counts.get(row.object) is some(count) and count > 1 {
@@ -62,8 +64,8 @@ pub fn Rulings.new(vocabulary: Vocabulary, records: [Record], rows: [Row]) -> Ru
       first_rows[scope] = row.number
     }
 
-    verdict = verdict_of(vocabulary, row.decision) catch problem {
-      reasons.push("row {row.number}: {problem.heading()}: {problem.description(vocabulary)}")
+    verdict = verdict_of(vocabulary, row.decision) catch bad {
+      reasons.push("row {row.number}: {bad.reason}")
       continue
     }
 
@@ -103,24 +105,50 @@ spec fn match_as_labels(one: Str, other: Str) -> Bool {
   if label_key(one) returns key and label_key(other) returns other_key { key == other_key }
 }
 
-// Fails with the problem that the decision's term would be queued for.
+data BadDecision { reason: Text }
+
 fn verdict_of(vocabulary: Vocabulary, decision: Str) -> Verdict {
-  claim if succeeds { says(vocabulary, decision, result) }
+  claim if succeeds {
+    says(vocabulary, decision, result) and is_consistent(vocabulary, decision)
+  }
 
   if decision.equals_no_case_ascii("remove") { return :remove }
   if decision.equals_no_case_ascii("later") { return :later }
   match look_up(vocabulary, decision) {
-    :current(term) => :term(term)
-    :blocked(problem) => fail problem
+    :current(term) => {
+      check_label(vocabulary, decision)
+      :term(term)
+    }
+    :blocked(problem) => fail BadDecision {
+      reason: "{problem.heading()}: {problem.description(vocabulary)}",
+    }
+  }
+}
+
+// The URI decides, so anything before it but a label of its own term would be lost.
+fn check_label(vocabulary: Vocabulary, decision: Str) {
+  (words, uri) = label_and_uri(decision) else return
+  if words.is_empty() { return }
+  term = vocabulary.terms[vocabulary.with_uri(uri) else panic("the decision's term was found")]
+  if term.labels.any(label => label.text == words) { return }  // This saves working out the keys.
+
+  key = label_key(words)
+  if not term.labels.any(label => label_key(label.text) == key) {
+    fail BadDecision { reason: "\"{words}\" isn't a label of {term.title()}" }
   }
 }
 
 // A decision's term is found as that of a tag without a language would be.
 fn look_up(vocabulary: Vocabulary, decision: Str) -> Outcome {
-  resolve(vocabulary, Tag { uri: closing_uri(decision), label: decision })
+  resolve(vocabulary, Tag { uri: label_and_uri(decision).map(((_, uri)) => uri), label: decision })
 }
 
-fn closing_uri(decision: Str) -> Str? { (try decision.strip_suffix(">")).cut_last('<').1 }
+// Splits a decision that closes with a <URI>.
+fn label_and_uri(decision: Str) -> (Str, Str)? {
+  (words, closing) = (try decision.strip_suffix(">")).cut_last('<')
+  uri = (try closing).trim()
+  if uri.is_empty() { none } else { (unicode.trim(words), uri) }
+}
 
 // Returns the ruling that governs this tag of the named object, if any does.
 pub fn Rulings.governing(self, vocabulary: Vocabulary, object: Str, tag: Tag) -> Ruling? {

@@ -12,10 +12,17 @@ test "a decision is a word, or else a term that's followed to its replacement" {
     ("ReMove", Verdict.remove),
     ("LATER", Verdict.later),
     ("remove <a>", Verdict.term(0)),
-    ("bord <a> or rather < old >", Verdict.term(1)),
+    ("Nap\u{a0}< old >", Verdict.term(1)),
+    ("plate<b>", Verdict.term(1)),
     ("NAP", Verdict.term(1)),
   )
   expect verdict_of(vocabulary_of(dishes), decision) == verdict
+}
+
+test "nothing can stand before a URI but one label of that very term" {
+  decision =
+    each("bord <a> or rather < old >", "kom <old>", "nap <b>", "bord plate <a>", "later <a>")
+  expect verdict_of(vocabulary_of(dishes), decision) fails BadDecision { .. }
 }
 
 test "every bad row is named, with each of its reasons" {
