@@ -530,6 +530,44 @@ test "a sheet is refused if a decision names two terms" with scenarios {
   })
 }
 
+test "a sheet is refused if a filled cell has no heading" with scenarios {
+  lines = [
+    needed_columns,
+    ",t:4,,,remove",
+    "A-1,t:4,,,,weegschaal",
+    "A-2,t:4,,,weegschal",
+    "A-1,t:4,,,weegschaal, koper",
+  ]
+  with_sheet(pharmacy, lines, () => expect_sheet_refusal([
+    "filled has bad rows:",
+    `row 3: its cell "weegschaal" has no heading`,
+    `row 4: unknown label: no term has the label "weegschal"`,
+    `row 5: its cell "koper" has no heading`,
+  ]))
+}
+
+test "blank cells need no heading, and any label of a term may stand before its URI"
+    with scenarios {
+  lines = [
+    "{needed_columns},opmerking,",
+    "A-1,t:4,,,Serving  Dish <t:6>,tin,, ",
+    "A-2,t:4,,,balans <t:7>",
+    "A-3,t:4,,,<vaatwerk naar vorm> <t:8>,,",
+    "A-4,t:4,,,<t:5>",
+    "A-5,t:4",
+  ]
+  guide = concept("t:8", "&lt;vaatwerk naar vorm&gt;", "&lt;vessels by form&gt;")
+  with_sheet(numbered([`<subject ref="t:4"/>`; 5]), lines, () => {
+    write_file("terms", skos_file(scales() + guide))
+    expect_printed(settle_command, [
+      "5 objects, 5 tags: 0 unchanged, 0 linked, 4 replaced, 0 removed, 1 queued",
+      "1 item for the curator",
+      "4 tags settled by the curator",
+    ])
+    expect_revised(numbered([refs("t:6"), refs("t:5"), refs("t:8"), refs("t:5"), refs("t:4")]))
+  })
+}
+
 test "a sheet is refused if an object names several records" with scenarios {
   objects = `<record id="E-1"><subject ref="t:4">schaal</subject></record>`.repeat(2)
   with_sheet(objects, [needed_columns, "E-1,t:4,,,weegschaal"], () => {
