@@ -73,3 +73,37 @@ test "no row governs a tag that's unlike it, wouldn't be queued or is foreign" {
   )
   expect found.governing(vocabulary_of(dishes), "A", tag) is none
 }
+
+table Cell | text: Str {
+  empty    | ""
+  blank    | " \u{a0}"
+  filled   | "later"
+}
+
+// A filled cell is a sound decision too, and a sheet has one row, so nothing else can make it bad.
+test "a sheet is refused just if a filled cell has no heading" (
+  extras: List<(u8, Cell)>,
+  row: List<Cell>,
+) {
+  var headings: List<Text> = ["object", "ref", "label", "language", "decision"]
+  for (place, heading) in extras { headings.insert(place % (headings.size + 1), heading.text) }
+
+  vocabulary = vocabulary_of(dishes)
+  for shift in 0..=headings.size {
+    cells = List.filled(shift, Cell.empty) + row
+    has_stray = any at, cell in cells {
+      cell == :filled
+        and (at >= headings.size or headings[at] == "" or headings[at] == Cell.blank.text)
+    }
+
+    for separator in [",", ";"] {
+      rows =
+        sheet.read_rows("{headings.join(separator)}\n{cells.map(it => it.text).join(separator)}")
+      if has_stray {
+        expect Rulings(vocabulary, [], rows) fails BadRows { .. }
+      } else {
+        expect Rulings(vocabulary, [], rows) succeeds
+      }
+    }
+  }
+}
