@@ -21,7 +21,7 @@ None.
 11. Whatever `update` wrote in the sheet reads back as it was meant.
 12. A tag that moves up only gets a current term that its old term leads to, by broader links and replacements, and
     changes.csv says that it moved.
-13. No sheet is accepted with a decision whose label and URI disagree.
+13. No sheet is accepted with a filled cell that has no heading, or a decision whose label and URI disagree.
 
 ## Other rules
 **The vocabulary**
@@ -110,8 +110,8 @@ None.
 - The `language` column shows the usual code with its region, as in `nl-be`. Spaces around an `xml:lang` don't keep two
   tags from being alike.
 - Case counts in a heading, an object and a ref. A sheet that has a needed heading twice is refused.
-- Cells that a row leaves off are blank, and cells beyond the last heading are ignored. A stray quote gets the sheet
-  refused.
+- Cells that a row leaves off are blank. A stray quote gets the sheet refused.
+- Of a row's filled cells without a heading, the error shows the first.
 - Cells are trimmed of any kind of space, except that a `ref` keeps a no-break space, as it does in a tag.
 - The ' that guards a cell is taken off when it's read, so `'007` and `007` are the same object. A decision is read as
   it was typed, so `'40-'45` keeps both of its apostrophes.

@@ -75,7 +75,7 @@ it, except foreign ones, and an object's own row outranks the general one.
 | `remove` | It goes, even if it's qualified. |
 | `later` | It stays queued. |
 
-Rows without a decision are ignored, and so are all columns but `object`, `ref`, `label`, `language` and `decision`.
+Rows without a decision decide nothing. Any heading but `object`, `ref`, `label`, `language` and `decision` is ignored.
 A settled tag's detail in changes.csv ends with its row, as in `(row 3)`. After the totals, `update` counts those tags,
 and names each row whose decision governed none:
 
@@ -91,6 +91,7 @@ names. A row is bad if:
 - What stands before its closing `<URI>` is neither blank nor one label of the very term that the URI names. That may be
   of any kind or language, whatever its case and spacing. So a decision can't name two terms.
 - Its object names several records, or an earlier row decides the same tags for the same object.
+- It has a filled cell beyond the last heading or under a blank one, even if it has no decision.
 
 ## The input files
 **The vocabulary** is RDF/XML, as in [example/vocabulary.xml](example/vocabulary.xml). The program reads SKOS's

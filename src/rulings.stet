@@ -39,6 +39,7 @@ pub fn Rulings.new(vocabulary: Vocabulary, records: [Record], rows: [Row]) -> Ru
     }
   }
 
+  claim if succeeds { rows.all(row => row.stray_cell is none) }
   claim if rows.is_empty() { succeeds and identical(result, Rulings.empty()) }
 
   var name_counts = Map<Text, Int>()
@@ -51,6 +52,11 @@ pub fn Rulings.new(vocabulary: Vocabulary, records: [Record], rows: [Row]) -> Ru
       every done in rows[..at] {
         has_row(vocabulary, by_scope, done) and is_consistent(vocabulary, done.decision)
       }
+    }
+
+    if row.stray_cell is some(cell) {
+      reasons.push("row {row.number}: its cell \"{cell}\" has no heading")
+      if row.decision.is_empty() { continue }
     }
 
     if name_counts.get(row.object) is some(count) and count > 1 {

@@ -34,9 +34,15 @@ pub fn write(sets: [AlikeTags], records: [Record]) -> Text {
   out.take_text()
 }
 
-// A row that has a decision. `number` is what a spreadsheet shows beside it, and `object` is empty
-// in a general row.
-pub data Row { number: Size, object: Text, tag: Likeness, decision: Text }
+// A row that has a decision or a stray cell. `number` is what a spreadsheet shows beside it, and
+// `object` is empty in a general row.
+pub data Row {
+  number: Size,
+  object: Text,
+  tag: Likeness,
+  decision: Text,
+  stray_cell: Text? = none,  // The first filled one that has no heading.
+}
 
 // The columns that a sheet needs.
 pub type Column = object | ref | label | language | decision
@@ -50,7 +56,7 @@ pub fn BadHeadings.message(self) -> Text {
   }
 }
 
-// Returns the rows that have a decision.
+// Returns the rows that have a decision or a stray cell.
 pub fn read_rows(text: Str) -> List<Row> {
   separator: csv.Separator = if columns_found(text, ';') > columns_found(text, ',') {
     ';'
@@ -59,10 +65,12 @@ pub fn read_rows(text: Str) -> List<Row> {
   }
 
   var reader = csv.reader(text, separator), rows = List<Row>()
-  places = places_of(read_headings(edit reader))
+  headings = read_headings(edit reader)
+  places = places_of(headings)
   while reader.next() {
     cells = places.map(at => reader.row.get(at) else "")  // A row may leave off its last cells.
-    if row_of(reader.row_number, cells) is some(row) { rows.push(row) }
+    stray_cell = first_stray_cell(headings, reader.row)
+    if row_of(reader.row_number, cells, stray_cell) is some(row) { rows.push(row) }
   }
 
   rows
@@ -91,19 +99,29 @@ fn places_of(headings: [Text]) -> List<Size> {
   places
 }
 
-fn row_of(number: Size, cells: [Str]) -> Row? {
-  claim (result is none) == unicode.trim(cells[Int(Column.decision)]).is_empty()
+fn first_stray_cell(headings: [Text], cells: [Text]) -> Text? {
+  for at, cell in cells {
+    has_heading = at < headings.size and not headings[at].is_empty()
+    if not has_heading and not unicode.trim(cell).is_empty() { return unicode.trim(cell) }
+  }
+
+  none
+}
+
+fn row_of(number: Size, cells: [Str], take stray_cell: Text?) -> Row? {
+  claim (result is none)
+    == (unicode.trim(cells[Int(Column.decision)]).is_empty() and old stray_cell is none)
 
   [object, ref, label, language, typed] = cells else panic("there's a cell for each Column")
 
   // `write` never guards a decision, so a ' in one is the curator's own.
   decision = unicode.trim(typed)
-  if decision.is_empty() { return none }
+  if decision.is_empty() and stray_cell is none { return none }
 
   // A no-break space is part of a tag's ref, and trimming it would name another.
   uri = csv.unescape_formula(ref.trim())
   tag = Tag { uri, label: unguarded(label), language: unguarded(language) }
-  Row { number, object: tidy(unguarded(object)), tag: likeness(tag), decision }
+  Row { number, object: tidy(unguarded(object)), tag: likeness(tag), decision, stray_cell }
 }
 
 // Takes off the ' marks that keep a spreadsheet from running or converting a cell.

@@ -6,8 +6,15 @@ test "columns are found by heading, with either separator, and cells are trimmed
     "decision",note, label ,language,,,ref,object
     \u{a0}Later ,"a; b; c; d; e; f; g; h; i", Oude  KAST,dut_BE,,,, A 1,beyond
     """
-  expect read_rows(mark + text.replace(",", each(",", ";")))
-    == [Row { number: 2, object: "A 1", tag: :wording("oude kast", "nl"), decision: "Later" }]
+  expect read_rows(mark + text.replace(",", each(",", ";"))) == [
+    Row {
+      number: 2,
+      object: "A 1",
+      tag: :wording("oude kast", "nl"),
+      decision: "Later",
+      stray_cell: "beyond",
+    },
+  ]
 }
 
 test "rows are numbered as in a spreadsheet, and those without a decision are left out" {
