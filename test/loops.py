@@ -71,3 +71,18 @@ with open("records.xml", "w") as out:
 
 plain_seconds = time_update("plain", tree)
 check_loop("two-way", two_way_tree, 4001)
+check_loop("broadened", two_way_tree, 4001, "--broaden")
+
+# A ring in a drawn order, with drawn links across it. Its terms are retired, under a missing term, or neither.
+order = random.sample(range(TERMS), TERMS)
+parents = {n: {order[at - 1], random.randrange(TERMS)} for at, n in enumerate(order)}
+flaws = random.choices([RETIRED, link("broader", "missing"), ""], weights=[1, 1, 8], k=TERMS)
+under_missing = flaws.count(link("broader", "missing"))
+under_retired = sum(flaws[n] != RETIRED and flaws[parent] == RETIRED for n in order for parent in parents[n])
+
+
+def ring(n):
+    return "".join(link("broader", parent) for parent in parents[n]) + flaws[n]
+
+
+check_loop("ring", ring, 1 + under_missing + under_retired)
