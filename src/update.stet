@@ -109,19 +109,14 @@ pub fn Update.revised_xml(self, vocabulary: Vocabulary, xml: [u8]) -> List<u8> {
 // Excel needs this mark to read a file as UTF-8.
 const byte_order_mark = "\u{feff}"
 
-// A spreadsheet's cell can't hold thousands of names. The list of changes has the rest, but only
-// if the item blocks their tags.
-const examples_per_item = 10
-
 pub fn Update.queue_csv(self, vocabulary: Vocabulary) -> Text {
   var out = csv.Writer.for_people(',', [:general, :general, :general, :general, :words])
   out.write_row(["item", "objects", "problem", "description", "first objects"])
   for at, item in @queue {
-    examples =
-      item.objects.first_items(examples_per_item).map(object => object_name(@records, object))
+    examples = item.tally.first.map(object => object_name(@records, object))
     out.write_row([
       "{at + 1}",
-      "{item.objects.size}",
+      "{item.tally.count}",
       item.problem.heading(),
       item.problem.description(vocabulary),
       examples.join("; "),

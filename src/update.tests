@@ -66,17 +66,22 @@ fn check_audit(vocabulary: Vocabulary, expected: Set<Finding>) {
 }
 
 fn check_queue(vocabulary: Vocabulary, plan: Update, expected: [Entry]) {
-  found = plan.queue.map(item => (finding_of(vocabulary, item.problem), item.objects))
-  expect Map.of_pairs(found) == Map.of(expected, entry => (entry.finding, entry.objects))
+  found = plan.queue.map(
+    item => (finding_of(vocabulary, item.problem), (Int(item.tally.count), item.tally.first))
+  )
+  expect Map.of_pairs(found) == Map.of(
+    expected,
+    entry => (entry.finding, (entry.objects.size, copy entry.objects.first_items(10))),
+  )
 
   rows = csv.rows(plan.queue_csv(vocabulary), ',')[1..]
   expect rows.size == expected.size
   for at, entry in expected {
     // The rules leave open the order of faults that tie.
-    (finding, objects) = found[at]
+    (finding, (_, first)) = found[at]
     if entry.blocks_tags { expect finding == entry.finding }
 
-    names = objects.first_items(10).map(object => "record {object + 1}").join("; ")
+    names = first.map(object => "record {object + 1}").join("; ")
     description = plan.queue[at].problem.description(vocabulary)
     expect rows[at] == ["{at + 1}", "{entry.objects.size}", finding.heading, description, names]
   }

@@ -1,11 +1,12 @@
 // The curator's queue: each problem once, with the objects that it affects.
 import ./problems { Problem }
 import ./revision { Decision }
+import ./tally { Tally }
 import ./usage { Usage, add_object, has_term, is_rising, is_under }
 import ./vocabulary { Vocabulary }
 
-// An object is its record's position in the file. `objects` has each once, in that order.
-pub data Item { problem: Problem, objects: List<Size> }
+// An object is its record's position in the file. The tally has each once, in that order.
+pub data Item { problem: Problem, tally: Tally }
 
 // Whether a bad link or label touches the terms that an object keeps. `row` decides its tags.
 pub spec fn touches(vocabulary: Vocabulary, problem: Problem, row: [Decision]) -> Bool {
@@ -24,21 +25,21 @@ pub spec fn touches(vocabulary: Vocabulary, problem: Problem, row: [Decision]) -
 
 // A bad link affects everything below it, and a bad label only the objects that have its term.
 // The other problems affect the objects whose tags they block, which are counted elsewhere.
-fn touched_objects(index: Usage, problem: Problem) -> List<Size> {
-  claim is_rising(result, index.decisions.size)
+fn touched_objects(index: Usage, problem: Problem) -> Tally {
+  claim is_rising(result.objects, index.decisions.size)
   claim every object, row in index.decisions {
-    result.has(object) == touches(index.vocabulary, problem, row)
+    result.objects.has(object) == touches(index.vocabulary, problem, row)
   }
 
   match problem {
     :broader_loop(term)
       | :missing_broader(term, _)
       | :retired_broader(term, _)
-      | :missing_narrower(_, term) => index.found_under(term)
+      | :missing_narrower(_, term) => Tally(index.found_under(term))
     :missing_label(term, _) | :several_labels(term, _) | :label_without_language(term, _) => {
-      index.tagged_with([term])
+      Tally(index.tagged_with([term]))
     }
-    :shared_label(terms, _, _) => index.tagged_with(terms)
+    :shared_label(terms, _, _) => Tally(index.tagged_with(terms))
     :successor_loop(_)
       | :missing_successor(_, _)
       | :no_successor(_)
@@ -47,7 +48,7 @@ fn touched_objects(index: Usage, problem: Problem) -> List<Size> {
       | :unknown_uri(_)
       | :unknown_label(_, _)
       | :ambiguous_label(_, _)
-      | :other_scheme(_) => []
+      | :other_scheme(_) => Tally([])
   }
 }
 
@@ -83,14 +84,16 @@ pub fn queue_of(
   findings: [Problem],
   decisions: [List<Decision>],
 ) -> List<Item> {
-  claim every at in 1..result.size { result[at - 1].objects.size >= result[at].objects.size }
-  claim every item in result { is_exact(vocabulary, decisions, item.problem, item.objects) }
+  claim every at in 1..result.size { result[at - 1].tally.count >= result[at].tally.count }
+  claim every item in result {
+    is_exact(vocabulary, decisions, item.problem, item.tally.objects)
+  }
 
   // No tag that's left for the curator is forgotten.
   claim every object, row in decisions {
     every decision in row {
       if decision is :queue(problem) {
-        any item in result { item.problem == problem and item.objects.has(object) }
+        any item in result { item.problem == problem and item.tally.objects.has(object) }
       }
     }
   }
@@ -111,11 +114,24 @@ pub fn queue_of(
     every earlier in 0..at { result[earlier].problem != item.problem }
   }
 
-  var affected = blocked_objects(decisions)
+  blocked = blocked_objects(decisions)
+  var affected = Map<Problem, Tally>()
+  for problem, objects in blocked { affected[problem] = Tally(objects) }
+
   index = Usage(vocabulary, decisions)
-  for problem in findings {
-    invariant every object, row in decisions { is_listed(affected, object, row) }
-    invariant every listed, objects in affected { is_exact(vocabulary, decisions, listed, objects) }
+  for at, problem in findings {
+    invariant every done in findings[..at] {
+      if done.is_fault() { affected.has(done) }
+    }
+
+    invariant every listed, objects in blocked {
+      affected.get(listed) is some(found) and found.objects == objects
+    }
+
+    invariant every listed, found in affected {
+      is_exact(vocabulary, decisions, listed, found.objects)
+    }
+
     invariant every listed, _ in affected {
       blocks_a_tag(decisions, listed) or (findings.has(listed) and listed.is_fault())
     }
@@ -125,8 +141,8 @@ pub fn queue_of(
     }
   }
 
-  var items = affected.map((problem, objects) => Item { problem, objects })
-  items.sort_by(item => -item.objects.size)
+  var items = affected.map((problem, found) => Item { problem, tally: found })
+  items.sort_by(item => -item.tally.count)
   items
 }
 

@@ -5,18 +5,17 @@ import ./rulings { Rulings }
 import ./samples { vocabulary_of }
 
 // Each object is the URIs of its tags, with spaces between them.
-fn items_for(short_form: Str, objects: [Str]) -> List<Item> {
+fn items_for(short_form: Str, objects: [Str]) -> List<(Problem, List<Size>)> {
   vocabulary = vocabulary_of(short_form)
   decisions = objects.map(
     uris => revision.decide(vocabulary, Rulings.empty(), "A", uris.words().map(uri => Tag { uri }))
   )
   queue_of(vocabulary, audit.find_problems(vocabulary), decisions)
+    .map(it => (it.problem, it.tally.first))
 }
 
 fn link_items(short_form: Str, objects: [Str]) -> List<(Problem, List<Size>)> {
-  items_for(short_form, objects)
-    .filter(it => it.problem is not :missing_label(_, _))
-    .map(it => (it.problem, it.objects))
+  items_for(short_form, objects).filter(((problem, _)) => problem is not :missing_label(_, _))
 }
 
 test "the queue counts objects and not tags" {
@@ -41,7 +40,7 @@ test "a bad link affects the objects below it" {
 
 test "a bad label affects the objects that have its term once they're revised" {
   expect items_for("a nl=x; low ^a nl=y en=y; old >a", ["low a", "old"])
-    == [Item { problem: :missing_label(0, :english), objects: [1] }]
+    == [(:missing_label(0, :english), [1])]
 }
 
 test "in a tie, blocked tags come first, in the order that they're met" {
