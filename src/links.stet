@@ -83,6 +83,30 @@ pub fn Links.loop_members(self, id: TermId) -> [TermId] {
   @loops_by_level.get(@levels[id]) else panic("the term is on a loop")
 }
 
+// Returns this term and the others of its loop, if it's on one. Unlike `loop_members`, it follows
+// the links to each, so that a proof needn't take the library's word that they lead there.
+pub fn Links.reached_on_loop(self, id: TermId) -> Set<TermId> {
+  require id < @targets.size
+  claim every term in result { @reaches(id, term) }
+
+  var reached = Set.of([id]), waiting: List<TermId> = [id]
+  prove @leads_to(id, id, 0)
+  while waiting.pop() is some(term) {
+    invariant every other in reached { @reaches(id, other) }
+    invariant every other in waiting { other < @targets.size and @reaches(id, other) }
+
+    for next in @targets[term] {
+      invariant every other in reached { @reaches(id, other) }
+      invariant every other in waiting { other < @targets.size and @reaches(id, other) }
+
+      proof reaches_further(self, id, term, next)
+      if @levels[next] == @levels[id] and reached.add(next) { waiting.push(next) }
+    }
+  }
+
+  reached
+}
+
 // Returns walks that together take each link of this term's loop once. A simple ring is one walk,
 // which ends where it began.
 pub fn Links.loop_walks(self, id: TermId) -> List<List<TermId>> {

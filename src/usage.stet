@@ -1,6 +1,7 @@
 // Which objects have which terms, once their records are revised.
 import ./links { Steps }
 import ./revision { Decision }
+import ./tally { Tally }
 import ./terms { TermId }
 import ./vocabulary { Vocabulary }
 
@@ -22,9 +23,13 @@ pub type Usage {
   pub readonly decisions: [List<Decision>],
   objects_by_term: List<List<Size>>,
   narrower: List<List<TermId>>,
+  tallies_under: Map<TermId, Tally> = Map(),  // For the terms of the loops that have been counted.
 }
   claim indexes_objects(@objects_by_term, @decisions)
   claim is_reverse(@narrower, @vocabulary.broader.targets)
+  claim every top, found in @tallies_under {
+    lists_under(@vocabulary, @decisions, top, found.objects)
+  }
 
 pub fn Usage.new(vocabulary: Vocabulary, decisions: [List<Decision>]) -> Usage {
   Usage {
@@ -125,11 +130,51 @@ pub spec fn is_under(vocabulary: Vocabulary, row: [Decision], top: TermId) -> Bo
   }
 }
 
-pub fn Usage.found_under(self, top: TermId) -> List<Size> {
-  claim is_rising(result, @decisions.size)
-  claim every object, row in @decisions { result.has(object) == is_under(@vocabulary, row, top) }
+pub spec fn lists_under(
+  vocabulary: Vocabulary,
+  decisions: [List<Decision>],
+  top: TermId,
+  objects: [Size],
+) -> Bool {
+  is_rising(objects, decisions.size)
+    and every object, row in decisions { objects.has(object) == is_under(vocabulary, row, top) }
+}
 
-  @tagged_with(@terms_under(top))
+// All the terms of a loop have the same objects under them, so those are only counted once.
+pub fn Usage.found_under(edit self, top: TermId) -> Tally {
+  claim lists_under(@vocabulary, @decisions, top, result.objects)
+
+  if @tallies_under.get(top) is some(known) { return known }
+  below = @terms_under(top)
+  found = Tally(@tagged_with(below))
+  if not @vocabulary.broader.is_on_loop(top) { return found }
+
+  above = @vocabulary.broader.reached_on_loop(top)
+  for term in below {
+    if not above.has(term) { continue }
+    proof loop_shares_objects(@vocabulary, @decisions, top, term, found.objects)
+    @tallies_under[term] = found
+  }
+
+  found
+}
+
+proof fn loop_shares_objects(
+  vocabulary: Vocabulary,
+  decisions: [List<Decision>],
+  top: TermId,
+  other: TermId,
+  objects: [Size],
+) {
+  require vocabulary.broader.reaches(top, other), vocabulary.broader.reaches(other, top)
+  require lists_under(vocabulary, decisions, top, objects)
+  claim lists_under(vocabulary, decisions, other, objects)
+
+  broader = vocabulary.broader
+  prove every term: TermId { broader.reaches(term, top) == broader.reaches(term, other) } by {
+    if broader.reaches(term, top) { links.reaches_through(broader, term, top, other) }
+    if broader.reaches(term, other) { links.reaches_through(broader, term, other, top) }
+  }
 }
 
 fn Usage.terms_under(self, top: TermId) -> List<TermId> {

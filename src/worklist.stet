@@ -25,7 +25,7 @@ pub spec fn touches(vocabulary: Vocabulary, problem: Problem, row: [Decision]) -
 
 // A bad link affects everything below it, and a bad label only the objects that have its term.
 // The other problems affect the objects whose tags they block, which are counted elsewhere.
-fn touched_objects(index: Usage, problem: Problem) -> Tally {
+fn touched_objects(edit index: Usage, problem: Problem) -> Tally {
   claim is_rising(result.objects, index.decisions.size)
   claim every object, row in index.decisions {
     result.objects.has(object) == touches(index.vocabulary, problem, row)
@@ -35,7 +35,7 @@ fn touched_objects(index: Usage, problem: Problem) -> Tally {
     :broader_loop(term)
       | :missing_broader(term, _)
       | :retired_broader(term, _)
-      | :missing_narrower(_, term) => Tally(index.found_under(term))
+      | :missing_narrower(_, term) => index.found_under(term)
     :missing_label(term, _) | :several_labels(term, _) | :label_without_language(term, _) => {
       Tally(index.tagged_with([term]))
     }
@@ -118,7 +118,7 @@ pub fn queue_of(
   var affected = Map<Problem, Tally>()
   for problem, objects in blocked { affected[problem] = Tally(objects) }
 
-  index = Usage(vocabulary, decisions)
+  var index = Usage(vocabulary, decisions)
   for at, problem in findings {
     invariant every done in findings[..at] {
       if done.is_fault() { affected.has(done) }
@@ -137,7 +137,7 @@ pub fn queue_of(
     }
 
     if problem.is_fault() and not affected.has(problem) {
-      affected[problem] = touched_objects(index, problem)
+      affected[problem] = touched_objects(edit index, problem)
     }
   }
 
