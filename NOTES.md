@@ -22,6 +22,7 @@ None.
 12. A tag that moves up only gets a current term that its old term leads to, by broader links and replacements, and
     changes.csv says that it moved.
 13. No sheet is accepted with a filled cell that has no heading, or a decision whose label and URI disagree.
+14. A file's size alone never gets it refused while there's memory for it.
 
 ## Other rules
 **The vocabulary**
@@ -63,6 +64,7 @@ None.
   region. Matching, the audit and the reports go as if the usual code had been written.
 - An external DTD is never read, so a file is refused if it uses an entity that it doesn't define itself.
 - So is a file whose DOCTYPE has a parameter entity (`%name;`) or an unparsed one (`NDATA`).
+- So is one with a single comment or start tag of about 1 GiB or more, which Python's parser can't hold.
 
 **Tags**
 - A `scheme` is trimmed of any kind of space, and its case counts. A URI is only one of the vocabulary's schemes if it

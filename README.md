@@ -38,7 +38,8 @@ typo that happens to name a described or labeled term gets no such note.
 Either command exits with 2 if it can't read an input or write its output. On 200,000 terms and 500,000 records with
 five tags each, an update takes about 45 seconds and 2 to 4 GB of memory, or 65 seconds with a million decisions. Some
 shapes cost more, since each tag is worked out afresh: 100,000 tags with a label that 2,000 terms share take up to 15
-seconds or 1.7 GB.
+seconds or 1.7 GB. A file can be as large as memory allows: 1.08 GB of records with long notes take about 70 seconds
+and 9 GB, counting Python's share.
 
 ## Moving tags up
 With `--broaden`, a tag that's stuck at a retired term without a successor isn't queued, but moves up to that term's

@@ -1,2 +1,2 @@
 # The glue uses only Python's standard library.
-# files: src/entities.py src/remainder.py src/uris.py
+# files: src/entities.py src/parsing.py src/remainder.py src/uris.py

@@ -4,6 +4,7 @@ import itertools
 import xml.etree.ElementTree as ET
 
 import entities
+from parsing import parse_in_pieces
 from stet import Document, Name, Statement
 from uris import resolve
 
@@ -18,7 +19,7 @@ MEMBERS = (RDF + "li", RDF + "_")
 
 def read(xml):
     entities.refuse_unreadable(xml)
-    root = ET.fromstring(xml)
+    root = parse_in_pieces(xml, ET.XMLParser())
     if root.tag != RDF + "RDF":
         raise ValueError("the outermost element isn't rdf:RDF")
     return Reader(root).read_all()

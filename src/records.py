@@ -5,6 +5,7 @@ from collections import namedtuple
 
 import entities
 import remainder
+from parsing import parse_in_pieces
 from stet import Record, Tag
 
 # Looking for reference cycles among millions of new objects takes much of the time, and there are none.
@@ -77,7 +78,7 @@ class DocumentBuilder(ET.TreeBuilder):
 
 
 def parse(xml):
-    return ET.fromstring(xml, ET.XMLParser(target=DocumentBuilder()))
+    return parse_in_pieces(xml, ET.XMLParser(target=DocumentBuilder()))
 
 
 def is_element(node):
