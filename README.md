@@ -128,6 +128,8 @@ For all the rules below, these parts are only tested:
 **The vocabulary**
 - Every broader link is read, and every successor of a current or retired term, whichever end states it and in whatever
   order. No link is made up, and an empty `broader` or `narrower` makes none.
+- That goes for the links once their lists are unpacked, which loses no other link. That a list gives a link to each of
+  its own members, and to nothing else, is only tested. So is refusing miswritten properties and links.
 - The audit finds every term that was read as deleted and without a label.
 - Which URIs count as current, retired or deleted terms, and their labels, are only tested.
 
@@ -155,12 +157,14 @@ For all the rules below, these parts are only tested:
 **The sheet**
 - If a sheet is accepted, each row that has a decision is kept with its number, and none is made up. A sheet without
   decisions decides nothing.
+- No sheet is accepted if a decision has anything before its closing `<URI>` that doesn't match a label of that very term.
+- Nor is one in which a filled cell was found without a heading. Finding such cells is only tested.
 - A tag that would be queued, and isn't foreign, is governed by its object's row, or else by the general one. It's
   removed, given a term or left queued just as that row says. If there's none, it stays queued or moves up. No other tag
   is governed.
 - A settled tag's detail for changes.csv ends with that row's number.
 - What a row means is only tested: which object it names, which tags are alike to it, and which current term its label
-  or `<URI>` stands for. So is which rows are bad or unused.
+  or `<URI>` stands for. So is which other rows are bad, and which are unused.
 
 **Removing redundant tags,** whatever the sheet says
 - If a tag is removed as redundant, the object is still found under its term, and under every broader term of that.
@@ -193,8 +197,8 @@ For all the rules below, these parts are only tested:
 
 ## What's only tested
 Audits and whole updates are compared with a slow, plain model (src/model.tests). The drawn vocabularies state links
-from either end, in any order, and have collections, deleted terms, top concepts without a type and labels in several
-languages, which both files spell in several ways. Each is updated with and without `--broaden`. That covers:
+from either end, in any order and in lists, and have collections, deleted terms, top concepts without a type and labels
+in several languages, which both files spell in several ways. Each is updated with and without `--broaden`. That covers:
 - Reading the XML, which URIs are terms, and matching labels and their languages.
 - That every tag that can be replaced, moved up or removed is, and a rewritten tag's text and `xml:lang`.
 - The audit's findings, and that a loop is shown with every link.
@@ -210,3 +214,6 @@ Vocabularies with miswritten links, labels and deprecations have to be refused o
 Drawn files of records are edited and compared with the exact text that should come out (src/documents.tests). The
 reports' wording and the refusal of bad input have examples. That the folder appears whole or not at all, and that no
 existing file is overwritten, is tested on a simulated disk.
+
+Scripts time the built program on large loops (test/loops.py), and give it files of over 1 GiB (test/padded.py, and
+slow/huge_records.py, which is run by hand). Its memory is only measured by hand.
