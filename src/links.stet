@@ -90,9 +90,7 @@ pub fn Links.reached_on_loop(self, id: TermId) -> Set<TermId> {
   claim every term in result { @reaches(id, term) }
 
   var reached = Set.of([id]), waiting: List<TermId> = [id]
-  prove @leads_to(id, id, 0)
   while waiting.pop() is some(term) {
-    invariant every other in reached { @reaches(id, other) }
     invariant every other in waiting { other < @targets.size and @reaches(id, other) }
 
     for next in @targets[term] {

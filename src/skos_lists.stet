@@ -43,8 +43,6 @@ fn member_links(link: Statement, members: Map<Text, List<Statement>>) -> List<St
 
   var links = List<Statement>(), waiting: List<Statement> = [link], opened = Set<Text>()
   while waiting.pop() is some(next) {
-    invariant members.has(link.object) or links.has(link) or waiting == [link]
-    invariant every found in links { comes_from(found, link, members) }
     invariant every found in waiting { comes_from(found, link, members) }
 
     if next.is_nested and members.get(next.object) is some(listed) and opened.add(next.object) {

@@ -170,6 +170,7 @@ proof fn loop_shares_objects(
   require lists_under(vocabulary, decisions, top, objects)
   claim lists_under(vocabulary, decisions, other, objects)
 
+  // Each of the two leads to the other, so whatever leads to either leads to both.
   broader = vocabulary.broader
   prove every term: TermId { broader.reaches(term, top) == broader.reaches(term, other) } by {
     if broader.reaches(term, top) { links.reaches_through(broader, term, top, other) }
