@@ -118,6 +118,14 @@ pub fn Usage.tagged_with(self, terms: [TermId]) -> List<Size> {
   claim every object, row in @decisions { result.has(object) == has_term(row, terms) }
 
   var objects = terms.flat_map(term => @objects_by_term[term])
+
+  // No object is missed. Without this step, only the prover's longer search sees that.
+  prove every term in terms {
+    every object, row in @decisions {
+      if row.has(:keep(term)) { @objects_by_term[term].has(object) and objects.has(object) }
+    }
+  }
+
   objects.sort()
   objects.dedup()
   objects
