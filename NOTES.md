@@ -1,28 +1,23 @@
 # Notes
 
-## Open questions
-None.
-
 ## Rules that always hold
 1. Whatever the sheet says, removing a redundant tag never stops an object from being found under that broader term.
 2. A term with several successors is never replaced automatically, and nor is a label that could mean several terms.
    Such a label is never linked either. That holds however the terms' links, types or languages are written under
    README.md's rules and those below.
-3. A loop is never used to justify a removal.
-4. Every loop is shown in full.
-5. Every tag that can't be brought up to date, and that no row settles, stays as it was, and is in the queue, which has
-   the most objects first.
-6. Nothing in a record changes but its tags, and no file of mine is overwritten.
+3. Every loop is shown in full, and none is ever used to justify a removal.
+4. A tag that can't be brought up to date stays as it was, and is in the queue, which has the most objects first. There
+   are just two exceptions:
+   - If a row of the sheet governs it, it only changes as that row says, and changes.csv then names the row.
+   - If none does, it may move up, but only with `--broaden`, and only to a current term that its old term leads to by
+     broader links and replacements. Then changes.csv says that it moved.
+5. A foreign tag is never changed or removed, and never causes a removal.
+6. Nothing in a record changes but its tags, and no existing file is overwritten.
 7. The audit shows every term that's known only from `replaces` links and has no label.
-8. A foreign tag is never changed or removed, and never causes a removal.
-9. A tag that would be queued only ever changes as the row that governs it says, and changes.csv names that row. If no
-   row governs it, it can only move up, and only with `--broaden`.
-10. A sheet that's handed back unfilled gives the same files as no sheet.
-11. Whatever `update` wrote in the sheet reads back as it was meant.
-12. A tag that moves up only gets a current term that its old term leads to, by broader links and replacements, and
-    changes.csv says that it moved.
-13. No sheet is accepted with a filled cell that has no heading, or a decision whose label and URI disagree.
-14. A file's size alone never gets it refused while there's memory for it.
+8. Whatever `update` wrote in the sheet reads back as it was meant, and a sheet that's handed back unfilled gives the
+   same files as no sheet.
+9. No sheet is accepted with a filled cell that has no heading, or a decision whose label and URI disagree.
+10. A file's size alone never gets it refused while there's memory for it.
 
 ## Other rules
 **The vocabulary**
