@@ -1,8 +1,81 @@
-// These tests run the real main on a simulated machine.
+// Runs the real main on a simulated machine. The files main_*.tests share these helpers.
 import server/scenarios {
   CommandResult, check_all_or_nothing, read_file, run_command, start_command, write_file,
 }
 import ./samples { short_skos, skos_file }
+
+// Returns a vocabulary without faults, and any more terms, in the short form of `short_skos`.
+// Schaal was split, balans and schaaltje were replaced, and unster was dropped.
+pub fn thesaurus(more_terms: Str = "") -> Text {
+  short_skos("""
+    t:1 nl=voorwerp en=object;
+    t:2 nl=meetinstrument en=measuring_instrument ^t:1;
+    t:3 nl=schaaltje >t:4;
+    t:4 nl=schaal >t:5 >t:6;
+    t:5 nl=weegschaal en=scales ^t:2;
+    t:6 nl=dienschaal en=serving_dish ^t:1;
+    t:7 nl=balans >t:5;
+    t:8 nl=unster retired ^t:5;
+    {more_terms}
+    """)
+}
+
+// Returns a tag for each of the URIs, which have spaces between them.
+pub fn refs(uris: Str) -> Text {
+  uris.words().map(uri => "<subject ref=\"{uri}\" />").join("")
+}
+
+// Returns a record for each run of tags, with the ids A-1, A-2 and so on.
+pub fn numbered(objects: [Str]) -> Text {
+  List.filled_by(objects.size, at => "<record id=\"A-{at + 1}\">{objects[at]}</record>").join("")
+}
+
+pub const needed_columns = "object,ref,label,language,decision"
+
+// Returns a CSV file in the form that both the program and Excel write.
+pub fn csv_file(rows: [Str]) -> Text { "\u{feff}{rows.join("\r\n")}\r\n" }
+
+// Runs a scene with the files "terms", "records" and "filled". `objects` is what stands inside
+// <records>, and `filled` has the lines of the curator's sheet.
+pub fn with_files(terms: Str, objects: Str = "", filled: [Str] = [], scene: fn()) {
+  xml = "<records>{objects}</records>"
+  lines = "{filled.join("\n")}\n"
+  scenarios.run(
+    main,
+    autostart: false,
+    files: [("terms", terms), ("records", xml), ("filled", lines)],
+    scene,
+  )
+}
+
+pub const update_command = "update terms records --out new"
+pub const settle_command = "update terms records --out new --decisions filled"
+const output_names: List<Text> = ["records.xml", "queue.csv", "changes.csv", "decisions.csv"]
+
+pub fn expect_printed(command: Str, lines: [Str], exit_code: u8 = 0) {
+  expect run_command(command) == CommandResult { exit_code, stdout: "{lines.join("\n")}\n" }
+}
+
+// Expects this error and its details, and that nothing was written.
+pub fn expect_refused(command: Str, lines: [Str]) {
+  expect run_command(command)
+    == CommandResult { exit_code: 2, stderr: "thesaurus: {lines.join("\n  ")}\n" }
+  for name in output_names { expect read_file("new/{name}") is none }
+}
+
+pub fn expect_revised(objects: Str) {
+  declaration = `<?xml version="1.0" encoding="UTF-8"?>`
+  expect read_file("new/records.xml") == "{declaration}\n<records>{objects}</records>\n"
+}
+
+// The writer quotes a whole row if a spreadsheet could misread one of its cells.
+pub fn expect_report(name: Str, rows: [Str]) { expect read_file("new/{name}") == csv_file(rows) }
+
+pub fn expect_same_files(folder: Str, other: Str) {
+  for name in output_names {
+    expect read_file("{folder}/{name}") is some(text) and read_file("{other}/{name}") == text
+  }
+}
 
 fn with_vocabulary(short_form: Str, scene: fn()) {
   scenarios.run(main, autostart: false, files: [("terms", short_skos(short_form))], scene)
@@ -150,7 +223,6 @@ test "a deprecation that's neither true nor false is refused" with scenarios {
 }
 
 const mills = "top nl=gebouw en=building; mill ^top nl=molen en=mill; old >mill; both >top >mill"
-const update_command = "update terms records --out new"
 
 fn with_records(xml: Str, scene: fn()) {
   with_vocabulary(mills, () => {
@@ -158,9 +230,6 @@ fn with_records(xml: Str, scene: fn()) {
     scene()
   })
 }
-
-// The writer quotes a whole row if a spreadsheet could misread one of its cells.
-fn sheet(rows: [Str]) -> Text { "\u{feff}{rows.join("\r\n")}\r\n" }
 
 test "an update writes the records, the queue and the changes" with scenarios {
   before = """
@@ -193,12 +262,12 @@ test "an update writes the records, the queue and the changes" with scenarios {
   with_records(before, () => {
     expect run_command(update_command) == CommandResult { stdout }
     expect read_file("records") == before and read_file("new/records.xml") == after
-    expect read_file("new/queue.csv") == sheet([
+    expect read_file("new/queue.csv") == csv_file([
       "item,objects,problem,description,first objects",
       `"1","2","split term","<both> was split into gebouw <top>; molen <mill>","record 2; C"`,
       `"2","1","unknown label","no term has the label ""=1+1""","record 2"`,
     ])
-    expect read_file("new/changes.csv") == sheet([
+    expect read_file("new/changes.csv") == csv_file([
       "object,tag,action,detail",
       `"A","<top>","removed","gebouw <top> is implied by molen <mill>"`,
       "A,meulen <old>,replaced,molen <mill>",
@@ -232,7 +301,7 @@ test "the sheet has a general row for each set of alike tags, and then its objec
     """
   with_records(xml, () => {
     expect run_command(update_command).exit_code == 0
-    expect read_file("new/decisions.csv") == sheet([
+    expect read_file("new/decisions.csv") == csv_file([
       "item,object,title,ref,label,language,decision",
       "1,,,,Kom,nl-be,",
       "1,B,Twee kommen,,Kom,nl-be,",
@@ -250,7 +319,7 @@ fn expect_update(body: Str, objects: Str, totals: [Str], queue: [Str]) {
     write_file("terms", skos_file(body))
     expect run_command(update_command) == CommandResult { stdout: "{totals.join("\n")}\n" }
     expect read_file("new/queue.csv")
-      == sheet(["item,objects,problem,description,first objects"] + queue)
+      == csv_file(["item,objects,problem,description,first objects"] + queue)
   })
 }
 
@@ -368,19 +437,12 @@ const pharmacy = """
   <record id="007"><subject>'s-Hertogenbosch</subject></record>
   """
 
-const needed_columns = "object,ref,label,language,decision"
-const settle_command = "update terms records --out new --decisions filled"
-
 fn with_sheet(objects: Str, lines: [Str], scene: fn()) {
   with_records("<records>{objects}</records>", () => {
     write_file("terms", skos_file(scales()))
     write_file("filled", "{lines.join("\n")}\n")
     scene()
   })
-}
-
-fn expect_revised(objects: Str) {
-  expect read_file("new/records.xml")?.cut('\n').1 == "<records>{objects}</records>\n"
 }
 
 test "a sheet that's handed back unfilled gives the same files as no sheet" with scenarios {
@@ -407,7 +469,7 @@ test "a sheet from a Dutch Excel settles tags, and the reports go by what's left
 
     """
   with_sheet(pharmacy, [], () => {
-    write_file("filled", sheet([
+    write_file("filled", csv_file([
       "item;object;title;ref;label;language;decision;opmerking",
       `1;A-1;Schaal uit een apotheek;t:4;schaal;;weegschaal <t:5>;"koper; met gewichten, compleet"`,
       "1;;;t:4;schaal;; Serving Dish ;",
@@ -422,7 +484,7 @@ test "a sheet from a Dutch Excel settles tags, and the reports go by what's left
       <record id="A-3"><subject ref="t:4">schaal</subject></record>
       <record id="007" />
       """)
-    expect read_file("new/changes.csv") == sheet([
+    expect read_file("new/changes.csv") == csv_file([
       "object,tag,action,detail",
       "A-1,meetinstrument <t:2>,removed,meetinstrument <t:2> is implied by weegschaal <t:5>",
       "A-1,schaal <t:4>,replaced,weegschaal <t:5> (row 2)",
@@ -430,7 +492,7 @@ test "a sheet from a Dutch Excel settles tags, and the reports go by what's left
       "A-3,schaal <t:4>,queued,item 1: split term",
       `"'007","'s-Hertogenbosch","removed","by the curator (row 6)"`,
     ])
-    expect read_file("new/decisions.csv") == sheet([
+    expect read_file("new/decisions.csv") == csv_file([
       "item,object,title,ref,label,language,decision",
       "1,,,t:4,schaal,,",
       "1,A-3,,t:4,schaal,,",
@@ -657,153 +719,4 @@ test "an update follows the members of any kind of list" with scenarios {
   expect_update(body, numbered([refs("t:4"), refs("t:7 t:2")]), totals, [
     `"1","1","split term","schaal <t:4> was split into weegschaal <t:5>; dienschaal <t:6>","A-1"`,
   ])
-}
-
-const steelyards = """
-  t:1 nl=voorwerp en=object; t:2 ^t:1 nl=meetinstrument en=instrument;
-  t:3 ^t:2 nl=weegschaal en=scales; t:4 ^t:3 retired nl=unster; t:11 ^t:1 nl=lepel en=spoon;
-  """
-
-const broaden_command = "update terms records --out new --broaden"
-
-// Returns a record for each run of tags, with the ids A-1, A-2 and so on.
-fn numbered(objects: [Str]) -> Text {
-  List.filled_by(objects.size, at => "<record id=\"A-{at + 1}\">{objects[at]}</record>").join("")
-}
-
-fn refs(uris: Str) -> Text {
-  uris.words().map(uri => "<subject ref=\"{uri}\" />").join("")
-}
-
-fn with_steelyards(more_terms: Str, objects: [Str], scene: fn()) {
-  with_vocabulary(steelyards + more_terms, () => {
-    write_file("records", "<records>{numbered(objects)}</records>")
-    scene()
-  })
-}
-
-fn expect_printed(command: Str, lines: [Str]) {
-  expect run_command(command) == CommandResult { stdout: "{lines.join("\n")}\n" }
-}
-
-test "a tag that's stuck at a retired term moves up, but only with --broaden" with scenarios {
-  with_steelyards("", [`<subject ref="t:4">unster</subject>`, "<subject>Unster</subject>"], () => {
-    expect_printed("update terms records --out plain", [
-      "2 objects, 2 tags: 0 unchanged, 0 linked, 0 replaced, 0 removed, 2 queued",
-      "1 item for the curator",
-    ])
-    expect_printed(broaden_command, [
-      "2 objects, 2 tags: 0 unchanged, 0 linked, 2 replaced, 0 removed, 0 queued",
-      "0 items for the curator",
-      "2 tags moved up",
-    ])
-    expect_revised(numbered([`<subject ref="t:3">weegschaal</subject>`; 2]))
-    expect_printed("update terms new/records.xml --out again", [
-      "2 objects, 2 tags: 2 unchanged, 0 linked, 0 replaced, 0 removed, 0 queued",
-      "0 items for the curator",
-    ])
-  })
-}
-
-test "a tag moves up through retired terms and their replacements" with scenarios {
-  more_terms = "t:5 retired ^t:4; t:6 retired >t:4; t:7 retired ^t:1 >t:3; t:8 retired ^t:7"
-  with_steelyards(
-    more_terms,
-    [refs("t:2 t:5"), refs("t:2 t:6"), refs("t:2 t:8"), refs("t:2 t:7")],
-    () => {
-      expect_printed(broaden_command, [
-        "4 objects, 8 tags: 0 unchanged, 0 linked, 4 replaced, 4 removed, 0 queued",
-        "0 items for the curator",
-        "3 tags moved up",
-      ])
-      expect_revised(numbered([`<subject ref="t:3" />`; 4]))
-    },
-  )
-}
-
-test "the changes say that a tag moved up, whether it's then kept or removed" with scenarios {
-  doubtful = `<subject ref="t:3"/><subject ref="t:4" certainty="low"/>`
-  with_steelyards("t:5 retired ^t:2", [refs("t:3 t:4"), refs("t:5 t:3"), doubtful], () => {
-    expect_printed(broaden_command, [
-      "3 objects, 6 tags: 3 unchanged, 0 linked, 1 replaced, 2 removed, 0 queued",
-      "0 items for the curator",
-      "3 tags moved up",
-    ])
-    expect read_file("new/changes.csv") == sheet([
-      "object,tag,action,detail",
-      `"A-1","<t:4>","removed","another tag has weegschaal <t:3> (moved up)"`,
-      `"A-2","<t:5>","removed","meetinstrument <t:2> is implied by weegschaal <t:3> (moved up)"`,
-      `"A-3","<t:4>","replaced","weegschaal <t:3> (moved up)"`,
-    ])
-  })
-}
-
-// Expects these totals, and the same files, with and without --broaden.
-fn expect_no_moves(totals: [Str]) {
-  expect_printed("update terms records --out plain", totals)
-  expect_printed(broaden_command, totals + ["0 tags moved up"])
-  for name in ["records.xml", "queue.csv", "changes.csv", "decisions.csv"] {
-    expect read_file("plain/{name}") is some(plain) and read_file("new/{name}") == plain
-  }
-}
-
-test "a tag that can't be brought to a current term keeps its problem" with scenarios {
-  more_terms = """
-    t:5 retired; t:6 retired ^t:5; t:7 retired ^t:3 ^t:11; t:8 retired ^t:99; t:9 retired ^t:2 >t:98
-    """
-  with_steelyards(
-    more_terms,
-    [refs("t:5"), refs("t:6"), refs("t:7"), refs("t:8"), refs("t:9")],
-    () => {
-      expect_no_moves([
-        "5 objects, 5 tags: 0 unchanged, 0 linked, 0 replaced, 0 removed, 5 queued",
-        "5 items for the curator",
-      ])
-    },
-  )
-}
-
-test "no tag moves up from or through a split, or if it's ambiguous or foreign" with scenarios {
-  more_terms = """
-    t:5 ^t:1 >t:3 >t:11; t:6 retired ^t:5; t:7 retired ^t:3 nl=bascule; t:8 retired ^t:3 nl=bascule
-    """
-  others = `<subject>bascule</subject><subject scheme="aat">unster</subject>`
-  with_steelyards(more_terms, [refs("t:5 t:6"), others], () => {
-    expect_no_moves([
-      "2 objects, 4 tags: 0 unchanged, 0 linked, 0 replaced, 0 removed, 4 queued",
-      "4 items for the curator",
-    ])
-  })
-}
-
-test "a tag that a row governs doesn't move up, even if the row says later" with scenarios {
-  lines = [
-    needed_columns,
-    "A-1,t:4,,,later",
-    "A-2,t:4,,,lepel",
-    "A-3,t:4,,,remove",
-    "A-9,t:4,,,remove",
-  ]
-  with_steelyards("", [`<subject ref="t:4"/>`; 4], () => {
-    write_file("filled", sheet(lines))
-    expect_printed("{settle_command} --broaden", [
-      "4 objects, 4 tags: 0 unchanged, 0 linked, 2 replaced, 1 removed, 1 queued",
-      "1 item for the curator",
-      "1 tag moved up",
-      "2 tags settled by the curator",
-      "row 5 wasn't used",
-    ])
-  })
-}
-
-test "a row's own term doesn't move up, so the row is still bad" with scenarios {
-  stderr = """
-    thesaurus: filled has bad rows:
-      row 2: no successor: unster <t:4> is retired, and nothing replaces it
-
-    """
-  with_steelyards("", ["<subject>weeghaak</subject>"], () => {
-    write_file("filled", sheet([needed_columns, ",,weeghaak,,unster"]))
-    expect run_command("{settle_command} --broaden") == CommandResult { exit_code: 2, stderr }
-  })
 }

@@ -14,7 +14,7 @@ pub fn skos_file(body: Str) -> Text {
 
 // Writes a vocabulary file from a short form, such as "mill ^building; molen >mill; hut retired".
 // Each term has its URI, and then any of ^BROADER, _NARROWER, >SUCCESSOR, retired, LANGUAGE=LABEL
-// for a preferred label and LANGUAGE~LABEL for another.
+// for a preferred label and LANGUAGE~LABEL for another. In a label, _ stands for a space.
 pub fn short_skos(short_form: Str) -> Text {
   var body = ""
   for entry in short_form.split(';') {
@@ -34,7 +34,7 @@ fn property_for(word: Str) -> Text {
   if word == "retired" { return "<owl:deprecated>true</owl:deprecated>" }
   (element, mark) = if word.has('=') { ("prefLabel", "=") } else { ("altLabel", "~") }
   (language, some(label)) = word.cut_text(mark) else panic("a word of the short form")
-  "<{element} xml:lang='{language}'>{label}</{element}>"
+  "<{element} xml:lang='{language}'>{label.replace("_", " ")}</{element}>"
 }
 
 pub fn vocabulary_of(short_form: Str) -> Vocabulary {
