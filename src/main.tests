@@ -33,13 +33,13 @@ pub fn numbered(objects: [Str]) -> Text {
 pub const needed_columns = "object,ref,label,language,decision"
 
 // Returns a CSV file in the form that both the program and Excel write.
-pub fn csv_file(rows: [Str]) -> Text { "\u{feff}{rows.join("\r\n")}\r\n" }
+fn csv_file(rows: [Str]) -> Text { "\u{feff}{rows.join("\r\n")}\r\n" }
 
 // Runs a scene with the files "terms", "records" and "filled". `objects` is what stands inside
 // <records>, and `filled` has the lines of the curator's sheet.
 pub fn with_files(terms: Str, objects: Str = "", filled: [Str] = [], scene: fn()) {
   xml = "<records>{objects}</records>"
-  lines = "{filled.join("\n")}\n"
+  lines = csv_file(filled)
   scenarios.run(
     main,
     autostart: false,
@@ -411,254 +411,6 @@ test "of two updates at once into one folder, one succeeds" with scenarios {
 
 test "whatever fails, the folder is there whole or not at all" with scenarios {
   with_records(`<record><subject ref="old"/></record>`, () => check_all_or_nothing(update_command))
-}
-
-fn under(uri: Str) -> Text { "<broader rdf:resource='{uri}'/>" }
-
-fn retired(uri: Str, dutch: Str, successors: [Str]) -> Text {
-  links = successors.map(next => "<dct:isReplacedBy rdf:resource='{next}'/>").join("")
-  "<Concept rdf:about='{uri}'><prefLabel xml:lang='nl'>{dutch}</prefLabel>{links}</Concept>"
-}
-
-fn scales() -> Text {
-  concept("t:1", "voorwerp", "object")
-    + concept("t:2", "meetinstrument", "measuring instrument", under("t:1"))
-    + retired("t:3", "schaaltje", ["t:4"])
-    + retired("t:4", "schaal", ["t:5", "t:6"])
-    + concept("t:5", "weegschaal", "scales", under("t:2"))
-    + concept("t:6", "dienschaal", "serving dish", under("t:1"))
-    + retired("t:7", "balans", ["t:5"])
-}
-
-const pharmacy = """
-  <record id="A-1"><title>Schaal uit een apotheek</title><subject ref="t:2">meetinstrument</subject><subject ref="t:4">schaal</subject></record>
-  <record id="A-2"><subject ref="t:2">meetinstrument</subject><subject ref="t:4">schaal</subject></record>
-  <record id="A-3"><subject ref="t:4">schaal</subject></record>
-  <record id="007"><subject>'s-Hertogenbosch</subject></record>
-  """
-
-fn with_sheet(objects: Str, lines: [Str], scene: fn()) {
-  with_records("<records>{objects}</records>", () => {
-    write_file("terms", skos_file(scales()))
-    write_file("filled", "{lines.join("\n")}\n")
-    scene()
-  })
-}
-
-test "a sheet that's handed back unfilled gives the same files as no sheet" with scenarios {
-  stdout = """
-    4 objects, 6 tags: 2 unchanged, 0 linked, 0 replaced, 0 removed, 4 queued
-    2 items for the curator
-
-    """
-  with_sheet(pharmacy, [], () => {
-    expect run_command(update_command) == CommandResult { stdout }
-    expect run_command("update terms records --out again --decisions new/decisions.csv")
-      == CommandResult { stdout: "{stdout}0 tags settled by the curator\n" }
-    for name in ["records.xml", "queue.csv", "changes.csv", "decisions.csv"] {
-      expect read_file("new/{name}") is some(first) and read_file("again/{name}") == first
-    }
-  })
-}
-
-test "a sheet from a Dutch Excel settles tags, and the reports go by what's left" with scenarios {
-  stdout = """
-    4 objects, 6 tags: 1 unchanged, 0 linked, 2 replaced, 2 removed, 1 queued
-    1 item for the curator
-    3 tags settled by the curator
-
-    """
-  with_sheet(pharmacy, [], () => {
-    write_file("filled", csv_file([
-      "item;object;title;ref;label;language;decision;opmerking",
-      `1;A-1;Schaal uit een apotheek;t:4;schaal;;weegschaal <t:5>;"koper; met gewichten, compleet"`,
-      "1;;;t:4;schaal;; Serving Dish ;",
-      "1;A-2;;t:4;schaal;;;",
-      "1;A-3;;t:4;schaal;;Later;",
-      "2;007;;;'s-Hertogenbosch;;REMOVE;",
-    ]))
-    expect run_command(settle_command) == CommandResult { stdout }
-    expect_revised("""
-      <record id="A-1"><title>Schaal uit een apotheek</title><subject ref="t:5">weegschaal</subject></record>
-      <record id="A-2"><subject ref="t:2">meetinstrument</subject><subject ref="t:6">dienschaal</subject></record>
-      <record id="A-3"><subject ref="t:4">schaal</subject></record>
-      <record id="007" />
-      """)
-    expect read_file("new/changes.csv") == csv_file([
-      "object,tag,action,detail",
-      "A-1,meetinstrument <t:2>,removed,meetinstrument <t:2> is implied by weegschaal <t:5>",
-      "A-1,schaal <t:4>,replaced,weegschaal <t:5> (row 2)",
-      "A-2,schaal <t:4>,replaced,dienschaal <t:6> (row 3)",
-      "A-3,schaal <t:4>,queued,item 1: split term",
-      `"'007","'s-Hertogenbosch","removed","by the curator (row 6)"`,
-    ])
-    expect read_file("new/decisions.csv") == csv_file([
-      "item,object,title,ref,label,language,decision",
-      "1,,,t:4,schaal,,",
-      "1,A-3,,t:4,schaal,,",
-    ])
-  })
-}
-
-test "each row that governed no tag is reported" with scenarios {
-  objects = """
-    <record id="B-1"><subject ref="t:4">schaal</subject></record>
-    <record id="B-2"><subject ref="t:3">schaaltje</subject></record>
-    <record id="B-3"><subject>schaal</subject></record>
-    <record id="B-4"><subject scheme="iconclass">molen</subject><subject ref="t:5">weegschaal</subject></record>
-    """
-  lines = [
-    needed_columns,
-    ",t:4,,,<t:6>",
-    "B-1,t:4,,,<t:5>",
-    ",,molen,,remove",
-    ",,,,",
-    "B-4,t:5,,,remove",
-    "B-9,,schaal,,<t:5>",
-  ]
-  stdout = """
-    4 objects, 5 tags: 1 unchanged, 0 linked, 1 replaced, 0 removed, 3 queued
-    2 items for the curator
-    1 tag settled by the curator
-    row 2 wasn't used
-    row 4 wasn't used
-    row 6 wasn't used
-    row 7 wasn't used
-
-    """
-  with_sheet(objects, lines, () => {
-    expect run_command(settle_command) == CommandResult { stdout }
-  })
-}
-
-test "a tag that's given a term removes others, or is removed, under the usual rules"
-    with scenarios {
-  objects = """
-    <record id="C-1"><subject xml:lang="nl-BE">Bascule</subject><subject ref="t:1">voorwerp</subject></record>
-    <record id="C-2"><subject xml:lang="en">bascule</subject><subject>bascule</subject></record>
-    <record id="C-3"><subject xml:lang="dut" certainty="low">bascule</subject><subject ref="t:1">voorwerp</subject><subject certainty="low">diversen</subject></record>
-    <record><subject ref="t:99">toestel</subject><subject ref="t:5">weegschaal</subject></record>
-    <record id="C-5"><subject ref="t:4">schaal</subject><subject ref="t:9">keramiek</subject></record>
-    """
-  lines = [
-    "decision,language,label,ref,object",
-    "balans,nl,bascule,,",
-    "remove,,diversen,,",
-    "<t:2>,,,t:99,record 4",
-    "aardewerk,,,t:4,",
-  ]
-  ring = concept("t:8", "aardewerk", "earthenware", under("t:9"))
-    + concept("t:9", "keramiek", "ceramics", under("t:8"))
-  stdout = """
-    5 objects, 11 tags: 3 unchanged, 0 linked, 3 replaced, 3 removed, 2 queued
-    3 items for the curator
-    5 tags settled by the curator
-
-    """
-  with_sheet(objects, lines, () => {
-    write_file("terms", skos_file(scales() + ring))
-    expect run_command(settle_command) == CommandResult { stdout }
-    expect_revised("""
-      <record id="C-1"><subject xml:lang="nl-BE" ref="t:5">weegschaal</subject></record>
-      <record id="C-2"><subject xml:lang="en">bascule</subject><subject>bascule</subject></record>
-      <record id="C-3"><subject xml:lang="dut" certainty="low" ref="t:5">weegschaal</subject><subject ref="t:1">voorwerp</subject></record>
-      <record><subject ref="t:5">weegschaal</subject></record>
-      <record id="C-5"><subject ref="t:8">aardewerk</subject><subject ref="t:9">keramiek</subject></record>
-      """)
-  })
-}
-
-fn expect_sheet_refusal(lines: [Str]) {
-  expect run_command(settle_command)
-    == CommandResult { exit_code: 2, stderr: "thesaurus: {lines.join("\n  ")}\n" }
-  expect read_file("new/records.xml") is none
-}
-
-test "a sheet is refused if its terms would be queued" with scenarios {
-  lines = [needed_columns, "A-1,t:4,,,weegschal", "A-2,t:4,,,<t:6>", "A-3,t:4,,,schaaltje"]
-  with_sheet(pharmacy, lines, () => expect_sheet_refusal([
-    "filled has bad rows:",
-    `row 2: unknown label: no term has the label "weegschal"`,
-    "row 4: split term: schaal <t:4> was split into weegschaal <t:5>; dienschaal <t:6>",
-  ]))
-}
-
-test "a sheet is refused if a decision names two terms" with scenarios {
-  with_sheet(pharmacy, [needed_columns, "A-1,t:4,,,weegschaal <t:5>; dienschaal <t:6>"], () => {
-    expect_sheet_refusal([
-      "filled has bad rows:",
-      `row 2: "weegschaal <t:5>; dienschaal" isn't a label of dienschaal <t:6>`,
-    ])
-  })
-}
-
-test "a sheet is refused if a filled cell has no heading" with scenarios {
-  lines = [
-    needed_columns,
-    ",t:4,,,remove",
-    "A-1,t:4,,,,weegschaal",
-    "A-2,t:4,,,weegschal",
-    "A-1,t:4,,,weegschaal, koper",
-  ]
-  with_sheet(pharmacy, lines, () => expect_sheet_refusal([
-    "filled has bad rows:",
-    `row 3: its cell "weegschaal" has no heading`,
-    `row 4: unknown label: no term has the label "weegschal"`,
-    `row 5: its cell "koper" has no heading`,
-  ]))
-}
-
-test "blank cells need no heading, and any label of a term may stand before its URI"
-    with scenarios {
-  lines = [
-    "{needed_columns},opmerking,",
-    "A-1,t:4,,,Serving  Dish <t:6>,tin,, ",
-    "A-2,t:4,,,balans <t:7>",
-    "A-3,t:4,,,<vaatwerk naar vorm> <t:8>,,",
-    "A-4,t:4,,,<t:5>",
-    "A-5,t:4",
-  ]
-  guide = concept("t:8", "&lt;vaatwerk naar vorm&gt;", "&lt;vessels by form&gt;")
-  with_sheet(numbered([`<subject ref="t:4"/>`; 5]), lines, () => {
-    write_file("terms", skos_file(scales() + guide))
-    expect_printed(settle_command, [
-      "5 objects, 5 tags: 0 unchanged, 0 linked, 4 replaced, 0 removed, 1 queued",
-      "1 item for the curator",
-      "4 tags settled by the curator",
-    ])
-    expect_revised(numbered([refs("t:6"), refs("t:5"), refs("t:8"), refs("t:5"), refs("t:4")]))
-  })
-}
-
-test "a sheet is refused if an object names several records" with scenarios {
-  objects = `<record id="E-1"><subject ref="t:4">schaal</subject></record>`.repeat(2)
-  with_sheet(objects, [needed_columns, "E-1,t:4,,,weegschaal"], () => {
-    expect_sheet_refusal(["filled has bad rows:", `row 2: its object "E-1" names 2 records`])
-  })
-}
-
-test "a sheet is refused if it decides the same tags twice" with scenarios {
-  objects = `<record id="F-1"><subject xml:lang="nl">schaal</subject></record>`
-  with_sheet(
-    objects,
-    [needed_columns, ",,schaal,nl,weegschaal", ",,SCHAAL,nl-BE,dienschaal"],
-    () => {
-      expect_sheet_refusal([
-        "filled has bad rows:",
-        "row 3: it's for the same object and tags as row 2",
-      ])
-    },
-  )
-}
-
-test "a sheet is refused if it lacks a column or can't be read" with scenarios {
-  with_sheet(pharmacy, ["object,label,decision"], () => {
-    expect_sheet_refusal([`filled: it has no column for "ref" or "language"`])
-    write_file("filled", "{needed_columns}\n,,\"kast")
-    expect_sheet_refusal(["filled: a quote isn't closed, on line 2"])
-    write_file("filled", concat(["{needed_columns}\n,,caf", [0xe9], ",,remove"]))
-    expect_sheet_refusal(["filled: it isn't UTF-8 text"])
-  })
 }
 
 // Schaal and its two successors, with these links in schaal and in dienschaal.

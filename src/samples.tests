@@ -34,7 +34,7 @@ fn property_for(word: Str) -> Text {
   if word == "retired" { return "<owl:deprecated>true</owl:deprecated>" }
   (element, mark) = if word.has('=') { ("prefLabel", "=") } else { ("altLabel", "~") }
   (language, some(label)) = word.cut_text(mark) else panic("a word of the short form")
-  "<{element} xml:lang='{language}'>{label.replace("_", " ")}</{element}>"
+  "<{element} xml:lang='{language}'>{label.replace("_", " ").replace("<", "&lt;")}</{element}>"
 }
 
 pub fn vocabulary_of(short_form: Str) -> Vocabulary {
