@@ -2,7 +2,7 @@
 import server/scenarios {
   CommandResult, check_all_or_nothing, read_file, run_command, start_command, write_file,
 }
-import ./samples { short_skos, skos_file }
+import ./samples { concept, labels, listed, short_skos, skos_file, untyped }
 
 // Returns a vocabulary without faults, and any more terms, in the short form of `short_skos`.
 // Schaal was split, balans and schaaltje were replaced, and unster was dropped.
@@ -101,18 +101,6 @@ test "an audit with a fault exits with 1, and prints no control characters" with
   with_vocabulary("a nl=molen en=mill ^x\u{9b}y", () => {
     expect run_command("audit terms") == CommandResult { exit_code: 1, stdout }
   })
-}
-
-fn concept(uri: Str, dutch: Str, english: Str, links: Str = "") -> Text {
-  "<Concept rdf:about='{uri}'>{labels(dutch, english)}{links}</Concept>"
-}
-
-fn untyped(uri: Str, dutch: Str, english: Str, links: Str = "") -> Text {
-  "<rdf:Description rdf:about='{uri}'>{labels(dutch, english)}{links}</rdf:Description>"
-}
-
-fn labels(dutch: Str, english: Str) -> Text {
-  "<prefLabel xml:lang='nl'>{dutch}</prefLabel><prefLabel xml:lang='en'>{english}</prefLabel>"
 }
 
 fn replaces(uri: Str) -> Text { "<dct:replaces rdf:resource='{uri}'/>" }
@@ -222,197 +210,6 @@ test "a deprecation that's neither true nor false is refused" with scenarios {
   )
 }
 
-const mills = "top nl=gebouw en=building; mill ^top nl=molen en=mill; old >mill; both >top >mill"
-
-fn with_records(xml: Str, scene: fn()) {
-  with_vocabulary(mills, () => {
-    write_file("records", xml)
-    scene()
-  })
-}
-
-test "an update writes the records, the queue and the changes" with scenarios {
-  before = """
-    <records>
-      <record id="A">
-        <subject ref="top"/>
-        <subject ref="old">meulen</subject>
-        <subject>Mill</subject>
-      </record>
-      <record><subject>=1+1</subject><subject ref="both"/><subject>building</subject></record>
-      <record id="C"><subject ref="both"/><subject ref="mill"/></record>
-    </records>
-    """
-  after = """
-    <?xml version="1.0" encoding="UTF-8"?>
-    <records>
-      <record id="A">
-        <subject ref="mill">molen</subject>
-      </record>
-      <record><subject>=1+1</subject><subject ref="both" /><subject ref="top">building</subject></record>
-      <record id="C"><subject ref="both" /><subject ref="mill" /></record>
-    </records>
-
-    """
-  stdout = """
-    3 objects, 8 tags: 1 unchanged, 1 linked, 1 replaced, 2 removed, 3 queued
-    2 items for the curator
-
-    """
-  with_records(before, () => {
-    expect run_command(update_command) == CommandResult { stdout }
-    expect read_file("records") == before and read_file("new/records.xml") == after
-    expect read_file("new/queue.csv") == csv_file([
-      "item,objects,problem,description,first objects",
-      `"1","2","split term","<both> was split into gebouw <top>; molen <mill>","record 2; C"`,
-      `"2","1","unknown label","no term has the label ""=1+1""","record 2"`,
-    ])
-    expect read_file("new/changes.csv") == csv_file([
-      "object,tag,action,detail",
-      `"A","<top>","removed","gebouw <top> is implied by molen <mill>"`,
-      "A,meulen <old>,replaced,molen <mill>",
-      "A,Mill,removed,another tag has molen <mill>",
-      `"record 2","'=1+1","queued","item 2: unknown label"`,
-      `"record 2","<both>","queued","item 1: split term"`,
-      "record 2,building,linked,gebouw <top>",
-      `"C","<both>","queued","item 1: split term"`,
-    ])
-  })
-}
-
-test "the queue names ten objects, and the changes name them all" with scenarios {
-  with_records("<records>{"<record><subject/></record>".repeat(11)}</records>", () => {
-    expect run_command(update_command).exit_code == 0
-    expect read_file("new/queue.csv") is some(queue)
-      and queue.contains(`"1","11","unknown label","the tag is empty"`)
-      and queue.ends_with("record 9; record 10\"\r\n")
-    expect read_file("new/changes.csv")?.count("item 1: unknown label") == 11
-  })
-}
-
-test "the sheet has a general row for each set of alike tags, and then its objects" with scenarios {
-  xml = """
-    <records>
-      <record id="007"><subject>'s-Hertogenbosch</subject><subject scheme="aat">kom</subject></record>
-      <record id="B"><title> Twee
-        kommen</title><subject xml:lang="DUT_BE"> Kom</subject><subject xml:lang="nl">kom</subject></record>
-      <record><subject xml:lang="nl">KOM</subject><subject ref=" both ">kom</subject></record>
-    </records>
-    """
-  with_records(xml, () => {
-    expect run_command(update_command).exit_code == 0
-    expect read_file("new/decisions.csv") == csv_file([
-      "item,object,title,ref,label,language,decision",
-      "1,,,,Kom,nl-be,",
-      "1,B,Twee kommen,,Kom,nl-be,",
-      "1,record 3,,,Kom,nl-be,",
-      `"2","","","","'s-Hertogenbosch","",""`,
-      `"2","'007","","","'s-Hertogenbosch","",""`,
-      "4,,,both,kom,,",
-      "4,record 3,,both,kom,,",
-    ])
-  })
-}
-
-fn expect_update(body: Str, objects: Str, totals: [Str], queue: [Str]) {
-  with_records("<records>{objects}</records>", () => {
-    write_file("terms", skos_file(body))
-    expect run_command(update_command) == CommandResult { stdout: "{totals.join("\n")}\n" }
-    expect read_file("new/queue.csv")
-      == csv_file(["item,objects,problem,description,first objects"] + queue)
-  })
-}
-
-test "a label that a top concept without a type shares is ambiguous" with scenarios {
-  body = concept("t:1", "bank", "bench")
-    + untyped("t:2", "bank", "bank", "<topConceptOf rdf:resource='s:1'/>")
-  objects = """
-    <record id="A"><subject>bank</subject></record>
-    <record id="B"><subject ref="t:2">bank</subject></record>
-    """
-  totals = [
-    "2 objects, 2 tags: 1 unchanged, 0 linked, 0 replaced, 0 removed, 1 queued",
-    "2 items for the curator",
-  ]
-  expect_update(body, objects, totals, [
-    `"1","1","ambiguous label","""bank"" may mean bank <t:1>; bank <t:2>","A"`,
-    `"2","1","shared label","""bank"" (nl) is the preferred label of bank <t:1>; bank <t:2>","B"`,
-  ])
-}
-
-test "a label in nl_NL makes a Dutch tag ambiguous, and dut and ENG match" with scenarios {
-  body = concept("t:1", "bank", "bench")
-    + concept("t:2", "bankgebouw", "bank building", "<altLabel xml:lang='nl_NL'>bank</altLabel>")
-  objects = """
-    <record id="A" xml:lang="nl"><subject>bank</subject></record>
-    <record id="B" xml:lang="dut"><subject>bankgebouw</subject></record>
-    <record id="C"><subject xml:lang="ENG">bench</subject></record>
-    """
-  totals = [
-    "3 objects, 3 tags: 0 unchanged, 2 linked, 0 replaced, 0 removed, 1 queued",
-    "1 item for the curator",
-  ]
-  expect_update(body, objects, totals, [
-    `"1","1","ambiguous label","""bank"" may mean bank <t:1>; bankgebouw <t:2>","A"`,
-  ])
-}
-
-test "tags from other vocabularies are queued, with one item for each scheme" with scenarios {
-  body = "<ConceptScheme rdf:about='s:1'/>"
-    + concept("t:1", "molen", "mill")
-    + concept("t:2", "meulen", "old mill", "<dct:isReplacedBy rdf:resource='t:1'/>")
-  objects = """
-    <record id="A">
-      <subject scheme="iconclass">molen</subject><subject scheme="iconclass">47D31</subject>
-    </record>
-    <record id="B">
-      <subject scheme=" iconclass " ref="ic:25F">25F</subject><subject scheme="aat">mill</subject>
-    </record>
-    <record id="C"><subject scheme="s:1">molen</subject></record>
-    <record id="D"><subject scheme=" ">molen</subject></record>
-    <record id="E"><subject scheme="eigen" ref="t:2">meulen</subject></record>
-    """
-  totals = [
-    "5 objects, 7 tags: 0 unchanged, 2 linked, 1 replaced, 0 removed, 4 queued",
-    "2 items for the curator",
-  ]
-  expect_update(body, objects, totals, [
-    `"1","2","other scheme","tags with the scheme ""iconclass"" aren't matched to this vocabulary","A; B"`,
-    `2,1,other scheme,"tags with the scheme ""aat"" aren't matched to this vocabulary",B`,
-  ])
-}
-
-test "a folder with files in it is left alone" with scenarios {
-  with_records("<records/>", () => {
-    expect run_command(update_command).exit_code == 0
-    write_file("new/queue.csv", "the curator's notes")
-    expect run_command(update_command)
-      == CommandResult { exit_code: 2, stderr: "thesaurus: can't create new: it already exists\n" }
-    expect read_file("new/queue.csv") == "the curator's notes"
-  })
-}
-
-test "broken records leave no output" with scenarios {
-  with_records("<records><record>", () => {
-    stderr = "thesaurus: records: ParseError: no element found: line 1, column 17\n"
-    expect run_command(update_command) == CommandResult { exit_code: 2, stderr }
-    expect read_file("new/queue.csv") is none
-  })
-}
-
-test "of two updates at once into one folder, one succeeds" with scenarios {
-  with_records("<records/>", () => {
-    first = start_command(update_command)
-    second = start_command(update_command)
-    codes = (first.wait_for_exit(1m), second.wait_for_exit(1m))
-    expect codes == (0, 2) or codes == (2, 0)
-  })
-}
-
-test "whatever fails, the folder is there whole or not at all" with scenarios {
-  with_records(`<record><subject ref="old"/></record>`, () => check_all_or_nothing(update_command))
-}
-
 // Schaal and its two successors, with these links in schaal and in dienschaal.
 fn dishes(in_schaal: Str, in_dienschaal: Str = "") -> Text {
   concept("t:4", "schaal", "dish", in_schaal)
@@ -446,29 +243,9 @@ test "a link with both text and an element is refused" with scenarios {
   )
 }
 
-fn listed(link: Str, list: Str, uris: [Str]) -> Text {
-  members = uris.map(uri => "<rdf:li rdf:resource='{uri}'/>").join("")
-  "<{link}><{list}>{members}</{list}></{link}>"
-}
-
 test "successors in a bag are a split" with scenarios {
   expect_audit(dishes(listed("dct:isReplacedBy", "rdf:Bag", ["t:5", "t:6"])), 0, [
     "note: split term: schaal <t:4> was split into weegschaal <t:5>; dienschaal <t:6>",
     "2 current terms, 1 retired, 0 faults",
-  ])
-}
-
-test "an update follows the members of any kind of list" with scenarios {
-  links = listed("broader", "rdf:Bag", ["t:2"]) + listed("dct:replaces", "rdf:Seq", ["t:7"])
-  body = dishes(listed("dct:isReplacedBy", "rdf:Alt", ["t:5", "t:6"]))
-    + "<Concept rdf:about='t:5'>{links}</Concept>"
-    + concept("t:2", "meetinstrument", "measuring instrument")
-    + concept("t:7", "balans", "balance")
-  totals = [
-    "2 objects, 3 tags: 0 unchanged, 0 linked, 1 replaced, 1 removed, 1 queued",
-    "1 item for the curator",
-  ]
-  expect_update(body, numbered([refs("t:4"), refs("t:7 t:2")]), totals, [
-    `"1","1","split term","schaal <t:4> was split into weegschaal <t:5>; dienschaal <t:6>","A-1"`,
   ])
 }

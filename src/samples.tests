@@ -12,6 +12,24 @@ pub fn skos_file(body: Str) -> Text {
     """
 }
 
+pub fn concept(uri: Str, dutch: Str, english: Str, links: Str = "") -> Text {
+  "<Concept rdf:about='{uri}'>{labels(dutch, english)}{links}</Concept>"
+}
+
+pub fn untyped(uri: Str, dutch: Str, english: Str, links: Str = "") -> Text {
+  "<rdf:Description rdf:about='{uri}'>{labels(dutch, english)}{links}</rdf:Description>"
+}
+
+pub fn labels(dutch: Str, english: Str) -> Text {
+  "<prefLabel xml:lang='nl'>{dutch}</prefLabel><prefLabel xml:lang='en'>{english}</prefLabel>"
+}
+
+// Returns a link whose targets are the members of a list, such as an rdf:Bag.
+pub fn listed(link: Str, list: Str, uris: [Str]) -> Text {
+  members = uris.map(uri => "<rdf:li rdf:resource='{uri}'/>").join("")
+  "<{link}><{list}>{members}</{list}></{link}>"
+}
+
 // Writes a vocabulary file from a short form, such as "mill ^building; molen >mill; hut retired".
 // Each term has its URI, and then any of ^BROADER, _NARROWER, >SUCCESSOR, retired, LANGUAGE=LABEL
 // for a preferred label and LANGUAGE~LABEL for another. In a label, _ stands for a space.
