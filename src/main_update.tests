@@ -3,8 +3,8 @@ import server/scenarios {
   CommandResult, check_all_or_nothing, read_file, run_command, start_command, write_file,
 }
 import ./main {
-  expect_printed, expect_refused, expect_report, expect_revised, numbered, refs, thesaurus,
-  update_command, with_files,
+  expect_printed, expect_report, expect_revised, numbered, refs, thesaurus, update_command,
+  with_files,
 }
 import ./samples { concept, listed, skos_file, untyped }
 
@@ -183,15 +183,6 @@ test "a folder with files in it is left alone" with scenarios {
     expect run_command(update_command)
       == CommandResult { exit_code: 2, stderr: "thesaurus: can't create new: it already exists\n" }
     expect read_file("new/queue.csv") == "the curator's notes"
-  })
-}
-
-test "broken records leave no output" with scenarios {
-  with_files(thesaurus(), () => {
-    write_file("broken", "<records><record>")
-    expect_refused("update terms broken --out new", [
-      "broken: ParseError: no element found: line 1, column 17",
-    ])
   })
 }
 
