@@ -23,6 +23,35 @@ test "an audit with a fault exits with 1, and prints no control characters" with
   ])
 }
 
+test "the audit shows each loop with all of its links" with scenarios {
+  terms = short_skos("""
+    t:1 nl=aardewerk en=earthenware ^t:2; t:2 nl=keramiek en=ceramics ^t:1 ^t:3;
+    t:3 nl=steengoed en=stoneware ^t:2; t:4 nl=molen en=mill ^t:4; t:5 nl=kom >t:6; t:6 nl=nap >t:5
+    """)
+  expect_audit(terms, 1, [
+    "fault: broader loop: aardewerk <t:1> -> keramiek <t:2> -> aardewerk <t:1>;"
+      + " keramiek <t:2> -> steengoed <t:3> -> keramiek <t:2>",
+    "fault: broader loop: molen <t:4> -> molen <t:4>",
+    "fault: replacement loop: kom <t:5> -> nap <t:6> -> kom <t:5>",
+    "4 current terms, 2 retired, 3 faults",
+  ])
+}
+
+test "the audit lists bad links and labels term by term, and shared labels last" with scenarios {
+  terms =
+    short_skos("t:1 nl=molen en=mill ^t:9 ^t:2 _t:8; t:2 nl=bouwwerk retired; t:3 nl=Molen ~mola")
+  expect_audit(terms, 1, [
+    "fault: missing broader term: molen <t:1> is under <t:9>, which isn't in the vocabulary",
+    "fault: retired broader term: molen <t:1> is under bouwwerk <t:2>, which is retired",
+    "note: no successor: bouwwerk <t:2> is retired, and nothing replaces it",
+    "fault: missing label: Molen <t:3> has no preferred label in English",
+    `fault: label without a language: Molen <t:3> has "mola"`,
+    "fault: missing narrower term: molen <t:1> is over <t:8>, which isn't in the vocabulary",
+    `fault: shared label: "molen" (nl) is the preferred label of molen <t:1>; Molen <t:3>`,
+    "2 current terms, 1 retired, 6 faults",
+  ])
+}
+
 test "the audit notes a replaces that may be mistyped" with scenarios {
   body = concept("t:4", "schaal", "dish", "<owl:deprecated>true</owl:deprecated>")
     + concept("t:5", "weegschaal", "scales", replaces("t:4"))

@@ -1,6 +1,6 @@
 // Vocabularies and records that the commands refuse. Refused sheets are in main_decisions.tests.
 import server/scenarios { write_file }
-import ./main { expect_refused, thesaurus, update_command, with_files }
+import ./main { expect_refused, numbered, refs, thesaurus, update_command, with_files }
 import ./samples { concept, skos_file }
 
 fn expect_bad_vocabulary(body: Str, message: Str) {
@@ -80,4 +80,11 @@ test "broken records leave no output" with scenarios {
       "broken: ParseError: no element found: line 1, column 17",
     ])
   })
+}
+
+test "a tag with an element inside it is refused, with its record's id" with scenarios {
+  objects = numbered([refs("t:7"), "<subject>wind<i>molen</i></subject>"])
+  with_files(thesaurus(), objects, () => expect_refused(update_command, [
+    "records: ValueError: a <subject> of record A-2 has an element inside it",
+  ]))
 }

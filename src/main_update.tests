@@ -3,10 +3,10 @@ import server/scenarios {
   CommandResult, check_all_or_nothing, read_file, run_command, start_command, write_file,
 }
 import ./main {
-  expect_printed, expect_report, expect_revised, numbered, refs, thesaurus, update_command,
-  with_files,
+  expect_printed, expect_report, expect_revised, expect_same_files, numbered, refs, thesaurus,
+  update_command, with_files,
 }
-import ./samples { concept, listed, skos_file, untyped }
+import ./samples { concept, listed, short_skos, skos_file, untyped }
 
 const queue_headings = "item,objects,problem,description,first objects"
 
@@ -85,6 +85,62 @@ test "the sheet has a general row for each set of alike tags, and then its objec
       "4,,,t:4,kom,,",
       "4,record 3,,t:4,kom,,",
     ])
+  })
+}
+
+test "no link into, out of or inside a loop removes a tag" with scenarios {
+  terms = short_skos("""
+    t:1 nl=voorwerp en=object; t:2 nl=aardewerk en=earthenware ^t:3;
+    t:3 nl=keramiek en=ceramics ^t:2 ^t:1; t:4 nl=majolica en=maiolica ^t:2;
+    t:5 nl=tegel en=tile ^t:2 ^t:1
+    """)
+  objects = numbered([refs("t:2 t:3"), refs("t:4 t:2 t:1"), refs("t:5 t:1"), refs("t:2 t:2")])
+  with_files(terms, objects, () => {
+    expect_printed(update_command, [
+      "4 objects, 9 tags: 7 unchanged, 0 linked, 0 replaced, 2 removed, 0 queued",
+      "1 item for the curator",
+    ])
+    expect_revised(numbered([refs("t:2 t:3"), refs("t:4 t:2 t:1"), refs("t:5"), refs("t:2")]))
+  })
+}
+
+test "a tag with an attribute, a comment or a wrapper is updated, but leads to no removal"
+    with scenarios {
+  terms = short_skos("t:1 nl=gebouw en=building; t:2 nl=molen en=mill ^t:1; t:3 nl=meulen >t:2")
+  objects = numbered([
+    `<subject ref="t:1"/><subject ref="t:3" certainty="low"/>`,
+    `<subject ref="t:1"><!-- op de achtergrond --></subject><subject ref="t:2"/>`,
+    `<subjects><subject ref="t:1"/><subject>molen</subject></subjects>`,
+    `<subject ref="t:1"/><subject ref="t:3"/>`,
+  ])
+  with_files(terms, objects, () => {
+    expect_printed(update_command, [
+      "4 objects, 8 tags: 4 unchanged, 1 linked, 2 replaced, 1 removed, 0 queued",
+      "0 items for the curator",
+    ])
+    expect_revised(numbered([
+      `<subject ref="t:1" /><subject ref="t:2" certainty="low" />`,
+      `<subject ref="t:1"><!-- op de achtergrond --></subject><subject ref="t:2" />`,
+      `<subjects><subject ref="t:1" /><subject ref="t:2">molen</subject></subjects>`,
+      `<subject ref="t:2" />`,
+    ]))
+  })
+}
+
+test "replacements are followed, except through a loop or a split that joins again" with scenarios {
+  terms = short_skos("""
+    t:1 nl=kast >t:2 >t:3; t:2 nl=kabinet >t:3; t:3 nl=bergmeubel en=case_furniture;
+    t:4 nl=molen >t:5; t:5 nl=molen en=mill; t:6 nl=kom >t:7; t:7 nl=nap >t:6
+    """)
+  objects =
+    numbered([refs("t:1"), refs("t:2"), "<subject>molen</subject>", refs("t:6"), refs("t:7")])
+  linked = `<subject ref="t:5">molen</subject>`
+  with_files(terms, objects, () => {
+    expect_printed(update_command, [
+      "5 objects, 5 tags: 0 unchanged, 1 linked, 1 replaced, 0 removed, 3 queued",
+      "2 items for the curator",
+    ])
+    expect_revised(numbered([refs("t:1"), refs("t:3"), linked, refs("t:6"), refs("t:7")]))
   })
 }
 
@@ -178,11 +234,15 @@ test "an update follows the members of any kind of list" with scenarios {
 
 test "a folder with files in it is left alone" with scenarios {
   with_files(thesaurus(), () => {
-    expect run_command(update_command).exit_code == 0
-    write_file("new/queue.csv", "the curator's notes")
+    for folder in ["new", "twin"] {
+      expect run_command("update terms records --out {folder}").exit_code == 0
+      write_file("{folder}/queue.csv", "the curator's notes")
+    }
+
+    write_file("records", "<record>{refs("t:4 t:7")}</record>")  // This would change every file.
     expect run_command(update_command)
       == CommandResult { exit_code: 2, stderr: "thesaurus: can't create new: it already exists\n" }
-    expect read_file("new/queue.csv") == "the curator's notes"
+    expect_same_files("new", "twin")
   })
 }
 
