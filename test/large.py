@@ -3,111 +3,100 @@
 import csv
 import filecmp
 import os
-import subprocess
 import sys
-import xml.etree.ElementTree as ET
+
+from fixtures import (
+    RETIRED, concept, link, read_records, read_report, refs_of, run, tags, update, write_records, write_vocabulary,
+)
 
 TERMS, OBJECTS = map(int, sys.argv[1:] or (20_000, 50_000))
 RING = TERMS // 10
+SPLITS = range(0, OBJECTS, 3)  # The objects that have the split term.
 
 
-def concept(uri, body, is_labeled=True):
-    labels = "".join(f'<prefLabel xml:lang="{code}">{code} {uri}</prefLabel>' for code in ("nl", "en"))
-    return f'<Concept rdf:about="{uri}">{labels if is_labeled else ""}{body}</Concept>\n'
-
-
-def link(name, uri):
-    return f'<{name} rdf:resource="{uri}"/>'
+def concepts(retirement):
+    """A binary tree of current terms, a retired twin for each, a long loop and one split."""
+    for n in range(TERMS):
+        yield concept(f"t{n}", link("broader", f"t{n // 2}") if n else "")
+        yield concept(f"old{n}", retirement(f"t{n}"), is_labeled=False)
+    for n in range(RING):
+        yield concept(f"ring{n}", link("broader", f"ring{(n + 1) % RING}"))
+    yield concept("split", link("dct:isReplacedBy", "t1") + link("dct:isReplacedBy", "t2"))
 
 
 def term_of(number):
     return 1 + number % (TERMS - 1)
 
 
-# A binary tree of current terms, a retired twin for each, a long loop and one split.
-def write_vocabulary(retirement):
-    with open("vocabulary.xml", "w") as out:
-        out.write(
-            '<rdf:RDF xmlns:rdf="http://www.w3.org/1999/02/22-rdf-syntax-ns#"'
-            ' xmlns="http://www.w3.org/2004/02/skos/core#" xmlns:dct="http://purl.org/dc/terms/"'
-            ' xmlns:owl="http://www.w3.org/2002/07/owl#">\n'
-        )
-        for n in range(TERMS):
-            out.write(concept(f"t{n}", link("broader", f"t{n // 2}") if n else ""))
-            out.write(concept(f"old{n}", retirement(f"t{n}"), is_labeled=False))
-        for n in range(RING):
-            out.write(concept(f"ring{n}", link("broader", f"ring{(n + 1) % RING}")))
-        out.write(concept("split", link("dct:isReplacedBy", "t1") + link("dct:isReplacedBy", "t2")))
-        out.write("</rdf:RDF>\n")
-
-
-write_vocabulary(lambda twin: link("dct:isReplacedBy", twin))
-with open("records.xml", "w") as out:
-    out.write("<records>\n")
+def objects():
     for n in range(OBJECTS):
-        uris = ["t0", f"old{term_of(n)}", "ring0", "split" if n % 3 == 0 else "ring1"]
-        tags = "".join(f'<subject ref="{uri}"/>' for uri in uris)
-        parent = f"<subject>nl t{term_of(n) // 2}</subject>"
-        out.write(f'<record id="{n}"><title>Object {n}</title>{parent}{tags}</record>\n')
-    out.write("</records>\n")
-
-program = os.environ["PROGRAM"]
-audit = subprocess.run([program, "audit", "vocabulary.xml"], capture_output=True, text=True)
-assert audit.returncode == 1, audit.stderr
-assert audit.stdout.count(" -> ") == RING
-
-subprocess.run([program, "update", "vocabulary.xml", "records.xml", "--out", "revised"], check=True)
-records = ET.parse("revised/records.xml").getroot()
-assert len(records) == OBJECTS
-for n, record in enumerate(records):
-    assert record.get("id") == str(n) and record.findtext("title") == f"Object {n}"
-    uris = [tag.get("ref") for tag in record.iter("subject")]
-    assert uris == [f"t{term_of(n)}", "ring0", "split" if n % 3 == 0 else "ring1"], (n, uris)
-
-csv.field_size_limit(sys.maxsize)
-with open("revised/queue.csv", encoding="utf-8-sig", newline="") as file:
-    queue = list(csv.DictReader(file))
-counts = [(row["problem"], int(row["objects"])) for row in queue]
-assert counts == [("broader loop", OBJECTS), ("split term", len(range(0, OBJECTS, 3)))], counts
-assert queue[0]["description"].count(" -> ") == RING
+        uris = ["t0", f"old{term_of(n)}", "ring0", "split" if n in SPLITS else "ring1"]
+        yield n, f"<title>Object {n}</title><subject>nl t{term_of(n) // 2}</subject>{tags(uris)}"
 
 
-def hand_back(name, decision_for):
-    with open("revised/decisions.csv", encoding="utf-8-sig", newline="") as file:
-        headings, *rows = csv.reader(file)
-    with open(f"{name}.csv", "w", encoding="utf-8-sig", newline="") as file:
-        csv.writer(file, delimiter=";").writerows([headings] + [row[:-1] + [decision_for(row[1])] for row in rows])
-    command = [program, "update", "vocabulary.xml", "records.xml", "--out", name, "--decisions", f"{name}.csv"]
-    return subprocess.run(command, capture_output=True, text=True)
+def expect_records(folder, in_place_of_split):
+    records = read_records(folder)
+    assert len(records) == OBJECTS
+    for n, record in enumerate(records):
+        assert record.get("id") == str(n) and record.findtext("title") == f"Object {n}"
+        uris = refs_of(record)
+        assert uris == [f"t{term_of(n)}", "ring0", in_place_of_split if n in SPLITS else "ring1"], (n, uris)
 
 
-# However many rows are bad, each is named.
-splits = range(0, OBJECTS, 3)
-refused = hand_back("refused", lambda _: "<split>")
-assert refused.returncode == 2 and not os.path.exists("refused")
-named = [line.split(":")[0].strip() for line in refused.stderr.splitlines()[1:]]
-assert named == [f"row {number}" for number in range(2, len(splits) + 3)], refused.stderr[-500:]
+def fill_sheet(folder, decision_for):
+    """Saves the folder's sheet as filled.csv, as a Dutch Excel would, with a decision in every row."""
+    rows = read_report(f"{folder}/decisions.csv")
+    with open("filled.csv", "w", encoding="utf-8-sig", newline="") as file:
+        writer = csv.DictWriter(file, rows[0].keys(), delimiter=";")
+        writer.writeheader()
+        writer.writerows(row | {"decision": decision_for(row["object"])} for row in rows)
 
-# Every object has its own row, so the general one isn't used.
-settled = hand_back("settled", lambda name: "nl ring2" if name else "remove")
-assert settled.returncode == 0, settled.stderr
-assert settled.stdout.endswith(f"\n{len(splits):,} tags settled by the curator\nrow 2 wasn't used\n"), settled.stdout
-for n, record in enumerate(ET.parse("settled/records.xml").getroot()):
-    uris = [tag.get("ref") for tag in record.iter("subject")]
-    assert uris == [f"t{term_of(n)}", "ring0", "ring2" if n % 3 == 0 else "ring1"], (n, uris)
 
-with open("settled/changes.csv", encoding="utf-8-sig", newline="") as file:
-    details = [row["detail"] for row in csv.DictReader(file) if row["tag"] == "<split>"]
-assert details == [f"nl ring2 <ring2> (row {n // 3 + 3})" for n in splits]
+def check_audit_shows_the_whole_loop():
+    assert run("audit", "vocabulary.xml", exit_code=1).stdout.count(" -> ") == RING
 
-# If each retired term is under its twin, and isn't replaced by it, moving up gives the same records and queue.
-write_vocabulary(lambda twin: "<owl:deprecated>true</owl:deprecated>" + link("broader", twin))
-command = [program, "update", "vocabulary.xml", "records.xml", "--out", "broadened", "--broaden"]
-totals = subprocess.check_output(command, text=True)
-assert totals.endswith(f"\n{OBJECTS:,} tags moved up\n"), totals
-for name in ("records.xml", "queue.csv", "decisions.csv"):
-    assert filecmp.cmp(f"broadened/{name}", f"revised/{name}", shallow=False), name
 
-with open("broadened/changes.csv", encoding="utf-8-sig", newline="") as file:
-    moved = [row["tag"] for row in csv.DictReader(file) if row["detail"].endswith(" (moved up)")]
-assert moved == [f"<old{term_of(n)}>" for n in range(OBJECTS)]
+def check_plain_update(folder):
+    update(folder)
+    expect_records(folder, "split")
+    queue = read_report(f"{folder}/queue.csv")
+    counts = [(row["problem"], int(row["objects"])) for row in queue]
+    assert counts == [("broader loop", OBJECTS), ("split term", len(SPLITS))], counts
+    assert queue[0]["description"].count(" -> ") == RING
+
+
+def check_every_bad_row_is_named(plain):
+    fill_sheet(plain, lambda _: "<split>")
+    errors = update("refused", "--decisions", "filled.csv", exit_code=2).stderr
+    assert not os.path.exists("refused")
+    named = [line.split(":")[0].strip() for line in errors.splitlines()[1:]]
+    assert named == [f"row {number}" for number in range(2, len(SPLITS) + 3)], errors[-500:]
+
+
+def check_own_rows_outrank_the_general_one(plain):
+    fill_sheet(plain, lambda name: "nl ring2" if name else "remove")
+    totals = update("settled", "--decisions", "filled.csv").stdout
+    assert totals.endswith(f"\n{len(SPLITS):,} tags settled by the curator\nrow 2 wasn't used\n"), totals
+    expect_records("settled", "ring2")
+    details = [row["detail"] for row in read_report("settled/changes.csv") if row["tag"] == "<split>"]
+    assert details == [f"nl ring2 <ring2> (row {n // 3 + 3})" for n in SPLITS]
+
+
+def check_moving_up_gives_what_replacing_does(plain):
+    """Rewrites the vocabulary, so that each retired term is under its twin and isn't replaced by it."""
+    write_vocabulary(concepts(lambda twin: RETIRED + link("broader", twin)))
+    totals = update("broadened", "--broaden").stdout
+    assert totals.endswith(f"\n{OBJECTS:,} tags moved up\n"), totals
+    for name in ("records.xml", "queue.csv", "decisions.csv"):
+        assert filecmp.cmp(f"broadened/{name}", f"{plain}/{name}", shallow=False), name
+    moved = [row["tag"] for row in read_report("broadened/changes.csv") if row["detail"].endswith(" (moved up)")]
+    assert moved == [f"<old{term_of(n)}>" for n in range(OBJECTS)]
+
+
+write_vocabulary(concepts(lambda twin: link("dct:isReplacedBy", twin)))
+write_records(objects())
+check_audit_shows_the_whole_loop()
+check_plain_update("plain")
+check_every_bad_row_is_named("plain")
+check_own_rows_outrank_the_general_one("plain")
+check_moving_up_gives_what_replacing_does("plain")
