@@ -4,6 +4,7 @@ import ./main {
   expect_printed, expect_refused, expect_report, expect_revised, expect_same_files, needed_columns,
   numbered, refs, settle_command, thesaurus, update_command, with_files,
 }
+import ./samples { short_skos }
 
 const pharmacy = """
   <record id="A-1"><title>Schaal uit een apotheek</title><subject ref="t:2">meetinstrument</subject><subject ref="t:4">schaal</subject></record>
@@ -148,6 +149,19 @@ test "blank cells need no heading, and any label of a term may stand before its 
       "4 tags settled by the curator",
     ])
     expect_revised(numbered([refs("t:6"), refs("t:5"), refs("guide"), refs("t:5"), refs("t:4")]))
+  })
+}
+
+test "a term that's labeled later is only meant if its URI is given" with scenarios {
+  terms = short_skos("t:1 nl=datering >t:2 >t:3; t:2 nl=eerder en=earlier; t:3 nl=later en=later")
+  lines = [needed_columns, "A-1,t:1,,,later", "A-2,t:1,,,later <t:3>", "A-3,t:1,,,<t:3>"]
+  with_files(terms, numbered([`<subject ref="t:1"/>`; 3]), lines, () => {
+    expect_printed(settle_command, [
+      "3 objects, 3 tags: 0 unchanged, 0 linked, 2 replaced, 0 removed, 1 queued",
+      "1 item for the curator",
+      "2 tags settled by the curator",
+    ])
+    expect_revised(numbered([refs("t:1"), refs("t:3"), refs("t:3")]))
   })
 }
 
