@@ -15,13 +15,9 @@ import ./vocabulary { Vocabulary }
 
 // A removed tag's `cover` is the kept term that implies it, or its own term if it's a duplicate.
 // A tag that the curator removes is discarded, and never gets a term.
-pub type Decision =
-  | keep(term: TermId)
-  | remove(term: TermId, cover: TermId)
-  | queue(Problem)
-  | discard
+pub type Fate = keep(term: TermId) | remove(term: TermId, cover: TermId) | queue(Problem) | discard
 
-pub fn Decision.outcome(self) -> Outcome? {
+pub fn Fate.outcome(self) -> Outcome? {
   match self {
     :keep(term) | :remove(term, _) => :current(term)
     :queue(problem) => :blocked(problem)
@@ -53,7 +49,7 @@ pub fn decide(
   object: Str,
   tags: [Tag],
   may_broaden: Bool = false,
-) -> List<Decision> {
+) -> List<Fate> {
   claim result.size == tags.size
 
   // A tag comes to what the row that governs it says, and otherwise to what the vocabulary does. If
@@ -88,8 +84,8 @@ pub fn decide(
   }
 
   // A removal rests on a tag that stays, and on links that touch no loop.
-  claim every at, decision in result {
-    if decision is :remove(term, cover) {
+  claim every at, fate in result {
+    if fate is :remove(term, cover) {
       not tags[at].is_qualified
         and vocabulary.sound_broader.reaches(cover, term)
         and any other, tag in tags { not tag.is_qualified and result[other] == :keep(cover) }
@@ -97,8 +93,8 @@ pub fn decide(
   }
 
   // Nor did the removed tag, or the one that it's removed for, need a loop to get its term.
-  claim every at, decision in result {
-    if decision is :remove(term, cover) {
+  claim every at, fate in result {
+    if fate is :remove(term, cover) {
       needs_no_loop(vocabulary, rulings, object, tags[at], term) and any other, tag in tags {
         not tag.is_qualified
           and result[other] == :keep(cover)
@@ -108,16 +104,16 @@ pub fn decide(
   }
 
   // Whatever heading a removed tag was under, by any broader links at all, a kept tag is under too.
-  claim every decision in result {
+  claim every fate in result {
     every heading: TermId {
-      if decision is :remove(term, _) and vocabulary.broader.reaches(term, heading) {
+      if fate is :remove(term, _) and vocabulary.broader.reaches(term, heading) {
         any other in result {
           other is :keep(kept) and vocabulary.broader.reaches(kept, heading)
         }
       }
     }
   } by {
-    if decision is :remove(term, cover) { cover_is_under(vocabulary, cover, term, heading) }
+    if fate is :remove(term, cover) { cover_is_under(vocabulary, cover, term, heading) }
   }
 
   // If any term that a tag may mean leads to a split, the tag goes to the curator.
@@ -141,46 +137,40 @@ pub fn decide(
 
   first_at = first_plain_tags(tags, outcomes)
   covers = redundancy.most_specific(vocabulary.sound_broader, first_at.keys())
-  var decisions = List.filled_by(tags.size, at => match outcomes[at] {
-    none => Decision.discard
-    some(:blocked(problem)) => Decision.queue(problem)
-    some(:current(term)) if tags[at].is_qualified => Decision.keep(term)
-    some(:current(term)) if covers[term] == term and first_at[term] == at => Decision.keep(term)
-    some(:current(term)) => Decision.remove(term, covers[term])
+  var fates = List.filled_by(tags.size, at => match outcomes[at] {
+    none => Fate.discard
+    some(:blocked(problem)) => Fate.queue(problem)
+    some(:current(term)) if tags[at].is_qualified => Fate.keep(term)
+    some(:current(term)) if covers[term] == term and first_at[term] == at => Fate.keep(term)
+    some(:current(term)) => Fate.remove(term, covers[term])
   })
 
-  move_along_loops(vocabulary, tags, moves, edit decisions)
-  decisions
+  move_along_loops(vocabulary, tags, moves, edit fates)
+  fates
 }
 
 // No removal may rest on a loop. So these moves come after the removals, and a tag stays queued if
 // its move would call for another one.
-fn move_along_loops(
-  vocabulary: Vocabulary,
-  tags: [Tag],
-  moves: [Move?],
-  edit decisions: List<Decision>,
-) {
-  require moves.size == tags.size, decisions.size == tags.size
-  claim only_moves_along_loops(moves, old decisions, decisions)
+fn move_along_loops(vocabulary: Vocabulary, tags: [Tag], moves: [Move?], edit fates: List<Fate>) {
+  require moves.size == tags.size, fates.size == tags.size
+  claim only_moves_along_loops(moves, old fates, fates)
 
   for at, tag in tags {
     up = moves[at] else continue
     if not up.uses_loop { continue }
-    calls_for_removal = not tag.is_qualified and any other, decision in decisions {
-      decision is :keep(kept)
+    calls_for_removal = not tag.is_qualified and any other, fate in fates {
+      fate is :keep(kept)
         and not tags[other].is_qualified
         and redundancy.either_implies(vocabulary.sound_broader, kept, up.term)
     }
 
-    if not calls_for_removal { decisions[at] = :keep(up.term) }
+    if not calls_for_removal { fates[at] = :keep(up.term) }
   }
 }
 
-spec fn only_moves_along_loops(moves: [Move?], before: [Decision], after: [Decision]) -> Bool {
-  before.size == moves.size and after.size == moves.size and every at, decision in after {
-    decision == before[at]
-      or (moves[at] is some(up) and up.uses_loop and decision == :keep(up.term))
+spec fn only_moves_along_loops(moves: [Move?], before: [Fate], after: [Fate]) -> Bool {
+  before.size == moves.size and after.size == moves.size and every at, fate in after {
+    fate == before[at] or (moves[at] is some(up) and up.uses_loop and fate == :keep(up.term))
   }
 }
 
@@ -224,15 +214,15 @@ fn first_plain_tags(tags: [Tag], outcomes: [Outcome?]) -> Map<TermId, Size> {
 }
 
 // Returns the tag that takes this one's place, if any does.
-pub fn revised_tag(vocabulary: Vocabulary, tag: Tag, decision: Decision) -> Tag? {
-  claim (result is none) == (decision is :remove(_, _) | :discard)
-  claim if decision is :queue(_) { result == tag }
-  claim if decision is :keep(term) {
+pub fn revised_tag(vocabulary: Vocabulary, tag: Tag, fate: Fate) -> Tag? {
+  claim (result is none) == (fate is :remove(_, _) | :discard)
+  claim if fate is :queue(_) { result == tag }
+  claim if fate is :keep(term) {
     uri = vocabulary.terms[term].uri
     result is some(kept) and (kept.uri == uri or (kept == tag and uri_of(tag) == uri))
   }
 
-  match decision {
+  match fate {
     :keep(term) => retagged(tag, vocabulary.terms[term])
     :remove(_, _) | :discard => none
     :queue(_) => tag
@@ -254,7 +244,7 @@ spec fn states_split(statements: [Statement], uri: Str) -> Bool {
   }
 }
 
-// This goes from the file's statements to the decision, so that nothing between them, such as
+// This goes from the file's statements to the fate, so that nothing between them, such as
 // which URIs count as terms, can let a split through. Only the curator can.
 pub proof fn stated_split_is_queued(
   statements: [Statement],
@@ -266,8 +256,8 @@ pub proof fn stated_split_is_queued(
 ) {
   require skos.read_terms(statements) returns found and vocabulary.terms == found
   require at < tags.size, uri_of(tags[at]) is some(uri) and states_split(statements, uri)
-  claim if decide(vocabulary, rulings, object, tags) returns decisions {
-    decisions[at] is :queue(_) or rulings.settling_row(vocabulary, object, tags[at]) is not none
+  claim if decide(vocabulary, rulings, object, tags) returns fates {
+    fates[at] is :queue(_) or rulings.settling_row(vocabulary, object, tags[at]) is not none
   }
 
   prove every id in candidates(vocabulary, tags[at]) { meets_split(vocabulary, id) } by {

@@ -1,6 +1,6 @@
 import ./samples { vocabulary_of }
 
-fn decide_uris(short_form: Str, uris: [Str]) -> List<Decision> {
+fn decide_uris(short_form: Str, uris: [Str]) -> List<Fate> {
   decide(vocabulary_of(short_form), Rulings.empty(), "A", uris.map(uri => Tag { uri }))
 }
 
@@ -33,7 +33,7 @@ test "a qualified tag is neither removed nor a reason to remove" {
     .all(it => it is :keep(_))
 }
 
-fn broaden_uris(short_form: Str, uris: [Str]) -> List<Decision> {
+fn broaden_uris(short_form: Str, uris: [Str]) -> List<Fate> {
   tags = uris.map(uri => Tag { uri })
   decide(vocabulary_of(short_form), Rulings.empty(), "A", tags, may_broaden: true)
 }

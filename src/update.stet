@@ -4,7 +4,7 @@ import ./audit
 import ./meaning { candidates, resolve, uri_of }
 import ./problems { Problem }
 import ./records { Edit, Record, Tag, object_name }
-import ./revision { Decision }
+import ./revision { Fate }
 import ./rulings { Rulings }
 import ./sheet { AlikeTags, Likeness, likeness }
 import ./terms { tidy }
@@ -12,12 +12,12 @@ import ./usage { add_object }
 import ./vocabulary { Vocabulary }
 import ./worklist { Item }
 
-// `decisions` has a row for each record, and in that a decision for each of its tags.
+// Each record has a fate for each of its tags.
 pub type Update {
   records: List<Record>,
   rulings: Rulings,
   may_broaden: Bool,
-  decisions: List<List<Decision>>,
+  fates_by_object: List<List<Fate>>,
   queue: List<Item>,
 }
 
@@ -30,7 +30,7 @@ pub fn Update.new(
   claim result.records == old records and identical(result.rulings, old rulings)
   claim result.may_broaden == may_broaden
   claim every object, record in result.records {
-    result.decisions[object] == revision.decide(
+    result.fates_by_object[object] == revision.decide(
       vocabulary,
       result.rulings,
       object_name(result.records, object),
@@ -40,31 +40,33 @@ pub fn Update.new(
   }
 
   claim result.queue
-    == worklist.queue_of(vocabulary, audit.find_problems(vocabulary), result.decisions)
+    == worklist.queue_of(vocabulary, audit.find_problems(vocabulary), result.fates_by_object)
 
-  decisions = List.filled_by(records.size, object => {
+  fates_by_object = List.filled_by(records.size, object => {
     name = object_name(records, object)
     revision.decide(vocabulary, rulings, name, records[object].tags, may_broaden)
   })
 
-  queue = worklist.queue_of(vocabulary, audit.find_problems(vocabulary), decisions)
-  Update { records, rulings, may_broaden, decisions, queue }
+  queue = worklist.queue_of(vocabulary, audit.find_problems(vocabulary), fates_by_object)
+  Update { records, rulings, may_broaden, fates_by_object, queue }
 }
 
-// Returns an edit for each tag that its decision changes.
+// Returns an edit for each tag that its fate changes.
 fn Update.edits(self, vocabulary: Vocabulary) -> List<Edit> {
   claim every change in result { @is_decided(vocabulary, change) }
-  claim every record, row in @decisions { @has_edits(vocabulary, result, record, row.size) }
+  claim every record, fates in @fates_by_object {
+    @has_edits(vocabulary, result, record, fates.size)
+  }
 
   var edits = List<Edit>()
-  for record, row in @decisions {
-    for position, decision in row {
+  for record, fates in @fates_by_object {
+    for position, fate in fates {
       invariant every done in 0..record {
-        @has_edits(vocabulary, edits, done, @decisions[done].size)
+        @has_edits(vocabulary, edits, done, @fates_by_object[done].size)
       }
 
       before = @records[record].tags[position]
-      tag = revision.revised_tag(vocabulary, before, decision)
+      tag = revision.revised_tag(vocabulary, before, fate)
       if tag != before { edits.push(Edit { record, position, tag }) }
     }
   }
@@ -72,13 +74,13 @@ fn Update.edits(self, vocabulary: Vocabulary) -> List<Edit> {
   edits
 }
 
-spec fn Update.tag_at(self, record: Size, position: Size) -> (Tag, Decision)? {
-  (try @records.get(record)?.tags.get(position), try @decisions.get(record)?.get(position))
+spec fn Update.tag_at(self, record: Size, position: Size) -> (Tag, Fate)? {
+  (try @records.get(record)?.tags.get(position), try @fates_by_object.get(record)?.get(position))
 }
 
 spec fn Update.is_decided(self, vocabulary: Vocabulary, change: Edit) -> Bool {
-  (before, decision) = @tag_at(change.record, change.position) else return false
-  if revision.revised_tag(vocabulary, before, decision) returns after { change.tag == after }
+  (before, fate) = @tag_at(change.record, change.position) else return false
+  if revision.revised_tag(vocabulary, before, fate) returns after { change.tag == after }
 }
 
 // Whether the list has all that the first `count` tags of a record need.
@@ -90,8 +92,8 @@ spec fn Update.has_edits(
   count: Size,
 ) -> Bool {
   every position in 0..count {
-    if @tag_at(record, position) is some((before, decision))
-        and revision.revised_tag(vocabulary, before, decision) returns tag {
+    if @tag_at(record, position) is some((before, fate))
+        and revision.revised_tag(vocabulary, before, fate) returns tag {
       tag == before or edits.has(Edit { record, position, tag })
     }
   }
@@ -130,14 +132,8 @@ pub fn Update.queue_csv(self, vocabulary: Vocabulary) -> Text {
 // didn't have to choose that term.
 type Action = unchanged | linked | replaced | removed | queued
 
-fn Update.action_of(
-  self,
-  vocabulary: Vocabulary,
-  object: Str,
-  tag: Tag,
-  decision: Decision,
-) -> Action {
-  match decision {
+fn Update.action_of(self, vocabulary: Vocabulary, object: Str, tag: Tag, fate: Fate) -> Action {
+  match fate {
     :keep(term) if uri_of(tag) == vocabulary.terms[term].uri => :unchanged
     :keep(_) if @rulings.settling_row(vocabulary, object, tag) is not none => :replaced
     :keep(term) => if candidates(vocabulary, tag).has(term) { :linked } else { :replaced }
@@ -147,15 +143,9 @@ fn Update.action_of(
 }
 
 // A blocked tag that no row governs can only get a term by moving up.
-fn Update.has_moved_up(
-  self,
-  vocabulary: Vocabulary,
-  object: Str,
-  tag: Tag,
-  decision: Decision,
-) -> Bool {
+fn Update.has_moved_up(self, vocabulary: Vocabulary, object: Str, tag: Tag, fate: Fate) -> Bool {
   @may_broaden
-    and decision is :keep(_) | :remove(_, _)
+    and fate is :keep(_) | :remove(_, _)
     and resolve(vocabulary, tag) is :blocked(_)
     and @rulings.governing(vocabulary, object, tag) is none
 }
@@ -178,7 +168,7 @@ fn Update.detail_of(
   item_numbers: Map<Problem, Int>,
   object: Str,
   tag: Tag,
-  decision: Decision,
+  fate: Fate,
 ) -> Text {
   claim if @rulings.governing(vocabulary, object, tag) is some(ruling)
       and ruling.verdict != :later {
@@ -188,11 +178,11 @@ fn Update.detail_of(
   claim if @may_broaden
       and resolve(vocabulary, tag) is :blocked(_)
       and @rulings.governing(vocabulary, object, tag) is none
-      and decision.outcome() is some(:current(_)) {
+      and fate.outcome() is some(:current(_)) {
     result.ends_with(" (moved up)")
   }
 
-  var detail = match decision {
+  var detail = match fate {
     :keep(term) => vocabulary.title(term)
     :remove(term, cover) if term == cover => "another tag has {vocabulary.title(term)}"
     :remove(term, cover) => "{vocabulary.title(term)} is implied by {vocabulary.title(cover)}"
@@ -201,7 +191,7 @@ fn Update.detail_of(
   }
 
   if @rulings.settling_row(vocabulary, object, tag) is some(row) { detail.add(" (row {row})") }
-  if @has_moved_up(vocabulary, object, tag, decision) { detail.add(" (moved up)") }
+  if @has_moved_up(vocabulary, object, tag, fate) { detail.add(" (moved up)") }
   detail
 }
 
@@ -213,10 +203,10 @@ pub fn Update.changes_csv(self, vocabulary: Vocabulary) -> Text {
   for object, record in @records {
     name = object_name(@records, object)
     for position, tag in record.tags {
-      decision = @decisions[object][position]
-      action = @action_of(vocabulary, name, tag, decision)
+      fate = @fates_by_object[object][position]
+      action = @action_of(vocabulary, name, tag, fate)
       if action == :unchanged { continue }
-      detail = @detail_of(vocabulary, item_numbers, name, tag, decision)
+      detail = @detail_of(vocabulary, item_numbers, name, tag, fate)
       out.write_row([name, tag_text(tag), action.name, detail])
     }
   }
@@ -230,7 +220,7 @@ pub fn Update.decisions_csv(self) -> Text {
   var sets = Map<Likeness, AlikeTags>()
   for object, record in @records {
     for position, tag in record.tags {
-      if @decisions[object][position] is :queue(problem) and problem is not :other_scheme(_) {
+      if @fates_by_object[object][position] is :queue(problem) and problem is not :other_scheme(_) {
         item = item_numbers[problem]
         edit set = sets.get_or_insert_by(likeness(tag), () => AlikeTags { item, first: tag })
         add_object(edit set.objects, object)
@@ -246,9 +236,9 @@ pub fn Update.summary(self, vocabulary: Vocabulary) -> Text {
   for object, record in @records {
     name = object_name(@records, object)
     for position, tag in record.tags {
-      decision = @decisions[object][position]
-      actions.push(@action_of(vocabulary, name, tag, decision))
-      if @has_moved_up(vocabulary, name, tag, decision) { moved += 1 }
+      fate = @fates_by_object[object][position]
+      actions.push(@action_of(vocabulary, name, tag, fate))
+      if @has_moved_up(vocabulary, name, tag, fate) { moved += 1 }
     }
   }
 

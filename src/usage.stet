@@ -1,6 +1,6 @@
 // Which objects have which terms, once their records are revised.
 import ./links { Steps }
-import ./revision { Decision }
+import ./revision { Fate }
 import ./tally { Tally }
 import ./terms { TermId }
 import ./vocabulary { Vocabulary }
@@ -17,58 +17,58 @@ pub fn add_object(edit objects: List<Size>, object: Size) {
   if objects.last() != object { objects.push(object) }
 }
 
-// `decisions` has a row for each object.
 pub type Usage {
   pub readonly vocabulary: read Vocabulary,
-  pub readonly decisions: [List<Decision>],
+  pub readonly fates_by_object: [List<Fate>],
   objects_by_term: List<List<Size>>,
   narrower: List<List<TermId>>,
   tallies_under: Map<TermId, Tally> = Map(),  // For the terms of the loops that have been counted.
 }
-  claim indexes_objects(@objects_by_term, @decisions)
+  claim indexes_objects(@objects_by_term, @fates_by_object)
   claim is_reverse(@narrower, @vocabulary.broader.targets)
   claim every top, found in @tallies_under {
-    lists_under(@vocabulary, @decisions, top, found.objects)
+    lists_under(@vocabulary, @fates_by_object, top, found.objects)
   }
 
-pub fn Usage.new(vocabulary: Vocabulary, decisions: [List<Decision>]) -> Usage {
+pub fn Usage.new(vocabulary: Vocabulary, fates_by_object: [List<Fate>]) -> Usage {
   Usage {
     vocabulary,
-    decisions,
-    objects_by_term: index_objects(vocabulary.terms.size, decisions),
+    fates_by_object,
+    objects_by_term: index_objects(vocabulary.terms.size, fates_by_object),
     narrower: reverse_links(vocabulary.broader.targets),
   }
 }
 
-spec fn indexes_objects(by_term: [List<Size>], decisions: [List<Decision>]) -> Bool {
+spec fn indexes_objects(by_term: [List<Size>], fates_by_object: [List<Fate>]) -> Bool {
   every term, objects in by_term {
     every object: Size {
-      objects.has(object) == (object < decisions.size and decisions[object].has(:keep(term)))
+      objects.has(object)
+        == (object < fates_by_object.size and fates_by_object[object].has(:keep(term)))
     }
   }
 }
 
-fn index_objects(term_count: Size, decisions: [List<Decision>]) -> List<List<Size>> {
-  claim indexes_objects(result, decisions)
+fn index_objects(term_count: Size, fates_by_object: [List<Fate>]) -> List<List<Size>> {
+  claim indexes_objects(result, fates_by_object)
 
   var by_term = List.filled(term_count, List<Size>())
-  for object, row in decisions {
+  for object, fates in fates_by_object {
     invariant every id, objects in by_term {
       every other: Size {
-        objects.has(other) == (other < object and decisions[other].has(:keep(id)))
+        objects.has(other) == (other < object and fates_by_object[other].has(:keep(id)))
       }
     }
 
-    for at, decision in row {
+    for at, fate in fates {
       invariant every id, objects in by_term {
         every other: Size {
           objects.has(other)
-            == ((other < object and decisions[other].has(:keep(id)))
-              or (other == object and row[..at].has(:keep(id))))
+            == ((other < object and fates_by_object[other].has(:keep(id)))
+              or (other == object and fates[..at].has(:keep(id))))
         }
       }
 
-      if decision is :keep(term) { add_object(edit by_term[term], object) }
+      if fate is :keep(term) { add_object(edit by_term[term], object) }
     }
   }
 
@@ -109,20 +109,20 @@ fn reverse_links(targets: [List<TermId>]) -> List<List<TermId>> {
   sources
 }
 
-pub spec fn has_term(row: [Decision], terms: [TermId]) -> Bool {
-  any term in terms { row.has(:keep(term)) }
+pub spec fn has_term(fates: [Fate], terms: [TermId]) -> Bool {
+  any term in terms { fates.has(:keep(term)) }
 }
 
 pub fn Usage.tagged_with(self, terms: [TermId]) -> List<Size> {
-  claim is_rising(result, @decisions.size)
-  claim every object, row in @decisions { result.has(object) == has_term(row, terms) }
+  claim is_rising(result, @fates_by_object.size)
+  claim every object, fates in @fates_by_object { result.has(object) == has_term(fates, terms) }
 
   var objects = terms.flat_map(term => @objects_by_term[term])
 
   // No object is missed. Without this step, only the prover's longer search sees that.
   prove every term in terms {
-    every object, row in @decisions {
-      if row.has(:keep(term)) { @objects_by_term[term].has(object) and objects.has(object) }
+    every object, fates in @fates_by_object {
+      if fates.has(:keep(term)) { @objects_by_term[term].has(object) and objects.has(object) }
     }
   }
 
@@ -132,25 +132,26 @@ pub fn Usage.tagged_with(self, terms: [TermId]) -> List<Size> {
 }
 
 // Whether an object keeps `top`, or a term that's under it by any broader links at all.
-pub spec fn is_under(vocabulary: Vocabulary, row: [Decision], top: TermId) -> Bool {
-  any decision in row {
-    decision is :keep(term) and vocabulary.broader.reaches(term, top)
+pub spec fn is_under(vocabulary: Vocabulary, fates: [Fate], top: TermId) -> Bool {
+  any fate in fates {
+    fate is :keep(term) and vocabulary.broader.reaches(term, top)
   }
 }
 
 pub spec fn lists_under(
   vocabulary: Vocabulary,
-  decisions: [List<Decision>],
+  fates_by_object: [List<Fate>],
   top: TermId,
   objects: [Size],
 ) -> Bool {
-  is_rising(objects, decisions.size)
-    and every object, row in decisions { objects.has(object) == is_under(vocabulary, row, top) }
+  is_rising(objects, fates_by_object.size) and every object, fates in fates_by_object {
+    objects.has(object) == is_under(vocabulary, fates, top)
+  }
 }
 
 // All the terms of a loop have the same objects under them, so those are only counted once.
 pub fn Usage.found_under(edit self, top: TermId) -> Tally {
-  claim lists_under(@vocabulary, @decisions, top, result.objects)
+  claim lists_under(@vocabulary, @fates_by_object, top, result.objects)
 
   if @tallies_under.get(top) is some(known) { return known }
   below = @terms_under(top)
@@ -160,7 +161,7 @@ pub fn Usage.found_under(edit self, top: TermId) -> Tally {
   above = @vocabulary.broader.reached_on_loop(top)
   for term in below {
     if not above.has(term) { continue }
-    proof loop_shares_objects(@vocabulary, @decisions, top, term, found.objects)
+    proof loop_shares_objects(@vocabulary, @fates_by_object, top, term, found.objects)
     @tallies_under[term] = found
   }
 
@@ -169,14 +170,14 @@ pub fn Usage.found_under(edit self, top: TermId) -> Tally {
 
 proof fn loop_shares_objects(
   vocabulary: Vocabulary,
-  decisions: [List<Decision>],
+  fates_by_object: [List<Fate>],
   top: TermId,
   other: TermId,
   objects: [Size],
 ) {
   require vocabulary.broader.reaches(top, other), vocabulary.broader.reaches(other, top)
-  require lists_under(vocabulary, decisions, top, objects)
-  claim lists_under(vocabulary, decisions, other, objects)
+  require lists_under(vocabulary, fates_by_object, top, objects)
+  claim lists_under(vocabulary, fates_by_object, other, objects)
 
   // Each of the two leads to the other, so whatever leads to either leads to both.
   broader = vocabulary.broader

@@ -1,6 +1,6 @@
 // The curator's queue: each problem once, with the objects that it affects.
 import ./problems { Problem }
-import ./revision { Decision }
+import ./revision { Fate }
 import ./tally { Tally }
 import ./usage { Usage, add_object, has_term, is_rising, is_under }
 import ./vocabulary { Vocabulary }
@@ -8,17 +8,17 @@ import ./vocabulary { Vocabulary }
 // An object is its record's position in the file. The tally has each once, in that order.
 pub data Item { problem: Problem, tally: Tally }
 
-// Whether a bad link or label touches the terms that an object keeps. `row` decides its tags.
-pub spec fn touches(vocabulary: Vocabulary, problem: Problem, row: [Decision]) -> Bool {
+// Whether a bad link or label touches the terms that an object keeps.
+pub spec fn touches(vocabulary: Vocabulary, problem: Problem, fates: [Fate]) -> Bool {
   match problem {
     :broader_loop(term)
       | :missing_broader(term, _)
       | :retired_broader(term, _)
-      | :missing_narrower(_, term) => is_under(vocabulary, row, term)
+      | :missing_narrower(_, term) => is_under(vocabulary, fates, term)
     :missing_label(term, _) | :several_labels(term, _) | :label_without_language(term, _) => {
-      row.has(:keep(term))
+      fates.has(:keep(term))
     }
-    :shared_label(terms, _, _) => has_term(row, terms)
+    :shared_label(terms, _, _) => has_term(fates, terms)
     else => false
   }
 }
@@ -26,9 +26,9 @@ pub spec fn touches(vocabulary: Vocabulary, problem: Problem, row: [Decision]) -
 // A bad link affects everything below it, and a bad label only the objects that have its term.
 // The other problems affect the objects whose tags they block, which are counted elsewhere.
 fn touched_objects(edit index: Usage, problem: Problem) -> Tally {
-  claim is_rising(result.objects, index.decisions.size)
-  claim every object, row in index.decisions {
-    result.objects.has(object) == touches(index.vocabulary, problem, row)
+  claim is_rising(result.objects, index.fates_by_object.size)
+  claim every object, fates in index.fates_by_object {
+    result.objects.has(object) == touches(index.vocabulary, problem, fates)
   }
 
   match problem {
@@ -54,23 +54,21 @@ fn touched_objects(edit index: Usage, problem: Problem) -> Tally {
 
 type Affected = Map<Problem, List<Size>>
 
-fn blocked_objects(decisions: [List<Decision>]) -> Affected {
-  claim every object, row in decisions { is_listed(result, object, row) }
-  claim lists_only_blocked(result, decisions, decisions.size)
+fn blocked_objects(fates_by_object: [List<Fate>]) -> Affected {
+  claim every object, fates in fates_by_object { is_listed(result, object, fates) }
+  claim lists_only_blocked(result, fates_by_object, fates_by_object.size)
 
   var affected: Affected = Map()
-  for object, row in decisions {
-    invariant every done in 0..object { is_listed(affected, done, decisions[done]) }
-    invariant lists_only_blocked(affected, decisions, object)
+  for object, fates in fates_by_object {
+    invariant every done in 0..object { is_listed(affected, done, fates_by_object[done]) }
+    invariant lists_only_blocked(affected, fates_by_object, object)
 
-    for at, decision in row {
-      invariant every done in 0..object { is_listed(affected, done, decisions[done]) }
-      invariant is_listed(affected, object, row[..at])
-      invariant lists_only_blocked(affected, decisions, object + 1)
+    for at, fate in fates {
+      invariant every done in 0..object { is_listed(affected, done, fates_by_object[done]) }
+      invariant is_listed(affected, object, fates[..at])
+      invariant lists_only_blocked(affected, fates_by_object, object + 1)
 
-      if decision is :queue(problem) {
-        add_object(edit affected.get_or_insert(problem, []), object)
-      }
+      if fate is :queue(problem) { add_object(edit affected.get_or_insert(problem, []), object) }
     }
   }
 
@@ -78,21 +76,21 @@ fn blocked_objects(decisions: [List<Decision>]) -> Affected {
 }
 
 // Returns the problems that block a tag, and the audit's faults, with the most objects first.
-// `decisions` has a row for each object. In a tie, a problem that blocks a tag comes first.
+// In a tie, a problem that blocks a tag comes first.
 pub fn queue_of(
   vocabulary: Vocabulary,
   findings: [Problem],
-  decisions: [List<Decision>],
+  fates_by_object: [List<Fate>],
 ) -> List<Item> {
   claim every at in 1..result.size { result[at - 1].tally.count >= result[at].tally.count }
   claim every item in result {
-    is_exact(vocabulary, decisions, item.problem, item.tally.objects)
+    is_exact(vocabulary, fates_by_object, item.problem, item.tally.objects)
   }
 
   // No tag that's left for the curator is forgotten.
-  claim every object, row in decisions {
-    every decision in row {
-      if decision is :queue(problem) {
+  claim every object, fates in fates_by_object {
+    every fate in fates {
+      if fate is :queue(problem) {
         any item in result { item.problem == problem and item.tally.objects.has(object) }
       }
     }
@@ -106,7 +104,7 @@ pub fn queue_of(
   }
 
   claim every item in result {
-    blocks_a_tag(decisions, item.problem)
+    blocks_a_tag(fates_by_object, item.problem)
       or (findings.has(item.problem) and item.problem.is_fault())
   }
 
@@ -114,11 +112,11 @@ pub fn queue_of(
     every earlier in 0..at { result[earlier].problem != item.problem }
   }
 
-  blocked = blocked_objects(decisions)
+  blocked = blocked_objects(fates_by_object)
   var affected = Map<Problem, Tally>()
   for problem, objects in blocked { affected[problem] = Tally(objects) }
 
-  var index = Usage(vocabulary, decisions)
+  var index = Usage(vocabulary, fates_by_object)
   for at, problem in findings {
     invariant every done in findings[..at] {
       if done.is_fault() { affected.has(done) }
@@ -129,11 +127,11 @@ pub fn queue_of(
     }
 
     invariant every listed, found in affected {
-      is_exact(vocabulary, decisions, listed, found.objects)
+      is_exact(vocabulary, fates_by_object, listed, found.objects)
     }
 
     invariant every listed, _ in affected {
-      blocks_a_tag(decisions, listed) or (findings.has(listed) and listed.is_fault())
+      blocks_a_tag(fates_by_object, listed) or (findings.has(listed) and listed.is_fault())
     }
 
     if problem.is_fault() and not affected.has(problem) {
@@ -146,39 +144,39 @@ pub fn queue_of(
   items
 }
 
-pub spec fn blocks_a_tag(decisions: [List<Decision>], problem: Problem) -> Bool {
-  any row in decisions { row.has(:queue(problem)) }
+pub spec fn blocks_a_tag(fates_by_object: [List<Fate>], problem: Problem) -> Bool {
+  any fates in fates_by_object { fates.has(:queue(problem)) }
 }
 
 // Whether the list has each object that the problem affects once, and has no other.
 pub spec fn is_exact(
   vocabulary: Vocabulary,
-  decisions: [List<Decision>],
+  fates_by_object: [List<Fate>],
   problem: Problem,
   objects: [Size],
 ) -> Bool {
-  is_rising(objects, decisions.size) and every object, row in decisions {
+  is_rising(objects, fates_by_object.size) and every object, fates in fates_by_object {
     objects.has(object)
-      == if blocks_a_tag(decisions, problem) {
-        row.has(:queue(problem))
+      == if blocks_a_tag(fates_by_object, problem) {
+        fates.has(:queue(problem))
       } else {
-        touches(vocabulary, problem, row)
+        touches(vocabulary, problem, fates)
       }
   }
 }
 
-spec fn is_listed(affected: Affected, object: Size, row: [Decision]) -> Bool {
-  every decision in row {
-    if decision is :queue(problem) {
+spec fn is_listed(affected: Affected, object: Size, fates: [Fate]) -> Bool {
+  every fate in fates {
+    if fate is :queue(problem) {
       affected.get(problem) is some(objects) and objects.has(object)
     }
   }
 }
 
-spec fn lists_only_blocked(affected: Affected, decisions: [List<Decision>], end: Int) -> Bool {
+spec fn lists_only_blocked(affected: Affected, fates_by_object: [List<Fate>], end: Int) -> Bool {
   every problem, objects in affected {
     not objects.is_empty() and is_rising(objects, end) and every object in objects {
-      object < decisions.size and decisions[object].has(:queue(problem))
+      object < fates_by_object.size and fates_by_object[object].has(:queue(problem))
     }
   }
 }
