@@ -1,6 +1,7 @@
 // Finds what's wrong with a vocabulary, whatever the records use.
 import printf
 import ./problems { Problem }
+import ./rising { add_position }
 import ./terms { Language, Status, Term, TermId, label_key, main_language }
 import ./vocabulary { Vocabulary }
 
@@ -53,7 +54,7 @@ fn shared_labels(terms: [Term]) -> List<Problem> {
     for label in term.labels {
       if not label.is_preferred or label.language.is_empty() { continue }
       edit ids = owners.get_or_insert((label_key(label.text), main_language(label.language)), [])
-      if ids.last() != id { ids.push(id) }
+      add_position(edit ids, id)
     }
   }
 

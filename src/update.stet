@@ -5,10 +5,10 @@ import ./meaning { candidates, resolve, uri_of }
 import ./problems { Problem }
 import ./records { Edit, Record, Tag, object_name }
 import ./revision { Fate }
+import ./rising { add_position }
 import ./rulings { Rulings }
 import ./sheet { AlikeTags, Likeness, likeness }
 import ./terms { tidy }
-import ./usage { add_object }
 import ./vocabulary { Vocabulary }
 import ./worklist { Item }
 
@@ -223,7 +223,7 @@ pub fn Update.decisions_csv(self) -> Text {
       if @fates_by_object[object][position] is :queue(problem) and problem is not :other_scheme(_) {
         item = item_numbers[problem]
         edit set = sets.get_or_insert_by(likeness(tag), () => AlikeTags { item, first: tag })
-        add_object(edit set.objects, object)
+        add_position(edit set.objects, object)
       }
     }
   }

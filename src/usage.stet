@@ -1,21 +1,10 @@
 // Which objects have which terms, once their records are revised.
 import ./links { Steps }
 import ./revision { Fate }
+import ./rising { add_position, is_rising }
 import ./tally { Tally }
 import ./terms { TermId }
 import ./vocabulary { Vocabulary }
-
-// Whether the objects are in order, with none twice and all before `end`.
-pub spec fn is_rising(objects: [Size], end: Int) -> Bool {
-  every at, object in objects {
-    object < end and every earlier in 0..at { objects[earlier] < object }
-  }
-}
-
-// Objects are added in order, so one that's already there is the last.
-pub fn add_object(edit objects: List<Size>, object: Size) {
-  if objects.last() != object { objects.push(object) }
-}
 
 pub type Usage {
   pub readonly vocabulary: read Vocabulary,
@@ -68,7 +57,7 @@ fn index_objects(term_count: Size, fates_by_object: [List<Fate>]) -> List<List<S
         }
       }
 
-      if fate is :keep(term) { add_object(edit by_term[term], object) }
+      if fate is :keep(term) { add_position(edit by_term[term], object) }
     }
   }
 

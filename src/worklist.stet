@@ -1,8 +1,9 @@
 // The curator's queue: each problem once, with the objects that it affects.
 import ./problems { Problem }
 import ./revision { Fate }
+import ./rising { add_position, is_rising }
 import ./tally { Tally }
-import ./usage { Usage, add_object, has_term, is_rising, is_under }
+import ./usage { Usage, has_term, is_under }
 import ./vocabulary { Vocabulary }
 
 // An object is its record's position in the file. The tally has each once, in that order.
@@ -68,7 +69,9 @@ fn blocked_objects(fates_by_object: [List<Fate>]) -> Affected {
       invariant is_listed(affected, object, fates[..at])
       invariant lists_only_blocked(affected, fates_by_object, object + 1)
 
-      if fate is :queue(problem) { add_object(edit affected.get_or_insert(problem, []), object) }
+      if fate is :queue(problem) {
+        add_position(edit affected.get_or_insert(problem, []), object)
+      }
     }
   }
 
