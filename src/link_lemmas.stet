@@ -93,3 +93,19 @@ proof fn levels_never_rise(links: Links, from: Int, to: Int, steps: Int) {
     levels_never_rise(links, next, to, steps - 1)
   }
 }
+
+proof fn start_is_found(back: Backlinks, end: TermId, found: [TermId], start: TermId, steps: Int) {
+  require found.has(end), back.links.leads_to(start, end, steps)
+  require every target in found {
+    target < back.sources.size and every source in back.sources[target] { found.has(source) }
+  }
+
+  claim found.has(start)
+  decreases steps
+
+  links = back.links
+  if start == end { return }
+  if links.targets[start].first_where(next => links.leads_to(next, end, steps - 1)) is some(next) {
+    start_is_found(back, end, found, next, steps - 1)
+  }
+}

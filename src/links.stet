@@ -128,3 +128,98 @@ pub fn Links.loop_walks(self, id: TermId) -> List<List<TermId>> {
 
   walks
 }
+
+// The same links, ready to be followed backward. Links doesn't keep these, since few need them.
+pub type Backlinks { pub readonly links: read Links, sources: List<List<TermId>> }
+  claim is_reverse(@sources, @links.targets)
+
+pub fn Backlinks.new(links: Links) -> Backlinks {
+  claim identical(result.links, links)
+
+  Backlinks { links, sources: reverse_links(links.targets) }
+}
+
+spec fn is_reverse(sources: [List<TermId>], targets: [List<TermId>]) -> Bool {
+  sources.size == targets.size and every to, row in sources {
+    every from: TermId {
+      row.has(from) == (from < targets.size and targets[from].has(to))
+    }
+  }
+}
+
+fn reverse_links(targets: [List<TermId>]) -> List<List<TermId>> {
+  claim is_reverse(result, targets)
+
+  var sources = List.filled(targets.size, List<TermId>())
+  for from, row in targets {
+    invariant every id, found in sources {
+      every other: TermId {
+        found.has(other) == (other < from and targets[other].has(id))
+      }
+    }
+
+    for at, to in row {
+      invariant every id, found in sources {
+        every other: TermId {
+          found.has(other)
+            == ((other < from and targets[other].has(id)) or (other == from and row[..at].has(id)))
+        }
+      }
+
+      sources[to].push(from)
+    }
+  }
+
+  sources
+}
+
+// Returns `end`, and every term that leads to it.
+pub fn Backlinks.leading_to(self, end: TermId) -> List<TermId> {
+  require end < @sources.size
+  claim every term in result { @links.reaches(term, end) }
+  claim every term: TermId {
+    if @links.reaches(term, end) { result.has(term) }
+  }
+
+  // This is graph.reachable written out, since that one's claims aren't proved for a TermId.
+  var found: List<TermId> = [end], seen = Set.of([end]), done = 0
+  prove @links.leads_to(end, end, 0)
+  while done < found.size {
+    invariant 0 <= done <= found.size
+      and found.has(end)
+      and every term: TermId { seen.has(term) == found.has(term) }
+    invariant every term in found { term < @sources.size and @links.reaches(term, end) }
+
+    invariant every term in found[..done] {
+      every earlier in @sources[term] { seen.has(earlier) }
+    }
+
+    target = found[done]
+    for at, source in @sources[target] {
+      invariant done < found.size
+        and found[done] == target
+        and found.has(end)
+        and every term: TermId { seen.has(term) == found.has(term) }
+      invariant every term in found { term < @sources.size and @links.reaches(term, end) }
+
+      invariant every term in found[..done] {
+        every earlier in @sources[term] { seen.has(earlier) }
+      }
+
+      invariant every earlier in @sources[target][..at] { seen.has(earlier) }
+
+      proof reaches_from_earlier(@links, source, target, end)
+      if seen.add(source) { found.push(source) }
+    }
+
+    done += 1
+  }
+
+  prove every term: TermId, steps: Steps {
+    if @links.leads_to(term, end, steps.count) { found.has(term) }
+  } by {
+    start_is_found(self, end, found, term, steps.count)
+  }
+
+  found
+}

@@ -1,5 +1,5 @@
 // Which objects have which terms, once their records are revised.
-import ./links { Steps }
+import ./links { Backlinks }
 import ./revision { Fate }
 import ./rising { add_position, is_rising }
 import ./tally { Tally }
@@ -10,11 +10,11 @@ pub type Usage {
   pub readonly vocabulary: read Vocabulary,
   pub readonly fates_by_object: [List<Fate>],
   objects_by_term: List<List<Size>>,
-  narrower: List<List<TermId>>,
+  narrower: Backlinks,
   tallies_under: Map<TermId, Tally> = Map(),  // For the terms of the loops that have been counted.
 }
   claim indexes_objects(@objects_by_term, @fates_by_object)
-  claim is_reverse(@narrower, @vocabulary.broader.targets)
+  claim identical(@narrower.links, @vocabulary.broader)
   claim every top, found in @tallies_under {
     lists_under(@vocabulary, @fates_by_object, top, found.objects)
   }
@@ -24,7 +24,7 @@ pub fn Usage.new(vocabulary: Vocabulary, fates_by_object: [List<Fate>]) -> Usage
     vocabulary,
     fates_by_object,
     objects_by_term: index_objects(vocabulary.terms.size, fates_by_object),
-    narrower: reverse_links(vocabulary.broader.targets),
+    narrower: Backlinks(vocabulary.broader),
   }
 }
 
@@ -62,40 +62,6 @@ fn index_objects(term_count: Size, fates_by_object: [List<Fate>]) -> List<List<S
   }
 
   by_term
-}
-
-spec fn is_reverse(sources: [List<TermId>], targets: [List<TermId>]) -> Bool {
-  sources.size == targets.size and every to, row in sources {
-    every from: TermId {
-      row.has(from) == (from < targets.size and targets[from].has(to))
-    }
-  }
-}
-
-fn reverse_links(targets: [List<TermId>]) -> List<List<TermId>> {
-  claim is_reverse(result, targets)
-
-  var sources = List.filled(targets.size, List<TermId>())
-  for from, row in targets {
-    invariant every id, found in sources {
-      every other: TermId {
-        found.has(other) == (other < from and targets[other].has(id))
-      }
-    }
-
-    for at, to in row {
-      invariant every id, found in sources {
-        every other: TermId {
-          found.has(other)
-            == ((other < from and targets[other].has(id)) or (other == from and row[..at].has(id)))
-        }
-      }
-
-      sources[to].push(from)
-    }
-  }
-
-  sources
 }
 
 pub spec fn has_term(fates: [Fate], terms: [TermId]) -> Bool {
@@ -143,7 +109,7 @@ pub fn Usage.found_under(edit self, top: TermId) -> Tally {
   claim lists_under(@vocabulary, @fates_by_object, top, result.objects)
 
   if @tallies_under.get(top) is some(known) { return known }
-  below = @terms_under(top)
+  below = @narrower.leading_to(top)
   found = Tally(@tagged_with(below))
   if not @vocabulary.broader.is_on_loop(top) { return found }
 
@@ -173,76 +139,5 @@ proof fn loop_shares_objects(
   prove every term: TermId { broader.reaches(term, top) == broader.reaches(term, other) } by {
     if broader.reaches(term, top) { links.reaches_through(broader, term, top, other) }
     if broader.reaches(term, other) { links.reaches_through(broader, term, other, top) }
-  }
-}
-
-fn Usage.terms_under(self, top: TermId) -> List<TermId> {
-  require top < @narrower.size
-  claim every term in result { @vocabulary.broader.reaches(term, top) }
-  claim every term: TermId {
-    if @vocabulary.broader.reaches(term, top) { result.has(term) }
-  }
-
-  // This is graph.reachable written out, since that one's claims aren't proved for a TermId.
-  var found: List<TermId> = [top], seen = Set.of([top]), done = 0
-  prove @vocabulary.broader.leads_to(top, top, 0)
-  while done < found.size {
-    invariant 0 <= done <= found.size
-      and found.has(top)
-      and every term: TermId { seen.has(term) == found.has(term) }
-    invariant every term in found {
-      term < @narrower.size and @vocabulary.broader.reaches(term, top)
-    }
-
-    invariant every term in found[..done] {
-      every below in @narrower[term] { seen.has(below) }
-    }
-
-    parent = found[done]
-    for at, child in @narrower[parent] {
-      invariant done < found.size
-        and found[done] == parent
-        and found.has(top)
-        and every term: TermId { seen.has(term) == found.has(term) }
-      invariant every term in found {
-        term < @narrower.size and @vocabulary.broader.reaches(term, top)
-      }
-
-      invariant every term in found[..done] {
-        every below in @narrower[term] { seen.has(below) }
-      }
-
-      invariant every below in @narrower[parent][..at] { seen.has(below) }
-
-      proof links.reaches_from_earlier(@vocabulary.broader, child, parent, top)
-      if seen.add(child) { found.push(child) }
-    }
-
-    done += 1
-  }
-
-  prove every term: TermId, steps: Steps {
-    if @vocabulary.broader.leads_to(term, top, steps.count) { found.has(term) }
-  } by {
-    under_is_found(self, top, found, term, steps.count)
-  }
-
-  found
-}
-
-proof fn under_is_found(usage: Usage, top: TermId, found: [TermId], term: TermId, steps: Int) {
-  require found.has(top), usage.vocabulary.broader.leads_to(term, top, steps)
-  require every parent in found {
-    parent < usage.narrower.size and every child in usage.narrower[parent] { found.has(child) }
-  }
-
-  claim found.has(term)
-  decreases steps
-
-  broader = usage.vocabulary.broader
-  if term == top { return }
-  if broader.targets[term].first_where(next => broader.leads_to(next, top, steps - 1))
-      is some(next) {
-    under_is_found(usage, top, found, next, steps - 1)
   }
 }
