@@ -79,11 +79,11 @@ fn save_folder(folder: cli.File, files: [(Str, [u8])]) {
 
 fn read_rulings(file: cli.File, vocabulary: Vocabulary, objects: [Record]) -> Rulings {
   text = io.read_text(file.path())
-  Rulings(vocabulary, objects, sheet.read_rows(text)) catch e {
+  Rulings(vocabulary, objects, sheet.parse(text)) catch e {
     fail match e {
       csv.ParseError(reason) => Failure { message: "{file}: {reason}" }
       sheet.BadHeadings(reason) => Failure { message: "{file}: {reason.message()}" }
-      BadRows(rows) => Failure { message: "{file} has bad rows:", details: rows.reasons }
+      BadRows(rows) => Failure { message: "{file} has bad rows:", details: rows.lines() }
     }
   }
 }

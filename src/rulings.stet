@@ -2,7 +2,7 @@
 import unicode
 import ./meaning { resolve }
 import ./records { Record, Tag, object_name }
-import ./sheet { Likeness, Row, likeness }
+import ./sheet { Likeness, Row, Sheet, likeness }
 import ./succession { Outcome }
 import ./terms { TermId, label_key }
 import ./vocabulary { Vocabulary }
@@ -17,67 +17,80 @@ pub type Scope = (Text, Likeness)
 // A sheet without bad rows. `by_scope` is in the sheet's order.
 pub type Rulings { pub readonly by_scope: Map<Scope, Ruling> }
 
-// Each reason begins with its row, as in "row 3: ".
-pub data BadRows { reasons: List<Text> }
+// Why a row is bad. It may have several of these.
+pub data Reason { row: Size, text: Text }
+
+pub data BadRows { reasons: List<Reason> }
+
+pub fn BadRows.lines(self) -> List<Text> { @reasons.map(it => "row {it.row}: {it.text}") }
 
 pub fn Rulings.empty() -> Rulings { Rulings { by_scope: Map() } }
 
-pub fn Rulings.new(vocabulary: Vocabulary, records: [Record], rows: [Row]) -> Rulings {
+pub fn Rulings.new(vocabulary: Vocabulary, records: [Record], filled: Sheet) -> Rulings {
   // No row is lost or overwritten by another, and no ruling is made up.
   claim if succeeds {
-    every row in rows { has_row(vocabulary, result.by_scope, row) }
+    every row in filled.rows { has_row(vocabulary, result.by_scope, row) }
   }
 
   // No decision names one term in words and another by its URI.
   claim if succeeds {
-    every row in rows { is_consistent(vocabulary, row.decision) }
+    every row in filled.rows { is_consistent(vocabulary, row.decision) }
   }
 
   claim if succeeds {
     every scope, _ in result.by_scope {
-      any row in rows { scope == (row.object, row.tag) }
+      any row in filled.rows { scope == (row.object, row.tag) }
     }
   }
 
-  claim if succeeds { rows.all(row => row.stray_cell is none) }
-  claim if rows.is_empty() { succeeds and identical(result, Rulings.empty()) }
+  claim if succeeds { filled.stray_cells.is_empty() }
+  claim if filled.rows.is_empty() and filled.stray_cells.is_empty() {
+    succeeds and identical(result, Rulings.empty())
+  }
 
   var name_counts = Map<Text, Int>()
   for object in 0..records.size { name_counts.increment(object_name(records, object)) }
 
-  var by_scope = Map<Scope, Ruling>(), first_rows = Map<Scope, Size>(), reasons = List<Text>()
-  for at, row in rows {
+  var by_scope = Map<Scope, Ruling>(), first_rows = Map<Scope, Size>()
+  var reasons = filled.stray_cells.map(cell => Reason {
+    row: cell.row,
+    text: "its cell \"{cell.text}\" has no heading",
+  })
+
+  for at, row in filled.rows {
     invariant every taken, _ in by_scope { first_rows.has(taken) }
     invariant if reasons.is_empty() {
-      every done in rows[..at] {
+      every done in filled.rows[..at] {
         has_row(vocabulary, by_scope, done) and is_consistent(vocabulary, done.decision)
       }
     }
 
-    if row.stray_cell is some(cell) {
-      reasons.push("row {row.number}: its cell \"{cell}\" has no heading")
-      if row.decision.is_empty() { continue }
-    }
-
     if name_counts.get(row.object) is some(count) and count > 1 {
-      reasons.push("row {row.number}: its object \"{row.object}\" names {count} records")
+      reasons.push(Reason {
+        row: row.number,
+        text: "its object \"{row.object}\" names {count} records",
+      })
     }
 
     scope: Scope = (row.object, row.tag)
     if first_rows.get(scope) is some(earlier) {
-      reasons.push("row {row.number}: it's for the same object and tags as row {earlier}")
+      reasons.push(Reason {
+        row: row.number,
+        text: "it's for the same object and tags as row {earlier}",
+      })
     } else {
       first_rows[scope] = row.number
     }
 
     verdict = verdict_of(vocabulary, row.decision) catch bad {
-      reasons.push("row {row.number}: {bad.reason}")
+      reasons.push(Reason { row: row.number, text: bad.reason })
       continue
     }
 
     by_scope[scope] = Ruling { row: row.number, verdict }
   }
 
+  reasons.sort_by_int(reason => reason.row)
   if not reasons.is_empty() { fail BadRows { reasons } }
   Rulings { by_scope }
 }

@@ -3,8 +3,8 @@ import ./samples { vocabulary_of }
 const dishes = "a nl=bord en=plate nl~remove; b nl=kom nl~plate; old nl=nap >b; split >a >b"
 
 fn rulings_of(ids: [Str], lines: [Str]) -> Rulings {
-  rows = sheet.read_rows("object,ref,label,language,decision\n{lines.join("\n")}")
-  Rulings(vocabulary_of(dishes), ids.map(id => Record { id, tags: [] }), rows)
+  filled = sheet.parse("object,ref,label,language,decision\n{lines.join("\n")}")
+  Rulings(vocabulary_of(dishes), ids.map(id => Record { id, tags: [] }), filled)
 }
 
 test "a decision is a word, or else a term that's followed to its replacement" {
@@ -38,7 +38,7 @@ test "every bad row is named, with each of its reasons" {
     "nobody,,schaal,,kom",
   ]
   _ = rulings_of(["A", " A", "", "record 3", "B"], lines) catch BadRows(bad) {
-    expect bad.reasons == [
+    expect bad.lines() == [
       `row 2: unknown label: no term has the label "<a> bord"`,
       "row 3: it's for the same object and tags as row 2",
       `row 4: its object "A" names 2 records`,
@@ -97,12 +97,11 @@ test "a sheet is refused just if a filled cell has no heading" (
     }
 
     for separator in [",", ";"] {
-      rows =
-        sheet.read_rows("{headings.join(separator)}\n{cells.map(it => it.text).join(separator)}")
+      filled = sheet.parse("{headings.join(separator)}\n{cells.map(it => it.text).join(separator)}")
       if has_stray {
-        expect Rulings(vocabulary, [], rows) fails BadRows { .. }
+        expect Rulings(vocabulary, [], filled) fails BadRows { .. }
       } else {
-        expect Rulings(vocabulary, [], rows) succeeds
+        expect Rulings(vocabulary, [], filled) succeeds
       }
     }
   }

@@ -34,15 +34,15 @@ pub fn write(sets: [AlikeTags], records: [Record]) -> Text {
   out.take_text()
 }
 
-// A row that has a decision or a stray cell. `number` is what a spreadsheet shows beside it, and
-// `object` is empty in a general row.
-pub data Row {
-  number: Size,
-  object: Text,
-  tag: Likeness,
-  decision: Text,
-  stray_cell: Text? = none,  // The first filled one that has no heading.
-}
+// A row that has a decision. `number` is what a spreadsheet shows beside it, and `object` is empty
+// in a general row.
+pub data Row { number: Size, object: Text, tag: Likeness, decision: Text }
+
+// A row's first filled cell that has no heading. That row needn't have a decision.
+pub data StrayCell { row: Size, text: Text }
+
+// All that the curator has filled in.
+pub data Sheet { rows: List<Row> = [], stray_cells: List<StrayCell> = [] }
 
 // The columns that a sheet needs.
 pub type Column = object | ref | label | language | decision
@@ -56,24 +56,25 @@ pub fn BadHeadings.message(self) -> Text {
   }
 }
 
-// Returns the rows that have a decision or a stray cell.
-pub fn read_rows(text: Str) -> List<Row> {
+pub fn parse(text: Str) -> Sheet {
   separator: csv.Separator = if columns_found(text, ';') > columns_found(text, ',') {
     ';'
   } else {
     ','
   }
 
-  var reader = csv.reader(text, separator), rows = List<Row>()
+  var reader = csv.reader(text, separator), filled = Sheet {}
   headings = read_headings(edit reader)
   places = places_of(headings)
   while reader.next() {
     cells = places.map(at => reader.row.get(at) else "")  // A row may leave off its last cells.
-    stray_cell = first_stray_cell(headings, reader.row)
-    if row_of(reader.row_number, cells, stray_cell) is some(row) { rows.push(row) }
+    if row_of(reader.row_number, cells) is some(row) { filled.rows.push(row) }
+    if first_stray_cell(headings, reader.row) is some(cell) {
+      filled.stray_cells.push(StrayCell { row: reader.row_number, text: cell })
+    }
   }
 
-  rows
+  filled
 }
 
 fn read_headings(edit reader: csv.Reader) -> List<Text> {
@@ -108,20 +109,19 @@ fn first_stray_cell(headings: [Text], cells: [Text]) -> Text? {
   none
 }
 
-fn row_of(number: Size, cells: [Str], take stray_cell: Text?) -> Row? {
-  claim (result is none)
-    == (unicode.trim(cells[Int(Column.decision)]).is_empty() and old stray_cell is none)
+fn row_of(number: Size, cells: [Str]) -> Row? {
+  claim (result is none) == unicode.trim(cells[Int(Column.decision)]).is_empty()
 
   [object, ref, label, language, typed] = cells else panic("there's a cell for each Column")
 
   // `write` never guards a decision, so a ' in one is the curator's own.
   decision = unicode.trim(typed)
-  if decision.is_empty() and stray_cell is none { return none }
+  if decision.is_empty() { return none }
 
   // A no-break space is part of a tag's ref, and trimming it would name another.
   uri = csv.unescape_formula(ref.trim())
   tag = Tag { uri, label: unguarded(label), language: unguarded(language) }
-  Row { number, object: tidy(unguarded(object)), tag: likeness(tag), decision, stray_cell }
+  Row { number, object: tidy(unguarded(object)), tag: likeness(tag), decision }
 }
 
 // Takes off the ' marks that keep a spreadsheet from running or converting a cell.

@@ -6,32 +6,29 @@ test "columns are found by heading, with either separator, and cells are trimmed
     "decision",note, label ,language,,,ref,object
     \u{a0}Later ,"a; b; c; d; e; f; g; h; i", Oude  KAST,dut_BE,,,, A 1,beyond
     """
-  expect read_rows(mark + text.replace(",", each(",", ";"))) == [
-    Row {
-      number: 2,
-      object: "A 1",
-      tag: :wording("oude kast", "nl"),
-      decision: "Later",
-      stray_cell: "beyond",
-    },
-  ]
+  expect parse(mark + text.replace(",", each(",", ";"))) == Sheet {
+    rows: [Row { number: 2, object: "A 1", tag: :wording("oude kast", "nl"), decision: "Later" }],
+    stray_cells: [StrayCell { row: 2, text: "beyond" }],
+  }
 }
 
 test "rows are numbered as in a spreadsheet, and those without a decision are left out" {
   text = "{needed}\r\nA,a,\"two\nlines\",, \r\n\r\n,,,,\r\nB,a\r\n, a ,x,nl,remove"
-  expect read_rows(text) == [Row { number: 6, object: "", tag: :ref("a"), decision: "remove" }]
+  expect parse(text)
+    == Sheet { rows: [Row { number: 6, object: "", tag: :ref("a"), decision: "remove" }] }
 }
 
 test "a guard comes off every cell but the decision" {
-  expect read_rows("{needed}\n{each("007", " '007")},,'=1+1,,'40-'45")
-    == [Row { number: 2, object: "007", tag: :wording("=1+1", ""), decision: "'40-'45" }]
+  expect parse("{needed}\n{each("007", " '007")},,'=1+1,,'40-'45") == Sheet {
+    rows: [Row { number: 2, object: "007", tag: :wording("=1+1", ""), decision: "'40-'45" }],
+  }
 }
 
 test "a sheet is refused unless it has each needed heading once, and is valid CSV" {
-  expect read_rows("item;object;label;decision") fails BadHeadings.missing([:ref, :language])
-  expect read_rows("") fails BadHeadings.missing(_)
-  expect read_rows("{needed},decision") fails BadHeadings.doubled(:decision)
-  expect read_rows("{needed}\n,,\"kast,,remove") fails csv.ParseError { kind: :unclosed_quote, .. }
+  expect parse("item;object;label;decision") fails BadHeadings.missing([:ref, :language])
+  expect parse("") fails BadHeadings.missing(_)
+  expect parse("{needed},decision") fails BadHeadings.doubled(:decision)
+  expect parse("{needed}\n,,\"kast,,remove") fails csv.ParseError { kind: :unclosed_quote, .. }
 }
 
 // Whatever a spreadsheet, the guards against one or the trimming might trip over.
@@ -73,7 +70,9 @@ fn check_round_trip(id: Str, tag: Tag) {
     filled.write_row(if at == 0 { cells } else { cells[..6] + ["later"] })
   }
 
-  expect read_rows(filled.take_text()).map(row => (row.object, row.tag))
+  found = parse(filled.take_text())
+  expect found.stray_cells.is_empty()
+  expect found.rows.map(row => (row.object, row.tag))
     == [("", likeness(tag)), (object_name(records, 0), likeness(tag))]
 }
 

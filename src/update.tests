@@ -108,8 +108,8 @@ fn check_changes(vocabulary: Vocabulary, plan: Update, expected: [List<(Text, Te
 
 // Returns the numbers of the rows that the sheet is refused for.
 fn refused_rows(vocabulary: Vocabulary, objects: [Record], lines: [Line]) -> List<Int> {
-  _ = Rulings(vocabulary, objects, sheet.read_rows(sheet_csv(lines))) catch rulings.BadRows(bad) {
-    return Set.of(bad.reasons.filter_map(it => it.cut(':').0.trim_prefix("row ").to_int())).keys()
+  _ = Rulings(vocabulary, objects, sheet.parse(sheet_csv(lines))) catch rulings.BadRows(bad) {
+    return Set.of(bad.reasons.map(it => Int(it.row))).keys()
   }
 
   []
@@ -155,7 +155,7 @@ fn check_update(
   objects: [List<Subject>],
   expected: Model,
 ) {
-  filled = Rulings(vocabulary, found, sheet.read_rows(sheet_csv(expected.lines)))
+  filled = Rulings(vocabulary, found, sheet.parse(sheet_csv(expected.lines)))
   plan = Update(vocabulary, found, filled, expected.may_broaden)
   revised = RecordXml.read(plan.revised_xml(vocabulary, xml))
   expect revised.map(it => it.tags)
@@ -168,7 +168,7 @@ fn check_update(
     List.filled_by(objects.size, at => expected.actions(at, objects[at])),
   )
   expect csv.rows(plan.decisions_csv(), ',')[1..] == expected.sheet(objects)
-  expect sheet.read_rows(plan.decisions_csv()).is_empty()
+  expect sheet.parse(plan.decisions_csv()) == sheet.Sheet {}
   expect plan.sheet_summary(vocabulary) == expected.sheet_summary(objects)
 
   // Every problem can be put into words, and a second update has nothing left to do.
