@@ -1,10 +1,11 @@
 // What the curator has decided, and which row governs a tag.
 import unicode
 import ./meaning { resolve }
+import ./problems { Problem }
 import ./records { Record, Tag, object_name }
 import ./sheet { Likeness, Row, Sheet, likeness }
-import ./succession { Outcome }
-import ./terms { TermId, label_key }
+import ./succession { Outcome, follow }
+import ./terms { Term, TermId, label_key }
 import ./vocabulary { Vocabulary }
 
 pub type Verdict = remove | later | term(TermId)
@@ -105,7 +106,10 @@ spec fn says(vocabulary: Vocabulary, decision: Str, verdict: Verdict) -> Bool {
   if decision.equals_no_case_ascii("remove") { return verdict == :remove }
   if decision.equals_no_case_ascii("later") { return verdict == :later }
   :term(term) = verdict else return false
-  if look_up(vocabulary, decision) returns outcome { outcome == :current(term) }
+
+  // A decision's term is found as that of a tag without a language would be.
+  tag = Tag { uri: label_and_uri(decision).map(((_, uri)) => uri), label: decision }
+  if resolve(vocabulary, tag) returns outcome { outcome == :current(term) }
 }
 
 spec fn is_consistent(vocabulary: Vocabulary, decision: Str) -> Bool {
@@ -133,33 +137,35 @@ fn verdict_of(vocabulary: Vocabulary, decision: Str) -> Verdict {
 
   if decision.equals_no_case_ascii("remove") { return :remove }
   if decision.equals_no_case_ascii("later") { return :later }
-  match look_up(vocabulary, decision) {
-    :current(term) => {
-      check_label(vocabulary, decision)
-      :term(term)
-    }
-    :blocked(problem) => fail BadDecision {
-      reason: "{problem.heading()}: {problem.description(vocabulary)}",
-    }
+  (words, uri) = label_and_uri(decision)
+    else return term_verdict(vocabulary, resolve(vocabulary, Tag { label: decision }))
+
+  named = vocabulary.with_uri(uri) else fail blocked_by(vocabulary, :unknown_uri(uri))
+  verdict = term_verdict(vocabulary, follow(vocabulary, named))
+  check_label(vocabulary.terms[named], words)
+  verdict
+}
+
+fn term_verdict(vocabulary: Vocabulary, outcome: Outcome) -> Verdict {
+  match outcome {
+    :current(term) => :term(term)
+    :blocked(problem) => fail blocked_by(vocabulary, problem)
   }
 }
 
-// The URI decides, so anything before it but a label of its own term would be lost.
-fn check_label(vocabulary: Vocabulary, decision: Str) {
-  (words, uri) = label_and_uri(decision) else return
+fn blocked_by(vocabulary: Vocabulary, problem: Problem) -> BadDecision {
+  BadDecision { reason: "{problem.heading()}: {problem.description(vocabulary)}" }
+}
+
+// The URI decides, so any words before it but a label of its own term would be lost.
+fn check_label(term: Term, words: Str) {
   if words.is_empty() { return }
-  term = vocabulary.terms[vocabulary.with_uri(uri) else panic("the decision's term was found")]
   if term.labels.any(label => label.text == words) { return }  // This saves working out the keys.
 
   key = label_key(words)
   if not term.labels.any(label => label_key(label.text) == key) {
     fail BadDecision { reason: "\"{words}\" isn't a label of {term.title()}" }
   }
-}
-
-// A decision's term is found as that of a tag without a language would be.
-fn look_up(vocabulary: Vocabulary, decision: Str) -> Outcome {
-  resolve(vocabulary, Tag { uri: label_and_uri(decision).map(((_, uri)) => uri), label: decision })
 }
 
 // Splits a decision that closes with a <URI>.
