@@ -1,34 +1,9 @@
 // Gathers what RDF statements say about each term, whichever end of a link they state it from.
-part skos_lists, skos_rules
+part skos_lists, skos_properties, skos_rules
 
 import ./rdf { Document, Name, Statement }
 import ./terms { Label, Term, TermId, tidy, usual_language }
 import ./vocabulary { Vocabulary }
-
-const rdf_syntax = "http://www.w3.org/1999/02/22-rdf-syntax-ns#"
-const skos = "http://www.w3.org/2004/02/skos/core#"
-const dcterms = "http://purl.org/dc/terms/"
-const owl = "http://www.w3.org/2002/07/owl#"
-
-table Property    | namespace: Str | local_name: Str | is_link: Bool {
-  class           | rdf_syntax     | "type"          | false
-  preferred_label | skos           | "prefLabel"     | false
-  other_label     | skos           | "altLabel"      | false
-  hidden_label    | skos           | "hiddenLabel"   | false
-  broader         | skos           | "broader"       | true
-  narrower        | skos           | "narrower"      | true
-  top_concept_of  | skos           | "topConceptOf"  | true
-  has_top_concept | skos           | "hasTopConcept" | true
-  deprecated      | owl            | "deprecated"    | false
-  replaced_by     | dcterms        | "isReplacedBy"  | true
-  replaces        | dcterms        | "replaces"      | true
-}
-
-fn property_named(uri: Str) -> Property? {
-  Property.all.first_where(it => uri.strip_prefix(it.namespace) == it.local_name)
-}
-
-fn property_of(statement: Statement) -> Property? { property_named(statement.predicate) }
 
 pub type Refusal =
   | no_terms
@@ -65,23 +40,20 @@ fn name_text(name: Name) -> Text {
 
 // A property that's nearly one of ours would be passed over, and could take a successor with it.
 fn check_name(written: Name) {
-  known = Property.all.map(it => Name { namespace: it.namespace, local_name: it.local_name })
-    + [Name { namespace: rdf_syntax, local_name: "li" }]
-  if known.first_where(name => is_slip_for(written, name)) is some(meant) {
-    fail Refusal.miswritten(written, meant)
+  if Property.all.first_where(it => is_slip_for(written, it)) is some(meant) {
+    fail Refusal.miswritten(written, meant.full_name())
   }
 }
 
-fn is_slip_for(written: Name, meant: Name) -> Bool {
-  if written.uri() == meant.uri() { return false }
-  written.uri().equals_no_case_ascii(meant.uri())
-    or (meant.local_name is "isReplacedBy" | "replaces"
-      and written.local_name.equals_no_case_ascii(meant.local_name))
+fn is_slip_for(written: Name, meant: Property) -> Bool {
+  if meant.has_uri(written.uri()) { return false }
+  written.uri().equals_no_case_ascii(meant.full_name().uri())
+    or (meant.kind.is_reserved and written.local_name.equals_no_case_ascii(meant.local_name))
 }
 
 // Text beside an element isn't read, though it may name one more term.
 fn check_content(statement: Statement) {
-  if statement.is_mixed and property_of(statement) is some(property) and property.is_link {
+  if statement.is_mixed and property_of(statement) is some(property) and property.kind.is_link {
     fail Refusal.mixed_link(property.local_name, statement.subject)
   }
 }
@@ -93,9 +65,7 @@ fn misplaced_element(statement: Statement) -> Str? {
   if statement.predicate.strip_prefix(rdf_syntax) == "Description" { return "Description" }
   if property_of(statement) != :class { return none }
   property = try property_named(statement.object)
-
-  // The owner has chosen to have these two ignored.
-  if property is :top_concept_of | :has_top_concept { none } else { property.local_name }
+  if property.kind.may_stray { none } else { property.local_name }
 }
 
 // Names a URI that's near the fault, since a statement has no line number.
@@ -147,7 +117,7 @@ fn describes_term(statement: Statement, top_concepts: Set<Text>) -> Bool {
     :preferred_label | :other_label | :hidden_label => {
       top_concepts.has(statement.subject) and not tidy(statement.object).is_empty()
     }
-    :has_top_concept => false
+    :has_top_concept | :member => false
   }
 }
 
@@ -256,7 +226,7 @@ fn Builder.add(edit self, statement: Statement) {
   claim @only_adds(statement, old self)
 
   match property_of(statement) else return {
-    :class | :top_concept_of | :has_top_concept => {}
+    :class | :top_concept_of | :has_top_concept | :member => {}
     :preferred_label => @add_label(statement, is_preferred: true)
     :other_label | :hidden_label => @add_label(statement, is_preferred: false)
     :broader | :narrower if target_of(statement).is_empty() => {}

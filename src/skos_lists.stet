@@ -2,7 +2,7 @@
 part of skos
 
 fn takes_list(link: Statement) -> Bool {
-  link.is_nested and property_of(link) is some(:broader | :narrower | :replaced_by | :replaces)
+  link.is_nested and property_of(link) is some(property) and property.kind.takes_list
 }
 
 // A list with its own URI doesn't count, since a link to it names that URI.
@@ -15,7 +15,7 @@ fn declares_list(statement: Statement) -> Bool {
 // A member is an rdf:li, or else has its number, as in rdf:_2.
 fn is_member(statement: Statement) -> Bool {
   name = statement.predicate.strip_prefix(rdf_syntax) else return false
-  name == "li" or name.starts_with("_")
+  name == Property.member.local_name or name.starts_with("_")
 }
 
 // An empty list is left out.
