@@ -17,7 +17,7 @@ fn Model.parents(self, node: Node) -> List<Node> {
   nodes.filter(to => @facts.has(:broader(node, to, :near)) or @facts.has(:broader(node, to, :far)))
 }
 
-fn Model.is_container(self, node: Node) -> Bool {
+fn Model.is_grouping(self, node: Node) -> Bool {
   @facts.any(fact => fact is :class(subject, class) and subject == node and class != :concept)
 }
 
@@ -26,7 +26,7 @@ fn Model.has_label(self, node: Node) -> Bool {
 }
 
 fn Model.is_described(self, node: Node) -> Bool {
-  not @is_container(node) and @facts.any(fact => match fact {
+  not @is_grouping(node) and @facts.any(fact => match fact {
     :broader(from, to, end) | :successor(from, to, end) => node
       == if end == :near { from } else { to }
     :top(term, _, end) => node == term and (end == :near or @has_label(node))
@@ -36,7 +36,7 @@ fn Model.is_described(self, node: Node) -> Bool {
 }
 
 pub fn Model.is_term(self, node: Node) -> Bool {
-  if @is_container(node) { return false }
+  if @is_grouping(node) { return false }
   @is_described(node)
     or nodes.any(next => @facts.has(:successor(node, next, :far)) and @is_described(next))
 }

@@ -79,16 +79,17 @@ fn check_nesting(statements: [Statement]) {
   fail Refusal.misplaced(element, node)
 }
 
-// These have labels too, and can replace one another, but nothing is tagged with them.
-fn is_container(class: Str) -> Bool {
+// Schemes and collections have labels too, and can replace one another, but nothing is tagged with
+// them.
+fn is_grouping(class: Str) -> Bool {
   class.strip_prefix(skos) is some("ConceptScheme" | "Collection" | "OrderedCollection")
     or class.strip_prefix(owl) == "Ontology"
 }
 
-fn container_uris(statements: [Statement]) -> Set<Text> {
+fn grouping_uris(statements: [Statement]) -> Set<Text> {
   var uris = Set<Text>()
   for statement in statements {
-    if property_of(statement) == :class and is_container(statement.object) {
+    if property_of(statement) == :class and is_grouping(statement.object) {
       uris.add(statement.subject)
     }
   }
@@ -133,11 +134,11 @@ fn is_whole_uri(text: Str) -> Bool {
 }
 
 // Returns the terms that are described, in the file's order.
-fn described_uris(statements: [Statement], containers: Set<Text>) -> Set<Text> {
+fn described_uris(statements: [Statement], groupings: Set<Text>) -> Set<Text> {
   top_concepts = top_concept_uris(statements)
   var uris = Set<Text>()
   for statement in statements {
-    if not describes_term(statement, top_concepts) or containers.has(statement.subject) { continue }
+    if not describes_term(statement, top_concepts) or groupings.has(statement.subject) { continue }
     if is_unnamed(statement.subject) { fail Refusal.term_without_uri }
     uris.add(statement.subject)
   }
@@ -146,7 +147,7 @@ fn described_uris(statements: [Statement], containers: Set<Text>) -> Set<Text> {
 }
 
 // Returns the terms that are only known because a described one replaces them.
-fn deleted_uris(statements: [Statement], containers: Set<Text>, described: Set<Text>) -> Set<Text> {
+fn deleted_uris(statements: [Statement], groupings: Set<Text>, described: Set<Text>) -> Set<Text> {
   var uris = Set<Text>()
   for statement in statements {
     if property_of(statement) != :replaces { continue }
@@ -154,7 +155,7 @@ fn deleted_uris(statements: [Statement], containers: Set<Text>, described: Set<T
 
     // Any term could be meant, and would seem to have one successor fewer than it has.
     if is_unnamed(retired) { fail Refusal.replaces_without_uri(statement.subject) }
-    if containers.has(statement.subject) or containers.has(retired) { continue }
+    if groupings.has(statement.subject) or groupings.has(retired) { continue }
     if described.has(retired) { continue }
 
     // The same goes for text such as a label, which would pass for the URI of a deleted term.
@@ -248,9 +249,9 @@ pub fn read_terms(statements: [Statement]) -> List<Term> {
   claim if succeeds { has_only_stated_links(result, statements) }
 
   check_nesting(statements)
-  containers = container_uris(statements)
-  described = described_uris(statements, containers)
-  deleted = deleted_uris(statements, containers, described)
+  groupings = grouping_uris(statements)
+  described = described_uris(statements, groupings)
+  deleted = deleted_uris(statements, groupings, described)
 
   // Every term is known before any link is read, so that the file's order can't lose one.
   var builder = Builder {}
