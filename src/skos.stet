@@ -1,83 +1,9 @@
 // Gathers what RDF statements say about each term, whichever end of a link they state it from.
-part skos_lists, skos_properties, skos_rules
+part skos_lists, skos_properties, skos_refusals, skos_rules
 
 import ./rdf { Document, Name, Statement }
 import ./terms { Label, Term, TermId, tidy, usual_language }
 import ./vocabulary { Vocabulary }
-
-pub type Refusal =
-  | no_terms
-  | term_without_uri
-  | replaces_without_uri(successor: Text)
-  | misplaced(element: Text, node: Text)
-  | label_without_text(term: Text)
-  | unclear_deprecation(term: Text)
-  | miswritten(written: Name, meant: Name)
-  | mixed_link(element: Text, node: Text)
-
-pub fn Refusal.message(self) -> Text {
-  match self {
-    :no_terms => "it has no SKOS concepts"
-    :term_without_uri => "a concept has no URI: give it an rdf:about"
-    :replaces_without_uri(successor) => {
-      "<{successor}> replaces something without a URI: give each dcterms:replaces an rdf:resource"
-    }
-    :misplaced(element, node) => {
-      place = if is_unnamed(node) { "" } else { " in <{node}>" }
-      "<{element}> is out of place{place}: descriptions and their properties have to alternate"
-    }
-    :label_without_text(term) => "<{term}> has a label that isn't plain text"
-    :unclear_deprecation(term) => "<{term}> has an owl:deprecated that's neither true nor false"
-    :miswritten(written, meant) => "the property {name_text(written)} has to be {name_text(meant)}"
-    :mixed_link(element, node) => "<{node}> has both text and an element in its {element}"
-  }
-}
-
-fn name_text(name: Name) -> Text {
-  place = if name.namespace.is_empty() { "without a namespace" } else { "in <{name.namespace}>" }
-  "{name.local_name} {place}"
-}
-
-// A property that's nearly one of ours would be passed over, and could take a successor with it.
-fn check_name(written: Name) {
-  if Property.all.first_where(it => is_slip_for(written, it)) is some(meant) {
-    fail Refusal.miswritten(written, meant.full_name())
-  }
-}
-
-fn is_slip_for(written: Name, meant: Property) -> Bool {
-  if meant.has_uri(written.uri()) { return false }
-  written.uri().equals_no_case_ascii(meant.full_name().uri())
-    or (meant.kind.is_reserved and written.local_name.equals_no_case_ascii(meant.local_name))
-}
-
-// Text beside an element isn't read, though it may name one more term.
-fn check_content(statement: Statement) {
-  if statement.is_mixed and property_of(statement) is some(property) and property.kind.is_link {
-    fail Refusal.mixed_link(property.local_name, statement.subject)
-  }
-}
-
-// RDF/XML tells a description from a property by its depth alone. So after a stray wrapper or end
-// tag, each is taken for the other, and what they say would be lost.
-fn misplaced_element(statement: Statement) -> Str? {
-  if statement.predicate.strip_prefix(skos) == "Concept" { return "Concept" }
-  if statement.predicate.strip_prefix(rdf_syntax) == "Description" { return "Description" }
-  if property_of(statement) != :class { return none }
-  property = try property_named(statement.object)
-  if property.kind.may_stray { none } else { property.local_name }
-}
-
-// Names a URI that's near the fault, since a statement has no line number.
-fn check_nesting(statements: [Statement]) {
-  faults = statements.filter_map(it => some((try misplaced_element(it), it.subject[..])))
-  (element, node) = faults.min_by(it => is_unnamed(it.1)) else return
-  if is_unnamed(node) and statements.first_where(it => it.object == node) is some(outer) {
-    fail Refusal.misplaced(element, outer.subject)
-  }
-
-  fail Refusal.misplaced(element, node)
-}
 
 // Schemes and collections have labels too, and can replace one another, but nothing is tagged with
 // them.
@@ -248,7 +174,6 @@ pub fn read_terms(statements: [Statement]) -> List<Term> {
 
   claim if succeeds { has_only_stated_links(result, statements) }
 
-  check_nesting(statements)
   groupings = grouping_uris(statements)
   described = described_uris(statements, groupings)
   deleted = deleted_uris(statements, groupings, described)
@@ -300,9 +225,8 @@ pub fn read_vocabulary(take document: Document) -> Vocabulary {
 
   claim if succeeds { are_stated_schemes(result.schemes, old document.statements) }
 
-  for name in document.property_names { check_name(name) }
   var statements = with_lists_unpacked(take document.statements)
-  for statement in statements { check_content(statement) }
+  check_form(document.property_names, statements)
 
   found = read_terms(statements)
   schemes = scheme_uris(statements)

@@ -224,3 +224,20 @@ test "a link with an element in it is refused just if it has text too" (
     }
   }
 }
+
+// The faults stand in the file in the opposite order.
+test "a file with several faults is refused for its form first, and then for its terms" {
+  faults: List<(Text, Text)> = [
+    ("<Broader rdf:resource='b'/>", "the property Broader"),
+    ("<broader>b <Concept rdf:about='c'/></broader>", "both text and an element"),
+    ("<links><broader rdf:resource='b'/></links>", "out of place"),
+    ("<related><Concept/></related>", "a concept has no URI"),
+    ("<dct:replaces>schaal</dct:replaces>", "replaces something without a URI"),
+    ("<prefLabel rdf:resource='b'/>", "isn't plain text"),
+  ]
+  for at, (_, reason) in faults {
+    body = faults[at..].reversed().map(it => it.0).join("")
+    expect refusal_of("<Concept rdf:about='a'>{body}</Concept>") is some(message)
+      and message.contains(reason)
+  }
+}
