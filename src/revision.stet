@@ -8,7 +8,7 @@ import ./rdf { Statement }
 import ./records { Tag }
 import ./redundancy
 import ./rulings { Rulings }
-import ./skos { stated_link }
+import ./skos { Roster, stated_link }
 import ./succession { Outcome, is_stuck_at, meets_split }
 import ./terms { TermId }
 import ./vocabulary { Vocabulary }
@@ -248,13 +248,14 @@ spec fn states_split(statements: [Statement], uri: Str) -> Bool {
 // which URIs count as terms, can let a split through. Only the curator can.
 pub proof fn stated_split_is_queued(
   statements: [Statement],
+  roster: Roster,
   vocabulary: Vocabulary,
   rulings: Rulings,
   object: Str,
   tags: [Tag],
   at: Size,
 ) {
-  require skos.read_terms(statements) returns found and vocabulary.terms == found
+  require vocabulary.terms == skos.read_terms(statements, roster)
   require at < tags.size, uri_of(tags[at]) is some(uri) and states_split(statements, uri)
   claim if decide(vocabulary, rulings, object, tags) returns fates {
     fates[at] is :queue(_) or rulings.settling_row(vocabulary, object, tags[at]) is not none

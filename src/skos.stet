@@ -1,98 +1,21 @@
 // Gathers what RDF statements say about each term, whichever end of a link they state it from.
-part skos_lists, skos_properties, skos_refusals, skos_rules
+part skos_lists, skos_properties, skos_refusals, skos_roster, skos_rules
 
 import ./rdf { Document, Name, Statement }
 import ./terms { Label, Term, TermId, tidy, usual_language }
 import ./vocabulary { Vocabulary }
-
-// Schemes and collections have labels too, and can replace one another, but nothing is tagged with
-// them.
-fn is_grouping(class: Str) -> Bool {
-  class.strip_prefix(skos) is some("ConceptScheme" | "Collection" | "OrderedCollection")
-    or class.strip_prefix(owl) == "Ontology"
-}
-
-fn grouping_uris(statements: [Statement]) -> Set<Text> {
-  var uris = Set<Text>()
-  for statement in statements {
-    if property_of(statement) == :class and is_grouping(statement.object) {
-      uris.add(statement.subject)
-    }
-  }
-
-  uris
-}
-
-// Returns what the `hasTopConcept` links name.
-fn top_concept_uris(statements: [Statement]) -> Set<Text> {
-  var uris = Set<Text>()
-  for statement in statements {
-    if property_of(statement) == :has_top_concept and not target_of(statement).is_empty() {
-      uris.add(target_of(statement))
-    }
-  }
-
-  uris
-}
-
-// A concept needn't state its type if it has a link or is deprecated, or is a top concept with a
-// label.
-fn describes_term(statement: Statement, top_concepts: Set<Text>) -> Bool {
-  match property_of(statement) else return false {
-    :class => statement.object.strip_prefix(skos) == "Concept"
-    :broader | :narrower | :top_concept_of | :deprecated | :replaced_by | :replaces => true
-    :preferred_label | :other_label | :hidden_label => {
-      top_concepts.has(statement.subject) and not tidy(statement.object).is_empty()
-    }
-    :has_top_concept | :member => false
-  }
-}
 
 // The object of a link may be written as text, with space around it.
 fn target_of(link: Statement) -> Str { link.object.trim() }
 
 fn is_unnamed(node: Str) -> Bool { node.is_empty() or node.starts_with("_:") }
 
-const scheme_chars = ascii_set_where(c => c is 'a'..='z' | 'A'..='Z' | '0'..='9' | '+' | '-' | '.')
-
-fn is_whole_uri(text: Str) -> Bool {
-  text.get(text.skip(0, scheme_chars)) == ':' and not text.char_list().any(c => c.is_space())
-}
-
-// Returns the terms that are described, in the file's order.
-fn described_uris(statements: [Statement], groupings: Set<Text>) -> Set<Text> {
-  top_concepts = top_concept_uris(statements)
-  var uris = Set<Text>()
-  for statement in statements {
-    if not describes_term(statement, top_concepts) or groupings.has(statement.subject) { continue }
-    if is_unnamed(statement.subject) { fail Refusal.term_without_uri }
-    uris.add(statement.subject)
+fn truth_of(statement: Statement) -> Bool? {
+  match statement.object.trim().lower_ascii() {
+    "true" | "1" => true
+    "false" | "0" | "" => false
+    else => none
   }
-
-  uris
-}
-
-// Returns the terms that are only known because a described one replaces them.
-fn deleted_uris(statements: [Statement], groupings: Set<Text>, described: Set<Text>) -> Set<Text> {
-  var uris = Set<Text>()
-  for statement in statements {
-    if property_of(statement) != :replaces { continue }
-    retired = target_of(statement)
-
-    // Any term could be meant, and would seem to have one successor fewer than it has.
-    if is_unnamed(retired) { fail Refusal.replaces_without_uri(statement.subject) }
-    if groupings.has(statement.subject) or groupings.has(retired) { continue }
-    if described.has(retired) { continue }
-
-    // The same goes for text such as a label, which would pass for the URI of a deleted term.
-    if statement.is_literal and not is_whole_uri(retired) {
-      fail Refusal.replaces_without_uri(statement.subject)
-    }
-
-    uris.add(retired)
-  }
-
-  uris
 }
 
 type Builder { terms: List<Term> = [], ids: Map<Text, TermId> = Map() }
@@ -131,7 +54,6 @@ fn Builder.add_successor(edit self, retired: Str, successor: Str) {
 
 fn Builder.add_label(edit self, statement: Statement, is_preferred: Bool) {
   id = @find(statement.subject) else return
-  if not statement.is_literal { fail Refusal.label_without_text(statement.subject) }
   text = tidy(statement.object)
   if text.is_empty() { return }
   language = usual_language(statement.language)
@@ -140,11 +62,7 @@ fn Builder.add_label(edit self, statement: Statement, is_preferred: Bool) {
 
 fn Builder.add_deprecation(edit self, statement: Statement) {
   id = @find(statement.subject) else return
-  match statement.object.trim().lower_ascii() {
-    "true" | "1" => @terms[id].status = :retired
-    "false" | "0" | "" => {}
-    else => fail Refusal.unclear_deprecation(statement.subject)
-  }
+  if truth_of(statement) == true { @terms[id].status = :retired }
 }
 
 fn Builder.add(edit self, statement: Statement) {
@@ -166,27 +84,19 @@ fn Builder.add(edit self, statement: Statement) {
 }
 
 // Returns the described terms, and after them those that only a link names.
-pub fn read_terms(statements: [Statement]) -> List<Term> {
-  claim if succeeds { has_stated_links(result, statements) }
-  claim if succeeds {
-    every statement in statements { has_narrower_end(result, statement) }
-  }
-
-  claim if succeeds { has_only_stated_links(result, statements) }
-
-  groupings = grouping_uris(statements)
-  described = described_uris(statements, groupings)
-  deleted = deleted_uris(statements, groupings, described)
+pub fn read_terms(statements: [Statement], take roster: Roster) -> List<Term> {
+  claim has_stated_links(result, statements)
+  claim every statement in statements { has_narrower_end(result, statement) }
+  claim has_only_stated_links(result, statements)
 
   // Every term is known before any link is read, so that the file's order can't lose one.
   var builder = Builder {}
-  for uri in described.keys() + deleted.keys() {
+  for uri in roster.described.keys() + roster.deleted.keys() {
     id = builder.id_of(uri)
     builder.terms[id].status = :current
-    builder.terms[id].is_deleted = deleted.has(uri)
+    builder.terms[id].is_deleted = roster.deleted.has(uri)
   }
 
-  if builder.terms.is_empty() { fail Refusal.no_terms }
   for at, statement in statements {
     invariant every done in statements[..at] { builder.has_read(done) }
     invariant has_only_stated_links(builder.terms, statements)
@@ -219,16 +129,18 @@ fn scheme_uris(statements: [Statement]) -> Set<Text> {
 // Takes the document, so that its statements are freed before the vocabulary's indexes are built.
 pub fn read_vocabulary(take document: Document) -> Vocabulary {
   claim if succeeds {
-    read_terms(with_lists_unpacked(old document.statements)) returns stated
-      and result.terms == stated
+    unpacked = with_lists_unpacked(old document.statements)
+    result.terms == read_terms(unpacked, Roster(unpacked))
   }
 
   claim if succeeds { are_stated_schemes(result.schemes, old document.statements) }
 
   var statements = with_lists_unpacked(take document.statements)
   check_form(document.property_names, statements)
+  roster = Roster(statements)
+  check_terms(statements, roster)
 
-  found = read_terms(statements)
+  found = read_terms(statements, roster)
   schemes = scheme_uris(statements)
   statements = []
   Vocabulary(found, schemes)

@@ -81,3 +81,39 @@ fn check_nesting(statements: [Statement]) {
 
   fail Refusal.misplaced(element, node)
 }
+
+// Refuses a file that leaves it unclear which terms it has, or what it says of them.
+fn check_terms(statements: [Statement], roster: Roster) {
+  if roster.described.any(uri => is_unnamed(uri)) { fail Refusal.term_without_uri }
+  for statement in statements { check_replaces(statement, roster) }
+  if roster.described.is_empty() { fail Refusal.no_terms }
+  for statement in statements { check_value(statement, roster) }
+}
+
+// Without a URI, any term could be meant, and would seem to have one successor fewer than it has.
+// The same goes for text such as a label, which would pass for the URI of a deleted term.
+fn check_replaces(statement: Statement, roster: Roster) {
+  if not Property.replaces.has_uri(statement.predicate) { return }
+  retired = target_of(statement)
+  is_in_words =
+    statement.is_literal and roster.replaces_deleted_term(statement) and not is_whole_uri(retired)
+  if is_unnamed(retired) or is_in_words { fail Refusal.replaces_without_uri(statement.subject) }
+}
+
+const scheme_chars = ascii_set_where(c => c is 'a'..='z' | 'A'..='Z' | '0'..='9' | '+' | '-' | '.')
+
+fn is_whole_uri(text: Str) -> Bool {
+  text.get(text.skip(0, scheme_chars)) == ':' and not text.char_list().any(c => c.is_space())
+}
+
+fn check_value(statement: Statement, roster: Roster) {
+  property = property_of(statement) else return
+  term = statement.subject
+  if property.kind == :label and not statement.is_literal and roster.is_term(term) {
+    fail Refusal.label_without_text(term)
+  }
+
+  if property == :deprecated and truth_of(statement) is none and roster.is_term(term) {
+    fail Refusal.unclear_deprecation(term)
+  }
+}
