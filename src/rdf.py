@@ -1,4 +1,5 @@
 """Turns RDF/XML into statements. rdf.stet declares the function that Stet calls."""
+import functools
 import gc
 import itertools
 import xml.etree.ElementTree as ET
@@ -25,6 +26,7 @@ def read(xml):
     return Reader(root).read_all()
 
 
+@functools.cache  # A file has few names, and uses them millions of times.
 def uri_of(name):
     """ElementTree writes a name as {namespace}local, and RDF just joins the two."""
     return name.removeprefix("{").replace("}", "", 1)
@@ -63,20 +65,12 @@ def has_stray_member(element):
     )
 
 
-class Predicates(dict):
-    """The URI for each property name that has been looked up."""
-
-    def __missing__(self, name):
-        self[name] = uri_of(name)
-        return self[name]
-
-
 class Reader:
     """Nested nodes wait in a list, so that a deep hierarchy can't overflow Python's stack."""
 
     def __init__(self, root):
         self.statements = []
-        self.predicates = Predicates()
+        self.property_names = {}  # A set that keeps its order. Stet checks each name for slips.
         self.waiting = []
         self.blank_numbers = itertools.count(1)
         base, language = scope_of(root, "", "")
@@ -91,7 +85,7 @@ class Reader:
             if subject.startswith("_:") and has_stray_member(element):
                 # It stands as a member without a URI, or a list of two successors would seem to have one.
                 self.add(subject, RDF_URI + "li", subject)
-        return Document(self.statements, [parts_of(name) for name in self.predicates])
+        return Document(self.statements, [parts_of(name) for name in self.property_names])
 
     def add(self, subject, predicate, node, nested=False, mixed=False):
         self.statements.append(Statement(subject, predicate, node, False, "", nested, mixed))
@@ -119,14 +113,15 @@ class Reader:
 
     def read_attributes(self, element, subject, base, language):
         for name, value in element.attrib.items():
-            predicate = self.predicates[name]
+            self.property_names[name] = None
             if name == RDF + "type":
-                self.add(subject, predicate, resolve(base, value))
+                self.add(subject, uri_of(name), resolve(base, value))
             elif name.startswith(MEMBERS) or (name.startswith("{") and not name.startswith((RDF, XML))):
-                self.add_literal(subject, predicate, value, language)
+                self.add_literal(subject, uri_of(name), value, language)
 
     def read_property(self, element, subject, base, language):
-        predicate = self.predicates[element.tag]
+        self.property_names[element.tag] = None
+        predicate = uri_of(element.tag)
         parse_type = element.get(RDF + "parseType")
         if RDF + "resource" in element.attrib:
             target = resolve(base, element.get(RDF + "resource").strip())
@@ -141,7 +136,8 @@ class Reader:
             self.read_nodes(element, subject, predicate, base, language)
         elif has_only_attributes(element) and parse_type != "Literal":
             self.add(subject, predicate, self.blank_name(element))
-            self.predicates.update((name, uri_of(name)) for name in element.keys())
+            # These attributes make no statements, but one of them may be a miswritten link.
+            self.property_names.update(dict.fromkeys(element.keys()))
         else:
             self.add_literal(subject, predicate, "".join(element.itertext()), language, is_mixed(element))
 
