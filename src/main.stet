@@ -118,7 +118,7 @@ fn run_update(vocabulary_file: cli.File, records_file: cli.File, options: Option
     ("decisions.csv", decisions),
   ])
   io.write_stdout(plan.summary(vocabulary))
-  if options.decisions is not none { io.write_stdout(plan.sheet_summary(vocabulary)) }
+  if options.decisions is not none { io.write_stdout(plan.sheet_summary()) }
   0
 }
 

@@ -7,7 +7,7 @@ import ./problems { Problem }
 import ./rdf { Statement }
 import ./records { Tag }
 import ./redundancy
-import ./rulings { Rulings }
+import ./rulings { Ruling, Rulings }
 import ./skos { Roster, stated_link }
 import ./succession { Outcome, is_stuck_at, meets_split }
 import ./terms { TermId }
@@ -25,9 +25,19 @@ pub fn Fate.outcome(self) -> Outcome? {
   }
 }
 
+// What a tag's fate rests on. A row of the sheet settles a tag, or defers it by saying "later".
+pub type Basis = vocabulary | moved_up | settled(row: Size) | deferred(row: Size)
+
+// What happens to one tag, and why.
+pub data Revision { fate: Fate, basis: Basis }
+
+pub spec fn has_fate(revisions: [Revision], fate: Fate) -> Bool {
+  any found in revisions { found.fate == fate }
+}
+
 // Returns what a tag comes to once the curator has had a say, or none if it's discarded.
-fn ruled_outcome(vocabulary: Vocabulary, rulings: Rulings, object: Str, tag: Tag) -> Outcome? {
-  match rulings.governing(vocabulary, object, tag)?.verdict {
+fn ruled_outcome(vocabulary: Vocabulary, ruling: Ruling?, tag: Tag) -> Outcome? {
+  match ruling?.verdict {
     some(:remove) => none
     some(:term(term)) => :current(term)
     some(:later) | none => resolve(vocabulary, tag)
@@ -35,10 +45,19 @@ fn ruled_outcome(vocabulary: Vocabulary, rulings: Rulings, object: Str, tag: Tag
 }
 
 // A tag can move up if it's stuck at a retired term that nothing replaces, and no row governs it.
-fn move_for(vocabulary: Vocabulary, rulings: Rulings, object: Str, tag: Tag) -> Move? {
+fn move_for(vocabulary: Vocabulary, ruling: Ruling?, tag: Tag) -> Move? {
+  if ruling is not none { return none }
   :blocked(:no_successor(stuck)) = resolve(vocabulary, tag) else return none
-  if rulings.governing(vocabulary, object, tag) is not none { return none }
   move_up(vocabulary, stuck)
+}
+
+// A tag that had a way up may have stayed queued, if that ran along a loop.
+fn basis_of(ruling: Ruling?, way_up: Move?, fate: Fate) -> Basis {
+  match ruling {
+    some(Ruling { row, verdict: :later }) => :deferred(row)
+    some(Ruling { row, .. }) => :settled(row)
+    none => if way_up is none or fate is :queue(_) { :vocabulary } else { :moved_up }
+  }
 }
 
 // Terms are replaced first, so that only the links of the terms that end up in the record count.
@@ -49,20 +68,39 @@ pub fn decide(
   object: Str,
   tags: [Tag],
   may_broaden: Bool = false,
-) -> List<Fate> {
+) -> List<Revision> {
   claim result.size == tags.size
 
   // A tag comes to what the row that governs it says, and otherwise to what the vocabulary does. If
   // it doesn't move up after all, it keeps its problem.
   claim every at, tag in tags {
     match rulings.governing(vocabulary, object, tag)?.verdict {
-      some(:remove) => result[at] == :discard
-      some(:term(term)) => result[at].outcome() == :current(term)
+      some(:remove) => result[at].fate == :discard
+      some(:term(term)) => result[at].fate.outcome() == :current(term)
       none if may_broaden and resolve(vocabulary, tag) is :blocked(:no_successor(stuck)) => {
-        result[at] == :queue(:no_successor(stuck))
-          or (move_up(vocabulary, stuck) is some(up) and result[at].outcome() == :current(up.term))
+        result[at].fate == :queue(:no_successor(stuck))
+          or (move_up(vocabulary, stuck) is some(up)
+            and result[at].fate.outcome() == :current(up.term))
       }
-      else => result[at].outcome() == resolve(vocabulary, tag)
+      else => result[at].fate.outcome() == resolve(vocabulary, tag)
+    }
+  }
+
+  // The basis names the row that governs a tag. Without one, a blocked tag that gets a term has
+  // moved up, and no other has.
+  claim every at, tag in tags {
+    basis = result[at].basis
+    if rulings.governing(vocabulary, object, tag) is some(ruling) {
+      if ruling.verdict == :later {
+        basis == :deferred(ruling.row)
+      } else {
+        basis == :settled(ruling.row)
+      }
+    } else if resolve(vocabulary, tag) is :blocked(_)
+        and result[at].fate.outcome() is some(:current(_)) {
+      basis == :moved_up
+    } else {
+      basis == :vocabulary
     }
   }
 
@@ -70,7 +108,7 @@ pub fn decide(
   claim every at, tag in tags {
     if resolve(vocabulary, tag) is :blocked(problem)
         and rulings.governing(vocabulary, object, tag) is none
-        and result[at].outcome() is some(:current(term)) {
+        and result[at].fate.outcome() is some(:current(term)) {
       may_broaden
         and problem is :no_successor(stuck)
         and candidates(vocabulary, tag).all(id => is_stuck_at(vocabulary, id, stuck))
@@ -80,59 +118,62 @@ pub fn decide(
 
   // No sheet can discard or redirect a tag that the vocabulary is clear about.
   claim every at, tag in tags {
-    if resolve(vocabulary, tag) is :current(term) { result[at].outcome() == :current(term) }
+    if resolve(vocabulary, tag) is :current(term) { result[at].fate.outcome() == :current(term) }
   }
 
   // A removal rests on a tag that stays, and on links that touch no loop.
-  claim every at, fate in result {
-    if fate is :remove(term, cover) {
+  claim every at, found in result {
+    if found.fate is :remove(term, cover) {
       not tags[at].is_qualified
         and vocabulary.sound_broader.reaches(cover, term)
-        and any other, tag in tags { not tag.is_qualified and result[other] == :keep(cover) }
+        and any other, tag in tags { not tag.is_qualified and result[other].fate == :keep(cover) }
     }
   }
 
   // Nor did the removed tag, or the one that it's removed for, need a loop to get its term.
-  claim every at, fate in result {
-    if fate is :remove(term, cover) {
+  claim every at, found in result {
+    if found.fate is :remove(term, cover) {
       needs_no_loop(vocabulary, rulings, object, tags[at], term) and any other, tag in tags {
         not tag.is_qualified
-          and result[other] == :keep(cover)
+          and result[other].fate == :keep(cover)
           and needs_no_loop(vocabulary, rulings, object, tag, cover)
       }
     }
   }
 
   // Whatever heading a removed tag was under, by any broader links at all, a kept tag is under too.
-  claim every fate in result {
+  claim every found in result {
     every heading: TermId {
-      if fate is :remove(term, _) and vocabulary.broader.reaches(term, heading) {
+      if found.fate is :remove(term, _) and vocabulary.broader.reaches(term, heading) {
         any other in result {
-          other is :keep(kept) and vocabulary.broader.reaches(kept, heading)
+          other.fate is :keep(kept) and vocabulary.broader.reaches(kept, heading)
         }
       }
     }
   } by {
-    if fate is :remove(term, cover) { cover_is_under(vocabulary, cover, term, heading) }
+    if found.fate is :remove(term, cover) { cover_is_under(vocabulary, cover, term, heading) }
   }
 
   // If any term that a tag may mean leads to a split, the tag goes to the curator.
   claim every at, tag in tags {
     if candidates(vocabulary, tag).any(id => meets_split(vocabulary, id)) {
-      result[at] is :queue(_) or rulings.settling_row(vocabulary, object, tag) is not none
+      result[at].fate is :queue(_) or result[at].basis is :settled(_)
     }
   }
 
   // A tag from another vocabulary stays queued, whatever its label and whatever the sheet says.
   claim every at, tag in tags {
-    if is_foreign(vocabulary, tag) { result[at] is :queue(_) }
+    if is_foreign(vocabulary, tag) { result[at].fate is :queue(_) }
   }
 
-  moves =
-    tags.map(tag => if may_broaden { move_for(vocabulary, rulings, object, tag) } else { none })
+  governing = tags.map(tag => rulings.governing(vocabulary, object, tag))
+  moves = List.filled_by(tags.size, at => {
+    if may_broaden { move_for(vocabulary, governing[at], tags[at]) } else { none }
+  })
+
   outcomes = List.filled_by(tags.size, at => match moves[at] {
     some(up) if not up.uses_loop => some(Outcome.current(up.term))
-    else => ruled_outcome(vocabulary, rulings, object, tags[at])
+    else => ruled_outcome(vocabulary, governing[at], tags[at])
   })
 
   first_at = first_plain_tags(tags, outcomes)
@@ -146,7 +187,9 @@ pub fn decide(
   })
 
   move_along_loops(vocabulary, tags, moves, edit fates)
-  fates
+  List.filled_by(tags.size, at => {
+    Revision { fate: fates[at], basis: basis_of(governing[at], moves[at], fates[at]) }
+  })
 }
 
 // No removal may rest on a loop. So these moves come after the removals, and a tag stays queued if
@@ -257,8 +300,10 @@ pub proof fn stated_split_is_queued(
 ) {
   require vocabulary.terms == skos.read_terms(statements, roster)
   require at < tags.size, uri_of(tags[at]) is some(uri) and states_split(statements, uri)
-  claim if decide(vocabulary, rulings, object, tags) returns fates {
-    fates[at] is :queue(_) or rulings.settling_row(vocabulary, object, tags[at]) is not none
+  claim if decide(vocabulary, rulings, object, tags) returns revisions {
+    revisions[at].fate is :queue(_)
+      or (rulings.governing(vocabulary, object, tags[at]) is some(ruling)
+        and ruling.verdict != :later)
   }
 
   prove every id in candidates(vocabulary, tags[at]) { meets_split(vocabulary, id) } by {

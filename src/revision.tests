@@ -1,7 +1,12 @@
 import ./samples { vocabulary_of }
 
+// Returns the fates of one record's tags, without a sheet.
+pub fn fates_of(vocabulary: Vocabulary, tags: [Tag], may_broaden: Bool = false) -> List<Fate> {
+  decide(vocabulary, Rulings.empty(), "A", tags, may_broaden).map(it => it.fate)
+}
+
 fn decide_uris(short_form: Str, uris: [Str]) -> List<Fate> {
-  decide(vocabulary_of(short_form), Rulings.empty(), "A", uris.map(uri => Tag { uri }))
+  fates_of(vocabulary_of(short_form), uris.map(uri => Tag { uri }))
 }
 
 test "a tag goes if a replacement implies it" {
@@ -29,13 +34,12 @@ test "a removal is credited to a tag that stays" {
 test "a qualified tag is neither removed nor a reason to remove" {
   is_first = each(true, false)
   tags = [Tag { uri: "a", is_qualified: is_first }, Tag { uri: "b", is_qualified: not is_first }]
-  expect decide(vocabulary_of(each("a; b ^a", "a; b >a")), Rulings.empty(), "A", tags)
-    .all(it => it is :keep(_))
+  expect fates_of(vocabulary_of(each("a; b ^a", "a; b >a")), tags).all(it => it is :keep(_))
 }
 
 fn broaden_uris(short_form: Str, uris: [Str]) -> List<Fate> {
   tags = uris.map(uri => Tag { uri })
-  decide(vocabulary_of(short_form), Rulings.empty(), "A", tags, may_broaden: true)
+  fates_of(vocabulary_of(short_form), tags, may_broaden: true)
 }
 
 // From `a`, the way up runs along a loop to `b`, and then out of it to `new`.
@@ -55,8 +59,7 @@ test "a tag stays queued if moving along a loop would remove it or another" {
 test "a qualified tag moves along a loop, and doesn't keep another from it" {
   is_first = each(true, false)
   tags = [Tag { uri: "a", is_qualified: is_first }, Tag { uri: "new", is_qualified: not is_first }]
-  expect decide(vocabulary_of(looped), Rulings.empty(), "A", tags, may_broaden: true)
-    == [:keep(2), :keep(2)]
+  expect fates_of(vocabulary_of(looped), tags, may_broaden: true) == [:keep(2), :keep(2)]
 }
 
 test "a tag that moves up into a loop can be a duplicate, but implies nothing" {

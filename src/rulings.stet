@@ -189,9 +189,3 @@ pub fn Rulings.governing(self, vocabulary: Vocabulary, object: Str, tag: Tag) ->
   ruling = try (@by_scope.get((object, alike)) else @by_scope.get(("", alike)))
   if resolve(vocabulary, tag) is :current(_) | :blocked(:other_scheme(_)) { none } else { ruling }
 }
-
-// Returns the number of the row that removes this tag or gives it a term, if one does.
-pub fn Rulings.settling_row(self, vocabulary: Vocabulary, object: Str, tag: Tag) -> Size? {
-  ruling = try @governing(vocabulary, object, tag)
-  if ruling.verdict == :later { none } else { ruling.row }
-}

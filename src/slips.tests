@@ -3,7 +3,6 @@
 import ./rdf { Rdf }
 import ./records { Tag }
 import ./revision
-import ./rulings { Rulings }
 import ./samples { skos_file }
 import ./skos
 import ./vocabulary { Vocabulary }
@@ -45,8 +44,7 @@ test "no slip in a link lets a split term be replaced" {
     <Concept rdf:about='{from}'>{link}</Concept>
     """
   vocabulary = vocabulary_unless_refused(body) else return
-  expect revision.decide(vocabulary, Rulings.empty(), "A", [Tag { uri: "http://m/old" }])
-    is [:queue(:split(_))]
+  expect revision.fates_of(vocabulary, [Tag { uri: "http://m/old" }]) is [:queue(:split(_))]
 }
 
 test "no slip in a list lets a split term be replaced" {
@@ -70,8 +68,7 @@ test "no slip in a list lets a split term be replaced" {
     <Concept rdf:about='old'><dct:isReplacedBy>{list}</dct:isReplacedBy></Concept>
     """
   vocabulary = vocabulary_unless_refused(body) else return
-  expect revision.decide(vocabulary, Rulings.empty(), "A", [Tag { uri: "http://m/old" }])
-    is [:queue(:split(_))]
+  expect revision.fates_of(vocabulary, [Tag { uri: "http://m/old" }]) is [:queue(:split(_))]
 }
 
 test "a label is never read as anything but its words" {

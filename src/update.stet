@@ -4,7 +4,7 @@ import ./audit
 import ./meaning { candidates, resolve, uri_of }
 import ./problems { Problem }
 import ./records { Edit, Record, Tag, object_name }
-import ./revision { Fate }
+import ./revision { Fate, Revision, decide, revised_tag }
 import ./rising { add_position }
 import ./rulings { Rulings }
 import ./sheet { AlikeTags, Likeness, likeness }
@@ -12,12 +12,12 @@ import ./terms { tidy }
 import ./vocabulary { Vocabulary }
 import ./worklist { Item }
 
-// Each record has a fate for each of its tags.
+// Each record has a revision for each of its tags.
 pub type Update {
   records: List<Record>,
   rulings: Rulings,
   may_broaden: Bool,
-  fates_by_object: List<List<Fate>>,
+  revisions_by_object: List<List<Revision>>,
   queue: List<Item>,
 }
 
@@ -30,7 +30,7 @@ pub fn Update.new(
   claim result.records == old records and identical(result.rulings, old rulings)
   claim result.may_broaden == may_broaden
   claim every object, record in result.records {
-    result.fates_by_object[object] == revision.decide(
+    result.revisions_by_object[object] == decide(
       vocabulary,
       result.rulings,
       object_name(result.records, object),
@@ -40,33 +40,33 @@ pub fn Update.new(
   }
 
   claim result.queue
-    == worklist.queue_of(vocabulary, audit.find_problems(vocabulary), result.fates_by_object)
+    == worklist.queue_of(vocabulary, audit.find_problems(vocabulary), result.revisions_by_object)
 
-  fates_by_object = List.filled_by(records.size, object => {
+  revisions_by_object = List.filled_by(records.size, object => {
     name = object_name(records, object)
-    revision.decide(vocabulary, rulings, name, records[object].tags, may_broaden)
+    decide(vocabulary, rulings, name, records[object].tags, may_broaden)
   })
 
-  queue = worklist.queue_of(vocabulary, audit.find_problems(vocabulary), fates_by_object)
-  Update { records, rulings, may_broaden, fates_by_object, queue }
+  queue = worklist.queue_of(vocabulary, audit.find_problems(vocabulary), revisions_by_object)
+  Update { records, rulings, may_broaden, revisions_by_object, queue }
 }
 
 // Returns an edit for each tag that its fate changes.
 fn Update.edits(self, vocabulary: Vocabulary) -> List<Edit> {
   claim every change in result { @is_decided(vocabulary, change) }
-  claim every record, fates in @fates_by_object {
-    @has_edits(vocabulary, result, record, fates.size)
+  claim every record, revisions in @revisions_by_object {
+    @has_edits(vocabulary, result, record, revisions.size)
   }
 
   var edits = List<Edit>()
-  for record, fates in @fates_by_object {
-    for position, fate in fates {
+  for record, revisions in @revisions_by_object {
+    for position, revision in revisions {
       invariant every done in 0..record {
-        @has_edits(vocabulary, edits, done, @fates_by_object[done].size)
+        @has_edits(vocabulary, edits, done, @revisions_by_object[done].size)
       }
 
       before = @records[record].tags[position]
-      tag = revision.revised_tag(vocabulary, before, fate)
+      tag = revised_tag(vocabulary, before, revision.fate)
       if tag != before { edits.push(Edit { record, position, tag }) }
     }
   }
@@ -75,12 +75,15 @@ fn Update.edits(self, vocabulary: Vocabulary) -> List<Edit> {
 }
 
 spec fn Update.tag_at(self, record: Size, position: Size) -> (Tag, Fate)? {
-  (try @records.get(record)?.tags.get(position), try @fates_by_object.get(record)?.get(position))
+  (
+    try @records.get(record)?.tags.get(position),
+    try @revisions_by_object.get(record)?.get(position)?.fate,
+  )
 }
 
 spec fn Update.is_decided(self, vocabulary: Vocabulary, change: Edit) -> Bool {
   (before, fate) = @tag_at(change.record, change.position) else return false
-  if revision.revised_tag(vocabulary, before, fate) returns after { change.tag == after }
+  if revised_tag(vocabulary, before, fate) returns after { change.tag == after }
 }
 
 // Whether the list has all that the first `count` tags of a record need.
@@ -93,7 +96,7 @@ spec fn Update.has_edits(
 ) -> Bool {
   every position in 0..count {
     if @tag_at(record, position) is some((before, fate))
-        and revision.revised_tag(vocabulary, before, fate) returns tag {
+        and revised_tag(vocabulary, before, fate) returns tag {
       tag == before or edits.has(Edit { record, position, tag })
     }
   }
@@ -132,22 +135,15 @@ pub fn Update.queue_csv(self, vocabulary: Vocabulary) -> Text {
 // didn't have to choose that term.
 type Action = unchanged | linked | replaced | removed | queued
 
-fn Update.action_of(self, vocabulary: Vocabulary, object: Str, tag: Tag, fate: Fate) -> Action {
-  match fate {
+fn action_of(vocabulary: Vocabulary, tag: Tag, revision: Revision) -> Action {
+  match revision.fate {
     :keep(term) if uri_of(tag) == vocabulary.terms[term].uri => :unchanged
-    :keep(_) if @rulings.settling_row(vocabulary, object, tag) is not none => :replaced
-    :keep(term) => if candidates(vocabulary, tag).has(term) { :linked } else { :replaced }
+    :keep(term) if revision.basis == :vocabulary and candidates(vocabulary, tag).has(term) =>
+      :linked
+    :keep(_) => :replaced
     :remove(_, _) | :discard => :removed
     :queue(_) => :queued
   }
-}
-
-// A blocked tag that no row governs can only get a term by moving up.
-fn Update.has_moved_up(self, vocabulary: Vocabulary, object: Str, tag: Tag, fate: Fate) -> Bool {
-  @may_broaden
-    and fate is :keep(_) | :remove(_, _)
-    and resolve(vocabulary, tag) is :blocked(_)
-    and @rulings.governing(vocabulary, object, tag) is none
 }
 
 fn tag_text(tag: Tag) -> Text {
@@ -162,27 +158,11 @@ fn Update.item_numbers(self) -> Map<Problem, Int> {
   numbers
 }
 
-fn Update.detail_of(
-  self,
-  vocabulary: Vocabulary,
-  item_numbers: Map<Problem, Int>,
-  object: Str,
-  tag: Tag,
-  fate: Fate,
-) -> Text {
-  claim if @rulings.governing(vocabulary, object, tag) is some(ruling)
-      and ruling.verdict != :later {
-    result.ends_with(" (row {ruling.row})")
-  }
+fn detail_of(vocabulary: Vocabulary, item_numbers: Map<Problem, Int>, revision: Revision) -> Text {
+  claim if revision.basis is :settled(row) { result.ends_with(" (row {row})") }
+  claim if revision.basis == :moved_up { result.ends_with(" (moved up)") }
 
-  claim if @may_broaden
-      and resolve(vocabulary, tag) is :blocked(_)
-      and @rulings.governing(vocabulary, object, tag) is none
-      and fate.outcome() is some(:current(_)) {
-    result.ends_with(" (moved up)")
-  }
-
-  var detail = match fate {
+  var detail = match revision.fate {
     :keep(term) => vocabulary.title(term)
     :remove(term, cover) if term == cover => "another tag has {vocabulary.title(term)}"
     :remove(term, cover) => "{vocabulary.title(term)} is implied by {vocabulary.title(cover)}"
@@ -190,8 +170,8 @@ fn Update.detail_of(
     :discard => "by the curator"
   }
 
-  if @rulings.settling_row(vocabulary, object, tag) is some(row) { detail.add(" (row {row})") }
-  if @has_moved_up(vocabulary, object, tag, fate) { detail.add(" (moved up)") }
+  if revision.basis is :settled(row) { detail.add(" (row {row})") }
+  if revision.basis == :moved_up { detail.add(" (moved up)") }
   detail
 }
 
@@ -203,10 +183,10 @@ pub fn Update.changes_csv(self, vocabulary: Vocabulary) -> Text {
   for object, record in @records {
     name = object_name(@records, object)
     for position, tag in record.tags {
-      fate = @fates_by_object[object][position]
-      action = @action_of(vocabulary, name, tag, fate)
+      revision = @revisions_by_object[object][position]
+      action = action_of(vocabulary, tag, revision)
       if action == :unchanged { continue }
-      detail = @detail_of(vocabulary, item_numbers, name, tag, fate)
+      detail = detail_of(vocabulary, item_numbers, revision)
       out.write_row([name, tag_text(tag), action.name, detail])
     }
   }
@@ -220,7 +200,8 @@ pub fn Update.decisions_csv(self) -> Text {
   var sets = Map<Likeness, AlikeTags>()
   for object, record in @records {
     for position, tag in record.tags {
-      if @fates_by_object[object][position] is :queue(problem) and problem is not :other_scheme(_) {
+      if @revisions_by_object[object][position].fate is :queue(problem)
+          and problem is not :other_scheme(_) {
         item = item_numbers[problem]
         edit set = sets.get_or_insert_by(likeness(tag), () => AlikeTags { item, first: tag })
         add_position(edit set.objects, object)
@@ -234,11 +215,10 @@ pub fn Update.decisions_csv(self) -> Text {
 pub fn Update.summary(self, vocabulary: Vocabulary) -> Text {
   var actions = List<Action>(), moved = 0
   for object, record in @records {
-    name = object_name(@records, object)
     for position, tag in record.tags {
-      fate = @fates_by_object[object][position]
-      actions.push(@action_of(vocabulary, name, tag, fate))
-      if @has_moved_up(vocabulary, name, tag, fate) { moved += 1 }
+      revision = @revisions_by_object[object][position]
+      actions.push(action_of(vocabulary, tag, revision))
+      if revision.basis == :moved_up { moved += 1 }
     }
   }
 
@@ -253,14 +233,12 @@ pub fn Update.summary(self, vocabulary: Vocabulary) -> Text {
 }
 
 // Says how many tags the curator settled, and which rows governed none.
-pub fn Update.sheet_summary(self, vocabulary: Vocabulary) -> Text {
+pub fn Update.sheet_summary(self) -> Text {
   var settled = 0, used_rows = Set<Size>()
-  for object, record in @records {
-    name = object_name(@records, object)
-    for tag in record.tags {
-      ruling = @rulings.governing(vocabulary, name, tag) else continue
-      used_rows.add(ruling.row)
-      if ruling.verdict != :later { settled += 1 }
+  for revisions in @revisions_by_object {
+    for revision in revisions {
+      if revision.basis is :settled(row) | :deferred(row) { used_rows.add(row) }
+      if revision.basis is :settled(_) { settled += 1 }
     }
   }
 

@@ -169,7 +169,7 @@ fn check_update(
   )
   expect csv.rows(plan.decisions_csv(), ',')[1..] == expected.sheet(objects)
   expect sheet.parse(plan.decisions_csv()) == sheet.Sheet {}
-  expect plan.sheet_summary(vocabulary) == expected.sheet_summary(objects)
+  expect plan.sheet_summary() == expected.sheet_summary(objects)
 
   // Every problem can be put into words, and a second update has nothing left to do.
   expect plan.queue_csv(vocabulary).lines().size == plan.queue.size + 1
@@ -319,7 +319,7 @@ test "a split is seen however its terms are described, and whichever ends state 
 
   var rng = random.new(0)
   vocabulary = skos.read_vocabulary(Rdf.read(vocabulary_xml(drawn, edit rng)))
-  expect revision.decide(vocabulary, Rulings.empty(), "A", [Tag { uri: uri_for(0) }]) is [:queue(_)]
+  expect revision.fates_of(vocabulary, [Tag { uri: uri_for(0) }]) is [:queue(_)]
 }
 
 // A row about the tag at some position, in its own object or in all of them.

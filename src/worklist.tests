@@ -7,10 +7,10 @@ import ./samples { vocabulary_of }
 // Each object is the URIs of its tags, with spaces between them.
 fn items_for(short_form: Str, objects: [Str]) -> List<(Problem, List<Size>)> {
   vocabulary = vocabulary_of(short_form)
-  fates_by_object = objects.map(
+  revisions_by_object = objects.map(
     uris => revision.decide(vocabulary, Rulings.empty(), "A", uris.words().map(uri => Tag { uri }))
   )
-  queue_of(vocabulary, audit.find_problems(vocabulary), fates_by_object)
+  queue_of(vocabulary, audit.find_problems(vocabulary), revisions_by_object)
     .map(it => (it.problem, it.tally.first))
 }
 
