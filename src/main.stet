@@ -9,6 +9,7 @@ import system
 import ./audit
 import ./rdf { Rdf }
 import ./records { Record, RecordXml }
+import ./reports { Reports }
 import ./rulings { BadRows, Rulings }
 import ./sheet
 import ./skos
@@ -108,17 +109,15 @@ fn run_update(vocabulary_file: cli.File, records_file: cli.File, options: Option
     fail Failure { message: "{records_file} couldn't be rewritten: {e}" }
   }
 
-  queue = plan.queue_csv(vocabulary)
-  changes = plan.changes_csv(vocabulary)
-  decisions = plan.decisions_csv()
+  report = Reports(vocabulary, plan)
   save_folder(options.out, [
     ("records.xml", revised),
-    ("queue.csv", queue),
-    ("changes.csv", changes),
-    ("decisions.csv", decisions),
+    ("queue.csv", report.queue_csv),
+    ("changes.csv", report.changes_csv),
+    ("decisions.csv", report.decisions_csv),
   ])
-  io.write_stdout(plan.summary(vocabulary))
-  if options.decisions is not none { io.write_stdout(plan.sheet_summary()) }
+  io.write_stdout(report.summary)
+  if options.decisions is not none { io.write_stdout(report.sheet_summary) }
   0
 }
 

@@ -1,12 +1,16 @@
 // Compares audits and whole updates, from XML to XML, with the slow model.
+import csv
 import random
 import ./facts {
   Choice, Class, End, Fact, Line, Locale, Name, Node, Role, Scheme, SchemeName, Spelling, Subject,
   Word, among_concepts, nodes, records_xml, sheet_csv, uri_for, vocabulary_xml,
 }
 import ./model { Entry, Finding, Model, loop_finding }
+import ./problems { Problem }
 import ./rdf { Rdf }
 import ./records { RecordXml }
+import ./reports { Reports }
+import ./sheet
 import ./skos
 
 // Returns the terms that a text names, as in "molen <term:3>".
@@ -65,7 +69,7 @@ fn check_audit(vocabulary: Vocabulary, expected: Set<Finding>) {
   expect found.size == expected.size
 }
 
-fn check_queue(vocabulary: Vocabulary, plan: Update, expected: [Entry]) {
+fn check_queue(vocabulary: Vocabulary, plan: Update, report: Reports, expected: [Entry]) {
   found = plan.queue.map(
     item => (finding_of(vocabulary, item.problem), (Int(item.tally.count), item.tally.first))
   )
@@ -74,7 +78,7 @@ fn check_queue(vocabulary: Vocabulary, plan: Update, expected: [Entry]) {
     entry => (entry.finding, (entry.objects.size, copy entry.objects.first_items(10))),
   )
 
-  rows = csv.rows(plan.queue_csv(vocabulary), ',')[1..]
+  rows = csv.rows(report.queue_csv, ',')[1..]
   expect rows.size == expected.size
   for at, entry in expected {
     // The rules leave open the order of faults that tie.
@@ -88,8 +92,8 @@ fn check_queue(vocabulary: Vocabulary, plan: Update, expected: [Entry]) {
 }
 
 // `expected` has the actions for each object.
-fn check_changes(vocabulary: Vocabulary, plan: Update, expected: [List<(Text, Text)>]) {
-  var changes = csv.named_reader(plan.changes_csv(vocabulary), ',')
+fn check_changes(plan: Update, report: Reports, expected: [List<(Text, Text)>]) {
+  var changes = csv.named_reader(report.changes_csv, ',')
   for object, actions in expected {
     for (action, ending) in actions {
       expect changes.next()
@@ -102,8 +106,7 @@ fn check_changes(vocabulary: Vocabulary, plan: Update, expected: [List<(Text, Te
 
   moved = expected.sum(actions => actions.count(((_, ending)) => ending == "(moved up)"))
   line = "{moved} {if moved == 1 { "tag" } else { "tags" }} moved up"
-  expect plan.summary(vocabulary).lines()[2..].join("\n")
-    == if plan.may_broaden { line } else { "" }
+  expect report.summary.lines()[2..].join("\n") == if plan.may_broaden { line } else { "" }
 }
 
 // Returns the numbers of the rows that the sheet is refused for.
@@ -161,24 +164,20 @@ fn check_update(
   expect revised.map(it => it.tags)
     == List.filled_by(objects.size, at => expected.revised_tags(at, objects[at]))
 
-  check_queue(vocabulary, plan, expected.queue(objects))
-  check_changes(
-    vocabulary,
-    plan,
-    List.filled_by(objects.size, at => expected.actions(at, objects[at])),
-  )
-  expect csv.rows(plan.decisions_csv(), ',')[1..] == expected.sheet(objects)
-  expect sheet.parse(plan.decisions_csv()) == sheet.Sheet {}
-  expect plan.sheet_summary() == expected.sheet_summary(objects)
+  report = Reports(vocabulary, plan)
+  check_queue(vocabulary, plan, report, expected.queue(objects))
+  check_changes(plan, report, List.filled_by(objects.size, at => expected.actions(at, objects[at])))
+  expect csv.rows(report.decisions_csv, ',')[1..] == expected.sheet(objects)
+  expect sheet.parse(report.decisions_csv) == sheet.Sheet {}
+  expect report.sheet_summary == expected.sheet_summary(objects)
 
   // Every problem can be put into words, and a second update has nothing left to do.
-  expect plan.queue_csv(vocabulary).lines().size == plan.queue.size + 1
-  expect Update(vocabulary, revised, Rulings.empty())
-    .summary(vocabulary)
+  expect report.queue_csv.lines().size == plan.queue.size + 1
+  expect Reports(vocabulary, Update(vocabulary, revised, Rulings.empty())).summary
     .contains(" 0 linked, 0 replaced, 0 removed")
   if expected.may_broaden {
     again = Update(vocabulary, revised, filled, may_broaden: true)
-    expect again.summary(vocabulary).ends_with("\n0 tags moved up\n")
+    expect Reports(vocabulary, again).summary.ends_with("\n0 tags moved up\n")
   }
 }
 
