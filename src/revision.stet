@@ -51,12 +51,12 @@ fn move_for(vocabulary: Vocabulary, ruling: Ruling?, tag: Tag) -> Move? {
   move_up(vocabulary, stuck)
 }
 
-// A tag that had a way up may have stayed queued, if that ran along a loop.
-fn basis_of(ruling: Ruling?, way_up: Move?, fate: Fate) -> Basis {
+// A move along a loop is left to `move_along_loops`, which may not make it.
+fn basis_of(ruling: Ruling?, way_up: Move?) -> Basis {
   match ruling {
     some(Ruling { row, verdict: :later }) => :deferred(row)
     some(Ruling { row, .. }) => :settled(row)
-    none => if way_up is none or fate is :queue(_) { :vocabulary } else { :moved_up }
+    none => if way_up is some(up) and not up.uses_loop { :moved_up } else { :vocabulary }
   }
 }
 
@@ -178,42 +178,55 @@ pub fn decide(
 
   first_at = first_plain_tags(tags, outcomes)
   covers = redundancy.most_specific(vocabulary.sound_broader, first_at.keys())
-  var fates = List.filled_by(tags.size, at => match outcomes[at] {
-    none => Fate.discard
-    some(:blocked(problem)) => Fate.queue(problem)
-    some(:current(term)) if tags[at].is_qualified => Fate.keep(term)
-    some(:current(term)) if covers[term] == term and first_at[term] == at => Fate.keep(term)
-    some(:current(term)) => Fate.remove(term, covers[term])
+  var revisions = List.filled_by(tags.size, at => {
+    fate: Fate = match outcomes[at] {
+      none => :discard
+      some(:blocked(problem)) => :queue(problem)
+      some(:current(term)) if tags[at].is_qualified => :keep(term)
+      some(:current(term)) if covers[term] == term and first_at[term] == at => :keep(term)
+      some(:current(term)) => :remove(term, covers[term])
+    }
+
+    Revision { fate, basis: basis_of(governing[at], moves[at]) }
   })
 
-  move_along_loops(vocabulary, tags, moves, edit fates)
-  List.filled_by(tags.size, at => {
-    Revision { fate: fates[at], basis: basis_of(governing[at], moves[at], fates[at]) }
-  })
+  move_along_loops(vocabulary, tags, moves, edit revisions)
+  revisions
 }
 
 // No removal may rest on a loop. So these moves come after the removals, and a tag stays queued if
 // its move would call for another one.
-fn move_along_loops(vocabulary: Vocabulary, tags: [Tag], moves: [Move?], edit fates: List<Fate>) {
-  require moves.size == tags.size, fates.size == tags.size
-  claim only_moves_along_loops(moves, old fates, fates)
+fn move_along_loops(
+  vocabulary: Vocabulary,
+  tags: [Tag],
+  moves: [Move?],
+  edit revisions: List<Revision>,
+) {
+  require moves.size == tags.size, revisions.size == tags.size
+  claim only_moves_along_loops(moves, old revisions, revisions)
 
   for at, tag in tags {
     up = moves[at] else continue
     if not up.uses_loop { continue }
-    calls_for_removal = not tag.is_qualified and any other, fate in fates {
-      fate is :keep(kept)
+    calls_for_removal = not tag.is_qualified and any other, found in revisions {
+      found.fate is :keep(kept)
         and not tags[other].is_qualified
         and redundancy.either_implies(vocabulary.sound_broader, kept, up.term)
     }
 
-    if not calls_for_removal { fates[at] = :keep(up.term) }
+    if not calls_for_removal {
+      revisions[at] = Revision { fate: :keep(up.term), basis: :moved_up }
+    }
   }
 }
 
-spec fn only_moves_along_loops(moves: [Move?], before: [Fate], after: [Fate]) -> Bool {
-  before.size == moves.size and after.size == moves.size and every at, fate in after {
-    fate == before[at] or (moves[at] is some(up) and up.uses_loop and fate == :keep(up.term))
+spec fn only_moves_along_loops(moves: [Move?], before: [Revision], after: [Revision]) -> Bool {
+  before.size == moves.size and after.size == moves.size and every at, found in after {
+    found == before[at]
+      or (moves[at] is some(up)
+        and up.uses_loop
+        and found.fate == :keep(up.term)
+        and found.basis == :moved_up)
   }
 }
 
