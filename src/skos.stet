@@ -136,6 +136,12 @@ pub fn read_vocabulary(take document: Document) -> Vocabulary {
   claim if succeeds { are_stated_schemes(result.schemes, old document.statements) }
 
   var statements = with_lists_unpacked(take document.statements)
+
+  // Unpacking only adds links, so it makes up no scheme.
+  prove every statement in statements {
+    if states_scheme(statement) { (old document.statements).has(statement) }
+  }
+
   check_form(document.property_names, statements)
   roster = Roster(statements)
   check_terms(statements, roster)
