@@ -1,30 +1,73 @@
 # Museum Thesaurus Cleanup
 
-Audits a SKOS vocabulary in Dutch and English, and updates collection records to its current terms. It follows retired
-terms to their replacements, removes tags that more specific ones imply, and leaves split or ambiguous terms for a
-curator. Python's `xml.etree.ElementTree` reads and writes the XML, in a sandbox, and Stet makes the decisions.
+A museum tags its objects with terms from a thesaurus, and each reorganization of that thesaurus leaves some tags out
+of date. This command checks the thesaurus, which is a SKOS vocabulary in Dutch and English, and brings the collection's
+records up to date with it. It follows retired terms to their replacements, and removes tags that more specific ones
+imply. It leaves split or ambiguous terms to a curator, who settles them in a spreadsheet. It never changes its inputs.
 
-## Running it
-Building needs Python 3.11 or later and a C compiler. Keep the folder `tmp/main.foreign` beside the program.
+Read [its limits](#limits) before you use it on a real collection.
 
-    stet build
-    tmp/main audit example/vocabulary.xml
-    tmp/main update example/vocabulary.xml example/records.xml --out tmp/revised
+## Building it
+Run `stet build`, which needs Python 3.11 or later and a C compiler. That makes the program `tmp/main`, and the folder
+`tmp/main.foreign`, which has to stay beside it. Python's `xml.etree.ElementTree` reads and writes the XML, in a sandbox.
 
-`audit` lists loops, links to missing or retired terms, and labels that are missing, doubled, shared or without a
-language. It exits with 1 if it finds any of those faults. Terms that were split, dropped or deleted are only notes.
+## An example
+Run these commands from the top of the project. They use a [vocabulary](example/vocabulary.xml) of eight terms, and the
+[records](example/records.xml) of four objects.
 
+**1. Audit the vocabulary.** A fault is something to mend, and a note only tells you what became of a term.
+
+    $ tmp/main audit example/vocabulary.xml
     fault: broader loop: aardewerk <term:7> -> keramiek <term:8> -> aardewerk <term:7>
     note: split term: schaal <term:4> was split into weegschaal <term:5>; dienschaal <term:6>
     fault: missing label: dienschaal <term:6> has no preferred label in English
     6 current terms, 2 retired, 2 faults
 
-**A mistyped URI in `replaces` can hide a split.** It can't be told from a deleted term, so if weegschaal replaces
-schaal `<t:4>` and dienschaal says `<t:44>`, `update` makes every schaal a weegschaal. The audit notes each term that's
-known only from `replaces` links and has no label. These notes aren't in the queue, so check them before you update. A
-typo that happens to name a described or labeled term gets no such note.
+**2. Update the records.** The faults needn't be mended first. The revised records and three reports go into a new
+folder, and one of those says what happened to each tag.
 
-    note: deleted term: <t:44> isn't described, but is replaced by dienschaal <t:6>
+    $ tmp/main update example/vocabulary.xml example/records.xml --out tmp/revised
+    4 objects, 8 tags: 2 unchanged, 1 linked, 1 replaced, 1 removed, 3 queued
+    4 items for the curator
+    $ cat tmp/revised/changes.csv
+    object,tag,action,detail
+    SK-101,gebouw <term:1>,removed,gebouw <term:1> is implied by windmolen <term:2>
+    SK-101,wiekenmolen <term:3>,replaced,windmolen <term:2>
+    BK-202,schaal <term:4>,queued,item 1: split term
+    BK-202,Windmill,linked,windmolen <term:2>
+    BK-203,schaal <term:4>,queued,item 1: split term
+    BK-204,schaal,queued,item 2: ambiguous label
+
+**3. Fill in the sheet.** Only a person can tell whether a schaal is a pair of scales or a serving dish, so the curator
+fills in the last column of tmp/revised/decisions.csv. In this filled copy, every `term:4` becomes a dienschaal, except
+that BK-203 has to wait. The schaal of BK-204 becomes a weegschaal.
+
+    $ cat example/filled.csv
+    item,object,title,ref,label,language,decision
+    1,,,term:4,schaal,,dienschaal
+    1,BK-202,Schaal met molen,term:4,schaal,,
+    1,BK-203,Koperen schaal,term:4,schaal,,later
+    2,,,,schaal,,
+    2,BK-204,Schaal uit een apotheek,,schaal,,weegschaal <term:5>
+
+**4. Hand the sheet back,** with the records from the same folder. The new folder's sheet has only what's left.
+
+    $ tmp/main update example/vocabulary.xml tmp/revised/records.xml --out tmp/settled --decisions example/filled.csv
+    4 objects, 7 tags: 4 unchanged, 0 linked, 2 replaced, 0 removed, 1 queued
+    3 items for the curator
+    2 tags settled by the curator
+    $ cat tmp/settled/changes.csv
+    object,tag,action,detail
+    BK-202,schaal <term:4>,replaced,dienschaal <term:6> (row 2)
+    BK-203,schaal <term:4>,queued,item 1: split term
+    BK-204,schaal,replaced,weegschaal <term:5> (row 6)
+
+## The commands
+    tmp/main audit VOCABULARY
+    tmp/main update VOCABULARY RECORDS --out FOLDER [--decisions SHEET] [--broaden]
+
+`audit` lists loops, links to missing or retired terms, and labels that are missing, doubled, shared or without a
+language. It exits with 1 if it finds any of those faults. Terms that were split, dropped or deleted are only notes.
 
 `update` prints its totals and creates a folder, which has to be new or empty. The folder appears whole or not at all.
 
@@ -33,38 +76,13 @@ typo that happens to name a described or labeled term gets no such note.
 | records.xml | The revised records |
 | queue.csv | Each problem that blocks a tag, and each of the audit's faults, with the most objects first. It names the first ten objects of each. |
 | changes.csv | Every tag that was replaced, linked (given the URI that its label stood for), removed or queued, and why |
-| decisions.csv | The tags that are still queued, except foreign ones, for the curator to settle |
+| decisions.csv | The tags that are still queued, except [foreign ones](#the-input-files), for the curator to settle |
 
-Either command exits with 2 if it can't read an input or write its output. On 200,000 terms and 500,000 records with
-five tags each, an update takes about 45 seconds and 2 to 4 GB of memory, or 65 seconds with a million decisions. Some
-shapes cost more, since each tag is worked out afresh: 100,000 tags with a label that 2,000 terms share take up to 15
-seconds or 1.7 GB. A file can be as large as memory allows: 1.08 GB of records with long notes take about 70 seconds
-and 9 GB, counting Python's share.
-
-## Moving tags up
-With `--broaden`, a tag that's stuck at a retired term without a successor isn't queued, but moves up to that term's
-broader term. If that's retired too, the tag goes on to its replacement, or moves up again. It's rewritten as a replaced
-tag is, and then removes other tags or is removed under the usual rules. Its detail in changes.csv ends with
-`(moved up)`, and a line follows the totals:
-
-    2 tags moved up
-
-A tag stays queued, under the same problem as without `--broaden`, if:
-- A term that it has to move up from has no broader term, several or a missing one.
-- It meets a split term, a missing successor or a replacement loop, or its way up goes in a circle.
-- Its label is ambiguous.
-- It would move along a broader loop, and then be removed or remove another tag.
-
-A tag that a row of the sheet governs doesn't move up, even if the row says `later`. Each new sheet is blank, so write
-`later` again to keep holding the tag back.
+Either command exits with 2 if it can't read an input or write its output.
 
 ## Handing decisions back
 The curator fills in the `decision` column of decisions.csv, and saves it as UTF-8, with commas or semicolons. Faults in
 the vocabulary, and foreign tags, are still settled by editing the XML.
-
-    tmp/main update example/vocabulary.xml tmp/revised/records.xml --out tmp/settled --decisions tmp/revised/decisions.csv
-
-The new folder's sheet only has what's left, so use it with that folder's records.xml.
 
 Tags are *alike* if they have the same `ref`, or have none and agree in label and language. Each set of alike tags has a
 general row, without an object, and then a row for each of its objects. A row governs the queued tags that are alike to
@@ -83,9 +101,6 @@ and names each row whose decision governed none:
     3 tags settled by the curator
     row 5 wasn't used
 
-**Check the rows that weren't used.** A spreadsheet may turn an id such as MAR12 into a date. That row then names no
-object, and the general row governs its tags instead.
-
 `update` exits with 2, and writes nothing, if the sheet can't be read, lacks a column or has bad rows, all of which it
 names. A row is bad if:
 - Its term would itself be queued without `--broaden`.
@@ -93,6 +108,23 @@ names. A row is bad if:
   of any kind or language, whatever its case and spacing. So a decision can't name two terms.
 - Its object names several records, or an earlier row decides the same tags for the same object.
 - It has a filled cell beyond the last heading or under a blank one, even if it has no decision.
+
+## Moving tags up
+With `--broaden`, a tag that's stuck at a retired term without a successor isn't queued, but moves up to that term's
+broader term. If that's retired too, the tag goes on to its replacement, or moves up again. It's rewritten as a replaced
+tag is, and then removes other tags or is removed under the usual rules. Its detail in changes.csv ends with
+`(moved up)`, and a line follows the totals:
+
+    2 tags moved up
+
+A tag stays queued, under the same problem as without `--broaden`, if:
+- A term that it has to move up from has no broader term, several or a missing one.
+- It meets a split term, a missing successor or a replacement loop, or its way up goes in a circle.
+- Its label is ambiguous.
+- It would move along a broader loop, and then be removed or remove another tag.
+
+A tag that a row of the sheet governs doesn't move up, even if the row says `later`. Each new sheet is blank, so write
+`later` again to keep holding the tag back.
 
 ## The input files
 **The vocabulary** is RDF/XML, as in [example/vocabulary.xml](example/vocabulary.xml). The program reads SKOS's
@@ -106,9 +138,6 @@ Both commands refuse a vocabulary, and name the property as it's spelled, if:
 - One is called `isReplacedBy` or `replaces`, in any case, outside the dcterms namespace.
 - A link has both an element and text that isn't blank directly inside it.
 
-**Other misspellings are passed over, and can hide a split.** If one of schaal's two links says `isReplaceBy`, every
-schaal gets the other successor, and the audit says nothing.
-
 **The records** are `<record>` elements, as in [example/records.xml](example/records.xml). A tag is a `<subject>` in a
 record, and names its term by `ref="URI"`, or else by a label as its text.
 
@@ -117,6 +146,25 @@ and it has no `ref` to a current or retired term. So `<subject scheme="iconclass
 the queue has one `other scheme` item for all the foreign tags of that scheme.
 
 [NOTES.md](NOTES.md) has the finer rules.
+
+## Limits
+**A mistyped URI in `replaces` can hide a split.** It can't be told from a deleted term, so if weegschaal replaces
+schaal `<t:4>` and dienschaal says `<t:44>`, `update` makes every schaal a weegschaal. The audit notes each term that's
+known only from `replaces` links and has no label. These notes aren't in the queue, so check them before you update. A
+typo that happens to name a described or labeled term gets no such note.
+
+    note: deleted term: <t:44> isn't described, but is replaced by dienschaal <t:6>
+
+**Other misspellings are passed over, and can hide a split.** If one of schaal's two links says `isReplaceBy`, every
+schaal gets the other successor, and the audit says nothing.
+
+**Check the rows that weren't used.** A spreadsheet may turn an id such as MAR12 into a date. That row then names no
+object, and the general row governs its tags instead.
+
+**Size and speed.** On 200,000 terms and 500,000 records with five tags each, an update takes about 45 seconds and 2 to
+4 GB of memory, or 65 seconds with a million decisions. Some shapes cost more, since each tag is worked out afresh:
+100,000 tags with a label that 2,000 terms share take up to 15 seconds or 1.7 GB. A file can be as large as memory
+allows: 1.08 GB of records with long notes take about 70 seconds and 9 GB, counting Python's share.
 
 ## What's proved
 The proofs cover the decisions that are made once the files have been read, and mostly say what never happens to a tag.
