@@ -28,12 +28,12 @@
 - A `replaces` has to name the old term by its URI, or the file is refused. If a concept writes that as text, it has to
   be a described term's URI, or a whole one, with a scheme and no spaces.
 - A file is refused if a concept stands where RDF/XML expects a property, or a link or a label where it expects a node.
+  README.md's limits give the one exception.
 - So is one in which a term's label is a link or has markup, unless that's `rdf:parseType="Literal"`, or its
   `owl:deprecated` isn't true, false, 1, 0 or blank. A blank one counts as false.
 - A miswritten property gets the file refused whatever it describes, and as an attribute too, but not inside
   `rdf:parseType="Literal"`. The case of its namespace counts as well.
-- A `topConceptOf` or `hasTopConcept` at the wrong depth is ignored. One with both text and an element is refused, as
-  any link is.
+- A `topConceptOf` or `hasTopConcept` counts as a link, so one with both text and an element is refused.
 - A link counts whichever end states it. A scheme or a collection in a link stands as a missing term, even if a term
   `replaces` it, so a tag that names one is queued.
 - An empty `broader` or `narrower` is no link. One that says something other than a URI leads to a missing term, and so
@@ -42,24 +42,22 @@
   the link itself would be, so it may be a list again.
 - A list that's empty, has its own URI or isn't inside the link is what the link leads to, and its members don't count.
   One that has text or another namespace's `li` among its members counts beside them, so that no split is hidden.
-- Text beside an `rdf:resource` is ignored. Under an `xml:base`, `rdf:resource=""` is a link to that base, as in RDF.
+- Under an `xml:base`, `rdf:resource=""` is a link to that base, as in RDF.
 - A term that the vocabulary no longer describes still counts as retired if another term `replaces` it, and has any
   labels that the file still gives it. If it has none, or only blank ones, the audit notes it, even if other links lead
   to it too. That note comes just before its "split term" note, if it has one, and is never queued.
-- A successor that's missing, retired or a collection counts toward a split. A split blocks a tag even if its branches
-  join again.
+- A successor or a broader term that's missing, retired or a collection counts toward several. One that's stated twice
+  counts once.
+- A split blocks a tag even if its branches join again.
 - Loops that share a term are shown as one, with every link.
 - A loop that only closes through a replacement or a miswritten link isn't one. So if A is under a retired term whose
   successor is under A, the successor can remove A. The bad link is reported as a fault.
 - A retired term's labels aren't audited, and nor are its broader links unless they form a loop.
-- A region doesn't change the language, so nl-BE is Dutch. But en-GB and en-US may each have a preferred label.
 
-**Both input files**
+**Languages, in both input files**
+- A region doesn't change the language, so nl-BE is Dutch. But en-GB and en-US may each have a preferred label.
 - Whatever the case, `_` in a language counts as `-`, `dut` and `nld` as `nl`, and `eng` as `en`, with or without a
   region. Matching, the audit and the reports go as if the usual code had been written.
-- An external DTD is never read, so a file is refused if it uses an entity that it doesn't define itself.
-- So is a file whose DOCTYPE has a parameter entity (`%name;`) or an unparsed one (`NDATA`).
-- So is one with a single comment or start tag of about 1 GiB or more, which Python's parser can't hold.
 
 **Tags**
 - A `scheme` is trimmed of any kind of space, and its case counts. A URI is only one of the vocabulary's schemes if it
@@ -74,9 +72,7 @@
   preferred label.
 - A tag's `xml:lang` keeps its spelling, unless its new label is in another language. Then it gets that label's usual
   code, in lower case, as in `nl-be`.
-- Terms are replaced before redundant tags are removed. Of two tags with the same term, the first stays.
-- An object moves with its replaced tag, to wherever the successor stands. A broader tag that only the retired term
-  implied is kept.
+- Terms are replaced before redundant tags are removed. So a broader tag that only the retired term implied is kept.
 - No term implies another by a link into, out of or inside a loop, or by one with a retired or missing term at either
   end.
 - A queued tag is never redundant, and never causes a removal. Nor is a qualified one, though it's updated: that's a tag
@@ -85,17 +81,14 @@
 
 **Moving up**
 - Whether a label is ambiguous is decided first. So it stays queued even if all of its terms would move up to the same one.
-- A broader term that's missing, retired or a collection counts toward several. One that's stated twice counts once.
-- A tag whose way up comes back to a term that it has passed stays queued.
 - A tag whose way up takes a link inside a broader loop moves last, in its record's order. It stays queued if its new
   term is the same as, implies or is implied by that of a tag that's kept, unless either is qualified. A link that only
-  leads into a loop doesn't hold a tag back. Only that run counts: in a later one, a tag that has moved is like any other.
+  leads into a loop doesn't hold a tag back.
 
 **The records file**
 - Each `<record>` is one object, even if ids repeat. One without an id is called by its position, as in "record 2".
-- A tag belongs to the nearest record around it, and is in that record's namespace, so `dc:subject` isn't one.
+- A tag belongs to the nearest record around it.
 - A `<subject>` with an element inside it is refused. So is a file without records, unless its root is `<records>`.
-- ElementTree can't write elements that are nested about 1,000 deep, so such a file is refused.
 - Comments, prefixes and indentation are kept, but not every byte: the output is UTF-8, entities and CDATA are
   written out, a DOCTYPE keeps only its reference, and ElementTree lays out each tag's attributes in its own way. If a
   namespace has two prefixes, its names all get one of them.
@@ -103,7 +96,7 @@
   it go too. The element around it stays, even if it's left empty.
 
 **The sheet**
-- A `<title>` belongs to a record as a tag does, so `dc:title` isn't one. Its text includes that of elements inside it.
+- A `<title>` is found as a tag is, so `dc:title` isn't one. Its text includes that of elements inside it.
 - The `language` column shows the usual code with its region, as in `nl-be`. Spaces around an `xml:lang` don't keep two
   tags from being alike.
 - Case counts in a heading, an object and a ref. A sheet that has a needed heading twice is refused.
@@ -113,7 +106,7 @@
 - The ' that guards a cell is taken off when it's read, so `'007` and `007` are the same object. A decision is read as
   it was typed, so `'40-'45` keeps both of its apostrophes.
 - A term that's labeled "remove" or "later" has to be named by its `<URI>`.
-- A row whose object names no record isn't bad, only unused. Nor does a row without a decision make a later one bad.
+- A row without a decision doesn't make a later one for the same tags bad.
 - A `later` that governs a tag counts as used. That tag isn't settled, so changes.csv doesn't name the row.
 
 **The command**

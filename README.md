@@ -123,8 +123,7 @@ A tag stays queued, under the same problem as without `--broaden`, if:
 - Its label is ambiguous.
 - It would move along a broader loop, and then be removed or remove another tag.
 
-A tag that a row of the sheet governs doesn't move up, even if the row says `later`. Each new sheet is blank, so write
-`later` again to keep holding the tag back.
+A tag that a row of the sheet governs doesn't move up, even if the row says `later`.
 
 ## The input files
 **The vocabulary** is RDF/XML, as in [example/vocabulary.xml](example/vocabulary.xml). The program reads SKOS's
@@ -148,23 +147,58 @@ the queue has one `other scheme` item for all the foreign tags of that scheme.
 [NOTES.md](NOTES.md) has the finer rules.
 
 ## Limits
-**A mistyped URI in `replaces` can hide a split.** It can't be told from a deleted term, so if weegschaal replaces
-schaal `<t:4>` and dienschaal says `<t:44>`, `update` makes every schaal a weegschaal. The audit notes each term that's
-known only from `replaces` links and has no label. These notes aren't in the queue, so check them before you update. A
-typo that happens to name a described or labeled term gets no such note.
+Most of these come without a warning. Keep the original records, and read changes.csv before you load the new ones.
 
-    note: deleted term: <t:44> isn't described, but is replaced by dienschaal <t:6>
+**A slip in the vocabulary can give a tag the wrong term.**
+- A mistyped URI in `replaces` can hide a split, since it can't be told from a deleted term. If weegschaal replaces
+  schaal `<t:4>` and dienschaal says `<t:44>`, every schaal becomes a weegschaal. If a deprecated term's only successor
+  has the typo, `--broaden` moves its tags up. So check the audit's `deleted term` notes, which aren't in the queue. A
+  typo that happens to name a described or labeled term gets no such note.
+- A misspelling such as `isReplaceBy` is passed over, and so is text beside an `rdf:resource`. Either can hide a split.
+- A `replaces` retires the old term even if that says that `owl:deprecated` is false. So a term that took over only a
+  part of another gets all of its tags.
+- An ambiguous label can seem clear. Labels in SKOS-XL aren't read, and one in the language `und`, or in `"nl "` with a
+  space, doesn't match a Dutch tag. A `topConceptOf` or `hasTopConcept` at the wrong depth is ignored, so its concept is
+  overlooked if nothing else makes it a term.
+- Another thesaurus's concept counts as ours if the file describes it, even inside a `closeMatch`, so tags can get its URI.
+- A tag can move "up" to a narrower term. If A is retired and under B, and B is replaced by C, which is under A, then A
+  becomes C.
 
-**Other misspellings are passed over, and can hide a split.** If one of schaal's two links says `isReplaceBy`, every
-schaal gets the other successor, and the audit says nothing.
+**A tag may not be treated as you expect.**
+- A tag's `scheme` doesn't limit its match. If the vocabulary has one scheme for places and one for objects, a tag for
+  the town of Huizen can get the term for houses.
+- A tag has to be in its record's namespace. So `dc:subject` isn't a tag, and nor is a plain `<subject>` in an
+  `<m:record>`. They're neither updated nor queued. Likewise `m:ref` isn't a `ref`, so such a tag goes by its text.
+- Tags in a wrapper such as `<subjects>` are updated, but are never redundant.
+- A tag's own wording isn't kept. Of two tags with the same term the first stays, even if the second is in another
+  language or says "windmolen De Zwaan". A rewritten tag gets its term's label, even in the middle of a title.
+- An object moves with its replaced tag, so it may no longer be found under the retired term's broader terms.
+- In a later run, a tag that moved up along a loop is like any other. It can then remove a tag, or be removed.
 
-**Check the rows that weren't used.** A spreadsheet may turn an id such as MAR12 into a date. That row then names no
-object, and the general row governs its tags instead.
+**A sheet can settle a tag in a way that the curator didn't mean.** If an object's own row is missed, the general row
+governs its tag, even if that says `remove`.
+- A row is skipped in silence, and isn't named as unused, if it has semicolons in a sheet with commas, or if its whole
+  line is in quotes.
+- If `--decisions` is given twice, the whole first sheet is skipped in silence.
+- A spreadsheet may turn an id such as MAR12 into a date. That row then names no object, so check the unused rows.
+- A row for "record 1", which has no id, goes by position alone. In a new export, that may be another object.
+- Tags with a placeholder such as `ref="0"` are all alike, whatever their text. Every row shows the first one's label,
+  and a general decision overwrites them all.
+- Tags such as `<subject uri="term:2"/>` and `<subject term="molen"/>` count as empty, and are all alike. A general
+  `remove` deletes them, and changes.csv shows only blank tags.
+- A `later` lasts for one run. Each new sheet is blank, so write it again to keep `--broaden` from moving the tag up.
 
-**Size and speed.** On 200,000 terms and 500,000 records with five tags each, an update takes about 45 seconds and 2 to
-4 GB of memory, or 65 seconds with a million decisions. Some shapes cost more, since each tag is worked out afresh:
-100,000 tags with a label that 2,000 terms share take up to 15 seconds or 1.7 GB. A file can be as large as memory
-allows: 1.08 GB of records with long notes take about 70 seconds and 9 GB, counting Python's share.
+**An empty `--out` folder loses its group,** and can lose that group's right to write. The curators may then be unable to
+open it, while the default group of whoever ran the update can. Set its group and permissions after the update.
+
+**Large or unusual files cost more, or are refused.**
+- On 200,000 terms and 500,000 records with five tags each, an update takes about 45 seconds and 2 to 4 GB of memory, or
+  65 seconds with a million decisions. If 2,000 terms share a label, 100,000 tags with it take up to 15 seconds or 1.7 GB.
+- A file can be as large as memory allows. With long notes, 1.08 GB of records take about 70 seconds and 9 GB.
+- A comment of several hundred MB is slow to read. A single comment or start tag of about 1 GiB or more is refused, and
+  so are records whose elements are nested about 1,000 deep.
+- An external DTD is never read, so a file is refused if it uses an entity that it doesn't define itself. So is one
+  whose DOCTYPE has a parameter entity (`%name;`) or an unparsed one (`NDATA`).
 
 ## What's proved
 The proofs cover the decisions that are made once the files have been read, and mostly say what never happens to a tag.
