@@ -201,101 +201,48 @@ open it, while the default group of whoever ran the update can. Set its group an
   whose DOCTYPE has a parameter entity (`%name;`) or an unparsed one (`NDATA`).
 
 ## What's proved
-The proofs cover the decisions that are made once the files have been read, and mostly say what never happens to a tag.
-For all the rules below, these parts are only tested:
-- Reading the XML and the CSV, and passing on the command's options.
-- That a tag is replaced, moved up or found redundant whenever it can be.
-- Writing what was decided into the CSV files, the audit's report and the totals.
+The compiler proves these rules for every input. They begin once the files have been read, and mostly say what never
+happens to a tag. Each rests on some jobs that are [only tested](#whats-only-tested).
 
-**The vocabulary**
-- Every broader link is read, and every successor of a current or retired term, whichever end states it and in whatever
-  order. No link is made up, and an empty `broader` or `narrower` makes none.
-- That goes for the links once their lists are unpacked, which loses no other link. That a list gives a link to each of
-  its own members, and to nothing else, is only tested. So is refusing miswritten properties and links.
-- The audit finds every term that was read as deleted and without a label.
-- Which URIs count as current, retired or deleted terms, and their labels, are only tested.
-
-**Replacements,** unless a row of the sheet settles the tag
-- A tag is left as it was if the vocabulary gives its `ref` two different successors, whatever those are.
-- It's also left if any term that it was found to mean is split, or has replacements that lead to a split.
-  Otherwise it's only ever given a current term that all of those terms lead to.
-- A `ref` finds no term but its own, and a label finds every term with a label that matches. When two labels match, and
-  that a label finds no other terms, is only tested.
-- Following replacements always ends, even if they form a loop.
-
-**Moving up**
-- A tag only moves up with `--broaden`, if it would be queued for "no successor" and no row governs it. If such a tag
-  doesn't move, it stays queued for the same problem.
-- A tag that moves up gets a current term that every term it was found to mean leads to, by replacements and broader
-  links. It passes no split, and only moves up from a retired term with no successor and one broader term.
-- Its detail for changes.csv ends with `(moved up)`.
-- Looking for the way up always ends.
-
-**Foreign tags**
-- Whatever the sheet says, a foreign tag is queued, is never changed or removed, and never causes a removal.
-- No URI passes for one of the vocabulary's schemes unless a statement gives it that type.
-- That other tags with a `scheme` are still updated, and that each scheme has its own item, is only tested.
-
-**The sheet**
-- If a sheet is accepted, each row that has a decision is kept with its number, and none is made up. A sheet without
-  decisions decides nothing.
-- No sheet is accepted if a decision has anything before its closing `<URI>` that doesn't match a label of that very term.
-- Nor is one in which a filled cell was found without a heading. Finding such cells is only tested.
-- A tag that would be queued, and isn't foreign, is governed by its object's row, or else by the general one. It's
-  removed, given a term or left queued just as that row says. If there's none, it stays queued or moves up. No other tag
-  is governed.
-- A settled tag's detail for changes.csv ends with that row's number.
-- What a row means is only tested: which object it names, which tags are alike to it, and which current term its label
-  or `<URI>` stands for. So is which other rows are bad, and which are unused.
-
-**Removing redundant tags,** whatever the sheet says
-- If a tag is removed as redundant, the object is still found under its term, and under every broader term of that.
-  This goes by the term that the tag has once it's replaced, moved up or settled. So an object may no longer be found
-  under a retired term's broader terms.
-- A tag is only redundant if a kept tag has the same term, or leads to it by broader links between current terms, none
-  of which is on a loop. Neither tag needed a link inside a loop to move up.
-
-**The queue**
-- It has one item for each problem that blocks a tag and each fault that the audit found, and no others, with the most
-  objects first.
-- Every loop that the audit finds counts as a fault. That it finds every loop and shows it in full is only tested, as
-  are its other faults.
-- An item counts each object that it affects once, and no other. Those are the objects with a tag that it blocks, or
-  else those that keep a term at or below its bad link, or a term with its bad label.
-
-**The output**
-- Python is asked to make every change that was decided for a tag, and no other.
-- The file that's handed on to be saved as records.xml is the one that Python made, and has passed the checks below.
-- Nothing is written but the output folder, and only once the revised records have been made without a failure. The
-  library that creates it is never asked to replace a folder that has files in it.
+- **No link is lost or made up.** Of the links that were read, every broader link counts, and so does every successor of
+  a term, whichever end states it and in whatever order.
+- **A split term is never replaced automatically.** If a tag may mean a term that was split, or one whose replacements
+  lead to a split, it stays as it was unless the curator settles it.
+- **A tag only gets a term that it leads to.** Unless the curator chose it, that's a current term, and every term that
+  the tag may mean leads to it.
+- **A tag only moves up with `--broaden`,** from a retired term with no successor and one broader term, and only if no
+  row governs it.
+- **Removing a redundant tag never hides an object.** It's still found under that tag's term, and under every broader
+  one. This goes by the term that the tag has once it's replaced, moved up or settled.
+- **A loop never justifies a removal.** A tag is only redundant if a kept tag has the same term, or leads to it by
+  broader links that touch no loop. Neither tag needed a loop to move up in that run.
+- **A foreign tag is never changed or removed,** and never causes a removal, whatever the sheet says.
+- **The curator's word is followed.** A tag that would be queued gets just what its object's row says, or else the
+  general one, and no row governs any other tag. No sheet is accepted if a decision's label and URI disagree, or if a
+  filled cell was found without a heading.
+- **The queue leaves nothing out.** It has one item for each problem that blocks a tag and each fault that the audit
+  found, with the most objects first. An item counts each object that it affects once.
+- **The audit finds every term that was read as deleted and without a label,** which is how a mistyped `replaces` shows.
+- **Nothing is written but the output folder,** and only once the revised records have passed the checks below.
 
 ## What's checked on every run
 - The revised XML is read back before anything is saved, and has to have exactly the planned records and tags.
-- Everything outside the tags has to be the same as in the original: elements, attributes, text, comments, processing
-  instructions, namespace declarations and the DOCTYPE's reference. So do a kept tag's other attributes and its comments.
-  This leaves out a removed tag's indentation, the width of the spacing directly in a record, the prefix that a name is
-  written with, a tag's own namespace declarations, and where a tag stands among the other content.
+- Everything outside the tags has to be as it was, and so do a kept tag's other attributes and its comments. This leaves
+  out a removed tag's indentation, the width of the spacing directly in a record, the prefix that a name is written with,
+  a tag's own namespace declarations, and where a tag stands among the other content.
 - The proofs about loops rest on a numbering of the terms, which comes from a library and is checked.
 
 ## What's only tested
-Audits and whole updates are compared with a slow, plain model (src/model.tests). The drawn vocabularies state links
-from either end, in any order and in lists, and have collections, deleted terms, top concepts without a type and labels
-in several languages, which both files spell in several ways. Each is updated with and without `--broaden`. That covers:
-- Reading the XML, which URIs are terms, and matching labels and their languages.
-- That every tag that can be replaced, moved up or removed is, and a rewritten tag's text and `xml:lang`.
-- The audit's findings, and that a loop is shown with every link.
-- The order of ties in the queue, the rows of queue.csv, and the objects, actions and row numbers in changes.csv.
-- The rows of decisions.csv, and for drawn sheets, which rows are bad or unused and how many tags are settled.
+- Reading the options, the XML and the sheet is only tested. That includes which links a list gives, and refusing files
+  or rows for any reason but the two above.
+- So is what they mean: which URIs are current, retired or deleted terms, what their labels are, and when two labels
+  match. For a row, it's which object it names, which tags are alike to it, and which term it stands for.
+- So is that a tag is replaced, moved up or removed whenever it can be, and what text and language it then has.
+- So is that the audit finds every loop and shows it in full, and that it finds the other faults.
+- So is what the CSV files, the audit's report and the totals say.
+- So is that the folder appears whole or not at all, and that no existing file is overwritten.
 
-Drawn ids, refs, labels and languages, full of what a spreadsheet might misread, are written to a sheet and have to read
-back as they were meant (src/sheet.tests). No sheet has been through a real Excel.
-
-Vocabularies with miswritten links, labels and deprecations have to be refused or read as they were meant
-(src/slips.tests). Drawn relative URIs are compared with those of Stet's url library.
-
-Drawn files of records are edited and compared with the exact text that should come out (src/documents.tests). The
-reports' wording and the refusal of bad input have examples. That the folder appears whole or not at all, and that no
-existing file is overwritten, is tested on a simulated disk.
-
-Scripts time the built program on large loops (test/loops.py), and give it files of over 1 GiB (test/padded.py, and
-slow/huge_records.py, which is run by hand). Its memory is only measured by hand.
+The tests compare audits and whole updates of generated collections with a slow, plain model (src/model.tests). Others
+try miswritten vocabularies, awkward records and sheets, and a simulated disk that fails. The scripts in test/ give the
+built program the example above, a large collection, large loops and files of over 1 GiB. Its memory is only measured by
+hand, and slow/huge_records.py is run by hand too. No sheet has been through a real Excel.
