@@ -152,12 +152,6 @@ fn reverse_links(targets: [List<TermId>]) -> List<List<TermId>> {
 
   var sources = List.filled(targets.size, List<TermId>())
   for from, row in targets {
-    invariant every id, found in sources {
-      every other: TermId {
-        found.has(other) == (other < from and targets[other].has(id))
-      }
-    }
-
     for at, to in row {
       invariant every id, found in sources {
         every other: TermId {

@@ -43,12 +43,6 @@ fn index_objects(term_count: Size, revisions_by_object: [List<Revision>]) -> Lis
 
   var by_term = List.filled(term_count, List<Size>())
   for object, revisions in revisions_by_object {
-    invariant every id, objects in by_term {
-      every other: Size {
-        objects.has(other) == (other < object and has_fate(revisions_by_object[other], :keep(id)))
-      }
-    }
-
     for at, revision in revisions {
       invariant every id, objects in by_term {
         every other: Size {
@@ -143,6 +137,8 @@ proof fn loop_shares_objects(
   broader = vocabulary.broader
   prove every term: TermId { broader.reaches(term, top) == broader.reaches(term, other) } by {
     if broader.reaches(term, top) { links.reaches_through(broader, term, top, other) }
+
+    // The same goes the other way.
     if broader.reaches(term, other) { links.reaches_through(broader, term, other, top) }
   }
 }

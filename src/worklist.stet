@@ -62,7 +62,6 @@ fn blocked_objects(revisions_by_object: [List<Revision>]) -> Affected {
   var affected: Affected = Map()
   for object, revisions in revisions_by_object {
     invariant every done in 0..object { is_listed(affected, done, revisions_by_object[done]) }
-    invariant lists_only_blocked(affected, revisions_by_object, object)
 
     for at, revision in revisions {
       invariant every done in 0..object { is_listed(affected, done, revisions_by_object[done]) }
