@@ -57,6 +57,9 @@ pub fn BadHeadings.message(self) -> Text {
 }
 
 pub fn parse(text: Str) -> Sheet {
+  // A stray cell is passed on even if its row has no decision.
+  claim if succeeds and first_stray_cell returned some(_) { not result.stray_cells.is_empty() }
+
   separator: csv.Separator = if columns_found(text, ';') > columns_found(text, ',') {
     ';'
   } else {
