@@ -29,7 +29,7 @@
   be a described term's URI, or a whole one, with a scheme and no spaces.
 - A file is refused if a concept stands where RDF/XML expects a property, or a link or a label where it expects a node.
   README.md's limits give the one exception.
-- So is one in which a term's label is a link or has markup, unless that's `rdf:parseType="Literal"`, or its
+- A file is refused if a term's label is a link or has markup, unless that's `rdf:parseType="Literal"`, or its
   `owl:deprecated` isn't true, false, 1, 0 or blank. A blank one counts as false.
 - A miswritten property gets the file refused whatever it describes, and as an attribute too, but not inside
   `rdf:parseType="Literal"`. The case of its namespace counts as well.
@@ -45,11 +45,11 @@
 - Under an `xml:base`, `rdf:resource=""` is a link to that base, as in RDF.
 - A term that the vocabulary no longer describes still counts as retired if another term `replaces` it, and has any
   labels that the file still gives it. If it has none, or only blank ones, the audit notes it, even if other links lead
-  to it too. That note comes just before its "split term" note, if it has one, and is never queued.
-- A successor or a broader term that's missing, retired or a collection counts toward several. One that's stated twice
-  counts once.
+  to it too. That note comes just before its "split term" note, if it has one.
+- A term has several successors, or several broader terms, even if some of them are missing, retired or collections. One
+  that's stated twice counts once.
 - A split blocks a tag even if its branches join again.
-- Loops that share a term are shown as one, with every link.
+- Loops that share a term are shown as one.
 - A loop that only closes through a replacement or a miswritten link isn't one. So if A is under a retired term whose
   successor is under A, the successor can remove A. The bad link is reported as a fault.
 - A retired term's labels aren't audited, and nor are its broader links unless they form a loop.

@@ -217,9 +217,9 @@ happens to a tag. Each rests on some jobs that are [only tested](#whats-only-tes
 - **A loop never justifies a removal.** A tag is only redundant if a kept tag has the same term, or leads to it by
   broader links that touch no loop. Neither tag needed a loop to move up in that run.
 - **A foreign tag is never changed or removed,** and never causes a removal, whatever the sheet says.
-- **The curator's word is followed.** A tag that would be queued gets just what its object's row says, or else the
-  general one, and no row governs any other tag. No sheet is accepted if a decision's label and URI disagree, or if a
-  filled cell was found without a heading.
+- **The curator's word is followed.** A tag that would be queued, and isn't foreign, gets just what its object's row
+  says, or else the general one. No row governs any other tag. No sheet is accepted if a decision's label and
+  URI disagree, or if a filled cell was found without a heading.
 - **The queue leaves nothing out.** It has one item for each problem that blocks a tag and each fault that the audit
   found, with the most objects first. An item counts each object that it affects once.
 - **The audit finds every term that was read as deleted and without a label,** which is how a mistyped `replaces` shows.
@@ -233,8 +233,8 @@ happens to a tag. Each rests on some jobs that are [only tested](#whats-only-tes
 - The proofs about loops rest on a numbering of the terms, which comes from a library and is checked.
 
 ## What's only tested
-- Reading the options, the XML and the sheet is only tested. That includes which links a list gives, and refusing files
-  or rows for any reason but the two above.
+- Reading the options, the XML and the sheet is only tested. That includes which links a list gives, finding cells
+  without a heading, and refusing miswritten files and other bad rows.
 - So is what they mean: which URIs are current, retired or deleted terms, what their labels are, and when two labels
   match. For a row, it's which object it names, which tags are alike to it, and which term it stands for.
 - So is that a tag is replaced, moved up or removed whenever it can be, and what text and language it then has.
